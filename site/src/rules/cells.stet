@@ -1,0 +1,27 @@
+// The meadow is a grid of cells, each the size of one road panel. x runs east and y runs south.
+
+pub const columns = 72
+pub const rows = 48
+
+pub data Cell { x: Int, y: Int }
+
+// The gate is a gap in the southern hedge. It's hard ground, so it needs no panel.
+pub const gate = Cell { x: columns / 2, y: rows }
+
+pub fn Cell.is_in_meadow(self) -> Bool { 0 <= @x < columns and 0 <= @y < rows }
+
+// A wagon can go between cells that share a side, but not across a corner.
+pub fn Cell.is_beside(self, other: Cell) -> Bool {
+  (@x - other.x).abs() + (@y - other.y).abs() == 1
+}
+
+pub fn Cell.neighbors(self) -> [Cell; 4] {
+  claim every cell in result { cell.is_beside(self) }
+
+  [
+    Cell { x: @x, y: @y + 1 },
+    Cell { x: @x - 1, y: @y },
+    Cell { x: @x + 1, y: @y },
+    Cell { x: @x, y: @y - 1 },
+  ]
+}
