@@ -25,3 +25,23 @@ pub fn Cell.neighbors(self) -> [Cell; 4] {
     Cell { x: @x, y: @y - 1 },
   ]
 }
+
+// A rectangle of cells. `right` and `bottom` are the first column and row that are outside it.
+pub data Plot { left: Int, top: Int, right: Int, bottom: Int }
+
+pub fn Plot.covers(self, cell: Cell) -> Bool {
+  @left <= cell.x < @right and @top <= cell.y < @bottom
+}
+
+pub fn Plot.grown(self, by: Int) -> Plot {
+  Plot { left: @left - by, top: @top - by, right: @right + by, bottom: @bottom + by }
+}
+
+pub fn Plot.cells(self) -> List<Cell> {
+  var all = List<Cell>()
+  for y in @top..@bottom {
+    for x in @left..@right { all.push(Cell { x, y }) }
+  }
+
+  all
+}

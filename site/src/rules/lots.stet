@@ -1,0 +1,71 @@
+// A lot is one thing that stands in the meadow, such as a tent, a stage or a bank of chairs. It's
+// made of loads, and each load is a number of like pieces that rest on the ground or on another
+// load.
+import ./cells { Cell, Plot }
+
+// Crews will carry pieces across this many cells of grass, and no farther.
+pub const carrying_distance = 2
+
+// `rests_on` is the number of an earlier load in the same lot, or none for the ground.
+pub data Load { size: Size, standing: Size, rests_on: Size? }
+
+pub type Lot { pub readonly plot: Plot, pub readonly loads: List<Load>, pub readonly is_open: Bool }
+  claim is_well_stacked(@loads)
+  // While any of a load stands, not one piece is missing from the load that it rests on.
+  claim every load in @loads {
+    if load.standing > 0 and load.rests_on is some(under) { is_whole(@loads[under]) }
+  }
+  // Nothing is taken from a stage while it's open.
+  claim if @is_open { @loads.all(is_whole) }
+
+fn is_whole(load: Load) -> Bool { load.standing == load.size }
+
+fn is_well_stacked(loads: [Load]) -> Bool {
+  for k, load in loads {
+    if load.rests_on is some(under) and under >= k { return false }
+  }
+
+  true
+}
+
+pub fn Lot.new(plot: Plot, take loads: List<Load>, is_open: Bool = false) -> Lot {
+  require loads.all(is_whole) and is_well_stacked(loads)
+
+  Lot { plot, loads, is_open }
+}
+
+pub fn Lot.standing(self) -> Int { @loads.sum(load => Int(load.standing)) }
+
+// Whether the lot still needs a road.
+pub fn Lot.remains(self) -> Bool { @is_open or @loads.any(load => load.standing > 0) }
+
+// Whether a wagon in this cell is near enough to be loaded.
+pub fn Lot.reaches(self, cell: Cell) -> Bool { @plot.grown(carrying_distance).covers(cell) }
+
+pub fn Lot.is_free(self, number: Size) -> Bool {
+  not @is_open and not @loads.any(load => load.standing > 0 and load.rests_on == number)
+}
+
+// The next load that's free to go. A lot that's closed can always be cleared to the last piece.
+pub fn Lot.next_free(self) -> Size? {
+  claim (result is none) == (@is_open or not @remains())
+  claim if result is some(number) { @loads[number].standing > 0 and @is_free(number) }
+
+  if @is_open { return none }
+  @loads.find_last_where(load => load.standing > 0)
+}
+
+pub fn Lot.remove(edit self, number: Size, count: Size) {
+  require number < @loads.size and count <= @loads[number].standing and @is_free(number)
+  claim @standing() == old @standing() - count
+  claim @loads[number].standing == (old @loads)[number].standing - count
+  claim @plot == old @plot and not @is_open
+
+  @loads[number].standing -= count
+}
+
+pub fn Lot.close(edit self) {
+  claim identical(self, Lot { ..old self, is_open: false })
+
+  @is_open = false
+}
