@@ -33,6 +33,10 @@ pub fn Plot.covers(self, cell: Cell) -> Bool {
   @left <= cell.x < @right and @top <= cell.y < @bottom
 }
 
+pub fn Plot.is_in_meadow(self) -> Bool {
+  0 <= @left < @right <= columns and 0 <= @top < @bottom <= rows
+}
+
 pub fn Plot.grown(self, by: Int) -> Plot {
   Plot { left: @left - by, top: @top - by, right: @right + by, bottom: @bottom + by }
 }

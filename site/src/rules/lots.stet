@@ -10,6 +10,7 @@ pub const carrying_distance = 2
 pub data Load { size: Size, standing: Size, rests_on: Size? }
 
 pub type Lot { pub readonly plot: Plot, pub readonly loads: List<Load>, pub readonly is_open: Bool }
+  where plot.is_in_meadow()
   claim is_well_stacked(@loads)
   // While any of a load stands, not one piece is missing from the load that it rests on.
   claim every load in @loads {
@@ -29,12 +30,18 @@ fn is_well_stacked(loads: [Load]) -> Bool {
 }
 
 pub fn Lot.new(plot: Plot, take loads: List<Load>, is_open: Bool = false) -> Lot {
-  require loads.all(is_whole) and is_well_stacked(loads)
+  require plot.is_in_meadow() and loads.all(is_whole) and is_well_stacked(loads)
 
   Lot { plot, loads, is_open }
 }
 
-pub fn Lot.standing(self) -> Int { @loads.sum(load => Int(load.standing)) }
+pub spec fn pieces_in(lot: Lot) -> Int { lot.loads.sum(load => Int(load.standing)) }
+
+pub fn Lot.standing(self) -> Int {
+  claim result == pieces_in(self)
+
+  @loads.sum(load => Int(load.standing))
+}
 
 // Whether the lot still needs a road.
 pub fn Lot.remains(self) -> Bool { @is_open or @loads.any(load => load.standing > 0) }
@@ -57,7 +64,7 @@ pub fn Lot.next_free(self) -> Size? {
 
 pub fn Lot.remove(edit self, number: Size, count: Size) {
   require number < @loads.size and count <= @loads[number].standing and @is_free(number)
-  claim @standing() == old @standing() - count
+  claim pieces_in(self) == pieces_in(old self) - count
   claim @loads[number].standing == (old @loads)[number].standing - count
   claim @plot == old @plot and not @is_open
 

@@ -68,6 +68,7 @@ pub spec fn Roads.is_way_out(self, way: [Cell], from: Cell) -> Bool {
 pub fn Roads.lay(edit self, cell: Cell, from: Cell) {
   require @has(from) and not @has(cell) and cell.is_beside(from)
   claim every other: Cell { @has(other) == (other == cell or old @has(other)) }
+  claim every other, _ in old @panels { @panels.has(other) }
   claim @panels.size == old @panels.size + 1
 
   steps = @steps(from) else panic("there's road at `from`")
@@ -76,7 +77,7 @@ pub fn Roads.lay(edit self, cell: Cell, from: Cell) {
 
 // Lifts the panel at the end of a road.
 pub fn Roads.lift(edit self, cell: Cell) {
-  require @panels.has(cell) and @is_end(cell)
+  proved require @panels.has(cell) and @is_end(cell)
   claim every other: Cell { @has(other) == (other != cell and old @has(other)) }
   claim @panels.size == old @panels.size - 1
 

@@ -1,0 +1,199 @@
+// The whole clearance: the lots, the roads, the wagons and the count at the gate. The planner and
+// the player can ask for anything, and these methods refuse whatever would break a rule.
+import ./cells { Cell, gate }
+import ./lots { Lot, pieces_in }
+import ./roads { Roads }
+
+pub const most_pieces_aboard = 200
+pub const most_panels_aboard = 24
+pub const panel_stock = 600
+
+// A wagon that's moving has wheels on two cells. One that has stopped has `from` equal to `at`.
+pub data Wagon { at: Cell = gate, from: Cell = gate, pieces: Size = 0, panels: Size = 0 }
+  where pieces <= most_pieces_aboard and panels <= most_panels_aboard
+
+// What keeps a panel from being lifted. A lot is given by its number.
+pub type Dependent = wagon | lot(Size) | road_beyond
+
+pub type Clearance {
+  pub readonly lots: List<Lot>,
+  pub readonly roads: Roads,
+  pub readonly wagons: List<Wagon>,
+  pub readonly total: Int,
+  pub readonly counted_out: Size,
+  pub readonly spare_panels: Size,
+}
+  // Every piece is standing, on a wagon or counted out, and so is every road panel.
+  claim @lots.sum(lot => pieces_in(lot)) + @wagons.sum(w => Int(w.pieces)) + @counted_out == @total
+  claim @roads.panels.size + @wagons.sum(w => Int(w.panels)) + @spare_panels == panel_stock
+  // Every wagon is on a road, and every open stage has one. Roads proves that they lead to the
+  // gate.
+  claim every wagon in @wagons { @roads.has(wagon.at) and @roads.has(wagon.from) }
+  claim every lot in @lots { not lot.is_open or has_road(lot, @roads) }
+
+// The gate itself doesn't count, so that even a lot beside it needs one panel.
+pub fn has_road(lot: Lot, roads: Roads) -> Bool { roads.panels.any((cell, _) => lot.reaches(cell)) }
+
+pub fn Clearance.new(take lots: List<Lot>, take roads: Roads, wagon_count: Size) -> Clearance {
+  require roads.panels.size <= panel_stock
+  require lots.all(lot => not lot.is_open or has_road(lot, roads))
+  claim result.total == lots.sum(lot => pieces_in(lot)) and result.counted_out == 0
+
+  Clearance {
+    total: lots.sum(lot => lot.standing()),
+    spare_panels: panel_stock - roads.panels.size,
+    wagons: List.filled(wagon_count, Wagon {}),
+    counted_out: 0,
+    lots,
+    roads,
+  }
+}
+
+pub fn Clearance.standing(self) -> Int {
+  claim result + @aboard() + @counted_out == @total
+
+  @lots.sum(lot => lot.standing())
+}
+
+pub fn Clearance.aboard(self) -> Int { @wagons.sum(wagon => Int(wagon.pieces)) }
+
+pub fn Clearance.is_finished(self) -> Bool {
+  @counted_out == @total and @spare_panels == panel_stock
+}
+
+// ## Driving
+
+// Sets a wagon moving to a cell beside it, if there's road there.
+pub fn Clearance.drive(edit self, wagon: Size, to: Cell) -> Bool {
+  require wagon < @wagons.size
+  claim result == (@roads.has(to) and to.is_beside((old @wagons)[wagon].at))
+  claim identical(self, Clearance { ..old self, wagons: @wagons })
+
+  from = @wagons[wagon].at
+  if not @roads.has(to) or not to.is_beside(from) { return false }
+  @wagons[wagon] = Wagon { ..@wagons[wagon], at: to, from }
+  true
+}
+
+pub fn Clearance.arrive(edit self, wagon: Size) {
+  require wagon < @wagons.size
+  claim identical(self, Clearance { ..old self, wagons: @wagons })
+
+  @wagons[wagon].from = @wagons[wagon].at
+}
+
+// ## Carting
+
+// Puts up to `most` pieces of one load on a wagon that's in reach, and returns how many.
+pub fn Clearance.load(edit self, wagon: Size, lot: Size, load: Size, most: Size) -> Size {
+  require wagon < @wagons.size and lot < @lots.size and load < @lots[lot].loads.size
+  spec before = (old @lots)[lot]
+  claim if result > 0 { before.is_free(load) and before.reaches(@wagons[wagon].at) }
+  claim @lots[lot].loads[load].standing == before.loads[load].standing - result
+  claim @wagons[wagon].pieces == (old @wagons)[wagon].pieces + result
+  claim identical(self, Clearance { ..old self, lots: @lots, wagons: @wagons })
+
+  if not @lots[lot].reaches(@wagons[wagon].at) or not @lots[lot].is_free(load) { return 0 }
+  room = most_pieces_aboard - @wagons[wagon].pieces
+  count = min(min(most, room), @lots[lot].loads[load].standing)
+  @lots[lot].remove(load, count)
+  @wagons[wagon].pieces += count
+  count
+}
+
+// Empties a wagon that's at the gate. This is the only way that a piece is counted out.
+pub fn Clearance.unload(edit self, wagon: Size) {
+  require wagon < @wagons.size
+  spec before = (old @wagons)[wagon]
+  claim @counted_out == old @counted_out + (if before.at == gate { before.pieces } else { 0 })
+  claim identical(@roads, old @roads) and identical(@lots, old @lots)
+
+  if @wagons[wagon].at != gate { return }
+  @counted_out += @wagons[wagon].pieces
+  @spare_panels += @wagons[wagon].panels
+  @wagons[wagon] = Wagon { ..@wagons[wagon], pieces: 0, panels: 0 }
+}
+
+pub fn Clearance.close_stage(edit self, lot: Size) {
+  require lot < @lots.size
+  claim not @lots[lot].is_open
+  claim identical(self, Clearance { ..old self, lots: @lots })
+
+  @lots[lot].close()
+}
+
+// ## Laying and lifting roads
+
+// Gives a wagon that's at the gate as many spare panels as it can have, up to `most`.
+pub fn Clearance.fetch_panels(edit self, wagon: Size, most: Size) {
+  require wagon < @wagons.size
+  claim identical(self, Clearance { ..old self, wagons: @wagons, spare_panels: @spare_panels })
+
+  if @wagons[wagon].at != gate { return }
+  count = min(min(most, @spare_panels), most_panels_aboard - @wagons[wagon].panels)
+  @spare_panels -= count
+  @wagons[wagon].panels += count
+}
+
+pub fn Clearance.is_built_on(self, cell: Cell) -> Bool {
+  @lots.any(lot => lot.plot.covers(cell) and lot.remains())
+}
+
+// Lays one of a wagon's panels on the bare ground beside it.
+pub fn Clearance.lay(edit self, wagon: Size, cell: Cell) -> Bool {
+  require wagon < @wagons.size
+  claim every other: Cell {
+    @roads.has(other) == (old @roads.has(other) or (result and other == cell))
+  }
+
+  claim if result { not @is_built_on(cell) }
+  claim identical(@lots, old @lots) and @counted_out == old @counted_out
+
+  at = @wagons[wagon].at
+  if @wagons[wagon].panels == 0 or not cell.is_beside(at) { return false }
+  if not cell.is_in_meadow() or @roads.has(cell) or @is_built_on(cell) { return false }
+  @wagons[wagon].panels -= 1
+  @roads.lay(cell, at)
+  @roads.find_short_cuts(cell)
+  true
+}
+
+// The first thing that would be cut off if this panel were lifted.
+pub fn Clearance.dependent_on(self, cell: Cell) -> Dependent? {
+  if not @roads.is_end(cell) { return :road_beyond }
+  if @wagons.any(wagon => wagon.at == cell or wagon.from == cell) { return :wagon }
+  :lot(try @lots.find_where(lot => lot.remains() and is_only_road(cell, lot, @roads)))
+}
+
+fn is_only_road(cell: Cell, lot: Lot, roads: Roads) -> Bool {
+  lot.reaches(cell) and not roads.panels.any((other, _) => other != cell and lot.reaches(other))
+}
+
+// Lifts the panel beside a wagon on to it, unless something depends on that panel. No other method
+// takes any road away.
+pub fn Clearance.lift(edit self, wagon: Size, cell: Cell) -> Bool {
+  require wagon < @wagons.size
+
+  // No load is cut off. The claims on the type say the same of wagons and open stages.
+  claim every lot in @lots {
+    if lot.remains() and has_road(lot, old @roads) { has_road(lot, @roads) }
+  }
+
+  claim result == (old @is_ready_to_lift(wagon, cell) and old @dependent_on(cell) is none)
+  claim every other: Cell {
+    @roads.has(other) == (old @roads.has(other) and not (result and other == cell))
+  }
+
+  claim identical(@lots, old @lots) and @counted_out == old @counted_out
+
+  if not @is_ready_to_lift(wagon, cell) or @dependent_on(cell) is not none { return false }
+  @roads.lift(cell)
+  @wagons[wagon].panels += 1
+  true
+}
+
+fn Clearance.is_ready_to_lift(self, wagon: Size, cell: Cell) -> Bool {
+  @roads.panels.has(cell)
+    and cell.is_beside(@wagons[wagon].at)
+    and @wagons[wagon].panels < most_panels_aboard
+}

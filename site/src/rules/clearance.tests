@@ -1,0 +1,147 @@
+import ./cells { Plot }
+import ./lots { Load }
+
+// A cell by how far east and north of the gate it is.
+fn at(east: Int, north: Int) -> Cell { Cell { x: gate.x + east, y: gate.y - north } }
+
+// A lot of one cell, with 30 chairs on 250 floor panels.
+fn lot_at(cell: Cell, is_open: Bool) -> Lot {
+  floor = Load { size: 250, standing: 250, rests_on: none }
+  chairs = Load { size: 30, standing: 30, rests_on: 0 }
+  plot = Plot { left: cell.x, top: cell.y, right: cell.x + 1, bottom: cell.y + 1 }
+  Lot(plot, [floor, chairs], is_open)
+}
+
+const stage = 0
+const tent = 1
+
+// Four panels run north from the gate. The stage is in reach of the first three, and the tent is in
+// reach of the last alone.
+fn small_festival() -> Clearance {
+  var roads = Roads()
+  for north in 1..=4 { roads.lay(at(0, north), at(0, north - 1)) }
+  Clearance([lot_at(at(2, 1), true), lot_at(at(0, 6), false)], roads, 2)
+}
+
+fn drive_to(edit site: Clearance, wagon: Size, north: Int) {
+  while site.wagons[wagon].at != at(0, north) {
+    here = site.wagons[wagon].at
+    expect site.drive(wagon, Cell { ..here, y: here.y + (at(0, north).y - here.y).clamp(-1, 1) })
+    site.arrive(wagon)
+  }
+}
+
+fn cart_away(edit site: Clearance, lot: Size, north: Int) {
+  while site.lots[lot].next_free() is some(load) {
+    drive_to(edit site, 0, north)
+    expect site.load(0, lot, load, 999) > 0
+    drive_to(edit site, 0, 0)
+    site.unload(0)
+  }
+}
+
+test "a piece is counted out only at the gate, and a floor waits for its chairs" {
+  var site = small_festival()
+  drive_to(edit site, 0, 3)
+  expect site.load(0, tent, 1, 999) == 0
+
+  drive_to(edit site, 0, 4)
+  expect site.load(0, tent, 0, 999) == 0
+  expect site.load(0, tent, 1, 999) == 30 and site.load(0, tent, 0, 999) == 170
+  site.unload(0)
+  expect (site.standing(), site.aboard(), site.counted_out) == (360, 200, 0)
+
+  drive_to(edit site, 0, 0)
+  site.unload(0)
+  expect (site.standing(), site.aboard(), site.counted_out) == (360, 0, 200)
+}
+
+test "a panel stays down for the road beyond it, for a load and for a wagon" {
+  var site = small_festival()
+  drive_to(edit site, 1, 3)
+  expect site.dependent_on(at(0, 2)) == :road_beyond and not site.lift(1, at(0, 2))
+  expect site.dependent_on(at(0, 4)) == :lot(tent) and not site.lift(1, at(0, 4))
+
+  cart_away(edit site, tent, 4)
+  drive_to(edit site, 0, 4)
+  expect site.drive(0, at(0, 3))
+  expect site.dependent_on(at(0, 4)) == :wagon and not site.lift(1, at(0, 4))
+
+  site.arrive(0)
+  expect site.lift(1, at(0, 4)) and not site.drive(0, at(0, 4))
+}
+
+test "the last panel stays until the last stage has closed and gone" {
+  var site = small_festival()
+  cart_away(edit site, tent, 4)
+  for north in reverse 2..=4 {
+    drive_to(edit site, 1, north - 1)
+    expect site.lift(1, at(0, north))
+  }
+
+  drive_to(edit site, 1, 0)
+  expect site.dependent_on(at(0, 1)) == :lot(stage) and not site.lift(1, at(0, 1))
+
+  site.close_stage(stage)
+  expect not site.lift(1, at(0, 1))
+  cart_away(edit site, stage, 1)
+  expect site.lift(1, at(0, 1)) and not site.is_finished()
+
+  site.unload(1)
+  expect site.is_finished() and site.counted_out == 560
+}
+
+test "a panel has to be fetched, and can't be laid under a lot or outside the hedge" {
+  var site = small_festival()
+  drive_to(edit site, 1, 1)
+  site.fetch_panels(1, 5)
+  expect not site.lay(1, at(1, 1))
+
+  site.fetch_panels(0, 99)
+  expect site.wagons[0].panels == 24 and not site.lay(0, at(1, 0))
+  drive_to(edit site, 0, 1)
+  expect site.lay(0, at(1, 1)) and site.drive(0, at(1, 1)) and not site.lay(0, at(2, 1))
+}
+
+type Which = Int where 0 <= it <= 1
+type Side = Int where 0 <= it <= 3
+type Order = drive(Side) | lay(Side) | lift(Side) | load(Which, Which) | unload | fetch | close
+
+// Spreads out from the gate over the panels, without reading the signposts.
+fn joined_cells(roads: Roads) -> List<Cell> {
+  var found: List<Cell> = [gate], next = 0
+  while next < found.size {
+    for cell in found[next].neighbors() {
+      if roads.panels.has(cell) and not found.has(cell) { found.push(cell) }
+    }
+
+    next += 1
+  }
+
+  found
+}
+
+test "no run of orders cuts anything off" (orders: List<(Which, Order)>) {
+  var site = small_festival()
+  site.fetch_panels(0, 9)
+  drive_to(edit site, 0, 3)
+  drive_to(edit site, 1, 4)
+  for (wagon, order) in orders {
+    beside = site.wagons[wagon].at.neighbors()
+    match order {
+      :drive(side) => if site.drive(wagon, beside[side]) { site.arrive(wagon) }
+      :lay(side) => _ = site.lay(wagon, beside[side])
+      :lift(side) => _ = site.lift(wagon, beside[side])
+      :load(lot, load) => _ = site.load(wagon, lot, load, 999)
+      :unload => site.unload(wagon)
+      :fetch => site.fetch_panels(wagon, 3)
+      :close => site.close_stage(stage)
+    }
+
+    joined = joined_cells(site.roads)
+    expect joined.size == site.roads.panels.size + 1
+    expect site.wagons.all(each => joined.has(each.at))
+    expect site.lots.all(lot => not lot.remains() or joined.any(cell => lot.reaches(cell)))
+    expect site.standing() + site.aboard() + site.counted_out == 560
+  }
+}
