@@ -1,0 +1,50 @@
+import shading { Vec2, vec2 }
+import test_tabs { BrowserTab, TestColor, css, open_blank_tab, open_tab, wait }
+import ./camera { Camera }
+import ./geometry { center_of }
+import ./world { World }
+
+with test_tabs
+
+fn open_meadow() -> BrowserTab {
+  tab = open_blank_tab()
+  tab.add_gpu()
+  tab.resize(960, 600)
+  tab.set_frame_rate(4)
+  tab.visit("/")
+  wait(800ms)
+  tab
+}
+
+// The pixel of the canvas that shows a place, while the camera hasn't been moved.
+fn pixel_of(tab: BrowserTab, place: Vec2) -> (F64, F64) {
+  box = tab.bounding_box(css("canvas"))
+  shown = Camera { width: box.width, height: box.height }.view()
+  share = ((place - shown.top_left) / shown.size).to_f64()
+  (share.x * box.width, share.y * box.height)
+}
+
+fn color_of(tab: BrowserTab, place: Vec2) -> TestColor {
+  (x, y) = pixel_of(tab, place)
+  tab.color_at(css("canvas"), x, y)
+}
+
+fn is_grass(color: TestColor) -> Bool { Int(color.g) > Int(max(color.r, color.b)) + 20 }
+
+fn is_water(color: TestColor) -> Bool { Int(color.b) > Int(color.r) + 60 }
+
+test "the meadow has grass and a pond, and comes back after the GPU is lost" {
+  tab = open_meadow()
+  pond = center_of(World(1).land.pond)
+  expect is_grass(color_of(tab, vec2(2.0, 45.0))) and is_water(color_of(tab, pond))
+
+  tab.lose_gpu(missing_for: 1s)
+  wait(3s)
+  expect is_water(color_of(tab, pond))
+}
+
+test "a browser with no GPU is told so" {
+  tab = open_tab("/")
+  wait(100ms)
+  expect tab.is_visible("This page needs WebGPU.")
+}

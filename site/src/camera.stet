@@ -1,0 +1,40 @@
+// Which part of the meadow the canvas shows.
+import shading { Camera2d, Vec2, vec2 }
+import extra/gestures { Motion }
+import extra/zoomable/zoom { Extent, Zoom }
+
+pub const closest_zoom = 10.0
+
+// The whole picture has the meadow, its hedge, and the yard outside the gate.
+const picture_corner = vec2(-2.5, -3.5)
+const picture_size = vec2(77.0, 59.5)
+
+// `width` and `height` are the canvas's, in CSS pixels.
+pub data Camera { zoom: Zoom = Zoom.new(), width: F64 = 1.0, height: F64 = 1.0 }
+
+// Each way, the canvas's size and the size of the whole picture when it's fitted inside.
+fn Camera.extents(self) -> (Extent, Extent) {
+  whole = picture_size.to_f64()
+  fit = min(@width / whole.x, @height / whole.y)
+  (Extent(@width, whole.x * fit), Extent(@height, whole.y * fit))
+}
+
+pub fn Camera.follow(edit self, motion: Motion) {
+  (across, down) = @extents()
+  @zoom.follow(motion, across, down, closest_zoom)
+}
+
+// The place on the ground that's drawn at a pixel of the canvas.
+pub fn Camera.place_at(self, x: F64, y: F64) -> Vec2 {
+  (across, down) = @extents()
+  share = vec2(
+    F32(zoom.point_at(x, @zoom.x, @zoom.scale, across)),
+    F32(zoom.point_at(y, @zoom.y, @zoom.scale, down)),
+  )
+  picture_corner + share * picture_size
+}
+
+pub fn Camera.view(self) -> Camera2d {
+  top_left = @place_at(0.0, 0.0)
+  Camera2d { top_left, size: @place_at(@width, @height) - top_left }
+}

@@ -1,0 +1,15 @@
+test "a canvas of any shape shows the whole picture, unstretched" {
+  (width, height) = each((1200.0, 500.0), (390.0, 700.0))
+  shown = Camera { width, height }.view()
+  expect shown.size.x > picture_size.x - 0.01 and shown.size.y > picture_size.y - 0.01
+  expect F64(shown.size.x / shown.size.y).is_near(width / height, 0.001)
+}
+
+test "zooming keeps the place under the pointer still" {
+  var camera = Camera { width: 770.0, height: 595.0 }
+  expect (camera.place_at(225.0, 135.0) - vec2(20.0, 10.0)).length() < 0.01
+
+  camera.follow(Motion { x: 225.0, y: 135.0, scale: 4.0 })
+  expect (camera.place_at(225.0, 135.0) - vec2(20.0, 10.0)).length() < 0.01
+  expect (camera.place_at(265.0, 135.0) - vec2(21.0, 10.0)).length() < 0.01
+}
