@@ -48,3 +48,13 @@ test "a browser with no GPU is told so" {
   wait(100ms)
   expect tab.is_visible("This page needs WebGPU.")
 }
+
+fn brightness(color: TestColor) -> Int { Int(color.r) + Int(color.g) + Int(color.b) }
+
+test "the barn has a slate roof, and throws its shadow to the east" {
+  tab = open_meadow()
+  roof = color_of(tab, vec2(35.5, 53.5))
+  expect (Int(roof.r) - Int(roof.b)).abs() < 25 and not is_grass(roof)
+  expect brightness(color_of(tab, vec2(39.1, 54.8)))
+    < brightness(color_of(tab, vec2(33.7, 54.8))) - 80
+}
