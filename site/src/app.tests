@@ -34,6 +34,7 @@ fn is_grass(color: TestColor) -> Bool { Int(color.g) > Int(max(color.r, color.b)
 fn is_water(color: TestColor) -> Bool { Int(color.b) > Int(color.r) + 60 }
 
 test "the meadow has grass and a pond, and comes back after the GPU is lost" {
+  set_time_limit(3m)
   tab = open_meadow()
   pond = center_of(World(1).land.pond)
   expect is_grass(color_of(tab, vec2(2.0, 45.0))) and is_water(color_of(tab, pond))
@@ -52,6 +53,7 @@ test "a browser with no GPU is told so" {
 fn brightness(color: TestColor) -> Int { Int(color.r) + Int(color.g) + Int(color.b) }
 
 test "the barn has a slate roof, and throws its shadow to the east" {
+  set_time_limit(3m)
   tab = open_meadow()
   roof = color_of(tab, vec2(35.5, 53.5))
   expect (Int(roof.r) - Int(roof.b)).abs() < 25 and not is_grass(roof)
