@@ -12,14 +12,17 @@ import ./structure {
 // A round roof that sags between its peak and its eaves, and then drops as a wall.
 data Cone { center: Vec2, radius: F32, peak: F32, eaves: F32, gores: Int }
 
-fn Cone.canvas(self, color: fn(Int) -> Rgb) -> List<Piece> {
-  roof = surface(
+fn Cone.roof(self, color: fn(Int) -> Rgb) -> List<Piece> {
+  surface(
     @gores,
     count_for(@radius),
     (u, v) => raised(@rim_at(u, v), @eaves + (@peak - @eaves) * (1.0 - v).pow(1.5)),
     (gore, _) => color(gore),
     shape: :canvas,
   )
+}
+
+fn Cone.canvas(self, color: fn(Int) -> Rgb) -> List<Piece> {
   wall = surface(
     @gores,
     1,
@@ -27,7 +30,7 @@ fn Cone.canvas(self, color: fn(Int) -> Rgb) -> List<Piece> {
     (gore, _) => color(gore),
     shape: :canvas,
   )
-  wall + roof
+  wall + @roof(color)
 }
 
 fn Cone.rim_at(self, turn: F32, outward: F32) -> Vec2 {
@@ -75,6 +78,11 @@ pub fn camp(plot: Plot, color: Rgb) -> Structure {
   tents.add(:canvas, roofs, on: upright)
   tents.add(:lamp, lamps, on: upright)
   tents
+}
+
+pub fn parasol(center: Vec2, color: Rgb) -> List<Piece> {
+  cone = Cone { center, radius: 0.4, peak: 0.62, eaves: 0.5, gores: 8 }
+  cone.roof(gore => if gore % 2 == 0 { color } else { cream })
 }
 
 // A striped roof whose ridge runs along its longer side.
