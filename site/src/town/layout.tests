@@ -1,0 +1,20 @@
+test "a town has 100,000 pieces, nothing overlaps, and a road could reach every lot" {
+  set_time_limit(2m)
+  town = Town(each(1..=12))
+  expect town.structures.sum(built => built.piece_count()) == 100_000
+  expect town.structures[wheel_lot].name == "Big wheel"
+
+  plots = town.structures.map(built => built.plot) + town.land.obstacles()
+  covered = plots.flat_map(plot => plot.cells())
+  blocked = Set.of(covered)
+  expect blocked.size == covered.size
+  expect not town.first_roads.panels.any((cell, _) => blocked.has(cell))
+  for built in town.structures {
+    lot = built.lot(false)
+    expect routes.find(gate, blocked, cell => lot.reaches(cell)) is not none
+  }
+}
+
+test "a seed always gives the same town, and another seed gives another" {
+  expect Town(7) == Town(7) and Town(7).structures[0] != Town(8).structures[0]
+}
