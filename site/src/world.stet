@@ -1,19 +1,20 @@
 // Everything that happens in the meadow. It has nothing on the GPU, so it outlives a lost one.
-import random
-import ./town/land { Land }
-import ./town/pieces { Piece }
-import ./town/scenery
+import ./rules/clearance { Clearance }
+import ./town/layout { Town }
+import ./town/stages { Stage }
+
+const wagon_count = 36
 
 pub type World {
-  pub readonly land: Land,
-  pub readonly scenery: List<Piece>,
+  pub readonly town: Town,
+  pub readonly site: Clearance,
   pub readonly time: F32 = 0.0,
 }
 
 pub fn World.new(seed: Int) -> World {
-  var rng = random.new(seed)
-  land = Land.new(edit rng)
-  World { scenery: scenery.around(land, edit rng), land }
+  town = Town(seed)
+  lots = List.filled_by(town.structures.size, k => town.structures[k].lot(k < Stage.all.size))
+  World { site: Clearance(lots, town.first_roads, wagon_count), town }
 }
 
 pub fn World.step(edit self, seconds: F32) { @time += seconds }

@@ -17,7 +17,7 @@ pub fn Look.new(shown: Camera2d, pixels_high: Int, time: F32) -> Look {
     view: shown,
     pixel: shown.size.y / F32(pixels_high),
     time,
-    shadow_fall: shading.vec2(0.8, 0.15),
+    shadow_fall: shading.vec2(0.8, 0.3),
     sunlight: shading.rgb(0.72, 0.6, 0.38),
     skylight: shading.rgb(0.38, 0.45, 0.58),
   }

@@ -1,59 +1,47 @@
 // Draws a frame. A Scene holds what's on the GPU, and can be made again from the world at any time.
 import browser
-import gpu
 import graphics { Frame, RenderPass }
-import shading { Camera2d, black, gray, transparent }
+import shading { Camera2d, black, transparent }
 import /site/src/geometry { center_of, size_of }
-import /site/src/town/pieces { Piece }
 import /site/src/world { World }
 import ./ground { Pond }
 import ./light { Light }
 import ./look { Look }
-import ./shapes
+import ./roadway
+import ./town { TownPicture }
 
-pub type Scene { pond: Pond, scenery: gpu.Buffer<Piece> }
+pub type Scene { pond: Pond, town: TownPicture }
 
 pub fn Scene.new(world: World) -> Scene {
+  pond = world.town.land.pond
   Scene {
-    pond: Pond { center: center_of(world.land.pond), size: size_of(world.land.pond) },
-    scenery: gpu.Buffer.of(world.scenery.sorted_by(piece => piece.center.z)),
+    pond: Pond { center: center_of(pond), size: size_of(pond) },
+    town: TownPicture(world.town, world.site),
   }
 }
 
-pub fn Scene.draw(self, world: World, canvas: HTMLCanvasElement, shown: Camera2d) {
+pub fn Scene.draw(edit self, world: World, canvas: HTMLCanvasElement, shown: Camera2d) {
+  @town.update(world.site)
+
   var frame = Frame.new(canvas)
   look = Look(shown, frame.height, world.time)
-  shadows = frame.render_to_texture(
-    frame.width,
-    frame.height,
-    transparent,
-    format: :r8,
-    (edit pass) => {
-      pass.camera = shown
-      pass.draw_quads(
-        @scenery,
-        :max,
-        piece => shapes.shadow_of(piece, look).quad,
-        (pixel, piece) => {
-          gray(shapes.color_at(piece, shapes.shadow_of(piece, look), pixel.uv, look).a).opaque()
-        },
-      )
-    },
-  )
+  shadows = frame.render_to_texture(frame.width, frame.height, transparent, (edit pass) => {
+    pass.camera = shown
+    @town.draw_shadows(edit pass, look)
+  }, format: :r8)
 
   light = Light { look, shadows }
-  frame.render_to_screen(black, (edit pass) => {
-    pass.camera = shown
-    pass.fill(
-      pixel => ground.color_at(pixel.position_2d(), @pond, look) * light.low(pixel.position_2d())
-    )
-    pass.draw_quads(
-      @scenery,
-      :alpha,
-      piece => shapes.body_of(piece, look).quad,
-      (pixel, piece) => {
-        shapes.color_at(piece, shapes.body_of(piece, look), pixel.uv, look) * light.high().opaque()
-      },
-    )
+  frame.render_to_screen(black, (edit pass) => @draw_from_the_ground_up(edit pass, world, light))
+}
+
+fn Scene.draw_from_the_ground_up(self, edit pass: RenderPass, world: World, light: Light) {
+  pass.camera = light.look.view
+  pass.fill(pixel => {
+    at = pixel.position_2d()
+    ground.color_at(at, @pond, light.look) * light.low(at)
   })
+
+  roadway.draw_panels(edit pass, world.site.roads, light)
+  @town.draw(edit pass, light, false)
+  @town.draw(edit pass, light, true)
 }

@@ -1,45 +1,61 @@
-// The shaders that cut each piece's shape out of a quad.
-import shading { Quad, Rgba, Vec2, Vec3, abs, noise, saturate, sin, smoothstep, vec2 }
-import /site/src/town/pieces { Piece, flatten }
+// The shaders that place each piece in the picture, and cut out its shape.
+import shading { Rgb, Rgba, Vec2, Vec3, abs, noise, saturate, sin, smoothstep, vec2 }
+import /site/src/town/pieces { Piece, Shape }
 import ./look { Look }
 
-// A piece as the picture has it. Its own coordinates run from -1.0 to 1.0 each way, and `pixel` is
-// the size of a pixel in those.
-pub data Outline { quad: Quad, pixel: Vec2, extent: Vec2 }
+// Each piece is drawn as two triangles.
+pub const corners_per_piece = 6
 
-// The quad is a pixel larger than the piece all round, which leaves room for a smooth edge.
-fn outline(center: Vec2, across: Vec2, down: Vec2, taper: F32, look: Look) -> Outline {
+// One point of a piece. `at` is in the piece's own coordinates, which run from -1.0 to 1.0 each
+// way, and `pixel` is the size of a pixel in those. `place` is where it's drawn.
+pub data Spot {
+  shape: Shape,
+  color: Rgb,
+  taper: F32,
+  seed: Vec2,
+  at: Vec2,
+  pixel: Vec2,
+  place: Vec2,
+}
+
+// A corner of the piece's triangles, when each unit of height moves it by `slant`. They're a pixel
+// larger than the piece all round, which leaves room for a smooth edge.
+pub fn corner_of(piece: Piece, number: u32, slant: Vec2, look: Look) -> Spot {
+  (across, down) = (slanted(piece.across, slant), slanted(piece.down, slant))
   area = max(abs(across.cross(down)), 0.00001)
   pixel = (vec2(down.length(), across.length()) * (look.pixel / area)).min(vec2(6.0, 6.0))
-  extent = vec2(1.0 + abs(taper), 1.0) + pixel
-  Outline { quad: Quad { center, across: across * extent.x, down: down * extent.y }, pixel, extent }
+  is_right = number == 1 or number == 3 or number == 5
+  is_below = number == 2 or number == 4 or number == 5
+  side = vec2(if is_right { 1.0 } else { -1.0 }, if is_below { 1.0 } else { -1.0 })
+  at = side * (vec2(1.0 + abs(piece.taper), 1.0) + pixel)
+  place = slanted(piece.center, slant) + across * at.x + down * at.y
+  Spot {
+    shape: piece.shape,
+    color: piece.color,
+    taper: piece.taper,
+    seed: piece.center.xy(),
+    at,
+    pixel,
+    place,
+  }
 }
 
-pub fn body_of(piece: Piece, look: Look) -> Outline {
-  outline(flatten(piece.center), flatten(piece.across), flatten(piece.down), piece.taper, look)
-}
+fn slanted(place: Vec3, slant: Vec2) -> Vec2 { place.xy() + slant * place.z }
 
-pub fn shadow_of(piece: Piece, look: Look) -> Outline {
-  (center, across) = (cast(piece.center, look), cast(piece.across, look))
-  outline(center, across, cast(piece.down, look), piece.taper, look)
-}
-
-fn cast(place: Vec3, look: Look) -> Vec2 { place.xy() + look.shadow_fall * place.z }
-
-// The piece's color at a point of its quad, before any light falls on it.
-pub fn color_at(piece: Piece, outline: Outline, uv: Vec2, look: Look) -> Rgba {
-  (at, pixel) = ((uv * 2.0 - 1.0) * outline.extent, outline.pixel)
-  (shade, coverage) = match piece.shape {
-    :sheet => sheet(at, pixel, piece.taper, 0.3)
-    :canvas => sheet(at, pixel, piece.taper, 0.1)
-    :rod => (1.0 - at.y * 0.15, band(at.x, 1.0, pixel.x) * band(at.y, 1.0, pixel.y))
-    :chair => chair(at, pixel.x)
-    :disc | :lamp => (1.0 - at.length_squared() * 0.15, band(at.length(), 1.0, pixel.x))
-    :flag => flag(at, pixel, look.time * 5.0 + piece.center.x * 3.0)
-    :leaves => leaves(at, pixel.x, piece.center.xy())
+// The color here, before any light falls on it.
+pub fn Spot.paint(self, look: Look) -> Rgba {
+  (shade, coverage) = match @shape {
+    :sheet => sheet(@at, @pixel, @taper, 0.3)
+    :canvas => sheet(@at, @pixel, @taper, 0.1)
+    :rod => (1.0, band(@at.x, 1.0, @pixel.x) * band(@at.y, 1.0, @pixel.y))
+    :chair => chair(@at, @pixel.x)
+    :disc | :lamp =>
+      (1.0 - min(@at.length_squared(), 1.0) * 0.15, band(@at.length(), 1.0, @pixel.x))
+    :flag => flag(@at, @pixel, look.time * 5.0 + @seed.x * 3.0)
+    :leaves => leaves(@at, @pixel.x, @seed)
   }
 
-  (piece.color * max(shade, 0.0)).with_alpha(coverage)
+  (@color * max(shade, 0.0)).with_alpha(coverage)
 }
 
 // How much of a pixel at x lies within `half_width` of zero. It's right even for a band that's

@@ -38,7 +38,7 @@ pub fn run(canvas: HTMLCanvasElement) {
 
     fit_camera(canvas)
     if @has_gpu != true { scene = none } else if scene is none { scene = Scene(world) }
-    if scene is some(ready) { ready.draw(world, canvas, @camera.view()) }
+    if edit scene is some(ready) { ready.draw(world, canvas, @camera.view()) }
   }
 }
 

@@ -6,7 +6,7 @@ import ./roads { Roads }
 
 pub const most_pieces_aboard = 200
 pub const most_panels_aboard = 24
-pub const panel_stock = 600
+pub const panel_stock = 360
 
 // A wagon that's moving has wheels on two cells. One that has stopped has `from` equal to `at`.
 pub data Wagon { at: Cell = gate, from: Cell = gate, pieces: Size = 0, panels: Size = 0 }

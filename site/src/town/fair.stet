@@ -35,7 +35,8 @@ pub fn banners(plot: Plot, colors: [Rgb]) -> Structure {
   var posts = List<Piece>(), flags = List<Piece>()
   for cell in plot.cells() {
     luck = luck_of(cell)
-    (foot, height) = (middle_of(cell) + direction(luck * 40.0) * 0.2 - vec2(0.2, 0.0), 0.9 + luck * 0.6)
+    (foot, height) =
+      (middle_of(cell) + direction(luck * 40.0) * 0.2 - vec2(0.2, 0.0), 0.9 + luck * 0.6)
     posts.push(post(foot, height, steel, 0.025))
     flags.push(flag(raised(foot, height - 0.2), 0.7, colors[(cell.x + cell.y * 2) % colors.size]))
   }
@@ -64,7 +65,9 @@ pub fn big_wheel(plot: Plot, colors: [Rgb]) -> Structure {
     }
 
     cars.push(level(:disc, on_wheel(hub, k, 1.0), 0.27, color))
-    for step in 1..=5 { lamps.push(lamp(on_wheel(hub, k, F32(step) * 0.17), color.mix(cream, 0.2))) }
+    for step in 1..=5 {
+      lamps.push(lamp(on_wheel(hub, k, F32(step) * 0.17), color.mix(cream, 0.2)))
+    }
   }
 
   legs = [vec2(-1.7, 0.6), vec2(1.7, 0.6), vec2(-1.2, -0.6), vec2(1.2, -0.6)].map(

@@ -19,7 +19,7 @@ pub data Piece {
 // Something that's one cell high is drawn this far up the picture.
 pub const lean: F32 = 0.75
 
-const toward_sun = vec3(-0.62, 0.1, 0.78)
+const toward_sun = vec3(-0.56, -0.26, 0.78)
 
 pub fn flatten(place: Vec3) -> Vec2 { vec2(place.x, place.y - place.z * lean) }
 
@@ -39,7 +39,7 @@ pub fn sheet(corners: [Vec3; 4], color: Rgb, shape: Shape = :sheet) -> Piece {
     across,
     down,
     taper: (bottom.length() - top.length()) / (bottom.length() + top.length()),
-    color: color * (0.45 + saturate(seen_side.dot(toward_sun)) * 0.65),
+    color: color * (0.42 + saturate(seen_side.dot(toward_sun)) * 0.66),
   }
 }
 

@@ -41,7 +41,8 @@ pub fn build(stage: Stage, plot: Plot) -> Structure {
     (column, row) => if (column / 2 + row / 2) % 2 == 0 { color.mix(cream, 0.25) } else { cream },
   )
   deck_center = raised(front - vec2(0.0, deck_depth / 2.0), deck_height)
-  deck = floor(deck_center, vec2(size.x - 0.6, deck_depth), (_, _) => stage_black)
+  deck =
+    floor(deck_center, vec2(size.x - 0.6, deck_depth), (_, _) => stage_black.mix(color, 0.14) * 1.6)
   shell = surface(
     36,
     18,
@@ -81,7 +82,7 @@ fn speakers(foot: Vec2) -> List<Piece> {
   var stack = List<Piece>()
   for k in 0..8 {
     corner = raised(foot + vec2(F32(k % 2) * 0.4 - 0.2, 0.0), deck_height + F32(k / 2) * 0.3)
-    stack.append(pieces.box(corner, vec3(0.38, 0.4, 0.29), stage_black * 1.8))
+    stack.append(pieces.box(corner, vec3(0.38, 0.4, 0.29), stage_black))
   }
 
   stack

@@ -4,16 +4,16 @@ import /site/src/rules/cells { Plot }
 import /site/src/rules/lots { Load, Lot }
 import ./pieces { Piece, level, raised, surface }
 
-pub table Kind | one: Str      | many: Str {
-  floor        | "floor panel" | "floor panels"
-  chair        | "chair"       | "chairs"
-  table        | "table"       | "tables"
-  pole         | "pole"        | "poles"
-  canvas       | "sheet"       | "sheets of canvas"
-  flag         | "flag"        | "flags"
-  lamp         | "lamp"        | "lamps"
+pub table Kind | one: Str        | many: Str {
+  floor        | "floor panel"   | "floor panels"
+  chair        | "chair"         | "chairs"
+  table        | "table"         | "tables"
+  pole         | "pole"          | "poles"
+  canvas       | "sheet"         | "sheets of canvas"
+  flag         | "flag"          | "flags"
+  lamp         | "lamp"          | "lamps"
   speaker      | "speaker panel" | "speaker panels"
-  car          | "car"         | "cars"
+  car          | "car"           | "cars"
 }
 
 // A part becomes a load, and is taken away from the end of its list.
@@ -35,9 +35,12 @@ pub fn Structure.add(
 pub fn Structure.piece_count(self) -> Int { @parts.sum(part => Int(part.pieces.size)) }
 
 pub fn Structure.lot(self, is_open: Bool) -> Lot {
-  loads = @parts.map(
-    part => Load { size: part.pieces.size, standing: part.pieces.size, rests_on: part.rests_on }
-  )
+  loads = @parts.map(part => Load {
+    size: part.pieces.size,
+    standing: part.pieces.size,
+    rests_on: part.rests_on,
+  })
+
   Lot(@plot, loads, is_open)
 }
 
@@ -48,7 +51,7 @@ pub const steel = srgb(0xdfe3e8)
 pub const timber = srgb(0xd9a566)
 pub const lamplight = srgb(0xffd48a)
 
-const pieces_per_cell: F32 = 5.0
+const pieces_per_cell: F32 = 5.3
 
 // How many panels or sheets it takes to cover a length.
 pub fn count_for(length: F32) -> Int { (length * pieces_per_cell).round().to_int_clamped(1, 999) }
@@ -68,9 +71,8 @@ pub fn floor(center: Vec3, size: Vec2, color: fn(Int, Int) -> Rgb) -> List<Piece
 }
 
 pub fn round_floor(center: Vec2, radius: F32, color: Rgb) -> List<Piece> {
-  floor(raised(center, 0.0), vec2(2.0, 2.0) * radius, (_, _) => color).filter(
-    panel => (panel.center.xy() - center).length() < radius
-  )
+  floor(raised(center, 0.0), vec2(2.0, 2.0) * radius, (_, _) => color)
+    .filter(panel => (panel.center.xy() - center).length() < radius)
 }
 
 pub fn chair(at: Vec2, facing: Vec2, color: Rgb) -> Piece {
@@ -99,5 +101,11 @@ pub fn festoon(from: Vec3, to: Vec3) -> List<Piece> {
 
 pub fn flag(hoist: Vec3, length: F32, color: Rgb) -> Piece {
   across = shading.vec3(length / 2.0, 0.0, 0.0)
-  Piece { shape: :flag, center: hoist + across, across, down: shading.vec3(0.0, 0.0, length * -0.4), color }
+  Piece {
+    shape: :flag,
+    center: hoist + across,
+    across,
+    down: shading.vec3(0.0, 0.0, length * -0.4),
+    color,
+  }
 }
