@@ -24,7 +24,7 @@ pub fn Scene.draw(edit self, world: World, canvas: HTMLCanvasElement, shown: Cam
   @town.update(world.site)
 
   var frame = Frame.new(canvas)
-  look = Look(shown, frame.height, world.time)
+  look = Look(shown, frame.height, world.time())
   shadows = frame.render_to_texture(frame.width, frame.height, transparent, (edit pass) => {
     pass.camera = shown
     @town.draw_shadows(edit pass, look)

@@ -5,6 +5,7 @@ import graphics
 import extra/gestures { Motion }
 import /site/src/camera { Camera }
 import /site/src/draw/scene { Scene }
+import /site/src/planner/drivers { tick }
 import /site/src/world { World }
 
 pub var has_gpu: Bool? = none
@@ -27,14 +28,18 @@ task find_gpu {
 
 pub fn run(canvas: HTMLCanvasElement) {
   var world = World(1), scene: Scene? = none
-  var last_frame = await Window.next_frame()
+  var last_frame = await Window.next_frame(), unspent = tick / 2.0
   loop {
     now = await Window.next_frame()
 
     // Frame times are in milliseconds. A hidden tab gets no frames, so the gap is limited.
     seconds = F32(min(now - last_frame, 250.0) / 1000.0)
     last_frame = now
-    world.step(seconds)
+    unspent += seconds
+    while unspent >= tick {
+      world.step()
+      unspent -= tick
+    }
 
     fit_camera(canvas)
     if @has_gpu != true { scene = none } else if scene is none { scene = Scene(world) }

@@ -1,0 +1,52 @@
+import /site/src/geometry { middle_of, plot_at }
+import /site/src/rules/lots { Load, Lot }
+import /site/src/rules/roads { Roads }
+
+// A cell by how far east and north of the gate it is.
+fn at(east: Int, north: Int) -> Cell { Cell { x: gate.x + east, y: gate.y - north } }
+
+fn lot_at(cell: Cell, is_open: Bool = false) -> Lot {
+  floor = Load { size: 400, standing: 400, rests_on: none }
+  chairs = Load { size: 50, standing: 50, rests_on: 0 }
+  Lot(plot_at(cell.x, cell.y, 1, 1), [floor, chairs], is_open)
+}
+
+const stage = 0
+const near_tent = 1
+const far_tent = 2
+const stranded_tent = 3
+
+// A road of 30 panels runs north from the gate, past a stage and two tents.
+fn avenue() -> Clearance {
+  var roads = Roads()
+  for north in 1..=30 { roads.lay(at(0, north), at(0, north - 1)) }
+  lots = [lot_at(at(1, 10), is_open: true), lot_at(at(-1, 5)), lot_at(at(1, 30)), lot_at(at(9, 8))]
+  Clearance(lots, roads, 8)
+}
+
+fn run(edit planner: Planner, edit site: Clearance, seconds: Int) {
+  for _ in 0..seconds * 60 { planner.step(edit site) }
+}
+
+test "wagons fetch all that's free and has a road, starting with the farthest" {
+  var site = avenue(), planner = Planner(site)
+  run(edit planner, edit site, 1)
+  expect planner.drivers[0].job == :fetch(far_tent) and planner.drivers[1].job == :fetch(near_tent)
+
+  run(edit planner, edit site, 60)
+  expect site.lots.map(lot => lot.standing()) == [450, 0, 0, 450] and site.counted_out == 900
+  expect planner.drivers.all(driver => driver.is_in_barn())
+}
+
+test "a wagon is drawn where the rules say it is, and never jumps" {
+  var site = avenue(), planner = Planner(site)
+  for _ in 0..40 * 60 {
+    before = planner.drivers.map(driver => driver.place)
+    planner.step(edit site)
+    for wagon, driver in planner.drivers {
+      expect (driver.place - before[wagon]).length() < 0.15
+      expect driver.down_track > 0.0
+        or (driver.place - middle_of(site.wagons[wagon].at)).length() < 1.5
+    }
+  }
+}
