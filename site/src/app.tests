@@ -1,8 +1,9 @@
 import shading { Rgb, Vec2, vec2, vec3 }
 import test_tabs { BrowserTab, TestColor, css, open_blank_tab, open_tab, wait }
-import ./town/pieces { flatten }
+import ./town/pieces { flatten, raised }
 import ./town/stages { Stage, shell_point }
 import ./camera { Camera }
+import ./draw/wagons { cab_paint, pallet_place }
 import ./geometry { center_of }
 import ./world { World }
 
@@ -85,4 +86,48 @@ test "each stage is drawn in its own color, with a road up its aisle" {
     expect has_hue_of(color_of(tab, flatten(shell_point(plot, 0.5, 0.3))), stage.color())
     expect is_road(color_of(tab, vec2(F32(plot.left) + 4.25, F32(plot.bottom) + 1.25)))
   }
+}
+
+// Lets the page run unseen, and then draw. `world` is stepped to match, so that a test can ask it
+// where things should be.
+fn run_both(tab: BrowserTab, edit world: World, seconds: Int) {
+  tab.set_gpu_drawing(false)
+  wait(1s * seconds - 250ms)
+  tab.set_gpu_drawing(true)
+  wait(250ms)
+  for _ in 0..seconds * 60 { world.step() }
+}
+
+// Whether any of nine points round a place has a color that passes.
+fn shows_near(tab: BrowserTab, place: Vec2, radius: F32, passes: fn(TestColor) -> Bool) -> Bool {
+  for k in 0..9 {
+    if passes(color_of(tab, place + vec2(F32(k % 3 - 1), F32(k / 3 - 1)) * radius)) { return true }
+  }
+
+  false
+}
+
+fn is_pale_grass(color: TestColor) -> Bool {
+  color.g >= color.r and color.r > 140 and Int(color.g) > Int(color.b) + 25
+}
+
+test "wagons cart a bank of chairs to the yard, and its print is left in the grass" {
+  set_time_limit(3m)
+  tab = open_meadow()
+  var world = World(1)
+  for _ in 0..30 { world.step() }
+  pallet = flatten(raised(pallet_place(0), 0.3))
+  expect not has_hue_of(color_of(tab, pallet), Stage.poppy.color())
+
+  run_both(tab, edit world, 50)
+  cleared = world.site.lots.first_where(lot => not lot.remains() and lot.plot.cells().size == 20)
+  expect is_pale_grass(color_of(tab, center_of((cleared else panic("one has gone")).plot)))
+  expect has_hue_of(color_of(tab, pallet), Stage.poppy.color())
+
+  loading =
+    world.planner.drivers.filter(driver => driver.job is :fetch(_) and driver.progress == 1.0)
+  expect loading.any(driver => {
+    cab = flatten(raised(driver.place + driver.heading * 0.42, 0.24))
+    shows_near(tab, cab, 0.05, color => has_hue_of(color, cab_paint))
+  })
 }

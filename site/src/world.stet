@@ -4,7 +4,7 @@ import ./rules/clearance { Clearance }
 import ./town/layout { Town }
 import ./town/stages { Stage }
 
-const wagon_count = 36
+const wagon_count = 48
 
 pub type World {
   pub readonly town: Town,

@@ -1,11 +1,12 @@
 // The grass, the pond, the yard and the fields around the meadow.
-import shading { Rgb, Vec2, fract, noise, sin, smoothstep, srgb, vec2 }
+import shading { Rgb, Rgba, Vec2, fract, noise, sin, smoothstep, srgb, vec2 }
 import /site/src/geometry { outside_box }
 import /site/src/rules/cells { columns, rows }
 import ./look { Look }
 
 const lush_grass = srgb(0x3f7a3a)
 const dry_grass = srgb(0x6f9e48)
+pub const straw = srgb(0xdcdc9c)
 const daisy = srgb(0xf4f0d0)
 const barley = srgb(0xa8a555)
 const kale = srgb(0x3c6a44)
@@ -14,13 +15,13 @@ const mud = srgb(0x56602f)
 const shallows = srgb(0x62a9a6)
 const deep_water = srgb(0x2a6f92)
 
-const meadow_size = vec2(F32(columns), F32(rows))
+pub const meadow_size = vec2(F32(columns), F32(rows))
 
 pub data Pond { center: Vec2, size: Vec2 }
 
-pub fn color_at(at: Vec2, pond: Pond, look: Look) -> Rgb {
+pub fn color_at(at: Vec2, pond: Pond, print: Rgba, look: Look) -> Rgb {
   in_meadow = smoothstep(0.7, 0.3, outside_box(at - meadow_size / 2.0, meadow_size / 2.0))
-  land = field(at, look).mix(grass(at, look), in_meadow) * blades(at, look)
+  land = field(at, look).mix(printed(grass(at, look), print, at), in_meadow) * blades(at, look)
   with_pond(with_yard(land, at, look), at, pond, look)
 }
 
@@ -30,6 +31,19 @@ fn grass(at: Vec2, look: Look) -> Rgb {
   green = lush_grass.mix(dry_grass, smoothstep(0.15, 0.9, patches)) * (0.92 + gust * 0.16)
   flowers = smoothstep(0.9, 0.96, noise(at.rotate(vec2(9.0, 5.0)))) * smoothstep(0.5, 0.7, patches)
   green.mix(daisy, flowers * (0.12 + look.shows(0.1) * 0.7))
+}
+
+// Where a place is in the town's plan. The grass blurs the plan's straight edges.
+pub fn print_uv(at: Vec2) -> Vec2 {
+  (at + (vec2(noise(at * 5.0), noise(at * 5.0 + 40.0)) - 0.5) * 0.09) / meadow_size
+}
+
+// Grass that has been kept from the sun is pale. It's palest where the thing above it was lightest,
+// and keeps a trace of its dye, so each tent leaves its own pattern.
+fn printed(green: Rgb, print: Rgba, at: Vec2) -> Rgb {
+  lightness = min(print.r, min(print.g, print.b))
+  depth = (print.a * 0.3 + min(lightness, 0.7) * 0.6) * (0.8 + noise(at * 1.3) * 0.35)
+  green.mix(straw, depth) + print.rgb() * 0.07
 }
 
 // A factor near 1.0, which gives anything that grows its tufts and blades.

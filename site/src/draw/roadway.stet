@@ -7,8 +7,8 @@ import /site/src/rules/roads { Roads }
 import ./light { Light }
 import ./look { Look }
 
-const plate = srgb(0x59606e)
-const curb = srgb(0xc9ced6)
+pub const plate = srgb(0x59606e)
+pub const curb = srgb(0xc9ced6)
 
 // `toward_gate` is the way that the panel's signpost points.
 data Panel { center: Vec2, toward_gate: Vec2 }

@@ -5,30 +5,40 @@ import shading { Camera2d, black, transparent }
 import /site/src/geometry { center_of, size_of }
 import /site/src/world { World }
 import ./ground { Pond }
+import ./layers { Layer }
 import ./light { Light }
 import ./look { Look }
 import ./roadway
 import ./town { TownPicture }
+import ./wagons
 
-pub type Scene { pond: Pond, town: TownPicture }
+pub type Scene { pond: Pond, town: TownPicture, traffic: Layer }
 
 pub fn Scene.new(world: World) -> Scene {
   pond = world.town.land.pond
   Scene {
     pond: Pond { center: center_of(pond), size: size_of(pond) },
-    town: TownPicture(world.town, world.site),
+    town: TownPicture(world),
+    traffic: Layer.of([]),
   }
 }
 
 pub fn Scene.draw(edit self, world: World, canvas: HTMLCanvasElement, shown: Camera2d) {
-  @town.update(world.site)
+  @town.update(world)
+  @traffic = Layer.of(wagons.yard(world) + wagons.wagons(world))
 
   var frame = Frame.new(canvas)
   look = Look(shown, frame.height, world.time())
-  shadows = frame.render_to_texture(frame.width, frame.height, transparent, (edit pass) => {
-    pass.camera = shown
-    @town.draw_shadows(edit pass, look)
-  }, format: :r8)
+  shadows = frame.render_to_texture(
+    frame.width,
+    frame.height,
+    transparent,
+    format: :r8,
+    (edit pass) => {
+      @town.tall.draw_shadows(edit pass, look)
+      @traffic.draw_shadows(edit pass, look)
+    },
+  )
 
   light = Light { look, shadows }
   frame.render_to_screen(black, (edit pass) => @draw_from_the_ground_up(edit pass, world, light))
@@ -38,10 +48,12 @@ fn Scene.draw_from_the_ground_up(self, edit pass: RenderPass, world: World, ligh
   pass.camera = light.look.view
   pass.fill(pixel => {
     at = pixel.position_2d()
-    ground.color_at(at, @pond, light.look) * light.low(at)
+    print = pixel.sample(@town.print, ground.print_uv(at))
+    ground.color_at(at, @pond, print, light.look) * light.low(at)
   })
 
   roadway.draw_panels(edit pass, world.site.roads, light)
-  @town.draw(edit pass, light, false)
-  @town.draw(edit pass, light, true)
+  @town.low.draw(edit pass, light, true)
+  @traffic.draw(edit pass, light, false)
+  @town.tall.draw(edit pass, light, false)
 }

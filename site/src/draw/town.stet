@@ -1,32 +1,46 @@
 // The town's pieces on the GPU. They're sent once, and after that each frame only says how much of
 // each load is still standing.
 import gpu
-import graphics { RenderPass }
-import shading { Vec2, Vec4, abs, gray, vec2 }
-import /site/src/rules/clearance { Clearance }
+import graphics { Sampler, Texture }
+import shading { Camera2d, Vec2, abs, transparent }
 import /site/src/town/layout { Town }
-import /site/src/town/pieces { Piece, lean }
-import ./light { Light }
+import /site/src/town/pieces { Piece }
+import /site/src/world { World }
+import ./ground { meadow_size }
+import ./layers { Layer, Placed }
 import ./look { Look }
-import ./shapes { Spot, corners_per_piece }
 
-const upward = vec2(0.0, -lean)
+const flight_seconds: F32 = 0.6
 
-// `load` counts through all of the lots' loads, and `rank` is the piece's place in its load.
-data Placed { piece: Piece, load: u32, rank: u32 }
+// `wagon` is where the load's pieces fly to.
+data LoadState { standing: u32, wagon: Vec2 }
 
-data LoadState { standing: u32 }
-
-// Wagons and people are drawn over what's low, and under what's tall.
+// Wagons and people are drawn over what's low, and under what's tall. `print` is the town's plan,
+// which shows in the grass as the town is taken off it.
 pub type TownPicture {
-  low: gpu.Buffer<Placed>,
-  tall: gpu.Buffer<Placed>,
-  loads: gpu.Buffer<LoadState>,
+  pub readonly low: Layer,
+  pub readonly tall: Layer,
+  pub readonly print: Texture,
+  updated_at: F32,
 }
 
-pub fn TownPicture.new(town: Town, site: Clearance) -> TownPicture {
-  // The scenery is load 0, which never gets any smaller.
-  var all = town.scenery.map(piece => Placed { piece, load: 0, rank: 0 }), load: u32 = 0
+pub fn TownPicture.new(world: World) -> TownPicture {
+  built = place_pieces(world.town)
+  all = (built + world.town.scenery.map(piece => Placed { piece })).sorted_by(height_of)
+  var picture = TownPicture {
+    low: Layer { items: gpu.Buffer.of(all.filter(is_low)) },
+    tall: Layer { items: gpu.Buffer.of(all.filter(placed => not is_low(placed))) },
+    print: print_of(Layer { items: gpu.Buffer.of(all.filter(placed => placed.load > 0)) }),
+    updated_at: world.time() - flight_seconds * 2.0,
+  }
+
+  picture.update(world)
+  picture
+}
+
+// Load 0 is kept for the scenery, and never gets any smaller.
+fn place_pieces(town: Town) -> List<Placed> {
+  var all = List<Placed>(), load: u32 = 0
   for built in town.structures {
     for part in built.parts {
       load += 1
@@ -34,69 +48,58 @@ pub fn TownPicture.new(town: Town, site: Clearance) -> TownPicture {
     }
   }
 
-  all.sort_by(placed => placed.piece.center.z)
-  TownPicture {
-    low: gpu.Buffer.of(all.filter(placed => is_low(placed.piece))),
-    tall: gpu.Buffer.of(all.filter(placed => not is_low(placed.piece))),
-    loads: gpu.Buffer.of(load_states(site)),
-  }
+  all
 }
 
-fn is_low(piece: Piece) -> Bool {
-  piece.shape != :canvas and piece.center.z + abs(piece.across.z) + abs(piece.down.z) < 0.26
-}
-
-fn load_states(site: Clearance) -> List<LoadState> {
-  var states: List<LoadState> = [LoadState { standing: 1 }]
-  for lot in site.lots {
-    for load in lot.loads { states.push(LoadState { standing: u32(load.standing) }) }
+fn load_states(world: World) -> List<LoadState> {
+  var states: List<LoadState> = [LoadState { standing: 1, wagon: Vec2.zero() }]
+  for number, lot in world.site.lots {
+    wagon = world.planner.loading_places.get(number) else Vec2.zero()
+    for load in lot.loads {
+      states.push(LoadState { standing: u32(load.standing), wagon })
+    }
   }
 
   states
 }
 
-pub fn TownPicture.update(edit self, site: Clearance) { @loads = gpu.Buffer.of(load_states(site)) }
+fn height_of(placed: Placed) -> F32 { placed.piece.center.z }
 
-fn Placed.is_standing(self, loads: gpu.Buffer<LoadState>) -> Bool {
-  @rank < loads.items()[@load].standing
+fn is_low(placed: Placed) -> Bool {
+  Piece { shape, center, across, down, .. } = placed.piece
+  shape != :canvas and center.z + abs(across.z) + abs(down.z) < 0.26
 }
 
-pub fn TownPicture.draw_shadows(self, edit pass: RenderPass, look: Look) {
-  pass.draw(
-    :triangles,
-    @tall.size * corners_per_piece,
-    1,
-    :max,
-    (number, _) => corner(@tall, @loads, number, look.shadow_fall, look),
-    (_, spot, _) => gray(spot.paint(look).a).opaque(),
+fn print_of(layer: Layer) -> Texture {
+  (width, height) = (2016, 1344)
+  look = Look(Camera2d { top_left: Vec2.zero(), size: meadow_size }, height, 0.0)
+  graphics.create_texture_by_drawing(
+    width,
+    height,
+    transparent,
+    (edit pass) => layer.draw_plan(edit pass, look),
+    format: :rgba8,
+    sampler: Sampler { repeats: false },
   )
 }
 
-pub fn TownPicture.draw(self, edit pass: RenderPass, light: Light, is_tall: Bool) {
-  layer = if is_tall { @tall } else { @low }
-  pass.draw(
-    :triangles,
-    layer.size * corners_per_piece,
-    1,
-    :alpha,
-    (number, _) => corner(layer, @loads, number, upward, light.look),
-    (_, spot, _) => {
-      spot.paint(light.look) * (if is_tall { light.high() } else { light.low(spot.place) }).opaque()
-    },
-  )
+// Moves each piece that has been taken a little farther toward its wagon.
+pub fn TownPicture.update(edit self, world: World) {
+  loads = gpu.Buffer.of(load_states(world))
+  share = (world.time() - @updated_at) / flight_seconds
+  @updated_at = world.time()
+  fly(edit @low, loads, share)
+  fly(edit @tall, loads, share)
 }
 
-// A layer is drawn as one long list of triangles. With an instance for each piece, a GPU that's in
-// software takes seconds over a frame.
-fn corner(
-  layer: gpu.Buffer<Placed>,
-  loads: gpu.Buffer<LoadState>,
-  number: Size,
-  slant: Vec2,
-  look: Look,
-) -> (Vec4, Spot)? {
-  placed = layer.items()[u32.wrap(number) / corners_per_piece]
-  if not placed.is_standing(loads) { return none }
-  spot = shapes.corner_of(placed.piece, u32.wrap(number) % corners_per_piece, slant, look)
-  (look.view.project(spot.place), spot)
+fn fly(edit layer: Layer, loads: gpu.Buffer<LoadState>, share: F32) {
+  layer.items.each((_, edit placed) => {
+    load = loads.items()[placed.load]
+    if placed.rank >= load.standing and placed.flown < 1.0 {
+      if placed.flown == 0.0 { placed.wagon = load.wagon }
+      
+      // Some pieces fly faster than others, so a row doesn't leave as one lump.
+      placed.flown += share * (0.9 + shading.fract(F32(placed.rank) * 0.618) * 0.6)
+    }
+  })
 }

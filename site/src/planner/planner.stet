@@ -8,7 +8,7 @@ import ./survey { Survey }
 
 const pieces_per_tick = 2
 const ticks_between_surveys = 30
-const ticks_between_wagons = 20
+const ticks_between_wagons = 30
 
 // Wagons for one lot leave this many seconds apart, so that each arrives as the last one is full.
 const loading_seconds: F32 = 2.4
