@@ -97,7 +97,7 @@ fn fly(edit layer: Layer, loads: gpu.Buffer<LoadState>, share: F32) {
     load = loads.items()[placed.load]
     if placed.rank >= load.standing and placed.flown < 1.0 {
       if placed.flown == 0.0 { placed.wagon = load.wagon }
-      
+
       // Some pieces fly faster than others, so a row doesn't leave as one lump.
       placed.flown += share * (0.9 + shading.fract(F32(placed.rank) * 0.618) * 0.6)
     }

@@ -15,7 +15,7 @@ const cells_per_second: F32 = 4.5
 // A driver who has been held up for this many seconds squeezes past, so traffic can't lock solid.
 const patience: F32 = 1.5
 
-pub type Job = rest | go_home | fetch(lot: Size)
+pub type Job = rest | go_home | fetch(lot: Size) | lift(panel: Cell)
 
 // `down_track` is how far the wagon is outside the gate, and `progress` is how far it has got from
 // one cell to the next. `delivered` is what it last brought out, and `last_load` is the lot and the
@@ -38,6 +38,8 @@ pub fn Driver.is_in_barn(self) -> Bool { @job == :rest and @down_track >= track_
 pub fn Driver.assign(edit self, job: Job, destination: Cell) {
   (@job, @destination) = (job, destination)
 }
+
+pub fn Driver.wait(edit self, seconds: F32) { @pause = seconds }
 
 // Moves the wagon on by one tick. Returns true if it's at its destination, and ready to work.
 pub fn Driver.drive(edit self, edit site: Clearance, wagon: Size, traffic: [Lane]) -> Bool {
@@ -97,7 +99,9 @@ fn Driver.steer(edit self, wagon: Wagon) {
     middle_of(wagon.at) - middle_of(wagon.from)
   }
 
-  if travel != Vec2.zero() { @heading = turned_toward(@heading, travel) }
+  // A wagon that's lifting a road goes on facing it, and reverses.
+  facing = if @job == :lift(wagon.from) { travel * -1.0 } else { travel }
+  if facing != Vec2.zero() { @heading = turned_toward(@heading, facing) }
   @place = @place.mix(on_road - @heading.perpendicular() * 0.25, 0.2)
 }
 

@@ -1,14 +1,17 @@
-// The planner sends wagons for whatever is free to go. It only proposes, and Clearance refuses
-// anything that would break a rule.
+// The planner sends wagons for whatever is free to go, and to lift the roads that nothing depends
+// on. It only proposes, and Clearance refuses anything that would break a rule.
 import shading { Vec2 }
 import /site/src/rules/cells { Cell, gate }
-import /site/src/rules/clearance { Clearance, most_pieces_aboard }
+import /site/src/rules/clearance { Clearance, most_panels_aboard, most_pieces_aboard }
 import ./drivers { Driver, Job, Lane, tick }
 import ./survey { Survey }
 
 const pieces_per_tick = 2
 const ticks_between_surveys = 30
 const ticks_between_wagons = 30
+
+const seconds_per_panel: F32 = 0.12
+const most_lifting = 6
 
 // Wagons for one lot leave this many seconds apart, so that each arrives as the last one is full.
 const loading_seconds: F32 = 2.4
@@ -25,14 +28,14 @@ pub type Planner {
 }
 
 pub fn Planner.new(site: Clearance) -> Planner {
-  Planner { drivers: List.filled(site.wagons.size, Driver {}), survey: Survey(site) }
+  Planner { drivers: List.filled(site.wagons.size, Driver {}), survey: Survey(site, []) }
 }
 
 pub fn Planner.time(self) -> F32 { F32(@ticks) * tick }
 
 pub fn Planner.step(edit self, edit site: Clearance) {
   @ticks += 1
-  if @ticks % ticks_between_surveys == 0 { @survey = Survey(site) }
+  if @ticks % ticks_between_surveys == 0 { @survey = Survey(site, @wanted_panels()) }
   if @ticks % ticks_between_wagons == 0 { @send_wagon(edit site) }
 
   var traffic = List<Lane>()
@@ -45,14 +48,27 @@ pub fn Planner.step(edit self, edit site: Clearance) {
   }
 }
 
+// A road that a wagon has been sent down isn't spare, even if its load has gone in the meantime.
+fn Planner.wanted_panels(self) -> List<Cell> {
+  @drivers.filter(driver => driver.job is :fetch(_)).map(driver => driver.destination)
+}
+
 // ## Choosing jobs
 
 fn Planner.send_wagon(edit self, edit site: Clearance) {
   wagon = @drivers.find_where(driver => driver.is_in_barn()) else return
-  (job, destination) = @find_load(site) else return
+  (job, destination) = (@find_spare_road(site, gate) else @find_load(site)) else return
   if job is :fetch(lot) { @sent_at[lot] = @time() }
   @drivers[wagon].assign(job, destination)
   @trips += 1
+}
+
+// A wagon lifts the end of a road while it stands on the panel before.
+fn Planner.find_spare_road(self, site: Clearance, near: Cell) -> (Job, Cell)? {
+  if @drivers.count(driver => driver.job is :lift(_)) >= most_lifting { return none }
+  unclaimed = @survey.spare_ends.filter(end => not @drivers.any(driver => driver.job == :lift(end)))
+  end = try unclaimed.min_by(end => (end.x - near.x).abs() + (end.y - near.y).abs())
+  (:lift(end), (try site.roads.panels.get(end)).next)
 }
 
 // The farthest lots go first, so the town drains toward its gate and its roads are freed early.
@@ -90,6 +106,7 @@ fn Planner.work(edit self, edit site: Clearance, wagon: Size) {
     :rest => {}
     :go_home => @deliver(edit site, wagon)
     :fetch(lot) => @load(edit site, wagon, lot)
+    :lift(panel) => @lift(edit site, wagon, panel)
   }
 }
 
@@ -106,7 +123,21 @@ fn Planner.load(edit self, edit site: Clearance, wagon: Size, lot: Size) {
     @loading_places[lot] = driver.place
   } else {
     // The last pieces are still in the air.
-    driver.pause = 0.6
+    driver.wait(0.6)
     driver.assign(:go_home, gate)
   }
+}
+
+// The wagon backs toward the gate, and takes up the road in front of it as it goes.
+fn Planner.lift(edit self, edit site: Clearance, wagon: Size, panel: Cell) {
+  is_spare = @survey.spare.has(panel)
+  if is_spare and site.dependent_on(panel) == :wagon { return @drivers[wagon].wait(0.3) }
+
+  @drivers[wagon].assign(:go_home, gate)
+  if not is_spare or not site.lift(wagon, panel) { return }
+  @drivers[wagon].wait(seconds_per_panel)
+  @survey = Survey(site, @wanted_panels())
+  if site.wagons[wagon].panels == most_panels_aboard { return }
+  (job, destination) = @find_spare_road(site, site.wagons[wagon].at) else return
+  @drivers[wagon].assign(job, destination)
 }

@@ -38,6 +38,21 @@ test "wagons fetch all that's free and has a road, starting with the farthest" {
   expect planner.drivers.all(driver => driver.is_in_barn())
 }
 
+test "the road is lifted back to the open stage, and the rest follows when that closes" {
+  var site = avenue(), planner = Planner(site)
+  while site.lots[far_tent].remains() {
+    expect site.roads.panels.size == 30
+    planner.step(edit site)
+  }
+
+  run(edit planner, edit site, 60)
+  expect site.roads.panels.size == 10 and site.spare_panels == 350
+
+  site.close_stage(stage)
+  run(edit planner, edit site, 60)
+  expect site.roads.panels.size == 0 and site.spare_panels == 360 and site.counted_out == 1350
+}
+
 test "a wagon is drawn where the rules say it is, and never jumps" {
   var site = avenue(), planner = Planner(site)
   for _ in 0..40 * 60 {

@@ -6,11 +6,27 @@ import /site/src/rules/lots { Lot }
 import /site/src/rules/roads { Roads }
 
 // `docks` has the panel where each lot's wagons stop, or none if it's cleared or has no road.
-pub data Survey { docks: List<Cell?> }
+// `spare` has the panels that nothing depends on, and `spare_ends` has those that can go first.
+pub data Survey { docks: List<Cell?>, spare: Set<Cell>, spare_ends: List<Cell> }
 
-pub fn Survey.new(site: Clearance) -> Survey {
-  Survey {
-    docks: site.lots.map(lot => if lot.remains() { dock_of(lot, site.roads) } else { none }),
+// The panels in `wanted` are kept as the docks are, along with their ways out.
+pub fn Survey.new(site: Clearance, wanted: [Cell]) -> Survey {
+  docks = site.lots.map(lot => if lot.remains() { dock_of(lot, site.roads) } else { none })
+  var spare = Set.of(site.roads.panels.keys())
+  for cell in docks.filter_map(dock => dock) + wanted { keep_way_out(edit spare, site.roads, cell) }
+
+  passed_through = Set.of(site.roads.panels.map((_, sign) => sign.next))
+  spare_ends =
+    site.roads.panels.keys().filter(cell => spare.has(cell) and not passed_through.has(cell))
+  Survey { docks, spare, spare_ends }
+}
+
+// It can stop at a panel that's kept already, since the rest of the way has been kept too.
+fn keep_way_out(edit spare: Set<Cell>, roads: Roads, from: Cell) {
+  var here = from
+  while spare.has(here) and roads.panels.get(here) is some(sign) {
+    spare.swap_remove(here)
+    here = sign.next
   }
 }
 
