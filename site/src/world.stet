@@ -16,7 +16,7 @@ pub fn World.new(seed: Int) -> World {
   town = Town(seed)
   lots = List.filled_by(town.structures.size, k => town.structures[k].lot(k < Stage.all.size))
   site = Clearance(lots, town.first_roads, wagon_count)
-  World { planner: Planner(site), site, town }
+  World { planner: Planner(site, town.land.obstacles()), site, town }
 }
 
 pub fn World.time(self) -> F32 { @planner.time() }

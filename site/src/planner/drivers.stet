@@ -15,7 +15,7 @@ const cells_per_second: F32 = 4.5
 // A driver who has been held up for this many seconds squeezes past, so traffic can't lock solid.
 const patience: F32 = 1.5
 
-pub type Job = rest | go_home | fetch(lot: Size) | lift(panel: Cell)
+pub type Job = rest | go_home | fetch(lot: Size) | lay(peg: Cell) | lift(panel: Cell)
 
 // `down_track` is how far the wagon is outside the gate, and `progress` is how far it has got from
 // one cell to the next. `delivered` is what it last brought out, and `last_load` is the lot and the

@@ -1,9 +1,11 @@
-// The planner sends wagons for whatever is free to go, and to lift the roads that nothing depends
-// on. It only proposes, and Clearance refuses anything that would break a rule.
+// The planner sends wagons to fetch whatever is free to go, to lay the roads that are pegged out,
+// and to lift those that nothing depends on. It only proposes, and Clearance refuses anything that
+// would break a rule.
 import shading { Vec2 }
-import /site/src/rules/cells { Cell, gate }
+import /site/src/rules/cells { Cell, Plot, gate }
 import /site/src/rules/clearance { Clearance, most_panels_aboard, most_pieces_aboard }
 import ./drivers { Driver, Job, Lane, tick }
+import ./pegs { Pegs }
 import ./survey { Survey }
 
 const pieces_per_tick = 2
@@ -12,30 +14,42 @@ const ticks_between_wagons = 30
 
 const seconds_per_panel: F32 = 0.12
 const most_lifting = 6
+const most_laying = 6
+
+// A new panel is left down for this many seconds, even if it leads nowhere.
+const trial_seconds: F32 = 12.0
 
 // Wagons for one lot leave this many seconds apart, so that each arrives as the last one is full.
 const loading_seconds: F32 = 2.4
 
 // `sent_at` has the time that each lot was last sent a wagon, and `loading_places` has where that
-// wagon stood.
+// wagon stood. `laid_at` has every cell that has had a road, and when that was laid.
 pub type Planner {
   pub readonly drivers: List<Driver>,
   pub readonly survey: Survey,
   pub readonly loading_places: Map<Size, Vec2> = Map(),
+  pub readonly pegs: Pegs,
+  pub readonly laid_at: Map<Cell, F32>,
+  pub readonly panels_laid: Int = 0,
   pub readonly trips: Int = 0,
   sent_at: Map<Size, F32> = Map(),
   ticks: Int = 0,
 }
 
-pub fn Planner.new(site: Clearance) -> Planner {
-  Planner { drivers: List.filled(site.wagons.size, Driver {}), survey: Survey(site, []) }
+pub fn Planner.new(site: Clearance, obstacles: [Plot] = []) -> Planner {
+  Planner {
+    drivers: List.filled(site.wagons.size, Driver {}),
+    survey: Survey(site, []),
+    pegs: Pegs(obstacles),
+    laid_at: Map.of(site.roads.panels.keys(), cell => (cell, -trial_seconds)),
+  }
 }
 
 pub fn Planner.time(self) -> F32 { F32(@ticks) * tick }
 
 pub fn Planner.step(edit self, edit site: Clearance) {
   @ticks += 1
-  if @ticks % ticks_between_surveys == 0 { @survey = Survey(site, @wanted_panels()) }
+  if @ticks % ticks_between_surveys == 0 { @look_round(site) }
   if @ticks % ticks_between_wagons == 0 { @send_wagon(edit site) }
 
   var traffic = List<Lane>()
@@ -48,26 +62,56 @@ pub fn Planner.step(edit self, edit site: Clearance) {
   }
 }
 
-// A road that a wagon has been sent down isn't spare, even if its load has gone in the meantime.
-fn Planner.wanted_panels(self) -> List<Cell> {
-  @drivers.filter(driver => driver.job is :fetch(_)).map(driver => driver.destination)
+// Besides the roads to the lots, this keeps those that pegs lead on from, those that are new, and
+// those that a wagon has been sent down.
+fn Planner.look_round(edit self, site: Clearance) {
+  var wanted = @pegs.frontier(site).map(((_, road)) => road)
+  for cell, time in @laid_at {
+    if @time() < time + trial_seconds { wanted.push(cell) }
+  }
+
+  for driver in @drivers {
+    if driver.job is :fetch(_) { wanted.push(driver.destination) }
+  }
+
+  @survey = Survey(site, wanted)
 }
+
+// ## What the player asks for
+
+pub fn Planner.peg_out(edit self, sketch: [Cell], site: Clearance) {
+  @pegs.add(sketch, site)
+  @look_round(site)
+}
+
+pub fn Planner.pull_up_pegs(edit self) { @pegs.pull_up() }
 
 // ## Choosing jobs
 
 fn Planner.send_wagon(edit self, edit site: Clearance) {
   wagon = @drivers.find_where(driver => driver.is_in_barn()) else return
-  (job, destination) = (@find_spare_road(site, gate) else @find_load(site)) else return
+  laying = if site.spare_panels > 0 { @find_peg(site, gate) } else { none }
+  (job, destination) = (laying else @find_spare_road(site, gate) else @find_load(site)) else return
+  if job is :lay(_) { site.fetch_panels(wagon, @pegs.cells.size) }
   if job is :fetch(lot) { @sent_at[lot] = @time() }
   @drivers[wagon].assign(job, destination)
   @trips += 1
+}
+
+// Wagons that are laying keep a few cells apart, so that each has a road of its own to work on.
+fn Planner.find_peg(self, site: Clearance, near: Cell) -> (Job, Cell)? {
+  claimed = @drivers.filter_map(driver => if driver.job is :lay(peg) { peg } else { none })
+  if claimed.size >= most_laying { return none }
+  open = @pegs.frontier(site).filter(((peg, _)) => claimed.all(other => other.steps_to(peg) > 3))
+  (peg, road) = try open.min_by(((peg, _)) => peg.steps_to(near))
+  (:lay(peg), road)
 }
 
 // A wagon lifts the end of a road while it stands on the panel before.
 fn Planner.find_spare_road(self, site: Clearance, near: Cell) -> (Job, Cell)? {
   if @drivers.count(driver => driver.job is :lift(_)) >= most_lifting { return none }
   unclaimed = @survey.spare_ends.filter(end => not @drivers.any(driver => driver.job == :lift(end)))
-  end = try unclaimed.min_by(end => (end.x - near.x).abs() + (end.y - near.y).abs())
+  end = try unclaimed.min_by(end => end.steps_to(near))
   (:lift(end), (try site.roads.panels.get(end)).next)
 }
 
@@ -106,6 +150,7 @@ fn Planner.work(edit self, edit site: Clearance, wagon: Size) {
     :rest => {}
     :go_home => @deliver(edit site, wagon)
     :fetch(lot) => @load(edit site, wagon, lot)
+    :lay(peg) => @lay(edit site, wagon, peg)
     :lift(panel) => @lift(edit site, wagon, panel)
   }
 }
@@ -128,6 +173,22 @@ fn Planner.load(edit self, edit site: Clearance, wagon: Size, lot: Size) {
   }
 }
 
+// The wagon lays a panel in front of it, and then drives on to that to lay the next.
+fn Planner.lay(edit self, edit site: Clearance, wagon: Size, peg: Cell) {
+  if @pegs.cells.has(peg) and site.lay(wagon, peg) {
+    @pegs.remove(peg)
+    @laid_at[peg] = @time()
+    @panels_laid += 1
+    @drivers[wagon].wait(seconds_per_panel)
+  }
+
+  @drivers[wagon].assign(:go_home, gate)
+  @look_round(site)
+  if site.wagons[wagon].panels == 0 { return }
+  (job, destination) = @find_peg(site, peg) else return
+  @drivers[wagon].assign(job, destination)
+}
+
 // The wagon backs toward the gate, and takes up the road in front of it as it goes.
 fn Planner.lift(edit self, edit site: Clearance, wagon: Size, panel: Cell) {
   is_spare = @survey.spare.has(panel)
@@ -136,7 +197,7 @@ fn Planner.lift(edit self, edit site: Clearance, wagon: Size, panel: Cell) {
   @drivers[wagon].assign(:go_home, gate)
   if not is_spare or not site.lift(wagon, panel) { return }
   @drivers[wagon].wait(seconds_per_panel)
-  @survey = Survey(site, @wanted_panels())
+  @look_round(site)
   if site.wagons[wagon].panels == most_panels_aboard { return }
   (job, destination) = @find_spare_road(site, site.wagons[wagon].at) else return
   @drivers[wagon].assign(job, destination)

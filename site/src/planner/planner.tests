@@ -65,3 +65,33 @@ test "a wagon is drawn where the rules say it is, and never jumps" {
     }
   }
 }
+
+fn line_east(from: Int, to: Int, north: Int) -> List<Cell> {
+  List.filled_by(to - from + 1, k => at(from + k, north))
+}
+
+test "a pegged road is laid, its tent is fetched, and it's lifted again" {
+  var site = avenue(), planner = Planner(site)
+  planner.peg_out(line_east(1, 7, 8), site)
+  run(edit planner, edit site, 12)
+  expect site.roads.has(at(7, 8)) and planner.pegs.cells.size == 0 and planner.panels_laid == 7
+
+  run(edit planner, edit site, 60)
+  expect not site.lots[stranded_tent].remains() and not site.roads.has(at(1, 8))
+}
+
+test "a road that takes several wagons isn't lifted while it's being laid" {
+  var site = avenue(), planner = Planner(site)
+  planner.peg_out(line_east(1, 35, 20), site)
+  while planner.pegs.cells.size > 0 and planner.time() < 90.0 { planner.step(edit site) }
+  expect line_east(1, 35, 20).all(cell => site.roads.has(cell)) and planner.panels_laid == 35
+}
+
+test "a wagon brings its panels back if the pegs are pulled up" {
+  var site = avenue(), planner = Planner(site)
+  planner.peg_out(line_east(1, 7, 8), site)
+  run(edit planner, edit site, 1)
+  planner.pull_up_pegs()
+  run(edit planner, edit site, 90)
+  expect planner.panels_laid == 0 and site.spare_panels == 350
+}

@@ -15,6 +15,8 @@ pub fn Cell.is_beside(self, other: Cell) -> Bool {
   (@x - other.x).abs() + (@y - other.y).abs() == 1
 }
 
+pub fn Cell.steps_to(self, other: Cell) -> Int { (@x - other.x).abs() + (@y - other.y).abs() }
+
 pub fn Cell.neighbors(self) -> [Cell; 4] {
   claim every cell in result { cell.is_beside(self) }
 

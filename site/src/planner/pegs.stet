@@ -1,0 +1,86 @@
+// A road is pegged out first, and wagons come and lay it afterward.
+import /site/src/geometry { cell_at, center_of }
+import /site/src/routes
+import /site/src/rules/cells { Cell, Plot }
+import /site/src/rules/clearance { Clearance, panel_stock }
+
+pub type Refusal = too_few_panels(needed: Int, left: Int) | no_way_through
+
+// Every line of pegs is joined to a road, and there are enough panels in the stock to lay them all.
+// `obstacles` are the places that no road can ever cross.
+pub type Pegs { pub readonly cells: Set<Cell> = Set(), obstacles: List<Plot> }
+
+pub fn Pegs.new(take obstacles: List<Plot>) -> Pegs { Pegs { obstacles } }
+
+fn Pegs.blocked(self, site: Clearance) -> Set<Cell> {
+  built_on = site.lots.filter(lot => lot.remains()).map(lot => lot.plot)
+  Set.of((built_on + @obstacles).flat_map(plot => plot.cells()))
+}
+
+// The panels that are neither down nor promised to a peg.
+pub fn Pegs.panels_left(self, site: Clearance) -> Int {
+  panel_stock - site.roads.panels.size - @cells.size
+}
+
+fn Pegs.is_road_or_peg(self, site: Clearance, cell: Cell) -> Bool {
+  site.roads.has(cell) or @cells.has(cell)
+}
+
+// Carries a sketch on to a cell, round whatever is in the way. Going back a little rubs it out.
+pub fn Pegs.extend(self, edit sketch: List<Cell>, to: Cell, site: Clearance) {
+  if sketch.find_last_where(cell => cell == to) is some(k) and k + 4 >= sketch.size {
+    return sketch.truncate(k + 1)
+  }
+
+  blocked = @blocked(site)
+  if not to.is_in_meadow() or blocked.has(to) { return }
+  from = sketch.last() else return sketch.push(to)
+  line = routes.find(from, blocked, cell => cell == to) else return
+  sketch.extend(line[1..])
+}
+
+// Pegs out a sketch. If it doesn't touch a road, its nearer end is joined to one.
+pub fn Pegs.add(edit self, sketch: [Cell], site: Clearance) {
+  var line = List<Cell>()
+  line.extend(sketch)
+  if not sketch.any(cell => cell.neighbors().any(other => @is_road_or_peg(site, other))) {
+    [first, ..] = sketch else return
+    blocked = @blocked(site)
+    links = [first, sketch[sketch.size - 1]].filter_map(
+      end => routes.find(end, blocked, cell => @is_road_or_peg(site, cell))
+    )
+    line.extend(links.min_by(link => link.size) else fail Refusal.no_way_through)
+  }
+
+  fresh = Set.of(line.filter(cell => not @is_road_or_peg(site, cell)))
+  if fresh.size > @panels_left(site) { fail Refusal.too_few_panels(fresh.size, @panels_left(site)) }
+
+  for cell in fresh { @cells.add(cell) }
+}
+
+// Pegs out the shortest road from the edge of a lot.
+pub fn Pegs.add_spur(edit self, plot: Plot, site: Clearance) {
+  var blocked = @blocked(site)
+  for cell in plot.cells() { blocked.swap_remove(cell) }
+  found = routes.find(cell_at(center_of(plot)), blocked, cell => @is_road_or_peg(site, cell))
+  line = found else fail Refusal.no_way_through
+  last_inside = line.find_last_where(cell => plot.covers(cell)) else panic("it starts inside")
+  @add(line[last_inside + 1..], site)
+}
+
+// Each peg that's beside a road, with the cell of that road which is nearest the gate.
+pub fn Pegs.frontier(self, site: Clearance) -> List<(Cell, Cell)> {
+  var found = List<(Cell, Cell)>()
+  for peg in @cells {
+    beside = peg.neighbors().filter(cell => site.roads.has(cell))
+    if beside.min_by(cell => site.roads.steps(cell) else 0) is some(road) {
+      found.push((peg, road))
+    }
+  }
+
+  found
+}
+
+pub fn Pegs.remove(edit self, cell: Cell) { @cells.swap_remove(cell) }
+
+pub fn Pegs.pull_up(edit self) { @cells = Set() }
