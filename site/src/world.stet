@@ -1,25 +1,68 @@
 // Everything that happens in the meadow. It has nothing on the GPU, so it outlives a lost one.
+import ./planner/pegs
 import ./planner/planner { Planner }
+import ./planner/running_order { RunningOrder }
+import ./rules/cells { Cell }
 import ./rules/clearance { Clearance }
 import ./town/layout { Town }
 import ./town/stages { Stage }
 
 const wagon_count = 48
 
+// The surveyor pegs out a road every few seconds, but stands back when the player is drawing.
+const surveying_seconds: F32 = 6.0
+const standing_back_seconds: F32 = 25.0
+
+// `sketch` is the road that the player is drawing, which isn't pegged out until it's finished.
 pub type World {
   pub readonly town: Town,
   pub readonly site: Clearance,
   pub readonly planner: Planner,
+  pub readonly order: RunningOrder,
+  pub readonly sketch: List<Cell> = [],
+  pub readonly finished_at: F32? = none,
+  pub has_surveyor: Bool = true,
+  surveyor_due: F32 = standing_back_seconds,
 }
 
 pub fn World.new(seed: Int) -> World {
   town = Town(seed)
   lots = List.filled_by(town.structures.size, k => town.structures[k].lot(k < Stage.all.size))
   site = Clearance(lots, town.first_roads, wagon_count)
-  World { planner: Planner(site, town.land.obstacles()), site, town }
+  World { planner: Planner(site, town.land.obstacles()), order: RunningOrder(site), site, town }
 }
 
 pub fn World.time(self) -> F32 { @planner.time() }
 
 // Moves the world on by one tick.
-pub fn World.step(edit self) { @planner.step(edit @site) }
+pub fn World.step(edit self) {
+  @planner.step(edit @site)
+  @order.step(edit @site, @planner.survey.spare.size > 0, @time())
+  if @has_surveyor and @time() >= @surveyor_due { @survey_next_road() }
+  if @finished_at is none and @site.is_finished() { @finished_at = @time() }
+}
+
+fn World.survey_next_road(edit self) {
+  @surveyor_due = @time() + surveying_seconds
+  farthest = @planner.stranded_lots(@site).min_by(lot => @site.lots[lot].plot.top)
+
+  // If panels are short, it tries again when some have been lifted.
+  @planner.peg_spur(farthest else return, @site) catch pegs.Refusal(_) {}
+}
+
+// ## What the player does
+
+pub fn World.sketch_to(edit self, cell: Cell) {
+  @surveyor_due = @time() + standing_back_seconds
+  if @finished_at is none { @planner.pegs.extend(edit @sketch, cell, @site) }
+}
+
+pub fn World.finish_sketch(edit self) { @planner.peg_out(replace(edit @sketch, []), @site) }
+
+pub fn World.drop_sketch(edit self) { @sketch = [] }
+
+pub fn World.pull_up_pegs(edit self) { @planner.pull_up_pegs() }
+
+pub fn World.move_stage(edit self, stage: Stage, before: Stage?) { @order.move(stage, before) }
+
+pub fn World.close_stage(edit self, stage: Stage) { @order.close(stage, edit @site) }

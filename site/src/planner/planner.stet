@@ -77,11 +77,27 @@ fn Planner.look_round(edit self, site: Clearance) {
   @survey = Survey(site, wanted)
 }
 
-// ## What the player asks for
+// ## New roads
 
 pub fn Planner.peg_out(edit self, sketch: [Cell], site: Clearance) {
   @pegs.add(sketch, site)
   @look_round(site)
+}
+
+pub fn Planner.peg_spur(edit self, lot: Size, site: Clearance) {
+  @pegs.add_spur(site.lots[lot].plot, site)
+  @look_round(site)
+}
+
+// The lots that have no road, and none pegged out.
+pub fn Planner.stranded_lots(self, site: Clearance) -> List<Size> {
+  var stranded = List<Size>()
+  for number, lot in site.lots {
+    if not lot.remains() or @survey.docks[number] is not none { continue }
+    if not @pegs.cells.any(peg => lot.reaches(peg)) { stranded.push(number) }
+  }
+
+  stranded
 }
 
 pub fn Planner.pull_up_pegs(edit self) { @pegs.pull_up() }

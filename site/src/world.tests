@@ -1,0 +1,109 @@
+import random
+import ./rules/cells { columns, gate, rows }
+import ./rules/roads { Roads }
+
+fn run(edit world: World, seconds: Int) {
+  for _ in 0..seconds * 60 { world.step() }
+}
+
+// Spreads out from the gate over the panels, without reading the signposts.
+fn joined_cells(roads: Roads) -> List<Cell> {
+  var found: List<Cell> = [gate], seen = Set.of([gate]), next = 0
+  while next < found.size {
+    for cell in found[next].neighbors() {
+      if roads.panels.has(cell) and not seen.has(cell) {
+        seen.add(cell)
+        found.push(cell)
+      }
+    }
+
+    next += 1
+  }
+
+  found
+}
+
+// `had_road` has the lots that have been seen with a way to the gate.
+fn expect_nothing_cut_off(site: Clearance, edit had_road: Set<Size>) {
+  joined = joined_cells(site.roads)
+  expect site.wagons.all(wagon => joined.has(wagon.at))
+  expect site.standing() + site.aboard() + site.counted_out == 100_000
+  for number, lot in site.lots {
+    if joined.any(cell => lot.reaches(cell)) {
+      had_road.add(number)
+    } else {
+      expect not lot.remains() or not had_road.has(number)
+    }
+  }
+}
+
+test "left alone, a festival is all carted away, and its last stage outlasts the rest" {
+  set_time_limit(3m)
+  var world = World(each(1..=4)), had_road = Set<Size>()
+  planned = world.order.stages
+  while world.order.encore_began is none and world.time() < 600.0 {
+    run(edit world, 1)
+    expect_nothing_cut_off(world.site, edit had_road)
+  }
+
+  last = Int(planned[4])
+  expect world.site.lots.count(lot => lot.remains()) == 1 and world.site.lots[last].is_open
+  dock = world.planner.survey.docks[last] else panic("an open stage has a road")
+  expect world.site.roads.steps(dock) == world.site.roads.panels.size
+
+  run(edit world, 180)
+  expect world.finished_at is not none and world.order.closed == planned
+  expect world.site.counted_out == 100_000 and world.site.roads.panels.size == 0
+}
+
+test "a player who scribbles and meddles cuts nothing off, and the meadow is still cleared" {
+  set_time_limit(3m)
+  seed = each(5..=8)
+  var world = World(seed), had_road = Set<Size>(), rng = random.new(seed)
+  while world.finished_at is none and world.time() < 1200.0 {
+    if world.time() < 300.0 { meddle(edit world, edit rng) }
+    run(edit world, 2)
+    expect_nothing_cut_off(world.site, edit had_road)
+  }
+
+  expect world.finished_at is not none
+}
+
+fn meddle(edit world: World, edit rng: random.Rng) {
+  stage = Stage.all[rng.below(5)]
+  match rng.below(30) {
+    0 => world.close_stage(stage)
+    1 | 2 => world.pull_up_pegs()
+    3..=6 => world.move_stage(stage, Stage.all.get(rng.below(6)))
+    else => {
+      for _ in 0..rng.below(4) {
+        world.sketch_to(Cell { x: rng.below(columns), y: rng.below(rows) })
+      }
+
+      world.finish_sketch() catch pegs.Refusal(_) {}
+    }
+  }
+}
+
+test "without the surveyor, a lot that has no road waits for the player" {
+  var world = World(1)
+  world.has_surveyor = false
+  stranded = world.planner.stranded_lots(world.site)
+  run(edit world, 120)
+  expect stranded.size > 20 and world.planner.panels_laid == 0
+  expect stranded.all(
+    lot => world.site.lots[lot].standing() == world.town.structures[lot].piece_count()
+  )
+}
+
+test "the stages close in the order that the player chose" {
+  var world = World(1)
+  [a, b, c, d, e] = copy world.order.stages else panic("there are five")
+  world.move_stage(a, none)
+  world.move_stage(d, b)
+  world.close_stage(c)
+  expect world.order.stages == [d, b, e, a] and not world.site.lots[Int(c)].is_open
+
+  while world.order.closed.size < 2 { world.step() }
+  expect world.order.closed == [c, d] and world.site.lots[Int(a)].is_open
+}
