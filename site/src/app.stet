@@ -1,6 +1,10 @@
 // The page. README.md has a map of the code.
+import widgets/toasts
 import ./page/meadow { Meadow }
 
 view Page() {
-  <main class="dark"><Meadow/></main>
+  <main class="dark">
+    <Meadow/>
+    <toasts.ToastList/>
+  </main>
 }

@@ -3,6 +3,7 @@ import test_tabs { BrowserTab, TestColor, css, open_blank_tab, open_tab, wait }
 import ./town/pieces { flatten, raised }
 import ./town/stages { Stage, shell_point }
 import ./camera { Camera }
+import ./draw/marks { peg_color }
 import ./draw/wagons { cab_paint, pallet_place }
 import ./geometry { center_of }
 import ./world { World }
@@ -130,4 +131,46 @@ test "wagons cart a bank of chairs to the yard, and its print is left in the gra
     cab = flatten(raised(driver.place + driver.heading * 0.42, 0.24))
     shows_near(tab, cab, 0.05, color => has_hue_of(color, cab_paint))
   })
+}
+
+fn point_to(tab: BrowserTab, place: Vec2) {
+  (x, y) = pixel_of(tab, place)
+  tab.point_at(css("canvas"), x, y)
+}
+
+// Draws one frame, and no more, since each takes a second or so in software.
+fn draw_frame(tab: BrowserTab) {
+  tab.set_gpu_drawing(true)
+  wait(250ms)
+  tab.set_gpu_drawing(false)
+}
+
+test "a road that's drawn is pegged out, laid, found to be spare and lifted, and leaves a print" {
+  set_time_limit(3m)
+  tab = open_meadow()
+  tab.set_gpu_drawing(false)
+  (end, off_center) = (vec2(44.5, 47.5), vec2(44.25, 47.25))
+  expect is_grass(color_of(tab, end)) and not is_pale_grass(color_of(tab, end))
+
+  point_to(tab, vec2(39.5, 47.5))
+  tab.pointer_down()
+  point_to(tab, end)
+  draw_frame(tab)
+  expect brightness(color_of(tab, end)) > 660
+
+  tab.pointer_up()
+  draw_frame(tab)
+  expect has_hue_of(color_of(tab, end), peg_color)
+
+  wait(9s)
+  draw_frame(tab)
+  expect is_road(color_of(tab, off_center))
+
+  wait(10s)
+  draw_frame(tab)
+  expect color_of(tab, off_center).r > color_of(tab, off_center).g + 20
+
+  wait(30s)
+  draw_frame(tab)
+  expect is_pale_grass(color_of(tab, end))
 }

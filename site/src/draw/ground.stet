@@ -47,7 +47,7 @@ fn printed(green: Rgb, print: Rgba, at: Vec2) -> Rgb {
 }
 
 // A factor near 1.0, which gives anything that grows its tufts and blades.
-fn blades(at: Vec2, look: Look) -> F32 {
+pub fn blades(at: Vec2, look: Look) -> F32 {
   tufts = noise(at.rotate(vec2(2.6, 1.5))) - 0.5
   leaves = noise(vec2(at.x * 34.0 + tufts * 4.0, at.y * 11.0)) - 0.5
   1.0 + tufts * 0.16 + leaves * 0.34 * look.shows(0.06)

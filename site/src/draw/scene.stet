@@ -8,6 +8,7 @@ import ./ground { Pond }
 import ./layers { Layer }
 import ./light { Light }
 import ./look { Look }
+import ./marks
 import ./roadway
 import ./town { TownPicture }
 import ./wagons
@@ -52,8 +53,10 @@ fn Scene.draw_from_the_ground_up(self, edit pass: RenderPass, world: World, ligh
     ground.color_at(at, @pond, print, light.look) * light.low(at)
   })
 
-  roadway.draw_panels(edit pass, world.site.roads, light)
+  roadway.draw_prints(edit pass, world, light)
+  roadway.draw_panels(edit pass, world, light)
   @town.low.draw(edit pass, light, true)
   @traffic.draw(edit pass, light, false)
   @town.tall.draw(edit pass, light, false)
+  marks.draw(edit pass, world, light.look)
 }

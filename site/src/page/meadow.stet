@@ -3,9 +3,44 @@ import browser
 import extra/gestures { Motion }
 import extra/zoomable/buttons { Buttons }
 import /site/src/camera { closest_zoom }
+import /site/src/geometry { cell_at }
+import /site/src/rules/cells { Cell }
 import ./play
 
 var pointers = gestures.Pointers.new()
+
+// Where the pointer went down, for as long as it's drawing a road.
+var stroke_start: Cell? = none
+var has_stroke_begun = false
+
+fn cell_under(event: PointerEvent) -> Cell { cell_at(play.camera.place_at(event.x, event.y)) }
+
+// One finger or the main button draws. Two fingers, another button or Shift move the picture.
+fn press(event: PointerEvent) {
+  @pointers.press(event)
+  draws = @pointers.count() == 1 and event.button == 0 and not event.shift
+  @stroke_start = if draws { cell_under(event) } else { none }
+  @has_stroke_begun = false
+  play.ask(:drop_sketch)
+}
+
+fn move(event: PointerEvent) {
+  motion = @pointers.move(event) else return
+  start = @stroke_start else return play.move_camera(motion)
+  if not replace(edit @has_stroke_begun, true) { play.ask(:sketch_to(start)) }
+  play.ask(:sketch_to(cell_under(event)))
+}
+
+fn lift(event: PointerEvent) {
+  @pointers.lift(event)
+  if @stroke_start.take() is not none { play.ask(:finish_sketch) }
+}
+
+fn cancel(event: PointerEvent) {
+  @pointers.cancel(event)
+  @stroke_start = none
+  play.ask(:drop_sketch)
+}
 
 fn press_key(event: KeyEvent) {
   play.move_camera(gestures.key(event, play.camera.width, play.camera.height) else return)
@@ -20,13 +55,14 @@ pub view Meadow() {
   <div class="meadow">
     <canvas
       role="img"
-      aria-label="A festival in a meadow, seen from above."
+      aria-label="A festival in a meadow, seen from above. Drag to draw a road."
       tabindex="0"
       on.mount={await play.run(element)}
-      on.pointerdown={@pointers.press(event)}
-      on.pointermove={if @pointers.move(event) is some(motion) { play.move_camera(motion) }}
-      on.pointerup={@pointers.lift(event)}
-      on.pointercancel={@pointers.cancel(event)}
+      on.pointerdown={press(event)}
+      on.pointermove={move(event)}
+      on.pointerup={lift(event)}
+      on.pointercancel={cancel(event)}
+      on.contextmenu.prevent={}
       on.wheel.prevent={play.move_camera(gestures.wheel(event, always_zooms: true))}
       on.keydown={press_key(event)}
     ></canvas>

@@ -3,13 +3,20 @@ import browser
 import gpu
 import graphics
 import extra/gestures { Motion }
+import widgets/toasts
 import /site/src/camera { Camera }
 import /site/src/draw/scene { Scene }
 import /site/src/planner/drivers { tick }
 import /site/src/world { World }
+import ./requests { Request, carry_out }
 
 pub var has_gpu: Bool? = none
 pub var camera = Camera {}
+
+var waiting: List<Request> = []
+
+// The request is carried out before the next frame is drawn.
+pub fn ask(request: Request) { @waiting.push(request) }
 
 pub fn move_camera(motion: Motion) { @camera.follow(motion) }
 
@@ -35,6 +42,10 @@ pub fn run(canvas: HTMLCanvasElement) {
     // Frame times are in milliseconds. A hidden tab gets no frames, so the gap is limited.
     seconds = F32(min(now - last_frame, 250.0) / 1000.0)
     last_frame = now
+    for request in replace(edit @waiting, []) {
+      if carry_out(request, edit world) is some(reply) { toasts.show(reply) }
+    }
+
     unspent += seconds
     while unspent >= tick {
       world.step()

@@ -1,0 +1,58 @@
+// The marks that are drawn over the picture, for the player: pegs, sketches and outlines.
+import gpu
+import graphics { RenderPass }
+import shading { Quad, Rgba, Vec2, abs, sin, smoothstep, srgb, vec2, white }
+import /site/src/geometry { center_of, middle_of, outside_box, size_of }
+import /site/src/rules/cells { Cell, Plot }
+import /site/src/world { World }
+import ./look { Look }
+
+pub const peg_color = srgb(0xffe14a)
+
+// A rounded rectangle. If it isn't filled, it's a dashed outline.
+data Mark { center: Vec2, half_size: Vec2, color: Rgba, is_filled: Bool }
+
+fn dot(cell: Cell, radius: F32, color: Rgba) -> Mark {
+  Mark { center: middle_of(cell), half_size: vec2(radius, radius), color, is_filled: true }
+}
+
+fn outline(plot: Plot, color: Rgba) -> Mark {
+  Mark { center: center_of(plot), half_size: size_of(plot) / 2.0 + 0.2, color, is_filled: false }
+}
+
+// A lot that has no road is outlined. The outlines stand out while a road is being drawn, and turn
+// white as it comes within reach of them.
+fn marks_of(world: World) -> List<Mark> {
+  strength: F32 = if world.sketch.is_empty() { 0.3 } else { 1.0 }
+  var marks = world.planner.stranded_lots(world.site).map(number => {
+    lot = world.site.lots[number]
+    is_reached = world.sketch.any(cell => lot.reaches(cell))
+    outline(lot.plot, (if is_reached { white } else { peg_color }).with_alpha(strength))
+  })
+
+  for peg in world.planner.pegs.cells { marks.push(dot(peg, 0.22, peg_color.opaque())) }
+  for cell in world.sketch { marks.push(dot(cell, 0.42, white.with_alpha(0.8))) }
+  marks
+}
+
+pub fn draw(edit pass: RenderPass, world: World, look: Look) {
+  pass.draw_quads(
+    gpu.Buffer.of(marks_of(world)),
+    :alpha,
+    mark => Quad.rectangle(mark.center, (mark.half_size + look.pixel * 3.0) * 2.0, 0.0),
+    (pixel, mark) => mark.color_at(pixel.position_2d(), look),
+  )
+}
+
+fn Mark.color_at(self, at: Vec2, look: Look) -> Rgba {
+  outside = outside_box(at - @center, @half_size - 0.2) - 0.2
+  if @is_filled {
+    // A dark rim keeps it clear against pale canvas.
+    return (@color.rgb() * look.coverage(outside)).with_alpha(
+      @color.a * look.coverage(outside - look.pixel)
+    )
+  }
+
+  dashes = smoothstep(-0.3, 0.1, sin((at.x + at.y) * 8.0 - look.time * 2.0))
+  @color.rgb().with_alpha(@color.a * dashes * look.coverage(abs(outside) - look.pixel * 0.8))
+}
