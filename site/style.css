@@ -2,8 +2,48 @@
 
 @palette { color: #f2b544; gray: warm }
 
-html, body, main { height: 100%; margin: 0; overflow: hidden; }
+:root { --font-size: 14px; --font-heading: Georgia, "Liberation Serif", serif; }
 
-.meadow { position: relative; height: 100%; background: #2c4a2c; }
-.meadow canvas { position: absolute; inset: 0; width: 100%; height: 100%; touch-action: none; }
+html, body, main { height: 100%; margin: 0; overflow: hidden; }
+main { display: grid; grid-template: 100% / 1fr 21rem; }
+
+.meadow { position: relative; background: #2c4a2c; }
+.meadow canvas { position: absolute; inset: 0; width: 100%; height: 100%; touch-action: none; cursor: crosshair; outline-offset: -2px; }
 .no-gpu { position: absolute; inset: 40% 1rem auto; }
+.toasts { --toasts-inset: auto auto 1rem 1rem; }
+
+.panel { display: flex; flex-direction: column; gap: 1.4rem; padding: 1.25rem; overflow-y: auto; color: #f5eeda; background: #16241d; --card: #20332a; --background: #20332a; }
+.panel header, .panel section { display: flex; flex-direction: column; gap: 0.6rem; }
+.panel section:last-child { margin-top: auto; gap: 0.8rem; }
+.panel p { margin: 0; }
+.panel .muted { font-size: 0.75rem; }
+.panel .row { --gap: 0.4rem; }
+.panel h1 { margin: 0; font-size: 1.55rem; font-weight: 400; font-style: italic; }
+.panel h2 { margin: 0; font-size: 1.05rem; font-weight: 400; }
+.headline { min-height: 3em; color: #ffe08a; }
+.clock { font-size: 1.2rem; font-variant-numeric: tabular-nums; }
+
+.standing { --tone: #ee54b0; }
+.aboard { --tone: #ff9a3a; }
+.out { --tone: #cfd99a; }
+.drain { display: flex; height: 0.6rem; border-radius: 1rem; overflow: hidden; }
+.drain span { flex-basis: 0; background: var(--tone); }
+.count { display: grid; grid-template-columns: repeat(3, 1fr); margin: 0; }
+.count div { display: block; }
+.count dt { font-size: 0.75rem; color: var(--tone); }
+.count dd { margin: 0; font-size: 1.3rem; font-variant-numeric: tabular-nums; }
+
+/* These match the colors in src/town/stages.stet. */
+.poppy { --dye: #f0483a; }
+.buttercup { --dye: #ffb81f; }
+.kingfisher { --dye: #14b8c4; }
+.cornflower { --dye: #5a6cf2; }
+.foxglove { --dye: #ee54b0; }
+.stage { display: flex; flex: 1; align-items: center; gap: 0.5rem; }
+.stage::before { content: ""; width: 1.1rem; height: 0.65rem; border-radius: 1rem 1rem 0 0; background: var(--dye); }
+.stage small { opacity: 0.7; }
+.stage.closed { padding-left: 2.4rem; opacity: 0.45; }
+
+@media (max-width: 720px) {
+  main { grid-template: minmax(0, 85vw) minmax(40%, 1fr) / 100%; }
+}

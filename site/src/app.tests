@@ -1,7 +1,7 @@
 import shading { Rgb, Vec2, vec2, vec3 }
-import test_tabs { BrowserTab, TestColor, css, open_blank_tab, open_tab, wait }
+import test_tabs { BrowserTab, TestColor, becomes_true, css, open_blank_tab, open_tab, wait }
 import ./town/pieces { flatten, raised }
-import ./town/stages { Stage, shell_point }
+import ./town/stages { Stage, footlights, shell_point }
 import ./camera { Camera }
 import ./draw/marks { peg_color }
 import ./draw/wagons { cab_paint, pallet_place }
@@ -16,7 +16,7 @@ fn open_meadow() -> BrowserTab {
   tab.resize(960, 600)
   tab.set_frame_rate(4)
   tab.visit("/")
-  wait(800ms)
+  wait(300ms)
   tab
 }
 
@@ -62,7 +62,7 @@ test "the barn has a slate roof, and throws its shadow to the east" {
   roof = color_of(tab, vec2(35.5, 53.5))
   expect (Int(roof.r) - Int(roof.b)).abs() < 25 and not is_grass(roof)
   expect brightness(color_of(tab, vec2(39.1, 54.8)))
-    < brightness(color_of(tab, vec2(33.7, 54.8))) - 80
+    < brightness(color_of(tab, vec2(44.0, 54.8))) - 80
 }
 
 fn is_road(color: TestColor) -> Bool {
@@ -116,7 +116,7 @@ test "wagons cart a bank of chairs to the yard, and its print is left in the gra
   set_time_limit(3m)
   tab = open_meadow()
   var world = World(1)
-  for _ in 0..30 { world.step() }
+  for _ in 0..18 { world.step() }
   pallet = flatten(raised(pallet_place(0), 0.3))
   expect not has_hue_of(color_of(tab, pallet), Stage.poppy.color())
 
@@ -173,4 +173,26 @@ test "a road that's drawn is pegged out, laid, found to be spare and lifted, and
   wait(30s)
   draw_frame(tab)
   expect is_pale_grass(color_of(tab, end))
+}
+
+test "the last stage plays on into the night, lit up, at the end of the last road" {
+  set_time_limit(5m)
+  tab = open_meadow()
+  world = World(1)
+  plot = world.site.lots[Int(world.order.stages[4])].plot
+  (dance_floor, far_corner) = (footlights(plot) + vec2(1.0, 1.0), vec2(2.0, 45.0))
+  tab.set_gpu_drawing(false)
+  tab.click("8×")
+  expect becomes_true(70s, () => tab.has_text(css(".headline"), "An encore!"))
+  draw_frame(tab)
+  expect brightness(color_of(tab, far_corner)) < 170
+    and brightness(color_of(tab, dance_floor)) > 330
+  expect color_of(tab, vec2(36.5, 44.5)).r > 200
+
+  expect becomes_true(30s, () => tab.has_text(css(".headline"), "The meadow is clear."))
+  draw_frame(tab)
+  expect tab.texts(css(".count dd")) == ["0", "0", "100,000"]
+  expect is_grass(color_of(tab, far_corner))
+  expect is_pale_grass(color_of(tab, dance_floor))
+    and is_pale_grass(color_of(tab, vec2(36.5, 44.5)))
 }

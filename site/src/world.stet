@@ -1,4 +1,5 @@
 // Everything that happens in the meadow. It has nothing on the GPU, so it outlives a lost one.
+import ./planner/drivers { tick }
 import ./planner/pegs
 import ./planner/planner { Planner }
 import ./planner/running_order { RunningOrder }
@@ -13,12 +14,14 @@ const wagon_count = 48
 const surveying_seconds: F32 = 6.0
 const standing_back_seconds: F32 = 25.0
 
-// `sketch` is the road that the player is drawing, which isn't pegged out until it's finished.
+// `hour` goes from 0.0, in the afternoon, to 1.0 on the next morning. `sketch` is the road that the
+// player is drawing, which isn't pegged out until it's finished.
 pub type World {
   pub readonly town: Town,
   pub readonly site: Clearance,
   pub readonly planner: Planner,
   pub readonly order: RunningOrder,
+  pub readonly hour: F32 = 0.0,
   pub readonly sketch: List<Cell> = [],
   pub readonly finished_at: F32? = none,
   pub has_surveyor: Bool = true,
@@ -38,8 +41,15 @@ pub fn World.time(self) -> F32 { @planner.time() }
 pub fn World.step(edit self) {
   @planner.step(edit @site)
   @order.step(edit @site, @planner.survey.spare.size > 0, @time())
+  @hour = min(@hour + tick * 0.004, max(@hour, @hour_due()))
   if @has_surveyor and @time() >= @surveyor_due { @survey_next_road() }
   if @finished_at is none and @site.is_finished() { @finished_at = @time() }
+}
+
+// The sun keeps pace with the work. Night falls as the town goes, and lasts as long as the music.
+fn World.hour_due(self) -> F32 {
+  gone = F32(@site.counted_out) / F32(@site.total)
+  if @order.stages.is_empty() and gone > 0.9 { 1.0 } else { gone * 0.68 }
 }
 
 fn World.survey_next_road(edit self) {

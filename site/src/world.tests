@@ -1,4 +1,5 @@
 import random
+import ./draw/sky { Sky }
 import ./rules/cells { columns, gate, rows }
 import ./rules/roads { Roads }
 
@@ -51,7 +52,10 @@ test "left alone, a festival is all carted away, and its last stage outlasts the
   dock = world.planner.survey.docks[last] else panic("an open stage has a road")
   expect world.site.roads.steps(dock) == world.site.roads.panels.size
 
+  expect Sky.at(world.hour).darkness == 1.0
+
   run(edit world, 180)
+  expect Sky.at(world.hour).darkness == 0.0
   expect world.finished_at is not none and world.order.closed == planned
   expect world.site.counted_out == 100_000 and world.site.roads.panels.size == 0
 }

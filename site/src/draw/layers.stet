@@ -54,7 +54,8 @@ pub fn Layer.draw(self, edit pass: RenderPass, light: Light, is_low: Bool) {
     :alpha,
     (number, _) => @corner(number, vec2(0.0, -lean), light.look),
     (_, spot, _) => {
-      spot.paint(light.look) * (if is_low { light.low(spot.place) } else { light.high() }).opaque()
+      falling = if is_low { light.low(spot.place) } else { light.high(spot.place) }
+      spot.paint(light.look) * (falling + spot.inner_light() * light.look.sky.darkness).opaque()
     },
   )
 }
@@ -65,7 +66,7 @@ pub fn Layer.draw_shadows(self, edit pass: RenderPass, look: Look) {
     @items.size * corners_per_piece,
     1,
     :max,
-    (number, _) => @corner(number, look.shadow_fall, look),
+    (number, _) => @corner(number, look.sky.shadow_fall, look),
     (_, spot, _) => gray(spot.paint(look).a).opaque(),
   )
 }

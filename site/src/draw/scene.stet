@@ -5,6 +5,7 @@ import shading { Camera2d, black, transparent }
 import /site/src/geometry { center_of, size_of }
 import /site/src/world { World }
 import ./ground { Pond }
+import ./lamps { Lamps }
 import ./layers { Layer }
 import ./light { Light }
 import ./look { Look }
@@ -29,7 +30,7 @@ pub fn Scene.draw(edit self, world: World, canvas: HTMLCanvasElement, shown: Cam
   @traffic = Layer.of(wagons.yard(world) + wagons.wagons(world))
 
   var frame = Frame.new(canvas)
-  look = Look(shown, frame.height, world.time())
+  look = Look(shown, frame.height, world.time(), world.hour)
   shadows = frame.render_to_texture(
     frame.width,
     frame.height,
@@ -41,12 +42,27 @@ pub fn Scene.draw(edit self, world: World, canvas: HTMLCanvasElement, shown: Cam
     },
   )
 
-  light = Light { look, shadows }
-  frame.render_to_screen(black, (edit pass) => @draw_from_the_ground_up(edit pass, world, light))
+  lamps = Lamps(world, look)
+  lamplight = frame.render_to_texture(
+    frame.width.ceil_div(3),
+    frame.height.ceil_div(3),
+    transparent,
+    (edit pass) => {
+      pass.camera = shown
+      lamps.draw_pools(edit pass)
+    },
+  )
+
+  light = Light { look, shadows, lamplight }
+  frame.render_to_screen(black, (edit pass) => {
+    pass.camera = shown
+    @draw_from_the_ground_up(edit pass, world, light)
+    lamps.draw_flares(edit pass)
+    marks.draw(edit pass, world, look)
+  })
 }
 
 fn Scene.draw_from_the_ground_up(self, edit pass: RenderPass, world: World, light: Light) {
-  pass.camera = light.look.view
   pass.fill(pixel => {
     at = pixel.position_2d()
     print = pixel.sample(@town.print, ground.print_uv(at))
@@ -58,5 +74,4 @@ fn Scene.draw_from_the_ground_up(self, edit pass: RenderPass, world: World, ligh
   @town.low.draw(edit pass, light, true)
   @traffic.draw(edit pass, light, false)
   @town.tall.draw(edit pass, light, false)
-  marks.draw(edit pass, world, light.look)
 }

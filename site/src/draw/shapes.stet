@@ -58,6 +58,11 @@ pub fn Spot.paint(self, look: Look) -> Rgba {
   (@color * max(shade, 0.0)).with_alpha(coverage)
 }
 
+// After dark, a tent is lit from inside.
+pub fn Spot.inner_light(self) -> Rgb {
+  if @shape == :canvas { shading.rgb(0.5, 0.32, 0.1) } else { shading.black }
+}
+
 // How much of a pixel at x lies within `half_width` of zero. It's right even for a band that's
 // thinner than the pixel, so distant poles fade and don't flicker.
 fn band(x: F32, half_width: F32, pixel: F32) -> F32 {

@@ -72,7 +72,7 @@ fn is_low(placed: Placed) -> Bool {
 
 fn print_of(layer: Layer) -> Texture {
   (width, height) = (2016, 1344)
-  look = Look(Camera2d { top_left: Vec2.zero(), size: meadow_size }, height, 0.0)
+  look = Look(Camera2d { top_left: Vec2.zero(), size: meadow_size }, height)
   graphics.create_texture_by_drawing(
     width,
     height,

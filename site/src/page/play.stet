@@ -1,4 +1,4 @@
-// The running world: this steps it, and draws it on each frame.
+// The running world: this steps it, passes on the player's requests, and draws it on each frame.
 import browser
 import gpu
 import graphics
@@ -8,17 +8,36 @@ import /site/src/camera { Camera }
 import /site/src/draw/scene { Scene }
 import /site/src/planner/drivers { tick }
 import /site/src/world { World }
+import ./report { Report }
 import ./requests { Request, carry_out }
+
+pub table Pace | label: Str | times: F32 {
+  paused       | "Pause"    | 0.0
+  steady       | "1×"       | 1.0
+  brisk        | "3×"       | 3.0
+  headlong     | "8×"       | 8.0
+}
 
 pub var has_gpu: Bool? = none
 pub var camera = Camera {}
+pub var seed = 1
+pub var pace = Pace.steady
+pub var has_surveyor = true
+pub var latest = Report {}
 
 var waiting: List<Request> = []
+var is_starting_over = false
 
 // The request is carried out before the next frame is drawn.
 pub fn ask(request: Request) { @waiting.push(request) }
 
 pub fn move_camera(motion: Motion) { @camera.follow(motion) }
+
+pub fn set_pace(chosen: Pace) { @pace = chosen }
+
+pub fn set_surveyor(is_wanted: Bool) { @has_surveyor = is_wanted }
+
+pub fn start(chosen_seed: Int) { (@seed, @is_starting_over) = (chosen_seed, true) }
 
 // A browser may take its GPU away, as after a long sleep, and then have none for a while.
 task find_gpu {
@@ -34,27 +53,39 @@ task find_gpu {
 }
 
 pub fn run(canvas: HTMLCanvasElement) {
-  var world = World(1), scene: Scene? = none
+  loop { await run_festival(canvas) }
+}
+
+fn run_festival(canvas: HTMLCanvasElement) {
+  (@is_starting_over, @waiting) = (false, [])
+  var world = World(@seed), scene: Scene? = none
+  @latest = Report.of(world)
+
+  // Starting half a tick in keeps rounding from giving one frame two ticks and the next none.
   var last_frame = await Window.next_frame(), unspent = tick / 2.0
-  loop {
+  while not @is_starting_over {
     now = await Window.next_frame()
 
     // Frame times are in milliseconds. A hidden tab gets no frames, so the gap is limited.
-    seconds = F32(min(now - last_frame, 250.0) / 1000.0)
+    unspent += F32(min(now - last_frame, 250.0) / 1000.0) * @pace.times
     last_frame = now
-    for request in replace(edit @waiting, []) {
-      if carry_out(request, edit world) is some(reply) { toasts.show(reply) }
-    }
-
-    unspent += seconds
+    pass_on_requests(edit world)
     while unspent >= tick {
       world.step()
       unspent -= tick
     }
 
+    @latest = Report.of(world)
     fit_camera(canvas)
     if @has_gpu != true { scene = none } else if scene is none { scene = Scene(world) }
     if edit scene is some(ready) { ready.draw(world, canvas, @camera.view()) }
+  }
+}
+
+fn pass_on_requests(edit world: World) {
+  world.has_surveyor = @has_surveyor
+  for request in replace(edit @waiting, []) {
+    if carry_out(request, edit world) is some(reply) { toasts.show(reply) }
   }
 }
 

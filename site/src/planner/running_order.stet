@@ -13,12 +13,11 @@ pub type RunningOrder {
   town_size: Int,
 }
 
-// At first, the stage that's farthest from the gate is last, which makes the last road a long one.
+// At first the far stages close before the near ones. But the farthest of all is kept for last,
+// which makes the last road a long one.
 pub fn RunningOrder.new(site: Clearance) -> RunningOrder {
-  RunningOrder {
-    stages: Stage.all.sorted_by(stage => -site.lots[Int(stage)].plot.top),
-    town_size: town_standing(site),
-  }
+  far_to_near = Stage.all.sorted_by(stage => site.lots[Int(stage)].plot.top)
+  RunningOrder { stages: far_to_near[1..] + far_to_near[..1], town_size: town_standing(site) }
 }
 
 fn town_standing(site: Clearance) -> Int { site.lots[Stage.all.size..].sum(lot => lot.standing()) }
@@ -32,7 +31,8 @@ pub fn RunningOrder.step(edit self, edit site: Clearance, has_spare_road: Bool, 
     if fifths_gone > @closed.size { @close(next, edit site) }
   } else if @encore_began is some(began) {
     if time >= began + encore_seconds { @close(next, edit site) }
-  } else if site.standing() == site.lots[Int(next)].standing() and not has_spare_road {
+  } else if site.counted_out + site.lots[Int(next)].standing() == site.total
+      and not has_spare_road {
     @encore_began = time
   }
 }

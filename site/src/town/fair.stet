@@ -76,10 +76,16 @@ pub fn big_wheel(plot: Plot, colors: [Rgb]) -> Structure {
 
   var built = Structure { name: "Big wheel", plot }
   boards = structure.round_floor(center_of(plot), size_of(plot).x / 2.0 - 0.05, timber * 0.4)
+    .map(panel => in_rings(panel, center_of(plot)))
   spokes = built.add(:pole, frame, on: built.add(:pole, legs, on: built.add(:floor, boards)))
   built.add(:car, cars, on: spokes)
   built.add(:lamp, lamps, on: spokes)
   built
+}
+
+fn in_rings(panel: Piece, center: Vec2) -> Piece {
+  is_pale = shading.fract((panel.center.xy() - center).length()) < 0.25
+  if is_pale { Piece { ..panel, color: panel.color.mix(cream, 0.3) } } else { panel }
 }
 
 // The wheel is stretched upward by as much as the picture flattens it, so it looks round.

@@ -1,0 +1,113 @@
+// The panel beside the meadow: the count, the running order and the controls.
+import extra/sortable { Sortable }
+import /site/src/town/stages { Stage }
+import ./play { Pace }
+import ./report { clock }
+
+pub view Panel() {
+  <aside class="panel">
+    <header>
+      <h1>"Taking Up the Last Road"</h1>
+      <p class="headline">{play.latest.headline}</p>
+    </header>
+    <Count/>
+    <Stages/>
+    <Controls/>
+  </aside>
+}
+
+view Count() {
+  now = play.latest
+
+  <section aria-label="The count">
+    <div class="drain" aria-hidden="true">
+      <span class="standing" style.flex-grow="{now.standing}"></span>
+      <span class="aboard" style.flex-grow="{now.aboard}"></span>
+      <span class="out" style.flex-grow="{now.counted_out}"></span>
+    </div>
+    <dl class="count">
+      <div class="standing"><dt>"Standing"</dt><dd>{now.standing.with_commas()}</dd></div>
+      <div class="aboard"><dt>"On wagons"</dt><dd>{now.aboard.with_commas()}</dd></div>
+      <div class="out"><dt>"Counted out"</dt><dd>{now.counted_out.with_commas()}</dd></div>
+    </dl>
+    <p class="muted panels">
+      "Road panels: {now.panels_down} down, {now.panels_aboard} on wagons, {now.panels_in_yard} in the yard"
+    </p>
+  </section>
+}
+
+view Stages() {
+  <section>
+    <h2>"Running order"</h2>
+    for stage in play.latest.closed_stages key stage {
+      <p class="stage closed {stage.name}"><strong>{stage.title}</strong><small>"closed"</small></p>
+    }
+    <Sortable
+      items={play.latest.open_stages}
+      id={stage => stage}
+      name={stage => stage.title}
+      label="Open stages"
+      on.move={play.ask(:move_stage(value.id, value.before))}
+    >
+      view row(stage) { <OpenStage stage={stage}/> }
+    </Sortable>
+    if play.latest.open_stages.size > 1 {
+      <p class="muted">"Drag to choose which stays open longest."</p>
+    }
+  </section>
+}
+
+view OpenStage(stage: Stage) {
+  <span class="stage {stage.name}">
+    <strong>{stage.title}</strong>
+    if play.latest.open_stages.last() == stage {
+      <small>"plays last"</small>
+    } else if play.latest.open_stages.first() == stage {
+      <small>"closes next"</small>
+    }
+    <button
+      class="ghost small end"
+      aria-label="Close {stage.title}"
+      on.click={play.ask(:close_stage(stage))}
+    >
+      "Close"
+    </button>
+  </span>
+}
+
+view Controls() {
+  <section>
+    <div class="row">
+      <div class="segmented" role="group" aria-label="Pace">
+        for pace in Pace.all key pace {
+          <button aria-pressed={play.pace == pace} on.click={play.set_pace(pace)}>
+            {pace.label}
+          </button>
+        }
+      </div>
+      <span class="clock end">{clock(play.latest.seconds)}</span>
+    </div>
+    <label>
+      <input
+        type="checkbox"
+        role="switch"
+        checked={play.has_surveyor}
+        on.change={play.set_surveyor(checked)}
+      />
+      "A surveyor draws roads too"
+    </label>
+    <div class="row">
+      <button class="small" disabled={not play.latest.has_pegs} on.click={play.ask(:pull_up_pegs)}>
+        "Pull up pegs"
+      </button>
+      <button class="small" on.click={play.start(play.seed)}>"Start over"</button>
+      <button
+        class="small"
+        class.primary={play.latest.is_finished}
+        on.click={play.start(play.seed + 1)}
+      >
+        "New festival"
+      </button>
+    </div>
+  </section>
+}

@@ -1,0 +1,65 @@
+import test_tabs { BrowserTab, css, open_blank_tab, wait }
+import /site/src/world { World }
+
+with test_tabs
+
+// The world runs without a GPU, so these tests don't pay for drawing it.
+fn open_panel() -> BrowserTab {
+  tab = open_blank_tab()
+  tab.set_frame_rate(4)
+  tab.visit("/")
+  wait(300ms)
+  tab
+}
+
+fn stage_rows(tab: BrowserTab) -> List<Text> { tab.texts(css(".stage strong")) }
+
+test "the count starts with everything standing, and then follows the world" {
+  set_time_limit(2m)
+  tab = open_panel()
+  var world = World(1)
+  expect tab.texts(css(".count dd")) == ["100,000", "0", "0"]
+  expect tab.texts(css(".panels")) == ["Road panels: 150 down, 0 on wagons, 210 in the yard"]
+
+  tab.click("8×")
+  wait(8s)
+  tab.click("Pause")
+  wait(2s)
+
+  // The page ran for 300 ms, which is 18 ticks, before its pace was changed.
+  for _ in 0..18 + 64 * 60 { world.step() }
+  figures = [world.site.standing(), world.site.aboard(), world.site.counted_out]
+  expect tab.texts(css(".clock")) == ["1:04"] and world.site.counted_out > 0
+  expect tab.texts(css(".count dd")) == figures.map(figure => figure.with_commas())
+
+  tab.click("Start over")
+  wait(1s)
+  expect tab.texts(css(".count dd")) == ["100,000", "0", "0"]
+}
+
+test "a stage can be moved to the end of the running order, or closed at once" {
+  set_time_limit(2m)
+  tab = open_panel()
+  [a, b, c, d, e] = stage_rows(tab) else panic("there are five stages")
+  tab.click("Close {c}")
+  wait(300ms)
+  expect stage_rows(tab) == [c, a, b, d, e] and tab.texts(css(".closed strong")) == [c]
+
+  tab.press_in(css("li:first-child .sortable-handle"), "space")
+  for _ in 0..3 { tab.press("down") }
+  tab.press("space")
+  wait(300ms)
+  expect stage_rows(tab) == [c, b, d, e, a]
+  expect tab.texts(css(".stage small")) == ["closed", "closes next", "plays last"]
+}
+
+test "the surveyor's pegs can be pulled up, and the surveyor can be sent home" {
+  set_time_limit(2m)
+  tab = open_panel()
+  expect tab.is_disabled("Pull up pegs")
+  wait(26s)
+  tab.click("A surveyor draws roads too")
+  tab.click("Pull up pegs")
+  wait(15s)
+  expect tab.is_disabled("Pull up pegs") and tab.has_text(css(".panels"), ": 150 down")
+}

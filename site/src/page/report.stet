@@ -1,0 +1,58 @@
+// The figures and the words that the panel shows.
+import /site/src/town/stages { Stage }
+import /site/src/world { World }
+
+pub data Report {
+  headline: Text = "",
+  seconds: Int = 0,
+  standing: Int = 0,
+  aboard: Int = 0,
+  counted_out: Int = 0,
+  panels_down: Int = 0,
+  panels_aboard: Int = 0,
+  panels_in_yard: Int = 0,
+  has_pegs: Bool = false,
+  open_stages: List<Stage> = [],
+  closed_stages: List<Stage> = [],
+  is_finished: Bool = false,
+}
+
+pub fn Report.of(world: World) -> Report {
+  Report {
+    headline: headline(world),
+    seconds: (world.finished_at else world.time()).to_int_clamped(),
+    standing: world.site.standing(),
+    aboard: world.site.aboard(),
+    counted_out: world.site.counted_out,
+    panels_down: world.site.roads.panels.size,
+    panels_aboard: world.site.wagons.sum(wagon => Int(wagon.panels)),
+    panels_in_yard: world.site.spare_panels,
+    has_pegs: world.planner.pegs.cells.size > 0,
+    open_stages: world.order.stages,
+    closed_stages: world.order.closed,
+    is_finished: world.finished_at is not none,
+  }
+}
+
+pub fn clock(seconds: Int) -> Text { "{seconds / 60}:{(seconds % 60).zero_pad(2)}" }
+
+fn headline(world: World) -> Text {
+  if world.finished_at is not none {
+    (trips, laid) = (world.planner.trips, world.planner.panels_laid)
+    return "The meadow is clear. It took {trips} wagon trips and {laid} panels of new road."
+  }
+
+  stranded = world.planner.stranded_lots(world.site).size
+  if stranded > 0 {
+    return "{stranded.with_noun("lot has", "lots have")} no road. Drag across the meadow to draw one."
+  }
+
+  match world.order.stages[..] {
+    [] if world.site.standing() == 0 => "The last road is coming up."
+    [] => "The music is over, and the last loads are leaving."
+    [last] if world.order.encore_began is not none =>
+      "An encore! Only the {last.title} Stage is left."
+    [last] => "The {last.title} Stage plays on while the rest is carted away."
+    else => "Every lot has a road, or pegs for one."
+  }
+}
