@@ -180,7 +180,7 @@ test "the last stage plays on into the night, lit up, at the end of the last roa
   tab = open_meadow()
   world = World(1)
   plot = world.site.lots[Int(world.order.stages[4])].plot
-  (dance_floor, far_corner) = (footlights(plot) + vec2(1.0, 1.0), vec2(2.0, 45.0))
+  (dance_floor, far_corner) = (footlights(plot) + vec2(2.0, 0.25), vec2(2.0, 45.0))
   tab.set_gpu_drawing(false)
   tab.click("8×")
   expect becomes_true(70s, () => tab.has_text(css(".headline"), "An encore!"))
@@ -195,4 +195,24 @@ test "the last stage plays on into the night, lit up, at the end of the last roa
   expect is_grass(color_of(tab, far_corner))
   expect is_pale_grass(color_of(tab, dance_floor))
     and is_pale_grass(color_of(tab, vec2(36.5, 44.5)))
+}
+
+// How many of 24 points along a dance floor are darker than any of its panels.
+fn dark_points(tab: BrowserTab, front: Vec2) -> Int {
+  List
+    .filled_by(24, k => front + vec2(F32(k) * 0.17 - 2.0, 1.4))
+    .count(place => brightness(color_of(tab, place)) < 500)
+}
+
+test "an open stage has a crowd on its dance floor, which leaves when it closes" {
+  set_time_limit(3m)
+  tab = open_meadow()
+  tab.set_gpu_drawing(false)
+  front = footlights(World(1).site.lots[Int(Stage.buttercup)].plot)
+  expect dark_points(tab, front) >= 6
+
+  tab.click("Close Buttercup")
+  wait(9s)
+  draw_frame(tab)
+  expect dark_points(tab, front) == 0
 }

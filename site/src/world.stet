@@ -1,4 +1,5 @@
 // Everything that happens in the meadow. It has nothing on the GPU, so it outlives a lost one.
+import ./crowd { Crowd }
 import ./planner/drivers { tick }
 import ./planner/pegs
 import ./planner/planner { Planner }
@@ -21,6 +22,7 @@ pub type World {
   pub readonly site: Clearance,
   pub readonly planner: Planner,
   pub readonly order: RunningOrder,
+  pub readonly crowd: Crowd,
   pub readonly hour: F32 = 0.0,
   pub readonly sketch: List<Cell> = [],
   pub readonly finished_at: F32? = none,
@@ -32,7 +34,7 @@ pub fn World.new(seed: Int) -> World {
   town = Town(seed)
   lots = List.filled_by(town.structures.size, k => town.structures[k].lot(k < Stage.all.size))
   site = Clearance(lots, town.first_roads, wagon_count)
-  World { planner: Planner(site, town.land.obstacles()), order: RunningOrder(site), site, town }
+  World { planner: Planner(site, town.land.obstacles()), order: RunningOrder(site), crowd: Crowd(town, seed), site, town }
 }
 
 pub fn World.time(self) -> F32 { @planner.time() }
@@ -41,6 +43,7 @@ pub fn World.time(self) -> F32 { @planner.time() }
 pub fn World.step(edit self) {
   @planner.step(edit @site)
   @order.step(edit @site, @planner.survey.spare.size > 0, @time())
+  @crowd.step(@order.stages)
   @hour = min(@hour + tick * 0.004, max(@hour, @hour_due()))
   if @has_surveyor and @time() >= @surveyor_due { @survey_next_road() }
   if @finished_at is none and @site.is_finished() { @finished_at = @time() }

@@ -13,6 +13,7 @@ import /site/src/town/stages { Stage, footlights, shell_point }
 import /site/src/town/structure { lamplight }
 import /site/src/world { World }
 import ./look { Look }
+import ./people { beats_per_second }
 
 // A round glow, or else a beam that fans out from `at` as far as `reach`.
 data Glow { at: Vec2, radius: F32, color: Rgb, reach: Vec2 = Vec2.zero() }
@@ -74,7 +75,7 @@ fn Lamps.add_headlights(edit self, world: World, darkness: F32) {
 
 fn Lamps.add_stage(edit self, stage: Stage, plot: Plot, strength: F32, time: F32) {
   (front, color) = (footlights(plot), stage.color() * strength)
-  beat = 1.0 - fract(time * 1.8) * 0.35
+  beat = 1.0 - fract(time * beats_per_second) * 0.35
   @pools.push(Glow { at: front - vec2(0.0, 0.8), radius: 3.5, color: lamplight * (strength * 2.0) })
   @pools.push(Glow {
     at: front + vec2(0.0, 2.5),

@@ -10,6 +10,7 @@ import ./layers { Layer }
 import ./light { Light }
 import ./look { Look }
 import ./marks
+import ./people
 import ./roadway
 import ./town { TownPicture }
 import ./wagons
@@ -72,6 +73,7 @@ fn Scene.draw_from_the_ground_up(self, edit pass: RenderPass, world: World, ligh
   roadway.draw_prints(edit pass, world, light)
   roadway.draw_panels(edit pass, world, light)
   @town.low.draw(edit pass, light, true)
+  people.draw(edit pass, world, light)
   @traffic.draw(edit pass, light, false)
   @town.tall.draw(edit pass, light, false)
 }

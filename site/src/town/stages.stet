@@ -38,7 +38,7 @@ pub fn build(stage: Stage, plot: Plot) -> Structure {
   dance_floor = floor(
     raised(front + vec2(0.0, dance_size.y / 2.0 + 0.1), 0.0),
     dance_size,
-    (column, row) => if (column / 2 + row / 2) % 2 == 0 { color.mix(cream, 0.25) } else { cream },
+    (column, row) => if (column / 2 + row / 2) % 2 == 0 { color.mix(cream, 0.45) } else { cream },
   )
   deck_center = raised(front - vec2(0.0, deck_depth / 2.0), deck_height)
   deck =
