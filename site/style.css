@@ -9,8 +9,9 @@ main { display: grid; grid-template: 100% / 1fr 21rem; }
 
 .meadow { position: relative; background: #2c4a2c; }
 .meadow canvas { position: absolute; inset: 0; width: 100%; height: 100%; touch-action: none; cursor: crosshair; outline-offset: -2px; }
+.caption { position: absolute; left: 0.75rem; bottom: 0.75rem; display: grid; max-width: min(19rem, 60%); margin: 0; padding: 0.5rem 0.75rem; border-radius: 0.5rem; color: #f5eeda; background: #16241de6; pointer-events: none; }
 .no-gpu { position: absolute; inset: 40% 1rem auto; }
-.toasts { --toasts-inset: auto auto 1rem 1rem; }
+.toasts { --toasts-inset: 1rem auto auto 1rem; }
 
 .panel { display: flex; flex-direction: column; gap: 1.4rem; padding: 1.25rem; overflow-y: auto; color: #f5eeda; background: #16241d; --card: #20332a; --background: #20332a; }
 .panel header, .panel section { display: flex; flex-direction: column; gap: 0.6rem; }
@@ -21,6 +22,7 @@ main { display: grid; grid-template: 100% / 1fr 21rem; }
 .panel h1 { margin: 0; font-size: 1.55rem; font-weight: 400; font-style: italic; }
 .panel h2 { margin: 0; font-size: 1.05rem; font-weight: 400; }
 .headline { min-height: 3em; color: #ffe08a; }
+.segmented [aria-pressed="true"] { color: #16241d; background: #ffe08a; }
 .clock { font-size: 1.2rem; font-variant-numeric: tabular-nums; }
 
 .standing { --tone: #ee54b0; }

@@ -216,3 +216,19 @@ test "an open stage has a crowd on its dance floor, which leaves when it closes"
   draw_frame(tab)
   expect dark_points(tab, front) == 0
 }
+
+test "pointing at a stage shows its way out, and clicking it makes it last" {
+  set_time_limit(3m)
+  tab = open_meadow()
+  tab.set_gpu_drawing(false)
+  on_the_way = vec2(36.5, 42.5)
+  expect brightness(color_of(tab, on_the_way)) < 600
+
+  point_to(tab, footlights(World(1).site.lots[Int(Stage.foxglove)].plot))
+  tab.pointer_down()
+  tab.pointer_up()
+  draw_frame(tab)
+  expect tab.texts(css(".caption strong")) == ["Foxglove Stage, 2,338 standing"]
+  expect tab.texts(css(".stage strong")).last() == "Foxglove"
+  expect brightness(color_of(tab, on_the_way)) > 700
+}

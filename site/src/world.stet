@@ -34,7 +34,13 @@ pub fn World.new(seed: Int) -> World {
   town = Town(seed)
   lots = List.filled_by(town.structures.size, k => town.structures[k].lot(k < Stage.all.size))
   site = Clearance(lots, town.first_roads, wagon_count)
-  World { planner: Planner(site, town.land.obstacles()), order: RunningOrder(site), crowd: Crowd(town, seed), site, town }
+  World {
+    planner: Planner(site, town.land.obstacles()),
+    order: RunningOrder(site),
+    crowd: Crowd(town, seed),
+    site,
+    town,
+  }
 }
 
 pub fn World.time(self) -> F32 { @planner.time() }
@@ -71,6 +77,19 @@ pub fn World.sketch_to(edit self, cell: Cell) {
 }
 
 pub fn World.finish_sketch(edit self) { @planner.peg_out(replace(edit @sketch, []), @site) }
+
+// A click on a lot does whatever would help it most.
+pub fn World.choose(edit self, cell: Cell) {
+  lot = @site.lots.find_where(lot => lot.plot.covers(cell) and lot.remains()) else return
+  if @site.lots[lot].is_open {
+    @order.move(Stage.all[lot], none)
+  } else if @planner.stranded_lots(@site).has(lot) {
+    @surveyor_due = @time() + standing_back_seconds
+    @planner.peg_spur(lot, @site)
+  } else {
+    @planner.hurried = lot
+  }
+}
 
 pub fn World.drop_sketch(edit self) { @sketch = [] }
 

@@ -3,6 +3,7 @@ import gpu
 import graphics { RenderPass }
 import shading { Quad, Rgba, Vec2, abs, sin, smoothstep, srgb, vec2, white }
 import /site/src/geometry { center_of, middle_of, outside_box, size_of }
+import /site/src/inspection { Inspection }
 import /site/src/rules/cells { Cell, Plot }
 import /site/src/world { World }
 import ./look { Look }
@@ -35,9 +36,15 @@ fn marks_of(world: World) -> List<Mark> {
   marks
 }
 
-pub fn draw(edit pass: RenderPass, world: World, look: Look) {
+fn highlights(inspected: Inspection?) -> List<Mark> {
+  seen = inspected else return []
+  seen.plots.map(plot => outline(plot, white.opaque()))
+    + seen.way_out.map(cell => dot(cell, 0.2, white.opaque()))
+}
+
+pub fn draw(edit pass: RenderPass, world: World, inspected: Inspection?, look: Look) {
   pass.draw_quads(
-    gpu.Buffer.of(marks_of(world)),
+    gpu.Buffer.of(marks_of(world) + highlights(inspected)),
     :alpha,
     mark => Quad.rectangle(mark.center, (mark.half_size + look.pixel * 3.0) * 2.0, 0.0),
     (pixel, mark) => mark.color_at(pixel.position_2d(), look),

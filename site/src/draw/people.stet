@@ -12,9 +12,9 @@ import ./look { Look }
 pub const beats_per_second: F32 = 1.8
 const pale_skin = srgb(0xf2c9a4)
 const dark_skin = srgb(0x6b4028)
-const clothes = [0x1f2a4d, 0xf7f2e6, 0xd8362a, 0x24242a, 0xf5b120, 0x1d6fb8, 0x3b2350].map(
-  hex => srgb(u32(hex))
-)
+
+const clothes =
+  [0x1f2a4d, 0xf7f2e6, 0xd8362a, 0x24242a, 0xf5b120, 0x1d6fb8, 0x3b2350].map(hex => srgb(u32(hex)))
 
 // `height` is in cells, and `bounce` is how much of that they jump.
 data Figure { foot: Vec2, height: F32, bounce: F32, coat: Rgb, quirk: F32 }
@@ -62,5 +62,6 @@ fn Figure.color_at(self, at: Vec2, look: Look) -> Rgba {
   body = (from_waist - vec2(0.0, shading.clamp(from_waist.y, 0.05, 0.3))).length() - 0.2
   head = (from_waist - vec2(0.0, -0.3)).length() - 0.17
   skin = pale_skin.mix(dark_skin, fract(@quirk * 13.0))
-  @coat.mix(skin, look.coverage(head * @height)).with_alpha(look.coverage(min(body, head) * @height))
+  @coat.mix(skin, look.coverage(head * @height))
+    .with_alpha(look.coverage(min(body, head) * @height))
 }

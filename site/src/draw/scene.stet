@@ -3,6 +3,7 @@ import browser
 import graphics { Frame, RenderPass }
 import shading { Camera2d, black, transparent }
 import /site/src/geometry { center_of, size_of }
+import /site/src/inspection { Inspection }
 import /site/src/world { World }
 import ./ground { Pond }
 import ./lamps { Lamps }
@@ -26,7 +27,13 @@ pub fn Scene.new(world: World) -> Scene {
   }
 }
 
-pub fn Scene.draw(edit self, world: World, canvas: HTMLCanvasElement, shown: Camera2d) {
+pub fn Scene.draw(
+  edit self,
+  world: World,
+  inspected: Inspection?,
+  canvas: HTMLCanvasElement,
+  shown: Camera2d,
+) {
   @town.update(world)
   @traffic = Layer.of(wagons.yard(world) + wagons.wagons(world))
 
@@ -59,7 +66,7 @@ pub fn Scene.draw(edit self, world: World, canvas: HTMLCanvasElement, shown: Cam
     pass.camera = shown
     @draw_from_the_ground_up(edit pass, world, light)
     lamps.draw_flares(edit pass)
-    marks.draw(edit pass, world, look)
+    marks.draw(edit pass, world, inspected, look)
   })
 }
 

@@ -25,6 +25,7 @@ fn press(event: PointerEvent) {
 }
 
 fn move(event: PointerEvent) {
+  play.point_at(if @pointers.count() == 0 { cell_under(event) } else { none })
   motion = @pointers.move(event) else return
   start = @stroke_start else return play.move_camera(motion)
   if not replace(edit @has_stroke_begun, true) { play.ask(:sketch_to(start)) }
@@ -32,8 +33,12 @@ fn move(event: PointerEvent) {
 }
 
 fn lift(event: PointerEvent) {
-  @pointers.lift(event)
-  if @stroke_start.take() is not none { play.ask(:finish_sketch) }
+  is_click = @pointers.lift(event)
+  start = @stroke_start.take() else return
+  play.ask(if is_click { :choose(start) } else { :finish_sketch })
+
+  // A finger can't hover, so its tap has to show what's there too.
+  if is_click { play.point_at(start) }
 }
 
 fn cancel(event: PointerEvent) {
@@ -62,10 +67,14 @@ pub view Meadow() {
       on.pointermove={move(event)}
       on.pointerup={lift(event)}
       on.pointercancel={cancel(event)}
+      on.pointerleave={if not event.touch { play.point_at(none) }}
       on.contextmenu.prevent={}
       on.wheel.prevent={play.move_camera(gestures.wheel(event, always_zooms: true))}
       on.keydown={press_key(event)}
     ></canvas>
+    if play.inspected is some(seen) {
+      <p class="caption"><strong>{seen.title}</strong><span>{seen.detail}</span></p>
+    }
     <Buttons
       can_zoom_in={play.camera.zoom.scale < closest_zoom}
       can_zoom_out={play.camera.zoom.scale > 1.0}

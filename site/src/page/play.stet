@@ -6,7 +6,9 @@ import extra/gestures { Motion }
 import widgets/toasts
 import /site/src/camera { Camera }
 import /site/src/draw/scene { Scene }
+import /site/src/inspection { Inspection, inspect }
 import /site/src/planner/drivers { tick }
+import /site/src/rules/cells { Cell }
 import /site/src/world { World }
 import ./report { Report }
 import ./requests { Request, carry_out }
@@ -24,7 +26,9 @@ pub var seed = 1
 pub var pace = Pace.steady
 pub var has_surveyor = true
 pub var latest = Report {}
+pub var inspected: Inspection? = none
 
+var pointed_at: Cell? = none
 var waiting: List<Request> = []
 var is_starting_over = false
 
@@ -32,6 +36,8 @@ var is_starting_over = false
 pub fn ask(request: Request) { @waiting.push(request) }
 
 pub fn move_camera(motion: Motion) { @camera.follow(motion) }
+
+pub fn point_at(cell: Cell?) { @pointed_at = cell }
 
 pub fn set_pace(chosen: Pace) { @pace = chosen }
 
@@ -76,9 +82,10 @@ fn run_festival(canvas: HTMLCanvasElement) {
     }
 
     @latest = Report.of(world)
+    @inspected = if @pointed_at is some(cell) { inspect(world, cell) } else { none }
     fit_camera(canvas)
     if @has_gpu != true { scene = none } else if scene is none { scene = Scene(world) }
-    if edit scene is some(ready) { ready.draw(world, canvas, @camera.view()) }
+    if edit scene is some(ready) { ready.draw(world, @inspected, canvas, @camera.view()) }
   }
 }
 

@@ -8,6 +8,7 @@ pub type Request =
   | sketch_to(Cell)
   | finish_sketch
   | drop_sketch
+  | choose(Cell)
   | pull_up_pegs
   | move_stage(Stage, before: Stage?)
   | close_stage(Stage)
@@ -19,6 +20,7 @@ pub fn carry_out(request: Request, edit world: World) -> Text? {
       :sketch_to(cell) => world.sketch_to(cell)
       :finish_sketch => world.finish_sketch()
       :drop_sketch => world.drop_sketch()
+      :choose(cell) => world.choose(cell)
       :pull_up_pegs => world.pull_up_pegs()
       :move_stage(stage, before) => world.move_stage(stage, before)
       :close_stage(stage) => world.close_stage(stage)

@@ -23,7 +23,8 @@ const trial_seconds: F32 = 12.0
 const loading_seconds: F32 = 2.4
 
 // `sent_at` has the time that each lot was last sent a wagon, and `loading_places` has where that
-// wagon stood. `laid_at` has every cell that has had a road, and when that was laid.
+// wagon stood. `laid_at` has every cell that has had a road, and when that was laid. The `hurried`
+// lot gets its wagons before any other.
 pub type Planner {
   pub readonly drivers: List<Driver>,
   pub readonly survey: Survey,
@@ -31,6 +32,7 @@ pub type Planner {
   pub readonly pegs: Pegs,
   pub readonly laid_at: Map<Cell, F32>,
   pub readonly panels_laid: Int = 0,
+  pub hurried: Size? = none,
   pub readonly trips: Int = 0,
   sent_at: Map<Size, F32> = Map(),
   ticks: Int = 0,
@@ -133,6 +135,10 @@ fn Planner.find_spare_road(self, site: Clearance, near: Cell) -> (Job, Cell)? {
 
 // The farthest lots go first, so the town drains toward its gate and its roads are freed early.
 fn Planner.find_load(self, site: Clearance) -> (Job, Cell)? {
+  if @hurried is some(lot) and @survey.docks[lot] is some(dock) and @wants_wagon(site, lot) {
+    return (:fetch(lot), dock)
+  }
+
   var best: (Job, Cell)? = none, farthest = 0
   for lot, found in @survey.docks {
     dock = found else continue

@@ -95,3 +95,10 @@ test "a wagon brings its panels back if the pegs are pulled up" {
   run(edit planner, edit site, 90)
   expect planner.panels_laid == 0 and site.spare_panels == 350
 }
+
+test "a lot that's hurried gets the first wagon, though it's nearer" {
+  var site = avenue(), planner = Planner(site)
+  planner.hurried = near_tent
+  run(edit planner, edit site, 1)
+  expect planner.drivers[0].job == :fetch(near_tent)
+}

@@ -1,0 +1,48 @@
+import ./geometry { cell_at, center_of }
+import ./rules/cells { gate }
+import ./town/layout { wheel_lot }
+
+fn middle_cell(world: World, lot: Size) -> Cell { cell_at(center_of(world.site.lots[lot].plot)) }
+
+test "the first panel is the way out for every stage, and an aisle's last is for one" {
+  world = World(1)
+  first = inspect(world, Cell { ..gate, y: gate.y - 1 }) else panic("there's a panel")
+  expect first.detail.ends_with(" pieces and 5 open stages.")
+  expect first.plots.size == world.site.lots.size - world.planner.stranded_lots(world.site).size
+
+  plot = world.site.lots[Int(Stage.poppy)].plot
+  aisle = inspect(world, Cell { x: plot.left + 4, y: plot.bottom }) else panic("there's a panel")
+  expect aisle.detail == "It's the way out for the Poppy Stage." and aisle.plots == [plot]
+}
+
+test "a lot says what goes next, and bare grass says nothing" {
+  world = World(1)
+  wheel = inspect(world, middle_cell(world, wheel_lot)) else panic("there's a wheel")
+  expect wheel.detail.starts_with("Next to go: 100 lamps, resting on the poles. Click to ")
+  expect inspect(world, Cell { x: 0, y: 0 }) is none
+}
+
+test "a click makes a stage last, gives a lot a road, and then puts it first in line" {
+  var world = World(1)
+  stage = world.order.stages[0]
+  world.choose(middle_cell(world, Int(stage)))
+  expect world.order.stages.last() == stage
+
+  lot = world.planner.stranded_lots(world.site)[0]
+  cell = middle_cell(world, lot)
+  expect inspect(world, cell) is some(seen) and seen.detail.ends_with("peg out a road to it.")
+  world.choose(cell)
+  expect inspect(world, cell) is some(seen) and seen.detail.ends_with("have it cleared first.")
+  world.choose(cell)
+  expect inspect(world, cell) is some(seen) and seen.detail.ends_with("It's first in line.")
+
+  for _ in 0..150 * 60 {
+    world.step()
+    _ = inspect(world, cell)
+  }
+
+  expect inspect(world, cell) is some(seen) and seen.detail.ends_with("this is their print.")
+}
+
+expect users_in_words(1200, 1, []) == ["1,200 pieces", "1 wagon"]
+expect in_a_list(["a", "b", "c"]) == "a, b and c"
