@@ -1,6 +1,7 @@
 // The panel beside the meadow: the count, the running order and the controls.
 import extra/sortable { Sortable }
 import /site/src/town/stages { Stage }
+import ./music
 import ./play { Pace }
 import ./report { clock }
 
@@ -95,6 +96,10 @@ view Controls() {
         on.change={play.set_surveyor(checked)}
       />
       "A surveyor draws roads too"
+    </label>
+    <label>
+      <input type="checkbox" role="switch" checked={music.is_on} on.change={music.set_on(checked)}/>
+      "Hear the stages"
     </label>
     <div class="row">
       <button class="small" disabled={not play.latest.has_pegs} on.click={play.ask(:pull_up_pegs)}>

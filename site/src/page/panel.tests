@@ -63,3 +63,12 @@ test "the surveyor's pegs can be pulled up, and the surveyor can be sent home" {
   wait(15s)
   expect tab.is_disabled("Pull up pegs") and tab.has_text(css(".panels"), ": 150 down")
 }
+
+test "the music is off until it's asked for, and the world goes on while it plays" {
+  set_time_limit(2m)
+  tab = open_panel()
+  expect not tab.is_checked("Hear the stages")
+  tab.click("Hear the stages")
+  wait(2s)
+  expect tab.is_checked("Hear the stages") and tab.texts(css(".clock")) == ["0:02"]
+}
