@@ -1,5 +1,6 @@
 import shading { Rgb, Vec2, vec2, vec3 }
 import test_tabs { BrowserTab, TestColor, becomes_true, css, open_blank_tab, open_tab, wait }
+import ./town/layout { wheel_lot }
 import ./town/pieces { flatten, raised }
 import ./town/stages { Stage, footlights, shell_point }
 import ./camera { Camera }
@@ -115,12 +116,12 @@ fn is_pale_grass(color: TestColor) -> Bool {
 test "wagons cart a bank of chairs to the yard, and its print is left in the grass" {
   set_time_limit(3m)
   tab = open_meadow()
-  var world = World(1)
+  var world = World.under_way(1)
   for _ in 0..18 { world.step() }
   pallet = flatten(raised(pallet_place(0), 0.3))
   expect not has_hue_of(color_of(tab, pallet), Stage.poppy.color())
 
-  run_both(tab, edit world, 50)
+  run_both(tab, edit world, 39)
   cleared = world.site.lots.first_where(lot => not lot.remains() and lot.plot.cells().size == 20)
   expect is_pale_grass(color_of(tab, center_of((cleared else panic("one has gone")).plot)))
   expect has_hue_of(color_of(tab, pallet), Stage.poppy.color())
@@ -231,4 +232,18 @@ test "pointing at a stage shows its way out, and clicking it makes it last" {
   expect tab.texts(css(".caption strong")) == ["Foxglove Stage, 2,338 standing"]
   expect tab.texts(css(".stage strong")).last() == "Foxglove"
   expect brightness(color_of(tab, on_the_way)) > 700
+}
+
+test "the big wheel goes round" {
+  set_time_limit(3m)
+  tab = open_meadow()
+  var world = World.under_way(1)
+  for _ in 0..18 { world.step() }
+  cars = world.town.structures[wheel_lot].parts[3].pieces
+  for _ in 0..2 {
+    run_both(tab, edit world, 2)
+    for car in cars[..3] {
+      expect has_hue_of(color_of(tab, flatten(world.wheel.turned(car).center)), car.color)
+    }
+  }
 }

@@ -6,7 +6,8 @@ import ./planner/planner { Planner }
 import ./planner/running_order { RunningOrder }
 import ./rules/cells { Cell }
 import ./rules/clearance { Clearance }
-import ./town/layout { Town }
+import ./town/fair { Wheel }
+import ./town/layout { Town, wheel_lot }
 import ./town/stages { Stage }
 
 const wagon_count = 48
@@ -23,11 +24,12 @@ pub type World {
   pub readonly planner: Planner,
   pub readonly order: RunningOrder,
   pub readonly crowd: Crowd,
+  pub readonly wheel: Wheel,
   pub readonly hour: F32 = 0.0,
   pub readonly sketch: List<Cell> = [],
   pub readonly finished_at: F32? = none,
   pub has_surveyor: Bool = true,
-  surveyor_due: F32 = standing_back_seconds,
+  surveyor_due: F32 = 35.0,
 }
 
 pub fn World.new(seed: Int) -> World {
@@ -38,9 +40,17 @@ pub fn World.new(seed: Int) -> World {
     planner: Planner(site, town.land.obstacles()),
     order: RunningOrder(site),
     crowd: Crowd(town, seed),
+    wheel: Wheel { hub: fair.hub_of(town.structures[wheel_lot].plot) },
     site,
     town,
   }
+}
+
+// The world as the player first sees it, with the first wagons already on their way.
+pub fn World.under_way(seed: Int) -> World {
+  var world = World(seed)
+  for _ in 0..11 * 60 { world.step() }
+  world
 }
 
 pub fn World.time(self) -> F32 { @planner.time() }
@@ -50,6 +60,7 @@ pub fn World.step(edit self) {
   @planner.step(edit @site)
   @order.step(edit @site, @planner.survey.spare.size > 0, @time())
   @crowd.step(@order.stages)
+  if not @planner.loading_places.has(wheel_lot) { @wheel.angle += tick * 0.15 }
   @hour = min(@hour + tick * 0.004, max(@hour, @hour_due()))
   if @has_surveyor and @time() >= @surveyor_due { @survey_next_road() }
   if @finished_at is none and @site.is_finished() { @finished_at = @time() }

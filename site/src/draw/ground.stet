@@ -30,7 +30,7 @@ fn grass(at: Vec2, look: Look) -> Rgb {
   gust = noise(at * 0.14 - vec2(0.22, 0.06) * look.time)
   green = lush_grass.mix(dry_grass, smoothstep(0.15, 0.9, patches)) * (0.92 + gust * 0.16)
   flowers = smoothstep(0.9, 0.96, noise(at.rotate(vec2(9.0, 5.0)))) * smoothstep(0.5, 0.7, patches)
-  green.mix(daisy, flowers * (0.12 + look.shows(0.1) * 0.7))
+  green.mix(daisy, flowers * (0.12 + look.shows(0.05) * 0.5))
 }
 
 // Where a place is in the town's plan. The grass blurs the plan's straight edges.

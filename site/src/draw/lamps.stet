@@ -8,6 +8,7 @@ import shading {
 import /site/src/geometry { middle_of }
 import /site/src/planner/running_order { encore_seconds }
 import /site/src/rules/cells { Plot }
+import /site/src/town/layout { wheel_lot }
 import /site/src/town/pieces { flatten }
 import /site/src/town/stages { Stage, footlights, shell_point }
 import /site/src/town/structure { lamplight }
@@ -45,7 +46,7 @@ fn Lamps.add_town(edit self, world: World, darkness: F32, time: F32) {
     for load, part in built.parts {
       if part.kind != :lamp { continue }
       for lamp in part.pieces[..world.site.lots[lot].loads[load].standing] {
-        at = flatten(lamp.center)
+        at = flatten((if lot == wheel_lot { world.wheel.turned(lamp) } else { lamp }).center)
         color = lamp.color * (darkness * (0.85 + sin(time * 2.0 + at.x * 3.0 + at.y) * 0.15))
         @pools.push(Glow { at, radius: 1.5, color: color * 0.3 })
         @flares.push(Glow { at, radius: 0.28, color: color * 1.3 })

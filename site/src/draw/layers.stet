@@ -5,6 +5,7 @@
 import gpu
 import graphics { RenderPass }
 import shading { Vec2, Vec4, gray, vec2 }
+import /site/src/town/fair { Wheel }
 import /site/src/town/pieces { Piece, lean }
 import ./light { Light }
 import ./look { Look }
@@ -16,32 +17,34 @@ pub data Placed {
   piece: Piece,
   load: u32 = 0,
   rank: u32 = 0,
+  is_on_wheel: Bool = false,
   flown: F32 = 0.0,
   wagon: Vec2 = Vec2.zero(),
 }
 
-pub type Layer { pub items: gpu.Buffer<Placed> }
+pub type Layer { pub items: gpu.Buffer<Placed>, pub wheel: Wheel = Wheel {} }
 
 pub fn Layer.of(pieces: [Piece]) -> Layer {
   Layer { items: gpu.Buffer.of(pieces.map(piece => Placed { piece })) }
 }
 
 // A piece that has been taken is tossed to its wagon in an arc, and shrinks as it's stowed.
-fn Placed.in_flight(self) -> Piece {
+fn Placed.now(self, wheel: Wheel) -> Piece {
+  piece = if @is_on_wheel { wheel.turned(@piece) } else { @piece }
   arc = shading.vec3(0.0, 0.0, @flown * (1.0 - @flown) * 4.0)
   size = 1.0 - @flown * @flown * 0.5
   Piece {
-    ..@piece,
-    center: @piece.center.mix(pieces.raised(@wagon, 0.2), @flown) + arc,
-    across: @piece.across * size,
-    down: @piece.down * size,
+    ..piece,
+    center: piece.center.mix(pieces.raised(@wagon, 0.2), @flown) + arc,
+    across: piece.across * size,
+    down: piece.down * size,
   }
 }
 
 fn Layer.corner(self, number: Size, slant: Vec2, look: Look) -> (Vec4, Spot)? {
   placed = @items.items()[u32.wrap(number) / corners_per_piece]
   if placed.flown >= 1.0 { return none }
-  spot = shapes.corner_of(placed.in_flight(), u32.wrap(number) % corners_per_piece, slant, look)
+  spot = shapes.corner_of(placed.now(@wheel), u32.wrap(number) % corners_per_piece, slant, look)
   (look.view.project(spot.place), spot)
 }
 

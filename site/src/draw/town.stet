@@ -3,7 +3,8 @@
 import gpu
 import graphics { Sampler, Texture }
 import shading { Camera2d, Vec2, abs, transparent }
-import /site/src/town/layout { Town }
+import /site/src/town/fair { first_turning_part }
+import /site/src/town/layout { Town, wheel_lot }
 import /site/src/town/pieces { Piece }
 import /site/src/world { World }
 import ./ground { meadow_size }
@@ -26,7 +27,7 @@ pub type TownPicture {
 
 pub fn TownPicture.new(world: World) -> TownPicture {
   built = place_pieces(world.town)
-  all = (built + world.town.scenery.map(piece => Placed { piece })).sorted_by(height_of)
+  all = (built + world.town.scenery.map(piece => Placed { piece })).sorted_by(drawing_order)
   var picture = TownPicture {
     low: Layer { items: gpu.Buffer.of(all.filter(is_low)) },
     tall: Layer { items: gpu.Buffer.of(all.filter(placed => not is_low(placed))) },
@@ -41,10 +42,13 @@ pub fn TownPicture.new(world: World) -> TownPicture {
 // Load 0 is kept for the scenery, and never gets any smaller.
 fn place_pieces(town: Town) -> List<Placed> {
   var all = List<Placed>(), load: u32 = 0
-  for built in town.structures {
-    for part in built.parts {
+  for lot, built in town.structures {
+    for number, part in built.parts {
       load += 1
-      for rank, piece in part.pieces { all.push(Placed { piece, load, rank: u32(rank) }) }
+      is_on_wheel = lot == wheel_lot and number >= first_turning_part
+      for rank, piece in part.pieces {
+        all.push(Placed { piece, load, rank: u32(rank), is_on_wheel })
+      }
     }
   }
 
@@ -63,7 +67,11 @@ fn load_states(world: World) -> List<LoadState> {
   states
 }
 
-fn height_of(placed: Placed) -> F32 { placed.piece.center.z }
+// Higher pieces are drawn over lower ones. The wheel's keep changing height, so they go last, a part
+// at a time.
+fn drawing_order(placed: Placed) -> F32 {
+  if placed.is_on_wheel { 100.0 + F32(placed.load) } else { placed.piece.center.z }
+}
 
 fn is_low(placed: Placed) -> Bool {
   Piece { shape, center, across, down, .. } = placed.piece
@@ -88,6 +96,7 @@ pub fn TownPicture.update(edit self, world: World) {
   loads = gpu.Buffer.of(load_states(world))
   share = (world.time() - @updated_at) / flight_seconds
   @updated_at = world.time()
+  @tall.wheel = world.wheel
   fly(edit @low, loads, share)
   fly(edit @tall, loads, share)
 }

@@ -17,7 +17,7 @@ fn stage_rows(tab: BrowserTab) -> List<Text> { tab.texts(css(".stage strong")) }
 test "the count starts with everything standing, and then follows the world" {
   set_time_limit(2m)
   tab = open_panel()
-  var world = World(1)
+  var world = World.under_way(1)
   expect tab.texts(css(".count dd")) == ["100,000", "0", "0"]
   expect tab.texts(css(".panels")) == ["Road panels: 150 down, 0 on wagons, 210 in the yard"]
 
@@ -29,7 +29,7 @@ test "the count starts with everything standing, and then follows the world" {
   // The page ran for 300 ms, which is 18 ticks, before its pace was changed.
   for _ in 0..18 + 64 * 60 { world.step() }
   figures = [world.site.standing(), world.site.aboard(), world.site.counted_out]
-  expect tab.texts(css(".clock")) == ["1:04"] and world.site.counted_out > 0
+  expect tab.texts(css(".clock")) == ["1:15"] and world.site.counted_out > 0
   expect tab.texts(css(".count dd")) == figures.map(figure => figure.with_commas())
 
   tab.click("Start over")
@@ -57,7 +57,7 @@ test "the surveyor's pegs can be pulled up, and the surveyor can be sent home" {
   set_time_limit(2m)
   tab = open_panel()
   expect tab.is_disabled("Pull up pegs")
-  wait(26s)
+  wait(25s)
   tab.click("A surveyor draws roads too")
   tab.click("Pull up pegs")
   wait(15s)
@@ -70,5 +70,5 @@ test "the music is off until it's asked for, and the world goes on while it play
   expect not tab.is_checked("Hear the stages")
   tab.click("Hear the stages")
   wait(2s)
-  expect tab.is_checked("Hear the stages") and tab.texts(css(".clock")) == ["0:02"]
+  expect tab.is_checked("Hear the stages") and tab.texts(css(".clock")) == ["0:13"]
 }

@@ -64,7 +64,7 @@ pub fn run(canvas: HTMLCanvasElement) {
 
 fn run_festival(canvas: HTMLCanvasElement) {
   (@is_starting_over, @waiting) = (false, [])
-  var world = World(@seed), scene: Scene? = none
+  var world = World.under_way(@seed), scene: Scene? = none
   @latest = Report.of(world)
 
   // Starting half a tick in keeps rounding from giving one frame two ticks and the next none.

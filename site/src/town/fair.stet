@@ -93,3 +93,21 @@ fn on_wheel(hub: Vec3, spoke: Int, outward: F32) -> Vec3 {
   offset = direction(F32(spoke) / F32(spoke_count) * tau) * (wheel_radius * outward)
   hub + vec3(offset.x, 0.0, offset.y / lean)
 }
+
+// The wheel's first two parts are its floor and its legs, and the rest go round.
+pub const first_turning_part = 2
+
+pub data Wheel { hub: Vec3 = Vec3.zero(), angle: F32 = 0.0 }
+
+// Where a piece of the wheel is now. The cars and the lamps are round, so they only need moving.
+pub fn Wheel.turned(self, piece: Piece) -> Piece {
+  center = @hub + @spun(piece.center - @hub)
+  if piece.shape != :rod { return Piece { ..piece, center } }
+  down = raised(piece.down.xy().rotate(direction(@angle)), 0.0)
+  Piece { ..piece, center, across: @spun(piece.across), down }
+}
+
+fn Wheel.spun(self, offset: Vec3) -> Vec3 {
+  seen = vec2(offset.x, -offset.z * lean).rotate(direction(@angle))
+  vec3(seen.x, offset.y, -seen.y / lean)
+}

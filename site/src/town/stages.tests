@@ -22,3 +22,11 @@ test "every chair in a bank faces the stage" {
     seat.down.xy().normalize_or_zero().dot((seat.center.xy() - stage).normalize_or_zero()) > 0.99
   })
 }
+
+test "a quarter turn takes the wheel's eastern car to the bottom" {
+  plot = plot_at(10, 20, 7, 7)
+  (hub, car) = (fair.hub_of(plot), fair.big_wheel(plot, [cream]).parts[3].pieces[0])
+  turned = fair.Wheel { hub, angle: pi / 2.0 }.turned(car)
+  expect (pieces.flatten(car.center - hub) - vec2(2.9, 0.0)).length() < 0.01
+  expect (pieces.flatten(turned.center - hub) - vec2(0.0, 2.9)).length() < 0.01
+}
