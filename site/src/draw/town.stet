@@ -67,8 +67,8 @@ fn load_states(world: World) -> List<LoadState> {
   states
 }
 
-// Higher pieces are drawn over lower ones. The wheel's keep changing height, so they go last, a part
-// at a time.
+// Higher pieces are drawn over lower ones. The wheel's keep changing height, so they go last, a
+// part at a time.
 fn drawing_order(placed: Placed) -> F32 {
   if placed.is_on_wheel { 100.0 + F32(placed.load) } else { placed.piece.center.z }
 }

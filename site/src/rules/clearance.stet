@@ -88,9 +88,12 @@ pub fn Clearance.arrive(edit self, wagon: Size) {
 pub fn Clearance.load(edit self, wagon: Size, lot: Size, load: Size, most: Size) -> Size {
   require wagon < @wagons.size and lot < @lots.size and load < @lots[lot].loads.size
   spec before = (old @lots)[lot]
-  claim if result > 0 { before.is_free(load) and before.reaches(@wagons[wagon].at) }
+  spec cart = (old @wagons)[wagon]
+  spec is_allowed = before.is_free(load) and before.reaches(cart.at)
+  spec fits = min(before.loads[load].standing, most_pieces_aboard - cart.pieces)
+  claim result == (if is_allowed { min(most, fits) } else { 0 })
   claim @lots[lot].loads[load].standing == before.loads[load].standing - result
-  claim @wagons[wagon].pieces == (old @wagons)[wagon].pieces + result
+  claim @wagons[wagon].pieces == cart.pieces + result
   claim identical(self, Clearance { ..old self, lots: @lots, wagons: @wagons })
 
   if not @lots[lot].reaches(@wagons[wagon].at) or not @lots[lot].is_free(load) { return 0 }
@@ -106,7 +109,7 @@ pub fn Clearance.unload(edit self, wagon: Size) {
   require wagon < @wagons.size
   spec before = (old @wagons)[wagon]
   claim @counted_out == old @counted_out + (if before.at == gate { before.pieces } else { 0 })
-  claim identical(@roads, old @roads) and identical(@lots, old @lots)
+  claim identical(@roads, old @roads) and identical(@lots, old @lots) and @total == old @total
 
   if @wagons[wagon].at != gate { return }
   @counted_out += @wagons[wagon].pieces
@@ -147,7 +150,7 @@ pub fn Clearance.lay(edit self, wagon: Size, cell: Cell) -> Bool {
   }
 
   claim if result { not @is_built_on(cell) }
-  claim identical(@lots, old @lots) and @counted_out == old @counted_out
+  claim identical(self, Clearance { ..old self, roads: @roads, wagons: @wagons })
 
   at = @wagons[wagon].at
   if @wagons[wagon].panels == 0 or not cell.is_beside(at) { return false }
@@ -184,7 +187,7 @@ pub fn Clearance.lift(edit self, wagon: Size, cell: Cell) -> Bool {
     @roads.has(other) == (old @roads.has(other) and not (result and other == cell))
   }
 
-  claim identical(@lots, old @lots) and @counted_out == old @counted_out
+  claim identical(self, Clearance { ..old self, roads: @roads, wagons: @wagons })
 
   if not @is_ready_to_lift(wagon, cell) or @dependent_on(cell) is not none { return false }
   @roads.lift(cell)

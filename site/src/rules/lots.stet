@@ -65,7 +65,13 @@ pub fn Lot.next_free(self) -> Size? {
 pub fn Lot.remove(edit self, number: Size, count: Size) {
   require number < @loads.size and count <= @loads[number].standing and @is_free(number)
   claim pieces_in(self) == pieces_in(old self) - count
-  claim @loads[number].standing == (old @loads)[number].standing - count
+  claim @loads.size == old @loads.size
+  claim every k, before in old @loads {
+    @loads[k].standing == before.standing - (if k == number { count } else { 0 })
+      and @loads[k].size == before.size
+      and @loads[k].rests_on == before.rests_on
+  }
+
   claim @plot == old @plot and not @is_open
 
   @loads[number].standing -= count
