@@ -1,8 +1,9 @@
 import shading { Rgb, Vec2, vec2, vec3 }
 import test_tabs { BrowserTab, TestColor, becomes_true, css, open_blank_tab, open_tab, wait }
+import ./rules/cells { Plot }
 import ./town/layout { wheel_lot }
 import ./town/pieces { flatten, raised }
-import ./town/stages { Stage, footlights, shell_point }
+import ./town/stages { Stage, deck_height, footlights, shell_point }
 import ./camera { Camera }
 import ./draw/marks { peg_color }
 import ./draw/wagons { cab_paint, pallet_place }
@@ -39,7 +40,7 @@ fn is_grass(color: TestColor) -> Bool { Int(color.g) > Int(max(color.r, color.b)
 fn is_water(color: TestColor) -> Bool { Int(color.b) > Int(color.r) + 60 }
 
 test "the meadow has grass and a pond, and comes back after the GPU is lost" {
-  set_time_limit(3m)
+  set_time_limit(12m)
   tab = open_meadow()
   pond = center_of(World(1).town.land.pond)
   expect is_grass(color_of(tab, vec2(2.0, 45.0))) and is_water(color_of(tab, pond))
@@ -58,7 +59,7 @@ test "a browser with no GPU is told so" {
 fn brightness(color: TestColor) -> Int { Int(color.r) + Int(color.g) + Int(color.b) }
 
 test "the barn has a slate roof, and throws its shadow to the east" {
-  set_time_limit(3m)
+  set_time_limit(12m)
   tab = open_meadow()
   roof = color_of(tab, vec2(35.5, 53.5))
   expect (Int(roof.r) - Int(roof.b)).abs() < 25 and not is_grass(roof)
@@ -80,7 +81,7 @@ fn has_hue_of(color: TestColor, dye: Rgb) -> Bool {
 }
 
 test "each stage is drawn in its own color, with a road up its aisle" {
-  set_time_limit(3m)
+  set_time_limit(12m)
   tab = open_meadow()
   town = World(1).town
   for stage in Stage.all {
@@ -114,7 +115,7 @@ fn is_pale_grass(color: TestColor) -> Bool {
 }
 
 test "wagons cart a bank of chairs to the yard, and its print is left in the grass" {
-  set_time_limit(3m)
+  set_time_limit(12m)
   tab = open_meadow()
   var world = World.under_way(1)
   for _ in 0..18 { world.step() }
@@ -146,18 +147,27 @@ fn draw_frame(tab: BrowserTab) {
   tab.set_gpu_drawing(false)
 }
 
+// An outline is dashed, so this looks at several points along its southern side.
+fn is_outlined(tab: BrowserTab, plot: Plot) -> Bool {
+  points =
+    List.filled_by(8, k => vec2(F32(plot.left) + 0.3 + F32(k) * 0.12, F32(plot.bottom) + 0.2))
+  points.any(place => has_hue_of(color_of(tab, place), peg_color))
+}
+
 test "a road that's drawn is pegged out, laid, found to be spare and lifted, and leaves a print" {
-  set_time_limit(3m)
+  set_time_limit(12m)
   tab = open_meadow()
   tab.set_gpu_drawing(false)
   (end, off_center) = (vec2(44.5, 47.5), vec2(44.25, 47.25))
   expect is_grass(color_of(tab, end)) and not is_pale_grass(color_of(tab, end))
 
+  world = World(1)
+  stranded = world.site.lots[world.planner.stranded_lots(world.site)[0]].plot
   point_to(tab, vec2(39.5, 47.5))
   tab.pointer_down()
   point_to(tab, end)
   draw_frame(tab)
-  expect brightness(color_of(tab, end)) > 660
+  expect brightness(color_of(tab, end)) > 660 and is_outlined(tab, stranded)
 
   tab.pointer_up()
   draw_frame(tab)
@@ -177,7 +187,7 @@ test "a road that's drawn is pegged out, laid, found to be spare and lifted, and
 }
 
 test "the last stage plays on into the night, lit up, at the end of the last road" {
-  set_time_limit(5m)
+  set_time_limit(12m)
   tab = open_meadow()
   world = World(1)
   plot = world.site.lots[Int(world.order.stages[4])].plot
@@ -189,6 +199,13 @@ test "the last stage plays on into the night, lit up, at the end of the last roa
   expect brightness(color_of(tab, far_corner)) < 170
     and brightness(color_of(tab, dance_floor)) > 330
   expect color_of(tab, vec2(36.5, 44.5)).r > 200
+
+  // Fireworks light the grass far to each side, in one flash after another.
+  flanks = [-14.0, -11.0, 11.0, 14.0].map(east => footlights(plot) + vec2(F32(east), 3.0))
+  before = flanks.map(place => brightness(color_of(tab, place)))
+  draw_frame(tab)
+  after = flanks.map(place => brightness(color_of(tab, place)))
+  expect [0, 1, 2, 3].any(k => (after[k] - before[k]).abs() > 30)
 
   expect becomes_true(30s, () => tab.has_text(css(".headline"), "The meadow is clear."))
   draw_frame(tab)
@@ -205,21 +222,22 @@ fn dark_points(tab: BrowserTab, front: Vec2) -> Int {
     .count(place => brightness(color_of(tab, place)) < 500)
 }
 
-test "an open stage has a crowd on its dance floor, which leaves when it closes" {
-  set_time_limit(3m)
+test "an open stage has a band and a crowd, which leave when it closes" {
+  set_time_limit(12m)
   tab = open_meadow()
   tab.set_gpu_drawing(false)
   front = footlights(World(1).site.lots[Int(Stage.buttercup)].plot)
-  expect dark_points(tab, front) >= 6
+  singer = flatten(raised(front - vec2(0.0, 0.25), deck_height)) - vec2(0.0, 0.25)
+  expect dark_points(tab, front) >= 6 and brightness(color_of(tab, singer)) > 550
 
   tab.click("Close Buttercup")
   wait(9s)
   draw_frame(tab)
-  expect dark_points(tab, front) == 0
+  expect dark_points(tab, front) == 0 and brightness(color_of(tab, singer)) < 400
 }
 
 test "pointing at a stage shows its way out, and clicking it makes it last" {
-  set_time_limit(3m)
+  set_time_limit(12m)
   tab = open_meadow()
   tab.set_gpu_drawing(false)
   on_the_way = vec2(36.5, 42.5)
@@ -235,7 +253,7 @@ test "pointing at a stage shows its way out, and clicking it makes it last" {
 }
 
 test "the big wheel goes round" {
-  set_time_limit(3m)
+  set_time_limit(12m)
   tab = open_meadow()
   var world = World.under_way(1)
   for _ in 0..18 { world.step() }

@@ -63,7 +63,8 @@ pub fn World.step(edit self) {
   if not @planner.loading_places.has(wheel_lot) { @wheel.angle += tick * 0.15 }
   @hour = min(@hour + tick * 0.004, max(@hour, @hour_due()))
   if @has_surveyor and @time() >= @surveyor_due { @survey_next_road() }
-  if @finished_at is none and @site.is_finished() { @finished_at = @time() }
+  is_clear = @site.is_finished() and @planner.pegs.cells.size == 0
+  if @finished_at is none and is_clear { @finished_at = @time() }
 }
 
 // The sun keeps pace with the work. Night falls as the town goes, and lasts as long as the music.
