@@ -7,7 +7,7 @@ road. By morning there's only a pale print of the town in the grass.
 
     stet run    # serves it at http://127.0.0.1:8080, for a browser that has WebGPU
 
-Left alone, it takes about nine minutes. You can do better, or just different:
+Left alone, it takes about nine minutes. Here's what you can do meanwhile:
 
 - **Drag to draw a road.** It's pegged out, and a wagon comes to lay it. A road serves whatever is
   within two panels of it, and lots that have none are outlined in yellow. There are only 360
@@ -25,7 +25,7 @@ and each open stage plays one part of a tune.
 
 The rules are in site/src/rules, in whole numbers. The planner and the player only propose, and
 nothing outside that folder can move a piece, a panel or a wagon except by its methods. These are
-**proved**, for any meadow and any sequence of calls:
+**proved**, for any layout and any sequence of calls:
 
 - **Nothing is cut off.** Every panel that's down has unbroken road to the gate. Every wagon is on a
   road, and every open stage has one within reach. Lifting a panel never takes the last road from a
@@ -43,7 +43,7 @@ These are **only tested**:
   ones. The rules know of loads, such as a tent's roof, and not of the order within one.
 - That "within reach" is two cells. The claims and the code share that definition.
 - That the planner finishes, takes the shortest ways, and lifts what's spare. Whole festivals are run
-  to the end, some with a player who scribbles at random, and checked by a search of their own.
+  to the end, some with a player who scribbles at random, while a separate search checks every road.
 - That the stages close in order, and that the crowd follows them. People walk on the grass, so the
   rules don't cover them.
 - The picture and the panel. Tests look in the picture for the stages, roads, pegs, wagons, wheel,
