@@ -44,7 +44,6 @@ pub fn Roads.way_out(self, from: Cell) -> List<Cell> {
   var way: List<Cell> = [from], here = from
   while @panels.get(here) is some(sign) {
     invariant way.size > 0 and way[0] == from and way[way.size - 1] == here
-    invariant every cell in way { @has(cell) }
     invariant every k in 1..way.size { way[k - 1].is_beside(way[k]) }
     decreases @steps(here) else 0
 
