@@ -30,6 +30,34 @@ pub type Clearance {
   // gate.
   claim every wagon in @wagons { @roads.has(wagon.at) and @roads.has(wagon.from) }
   claim every lot in @lots { not lot.is_open or has_road(lot, @roads) }
+  // The claims from here on hold of each method, including any that's added later.
+  claim every method { @total == old @total and @wagons.size == old @wagons.size }
+  // A wagon goes one cell at a time, and doesn't load or unload in the same move.
+  claim every method {
+    every k, before in old @wagons { @wagons[k].at == before.at or has_driven(before, @wagons[k]) }
+  }
+  // A piece only leaves its wagon at the gate, and just those pieces are counted out.
+  claim every method {
+    every k, before in old @wagons { @wagons[k].pieces >= before.pieces or before.at == gate }
+  }
+  claim every method {
+    @counted_out == old @counted_out
+      or (any k in 0..@wagons.size {
+        (old @wagons)[k].at == gate
+          and @wagons[k].pieces == 0
+          and @counted_out == old @counted_out + (old @wagons)[k].pieces
+      })
+  }
+
+spec fn has_driven(before: Wagon, after: Wagon) -> Bool {
+  after.at.is_beside(before.at) and after == Wagon { ..before, at: after.at, from: before.at }
+}
+
+// Whether two lists are the same, apart from the item that has this number.
+spec fn differ_only_at<T>(number: Size, before: [T], after: [T]) -> Bool {
+  after.size == before.size
+    and (every k in 0..before.size { k == number or identical(after[k], before[k]) })
+}
 
 // The gate itself doesn't count, so that even a lot beside it needs one panel.
 pub fn has_road(lot: Lot, roads: Roads) -> Bool { roads.panels.any((cell, _) => lot.reaches(cell)) }
@@ -38,6 +66,11 @@ pub fn Clearance.new(take lots: List<Lot>, take roads: Roads, wagon_count: Size)
   require roads.panels.size <= panel_stock
   require lots.all(lot => not lot.is_open or has_road(lot, roads))
   claim result.total == lots.sum(lot => pieces_in(lot)) and result.counted_out == 0
+  claim identical(result.lots, lots) and identical(result.roads, roads)
+  claim result.wagons.size == wagon_count
+  claim every wagon in result.wagons {
+    wagon == Wagon { at: gate, from: gate, pieces: 0, panels: 0 }
+  }
 
   Clearance {
     total: lots.sum(lot => lot.standing()),
@@ -66,7 +99,10 @@ pub fn Clearance.is_finished(self) -> Bool {
 // Sets a wagon moving to a cell beside it, if there's road there.
 pub fn Clearance.drive(edit self, wagon: Size, to: Cell) -> Bool {
   require wagon < @wagons.size
-  claim result == (@roads.has(to) and to.is_beside((old @wagons)[wagon].at))
+  spec cart = (old @wagons)[wagon]
+  claim result == (@roads.has(to) and to.is_beside(cart.at))
+  claim @wagons[wagon] == (if result { Wagon { ..cart, at: to, from: cart.at } } else { cart })
+  claim differ_only_at(wagon, old @wagons, @wagons)
   claim identical(self, Clearance { ..old self, wagons: @wagons })
 
   from = @wagons[wagon].at
@@ -75,8 +111,12 @@ pub fn Clearance.drive(edit self, wagon: Size, to: Cell) -> Bool {
   true
 }
 
+// Brings a wagon to a stop, which frees the cell that it came from.
 pub fn Clearance.arrive(edit self, wagon: Size) {
   require wagon < @wagons.size
+  spec cart = (old @wagons)[wagon]
+  claim @wagons[wagon] == Wagon { ..cart, from: cart.at }
+  claim differ_only_at(wagon, old @wagons, @wagons)
   claim identical(self, Clearance { ..old self, wagons: @wagons })
 
   @wagons[wagon].from = @wagons[wagon].at
@@ -93,7 +133,8 @@ pub fn Clearance.load(edit self, wagon: Size, lot: Size, load: Size, most: Size)
   spec fits = min(before.loads[load].standing, most_pieces_aboard - cart.pieces)
   claim result == (if is_allowed { min(most, fits) } else { 0 })
   claim @lots[lot].loads[load].standing == before.loads[load].standing - result
-  claim @wagons[wagon].pieces == cart.pieces + result
+  claim @wagons[wagon] == Wagon { ..cart, pieces: cart.pieces + result }
+  claim differ_only_at(wagon, old @wagons, @wagons)
   claim identical(self, Clearance { ..old self, lots: @lots, wagons: @wagons })
 
   if not @lots[lot].reaches(@wagons[wagon].at) or not @lots[lot].is_free(load) { return 0 }
@@ -107,8 +148,11 @@ pub fn Clearance.load(edit self, wagon: Size, lot: Size, load: Size, most: Size)
 // Empties a wagon that's at the gate. This is the only way that a piece is counted out.
 pub fn Clearance.unload(edit self, wagon: Size) {
   require wagon < @wagons.size
-  spec before = (old @wagons)[wagon]
-  claim @counted_out == old @counted_out + (if before.at == gate { before.pieces } else { 0 })
+  spec cart = (old @wagons)[wagon]
+  claim @counted_out == old @counted_out + (if cart.at == gate { cart.pieces } else { 0 })
+  claim @wagons[wagon]
+    == (if cart.at == gate { Wagon { ..cart, pieces: 0, panels: 0 } } else { cart })
+  claim differ_only_at(wagon, old @wagons, @wagons)
   claim identical(@roads, old @roads) and identical(@lots, old @lots) and @total == old @total
 
   if @wagons[wagon].at != gate { return }
@@ -130,6 +174,11 @@ pub fn Clearance.close_stage(edit self, lot: Size) {
 // Gives a wagon that's at the gate as many spare panels as it can have, up to `most`.
 pub fn Clearance.fetch_panels(edit self, wagon: Size, most: Size) {
   require wagon < @wagons.size
+  spec cart = (old @wagons)[wagon]
+  spec fits = min(old @spare_panels, most_panels_aboard - cart.panels)
+  spec given = if cart.at == gate { min(most, fits) } else { 0 }
+  claim @wagons[wagon] == Wagon { ..cart, panels: cart.panels + given }
+  claim differ_only_at(wagon, old @wagons, @wagons)
   claim identical(self, Clearance { ..old self, wagons: @wagons, spare_panels: @spare_panels })
 
   if @wagons[wagon].at != gate { return }
@@ -150,6 +199,9 @@ pub fn Clearance.lay(edit self, wagon: Size, cell: Cell) -> Bool {
   }
 
   claim if result { not @is_built_on(cell) }
+  spec cart = (old @wagons)[wagon]
+  claim @wagons[wagon] == (if result { Wagon { ..cart, panels: cart.panels - 1 } } else { cart })
+  claim differ_only_at(wagon, old @wagons, @wagons)
   claim identical(self, Clearance { ..old self, roads: @roads, wagons: @wagons })
 
   at = @wagons[wagon].at
@@ -187,6 +239,9 @@ pub fn Clearance.lift(edit self, wagon: Size, cell: Cell) -> Bool {
     @roads.has(other) == (old @roads.has(other) and not (result and other == cell))
   }
 
+  spec cart = (old @wagons)[wagon]
+  claim @wagons[wagon] == (if result { Wagon { ..cart, panels: cart.panels + 1 } } else { cart })
+  claim differ_only_at(wagon, old @wagons, @wagons)
   claim identical(self, Clearance { ..old self, roads: @roads, wagons: @wagons })
 
   if not @is_ready_to_lift(wagon, cell) or @dependent_on(cell) is not none { return false }
