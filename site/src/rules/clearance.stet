@@ -1,7 +1,7 @@
 // The whole clearance: the lots, the roads, the wagons and the count at the gate. The planner and
 // the player can ask for anything, and these methods refuse whatever would break a rule.
 import ./cells { Cell, gate }
-import ./lots { Lot, pieces_in }
+import ./lots { Lot, is_later_state, pieces_in }
 import ./roads { Roads }
 
 pub const most_pieces_aboard = 200
@@ -47,6 +47,24 @@ pub type Clearance {
           and @wagons[k].pieces == 0
           and @counted_out == old @counted_out + (old @wagons)[k].pieces
       })
+  }
+  // Lots only close and lose pieces, and only `close_stage` closes one.
+  claim every method {
+    @lots.size == old @lots.size
+      and (every k, before in old @lots { is_later_state(@lots[k], before) })
+  }
+  claim every method except [close_stage] {
+    every k, before in old @lots { @lots[k].is_open == before.is_open }
+  }
+  // The pieces that leave a lot all go on to a wagon that's within reach of it.
+  claim every method {
+    every k, before in old @lots {
+      spec taken = pieces_in(before) - pieces_in(@lots[k])
+      taken == 0
+        or (any w in 0..@wagons.size {
+          before.reaches(@wagons[w].at) and @wagons[w].pieces == (old @wagons)[w].pieces + taken
+        })
+    }
   }
 
 spec fn has_driven(before: Wagon, after: Wagon) -> Bool {
@@ -133,6 +151,8 @@ pub fn Clearance.load(edit self, wagon: Size, lot: Size, load: Size, most: Size)
   spec fits = min(before.loads[load].standing, most_pieces_aboard - cart.pieces)
   claim result == (if is_allowed { min(most, fits) } else { 0 })
   claim @lots[lot].loads[load].standing == before.loads[load].standing - result
+  claim differ_only_at(load, before.loads, @lots[lot].loads)
+  claim differ_only_at(lot, old @lots, @lots)
   claim @wagons[wagon] == Wagon { ..cart, pieces: cart.pieces + result }
   claim differ_only_at(wagon, old @wagons, @wagons)
   claim identical(self, Clearance { ..old self, lots: @lots, wagons: @wagons })
@@ -163,7 +183,8 @@ pub fn Clearance.unload(edit self, wagon: Size) {
 
 pub fn Clearance.close_stage(edit self, lot: Size) {
   require lot < @lots.size
-  claim not @lots[lot].is_open
+  claim not @lots[lot].is_open and @lots[lot].loads == (old @lots)[lot].loads
+  claim differ_only_at(lot, old @lots, @lots)
   claim identical(self, Clearance { ..old self, lots: @lots })
 
   @lots[lot].close()

@@ -12,12 +12,27 @@ pub data Load { size: Size, standing: Size, rests_on: Size? }
 pub type Lot { pub readonly plot: Plot, pub readonly loads: List<Load>, pub readonly is_open: Bool }
   where plot.is_in_meadow()
   claim is_well_stacked(@loads)
+  claim every load in @loads { load.standing <= load.size }
   // While any of a load stands, not one piece is missing from the load that it rests on.
   claim every load in @loads {
     if load.standing > 0 and load.rests_on is some(under) { is_whole(@loads[under]) }
   }
   // Nothing is taken from a stage while it's open.
   claim if @is_open { @loads.all(is_whole) }
+  claim every method { is_later_state(self, old self) }
+
+// All that can happen to a lot is that it closes and loses pieces. It never moves, and what rests
+// on what never changes.
+pub spec fn is_later_state(now: Lot, before: Lot) -> Bool {
+  now.plot == before.plot
+    and (before.is_open or not now.is_open)
+    and now.loads.size == before.loads.size
+    and (every k, load in before.loads {
+      now.loads[k].standing <= load.standing
+        and now.loads[k].size == load.size
+        and now.loads[k].rests_on == load.rests_on
+    })
+}
 
 fn is_whole(load: Load) -> Bool { load.standing == load.size }
 
@@ -31,6 +46,7 @@ fn is_well_stacked(loads: [Load]) -> Bool {
 
 pub fn Lot.new(plot: Plot, take loads: List<Load>, is_open: Bool = false) -> Lot {
   require plot.is_in_meadow() and loads.all(is_whole) and is_well_stacked(loads)
+  claim result.plot == plot and result.loads == loads and result.is_open == is_open
 
   Lot { plot, loads, is_open }
 }
@@ -44,12 +60,29 @@ pub fn Lot.standing(self) -> Int {
 }
 
 // Whether the lot still needs a road.
-pub fn Lot.remains(self) -> Bool { @is_open or @loads.any(load => load.standing > 0) }
+pub fn Lot.remains(self) -> Bool {
+  claim result == (@is_open or pieces_in(self) > 0)
+
+  @is_open or @loads.any(load => load.standing > 0)
+}
 
 // Whether a wagon in this cell is near enough to be loaded.
-pub fn Lot.reaches(self, cell: Cell) -> Bool { @plot.grown(carrying_distance).covers(cell) }
+pub fn Lot.reaches(self, cell: Cell) -> Bool {
+  // The distance is the README's, and is written out so that a slip in the constant is caught.
+  spec last_x = @plot.right - 1
+  spec last_y = @plot.bottom - 1
+  claim result == (@plot.left - 2 <= cell.x <= last_x + 2 and @plot.top - 2 <= cell.y <= last_y + 2)
+
+  @plot.grown(carrying_distance).covers(cell)
+}
 
 pub fn Lot.is_free(self, number: Size) -> Bool {
+  spec is_bare = every load in @loads {
+    if load.rests_on == number { load.standing == 0 }
+  }
+
+  claim result == (is_bare and not @is_open)
+
   not @is_open and not @loads.any(load => load.standing > 0 and load.rests_on == number)
 }
 
