@@ -66,6 +66,13 @@ pub type Clearance {
         })
     }
   }
+  // No load is cut off: a lot that has a road keeps one for as long as any of it stands.
+  claim every method {
+    every lot in @lots {
+      if lot.remains() and has_road(lot, old @roads) { has_road(lot, @roads) }
+    }
+  }
+  claim every method except [lay, lift] { identical(@roads, old @roads) }
 
 spec fn has_driven(before: Wagon, after: Wagon) -> Bool {
   after.at.is_beside(before.at) and after == Wagon { ..before, at: after.at, from: before.at }
@@ -109,6 +116,9 @@ pub fn Clearance.standing(self) -> Int {
 pub fn Clearance.aboard(self) -> Int { @wagons.sum(wagon => Int(wagon.pieces)) }
 
 pub fn Clearance.is_finished(self) -> Bool {
+  spec is_bare = @roads.panels.size == 0 and (every lot in @lots { pieces_in(lot) == 0 })
+  claim result == (is_bare and (every wagon in @wagons { wagon.pieces == 0 and wagon.panels == 0 }))
+
   @counted_out == @total and @spare_panels == panel_stock
 }
 
@@ -221,6 +231,12 @@ pub fn Clearance.lay(edit self, wagon: Size, cell: Cell) -> Bool {
 
   claim if result { not @is_built_on(cell) }
   spec cart = (old @wagons)[wagon]
+  spec is_clear = every lot in old @lots {
+    if lot.plot.covers(cell) { not lot.remains() }
+  }
+
+  spec is_bare = cell.is_in_meadow() and not old @roads.has(cell) and is_clear
+  claim result == (cart.panels > 0 and cell.is_beside(cart.at) and is_bare)
   claim @wagons[wagon] == (if result { Wagon { ..cart, panels: cart.panels - 1 } } else { cart })
   claim differ_only_at(wagon, old @wagons, @wagons)
   claim identical(self, Clearance { ..old self, roads: @roads, wagons: @wagons })
@@ -236,9 +252,22 @@ pub fn Clearance.lay(edit self, wagon: Size, cell: Cell) -> Bool {
 
 // The first thing that would be cut off if this panel were lifted.
 pub fn Clearance.dependent_on(self, cell: Cell) -> Dependent? {
+  spec leads_on = any _, sign in @roads.panels { sign.next == cell }
+  spec bears_wagon = any wagon in @wagons { wagon.at == cell or wagon.from == cell }
+  spec serves_lot = any lot in @lots { would_strand(cell, lot, @roads) }
+  claim (result is not none) == (leads_on or bears_wagon or serves_lot)
+
   if not @roads.is_end(cell) { return :road_beyond }
   if @wagons.any(wagon => wagon.at == cell or wagon.from == cell) { return :wagon }
   :lot(try @lots.find_where(lot => lot.remains() and is_only_road(cell, lot, @roads)))
+}
+
+spec fn would_strand(cell: Cell, lot: Lot, roads: Roads) -> Bool {
+  lot.remains()
+    and lot.reaches(cell)
+    and (every other, _ in roads.panels {
+      if lot.reaches(other) { other == cell }
+    })
 }
 
 fn is_only_road(cell: Cell, lot: Lot, roads: Roads) -> Bool {
@@ -249,18 +278,13 @@ fn is_only_road(cell: Cell, lot: Lot, roads: Roads) -> Bool {
 // takes any road away.
 pub fn Clearance.lift(edit self, wagon: Size, cell: Cell) -> Bool {
   require wagon < @wagons.size
-
-  // No load is cut off. The claims on the type say the same of wagons and open stages.
-  claim every lot in @lots {
-    if lot.remains() and has_road(lot, old @roads) { has_road(lot, @roads) }
-  }
-
-  claim result == (old @is_ready_to_lift(wagon, cell) and old @dependent_on(cell) is none)
   claim every other: Cell {
     @roads.has(other) == (old @roads.has(other) and not (result and other == cell))
   }
 
   spec cart = (old @wagons)[wagon]
+  spec can_take = cell.is_beside(cart.at) and cart.panels < most_panels_aboard
+  claim result == (can_take and old @roads.panels.has(cell) and old @dependent_on(cell) is none)
   claim @wagons[wagon] == (if result { Wagon { ..cart, panels: cart.panels + 1 } } else { cart })
   claim differ_only_at(wagon, old @wagons, @wagons)
   claim identical(self, Clearance { ..old self, roads: @roads, wagons: @wagons })

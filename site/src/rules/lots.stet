@@ -6,12 +6,16 @@ import ./cells { Cell, Plot }
 // Crews will carry pieces across this many cells of grass, and no farther.
 pub const carrying_distance = 2
 
-// `rests_on` is the number of an earlier load in the same lot, or none for the ground.
+// `rests_on` is the number of an earlier load in the same lot, or none for the ground. That load
+// can't be empty, or nothing would hold the one under it in place.
 pub data Load { size: Size, standing: Size, rests_on: Size? }
 
 pub type Lot { pub readonly plot: Plot, pub readonly loads: List<Load>, pub readonly is_open: Bool }
   where plot.is_in_meadow()
   claim is_well_stacked(@loads)
+  claim every k, load in @loads {
+    if load.rests_on is some(under) { under < k and @loads[under].size > 0 }
+  }
   claim every load in @loads { load.standing <= load.size }
   // While any of a load stands, not one piece is missing from the load that it rests on.
   claim every load in @loads {
@@ -38,10 +42,31 @@ fn is_whole(load: Load) -> Bool { load.standing == load.size }
 
 fn is_well_stacked(loads: [Load]) -> Bool {
   for k, load in loads {
-    if load.rests_on is some(under) and under >= k { return false }
+    if load.rests_on is some(under) and (under >= k or loads[under].size == 0) { return false }
   }
 
   true
+}
+
+// Whether `lower` is under `upper`, however many loads there are between them.
+spec fn Lot.is_under(self, lower: Size, upper: Size) -> Bool {
+  decreases upper
+
+  load = @loads.get(upper) else return false
+  under = load.rests_on else return false
+  under == lower or (under < upper and @is_under(lower, under))
+}
+
+// While one flag flies, its pole is there, and so is the floor under the pole.
+pub proof fn all_beneath_is_whole(lot: Lot, lower: Size, upper: Size) {
+  require lower < lot.loads.size and upper < lot.loads.size
+  require lot.loads[upper].standing > 0 and lot.is_under(lower, upper)
+  claim lot.loads[lower].standing == lot.loads[lower].size
+  decreases upper
+
+  if lot.loads[upper].rests_on is some(under) and under != lower {
+    all_beneath_is_whole(lot, lower, under)
+  }
 }
 
 pub fn Lot.new(plot: Plot, take loads: List<Load>, is_open: Bool = false) -> Lot {

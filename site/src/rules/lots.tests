@@ -50,3 +50,12 @@ test "a crew carries pieces two cells beyond the plot, on every side" {
   expect not lot.reaches(Cell { x: 7, y: 20 }) and not lot.reaches(Cell { x: 15, y: 20 })
   expect not lot.reaches(Cell { x: 11, y: 17 }) and not lot.reaches(Cell { x: 11, y: 24 })
 }
+
+test "a load can't rest on itself, on a later one or on an empty one" {
+  expect is_well_stacked([whole(40), whole(4, rests_on: 0), whole(0, rests_on: 1)])
+  expect not is_well_stacked([whole(40, rests_on: 0)])
+  expect not is_well_stacked([whole(4, rests_on: 1), whole(40)])
+
+  // This floor would be free to go while the roof still stood over it.
+  expect not is_well_stacked([whole(40), whole(0, rests_on: 0), whole(9, rests_on: 1)])
+}

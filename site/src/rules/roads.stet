@@ -25,7 +25,11 @@ pub fn Roads.new() -> Roads {
 }
 
 // Whether a wagon can stand here.
-pub fn Roads.has(self, cell: Cell) -> Bool { cell == gate or @panels.has(cell) }
+pub fn Roads.has(self, cell: Cell) -> Bool {
+  claim result == (cell == gate or @panels.get(cell) is not none)
+
+  cell == gate or @panels.has(cell)
+}
 
 // How far the signposts say it is to the gate, or none where there's no road.
 pub fn Roads.steps(self, cell: Cell) -> Size? {
@@ -40,6 +44,7 @@ pub fn Roads.way_out(self, from: Cell) -> List<Cell> {
   require @has(from)
   claim @is_way_out(result, from)
   claim never panics
+  claim terminates
 
   var way: List<Cell> = [from], here = from
   while @panels.get(here) is some(sign) {

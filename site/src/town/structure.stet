@@ -35,6 +35,11 @@ pub fn Structure.add(
 pub fn Structure.piece_count(self) -> Int { @parts.sum(part => Int(part.pieces.size)) }
 
 pub fn Structure.lot(self, is_open: Bool) -> Lot {
+  claim result.plot == @plot and result.is_open == is_open and result.loads.size == @parts.size
+  claim every k, part in @parts {
+    result.loads[k].standing == part.pieces.size and result.loads[k].rests_on == part.rests_on
+  }
+
   loads = @parts.map(part => Load {
     size: part.pieces.size,
     standing: part.pieces.size,
