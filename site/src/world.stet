@@ -5,7 +5,7 @@ import ./planner/pegs
 import ./planner/planner { Planner }
 import ./planner/running_order { RunningOrder }
 import ./rules/cells { Cell }
-import ./rules/clearance { Clearance }
+import ./rules/clearance { Clearance, follows_from }
 import ./town/fair { Wheel }
 import ./town/layout { Town, wheel_lot }
 import ./town/stages { Stage }
@@ -31,6 +31,7 @@ pub type World {
   pub has_surveyor: Bool = true,
   surveyor_due: F32 = 35.0,
 }
+  claim every method { follows_from(@site, old @site) }
 
 pub fn World.new(seed: Int) -> World {
   town = Town(seed)

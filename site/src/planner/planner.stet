@@ -3,7 +3,7 @@
 // would break a rule.
 import shading { Vec2 }
 import /site/src/rules/cells { Cell, Plot, gate }
-import /site/src/rules/clearance { Clearance, most_panels_aboard, most_pieces_aboard }
+import /site/src/rules/clearance { Clearance, follows_from, most_panels_aboard, most_pieces_aboard }
 import ./drivers { Driver, Job, Lane, tick }
 import ./pegs { Pegs }
 import ./survey { Survey }
@@ -50,6 +50,8 @@ pub fn Planner.new(site: Clearance, obstacles: [Plot] = []) -> Planner {
 pub fn Planner.time(self) -> F32 { F32(@ticks) * tick }
 
 pub fn Planner.step(edit self, edit site: Clearance) {
+  claim follows_from(site, old site)
+
   @ticks += 1
   if @ticks % ticks_between_surveys == 0 { @look_round(site) }
   if @ticks % ticks_between_wagons == 0 { @send_wagon(edit site) }
@@ -60,6 +62,8 @@ pub fn Planner.step(edit self, edit site: Clearance) {
   }
 
   for wagon in 0..@drivers.size {
+    invariant follows_from(site, old site)
+
     if @drivers[wagon].drive(edit site, wagon, traffic) { @work(edit site, wagon) }
   }
 }
@@ -168,6 +172,8 @@ fn Planner.wants_wagon(self, site: Clearance, lot: Size) -> Bool {
 // ## Doing them
 
 fn Planner.work(edit self, edit site: Clearance, wagon: Size) {
+  claim follows_from(site, old site)
+
   match @drivers[wagon].job {
     :rest => {}
     :go_home => @deliver(edit site, wagon)

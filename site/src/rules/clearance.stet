@@ -73,6 +73,19 @@ pub type Clearance {
     }
   }
   claim every method except [lay, lift] { identical(@roads, old @roads) }
+  claim every method { follows_from(self, old self) }
+
+// What stays true over any number of calls. Code that's lent a Clearance claims this, which shows
+// that it doesn't swap that for a new one or put back an old copy.
+pub spec fn follows_from(now: Clearance, before: Clearance) -> Bool {
+  now.total == before.total
+    and now.counted_out >= before.counted_out
+    and now.lots.size == before.lots.size
+    and (every k, lot in before.lots {
+      is_later_state(now.lots[k], lot)
+        and (if now.lots[k].remains() and has_road(lot, before.roads) { has_road(lot, now.roads) })
+    })
+}
 
 spec fn has_driven(before: Wagon, after: Wagon) -> Bool {
   after.at.is_beside(before.at) and after == Wagon { ..before, at: after.at, from: before.at }
