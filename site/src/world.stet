@@ -31,6 +31,7 @@ pub type World {
   pub has_surveyor: Bool = true,
   surveyor_due: F32 = 35.0,
 }
+  claim @order.agrees_with(@site)
   claim every method { follows_from(@site, old @site) }
 
 pub fn World.new(seed: Int) -> World {

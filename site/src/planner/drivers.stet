@@ -3,7 +3,7 @@
 import shading { Vec2, vec2 }
 import /site/src/geometry { middle_of }
 import /site/src/rules/cells { Cell, gate }
-import /site/src/rules/clearance { Clearance, Wagon, follows_from }
+import /site/src/rules/clearance { Clearance, Wagon, follows_from, has_same_stages_open }
 import /site/src/rules/roads { Roads }
 import /site/src/town/scenery { track_length }
 
@@ -43,7 +43,7 @@ pub fn Driver.wait(edit self, seconds: F32) { @pause = seconds }
 
 // Moves the wagon on by one tick. Returns true if it's at its destination, and ready to work.
 pub fn Driver.drive(edit self, edit site: Clearance, wagon: Size, traffic: [Lane]) -> Bool {
-  claim follows_from(site, old site)
+  claim follows_from(site, old site) and has_same_stages_open(site, old site)
 
   @steer(site.wagons[wagon])
   distance = cells_per_second * tick

@@ -3,7 +3,9 @@
 // would break a rule.
 import shading { Vec2 }
 import /site/src/rules/cells { Cell, Plot, gate }
-import /site/src/rules/clearance { Clearance, follows_from, most_panels_aboard, most_pieces_aboard }
+import /site/src/rules/clearance {
+  Clearance, follows_from, has_same_stages_open, most_panels_aboard, most_pieces_aboard,
+}
 import ./drivers { Driver, Job, Lane, tick }
 import ./pegs { Pegs }
 import ./survey { Survey }
@@ -50,7 +52,7 @@ pub fn Planner.new(site: Clearance, obstacles: [Plot] = []) -> Planner {
 pub fn Planner.time(self) -> F32 { F32(@ticks) * tick }
 
 pub fn Planner.step(edit self, edit site: Clearance) {
-  claim follows_from(site, old site)
+  claim follows_from(site, old site) and has_same_stages_open(site, old site)
 
   @ticks += 1
   if @ticks % ticks_between_surveys == 0 { @look_round(site) }
@@ -62,7 +64,7 @@ pub fn Planner.step(edit self, edit site: Clearance) {
   }
 
   for wagon in 0..@drivers.size {
-    invariant follows_from(site, old site)
+    invariant follows_from(site, old site) and has_same_stages_open(site, old site)
 
     if @drivers[wagon].drive(edit site, wagon, traffic) { @work(edit site, wagon) }
   }
@@ -172,7 +174,7 @@ fn Planner.wants_wagon(self, site: Clearance, lot: Size) -> Bool {
 // ## Doing them
 
 fn Planner.work(edit self, edit site: Clearance, wagon: Size) {
-  claim follows_from(site, old site)
+  claim follows_from(site, old site) and has_same_stages_open(site, old site)
 
   match @drivers[wagon].job {
     :rest => {}

@@ -1,5 +1,5 @@
 // When each stage closes. A stage's lot has the same number as the stage.
-import /site/src/rules/clearance { Clearance }
+import /site/src/rules/clearance { Clearance, follows_from }
 import /site/src/town/stages { Stage }
 
 pub const encore_seconds: F32 = 20.0
@@ -12,10 +12,20 @@ pub type RunningOrder {
   pub readonly encore_began: F32? = none,
   town_size: Int,
 }
+  claim every stage: Stage { @stages.count(other => other == stage) <= 1 }
+
+// The bands, the crowd and the panel go by the running order, and the wagons go by the lots. So if
+// these disagreed, a stage could be carted away with its band still playing.
+pub spec fn RunningOrder.agrees_with(self, site: Clearance) -> Bool {
+  site.lots.size >= Stage.all.size
+    and (every stage: Stage { @stages.has(stage) == site.lots[Int(stage)].is_open })
+}
 
 // At first the far stages close before the near ones. But the farthest of all is kept for last,
 // which makes the last road a long one.
 pub fn RunningOrder.new(site: Clearance) -> RunningOrder {
+  claim every stage: Stage { result.stages.has(stage) }
+
   far_to_near = Stage.all.sorted_by(stage => site.lots[Int(stage)].plot.top)
   RunningOrder { stages: far_to_near[1..] + far_to_near[..1], town_size: town_standing(site) }
 }
@@ -38,6 +48,13 @@ pub fn RunningOrder.step(edit self, edit site: Clearance, has_spare_road: Bool, 
 }
 
 pub fn RunningOrder.close(edit self, stage: Stage, edit site: Clearance) {
+  claim if (old self).agrees_with(old site) { @agrees_with(site) }
+  claim every other: Stage {
+    @stages.has(other) == (other != stage and old @stages.has(other))
+  }
+
+  claim follows_from(site, old site)
+
   _ = @stages.remove(@stages.find(stage) else return)
   @closed.push(stage)
   site.close_stage(Int(stage))
@@ -45,6 +62,8 @@ pub fn RunningOrder.close(edit self, stage: Stage, edit site: Clearance) {
 
 // Puts a stage just before another, or else last. Either may have closed while it was being chosen.
 pub fn RunningOrder.move(edit self, stage: Stage, before: Stage?) {
+  claim every other: Stage { @stages.has(other) == old @stages.has(other) }
+
   _ = @stages.remove(@stages.find(stage) else return)
   position = match before {
     some(other) => @stages.find(other) else 0

@@ -53,9 +53,7 @@ pub type Clearance {
     @lots.size == old @lots.size
       and (every k, before in old @lots { is_later_state(@lots[k], before) })
   }
-  claim every method except [close_stage] {
-    every k, before in old @lots { @lots[k].is_open == before.is_open }
-  }
+  claim every method except [close_stage] { has_same_stages_open(self, old self) }
   // The pieces that leave a lot all go on to a wagon that's within reach of it.
   claim every method {
     every k, before in old @lots {
@@ -85,6 +83,11 @@ pub spec fn follows_from(now: Clearance, before: Clearance) -> Bool {
       is_later_state(now.lots[k], lot)
         and (if now.lots[k].remains() and has_road(lot, before.roads) { has_road(lot, now.roads) })
     })
+}
+
+pub spec fn has_same_stages_open(now: Clearance, before: Clearance) -> Bool {
+  now.lots.size == before.lots.size
+    and (every k, lot in before.lots { now.lots[k].is_open == lot.is_open })
 }
 
 spec fn has_driven(before: Wagon, after: Wagon) -> Bool {
