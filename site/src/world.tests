@@ -1,5 +1,6 @@
 import random
 import ./draw/sky { Sky }
+import ./inspection { inspect }
 import ./rules/cells { columns, gate, rows }
 import ./rules/roads { Roads }
 
@@ -36,6 +37,14 @@ fn expect_nothing_cut_off(site: Clearance, edit had_road: Set<Size>) {
       expect not lot.remains() or not had_road.has(number)
     }
   }
+}
+
+test "any seed gives a world of 100,000 pieces, with just its five stages open" (seed: u32) {
+  set_time_limit(2m)
+  world = World(seed)
+  expect world.site.standing() == 100_000
+  expect world.site.lots.count(lot => lot.is_open) == 5
+  expect Stage.all.all(stage => world.town.structures[Int(stage)].name == "{stage.title} Stage")
 }
 
 test "left alone, a festival is all carted away, and its last stage outlasts the rest" {
@@ -87,6 +96,37 @@ fn meddle(edit world: World, edit rng: random.Rng) {
       world.finish_sketch() catch pegs.Refusal(_) {}
     }
   }
+}
+
+// Short strokes beside a road make loops and short cuts, which long scribbles seldom do.
+fn doodle(edit world: World, edit rng: random.Rng) {
+  panels = world.site.roads.panels.keys()
+  start = panels.get(rng.below(panels.size + 1)) else gate
+  for _ in 0..3 {
+    world.sketch_to(Cell { x: start.x + rng.below(9) - 4, y: start.y + rng.below(9) - 4 })
+  }
+
+  world.finish_sketch() catch pegs.Refusal(_) {}
+}
+
+test "a player who clicks and doodles cuts nothing off, and is shown only real roads" {
+  set_time_limit(3m)
+  seed = each(9..=14)
+  var world = World(seed), had_road = Set<Size>(), rng = random.new(seed)
+  while world.finished_at is none and world.time() < 1200.0 {
+    cell = Cell { x: rng.below(columns + 4) - 2, y: rng.below(rows + 4) - 2 }
+    world.choose(cell) catch pegs.Refusal(_) {}
+    if world.time() < 300.0 { doodle(edit world, edit rng) }
+    run(edit world, 2)
+    expect_nothing_cut_off(world.site, edit had_road)
+
+    // The planner's survey may be half a second old, so it could name a panel that has gone.
+    if inspect(world, cell) is some(seen) {
+      expect seen.way_out.all(step => world.site.roads.has(step))
+    }
+  }
+
+  expect world.finished_at is not none and world.site.counted_out == 100_000
 }
 
 test "without the surveyor, a lot that has no road waits for the player" {
