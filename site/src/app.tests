@@ -265,3 +265,52 @@ test "the big wheel goes round" {
     }
   }
 }
+
+const magnified = 6.0
+
+// Pinches the picture open about a place. That stays where it is on the canvas, as long as the
+// picture fills the canvas, and so isn't being kept in its middle.
+fn magnify(tab: BrowserTab, place: Vec2) {
+  (x, y) = pixel_of(tab, place)
+  tab.finger_down(css("canvas"), x - 10.0, y, finger: 1)
+  tab.finger_down(css("canvas"), x + 10.0, y, finger: 2)
+  tab.finger_move(css("canvas"), x - 10.0 * magnified, y, finger: 1)
+  tab.finger_move(css("canvas"), x + 10.0 * magnified, y, finger: 2)
+  tab.finger_up(finger: 1)
+  tab.finger_up(finger: 2)
+}
+
+// The colors of 81 points, closer together than a chair is wide, round a place that's `offset` from
+// the one that was magnified.
+fn patch_at(tab: BrowserTab, place: Vec2, offset: Vec2) -> List<TestColor> {
+  List.filled_by(81, k => {
+    color_of(tab, place + (offset + vec2(F32(k % 9 - 4), F32(k / 9 - 4)) * 0.05) * F32(magnified))
+  })
+}
+
+test "chairs are seen flying over the grass to their wagon, and are gone once they've landed" {
+  set_time_limit(12m)
+  tab = open_meadow()
+  var world = World.under_way(1)
+  for _ in 0..18 { world.step() }
+
+  // A strip of grass lies between this bank of chairs and the road where its wagons stop.
+  (bank, stop, to_strip) = (14, vec2(53.5, 17.25), vec2(0.0, -0.85))
+  tab.set_gpu_drawing(false)
+  tab.resize(960, 482)
+  run_both(tab, edit world, 1)
+  tab.set_gpu_drawing(false)
+  magnify(tab, stop)
+  run_both(tab, edit world, 1)
+  expect patch_at(tab, stop, to_strip).all(is_grass)
+
+  run_both(tab, edit world, 7)
+  expect world.planner.loading_places.get(bank) is some(place) and (place - stop).length() < 0.1
+  expect patch_at(tab, stop, to_strip).count(color => color.r >= color.g) >= 3
+
+  run_both(tab, edit world, 20)
+  expect not world.site.lots[bank].remains()
+  expect world.planner.drivers.all(driver => (driver.place - stop).length() > 1.2)
+  expect patch_at(tab, stop, to_strip).all(is_grass)
+  expect patch_at(tab, stop, vec2(0.0, 0.1)).all(color => brightness(color) < 480)
+}
