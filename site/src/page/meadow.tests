@@ -1,0 +1,153 @@
+// Drawing, tapping and pinching with fingers, on a phone.
+import shading { Vec2, vec2 }
+import test_tabs { BrowserTab, css, open_blank_tab, wait }
+import /site/src/camera { Camera }
+import /site/src/geometry { center_of, middle_of }
+import /site/src/town/layout { wheel_lot }
+import /site/src/town/stages { Stage }
+import /site/src/world { World }
+
+with test_tabs
+
+// Nothing is drawn, but without a GPU a notice would cover the middle of the canvas.
+fn open_phone() -> BrowserTab {
+  tab = open_blank_tab()
+  tab.add_gpu()
+  tab.add_touch_screen()
+  tab.resize(390, 800)
+  tab.set_frame_rate(4)
+  tab.set_gpu_drawing(false)
+  tab.visit("/")
+  wait(300ms)
+  tab
+}
+
+// The pixel of the canvas that shows a place, while the camera hasn't been moved.
+fn pixel_of(tab: BrowserTab, place: Vec2) -> Vec2 {
+  box = tab.bounding_box(css("canvas"))
+  shown = Camera { width: box.width, height: box.height }.view()
+  (place - shown.top_left) / shown.size * vec2(F32(box.width), F32(box.height))
+}
+
+fn touch(tab: BrowserTab, pixel: Vec2, finger: Int = 1) {
+  tab.finger_down(css("canvas"), F64(pixel.x), F64(pixel.y), finger: finger)
+}
+
+// This and `let_go` wait for a frame, which is when the world hears of them.
+fn slide(tab: BrowserTab, pixel: Vec2, finger: Int = 1) {
+  tab.finger_move(css("canvas"), F64(pixel.x), F64(pixel.y), finger: finger)
+  wait(250ms)
+}
+
+fn let_go(tab: BrowserTab, finger: Int = 1) {
+  tab.finger_up(finger: finger)
+  wait(250ms)
+}
+
+fn tap(tab: BrowserTab, pixel: Vec2) {
+  touch(tab, pixel)
+  let_go(tab)
+}
+
+fn has_pegs(tab: BrowserTab) -> Bool { not tab.is_disabled("Pull up pegs") }
+
+fn caption(tab: BrowserTab) -> List<Text> { tab.texts(css(".caption strong")) }
+
+// The town starts with 150 panels. A stroke of six cells along the hedge, and the two that join it
+// to the road, make 158.
+fn expect_a_finger_draws(tab: BrowserTab) {
+  touch(tab, pixel_of(tab, vec2(39.5, 47.5)))
+  slide(tab, pixel_of(tab, vec2(44.5, 47.5)))
+  expect not has_pegs(tab)
+
+  let_go(tab)
+  expect has_pegs(tab)
+
+  wait(9s)
+  expect not has_pegs(tab) and tab.has_text(css(".panels"), ": 158 down")
+  tap(tab, pixel_of(tab, vec2(44.5, 47.5)))
+  expect caption(tab) == ["Road panel"]
+}
+
+test "one finger draws a road, which is pegged out when it lets go" {
+  set_time_limit(6m)
+  expect_a_finger_draws(open_phone())
+}
+
+test "a stroke that's interrupted pegs nothing, and isn't added to the next" {
+  set_time_limit(6m)
+  tab = open_phone()
+  touch(tab, pixel_of(tab, vec2(33.5, 47.5)))
+  slide(tab, pixel_of(tab, vec2(24.5, 47.5)))
+  tab.cancel_touch()
+  wait(250ms)
+  expect not has_pegs(tab)
+  expect_a_finger_draws(tab)
+}
+
+test "a second finger drops the stroke, and the one that's left doesn't take it up again" {
+  set_time_limit(6m)
+  tab = open_phone()
+  touch(tab, pixel_of(tab, vec2(33.5, 47.5)))
+  slide(tab, pixel_of(tab, vec2(24.5, 47.5)))
+  touch(tab, pixel_of(tab, vec2(10.5, 20.5)), finger: 2)
+  let_go(tab, finger: 2)
+  slide(tab, pixel_of(tab, vec2(14.5, 47.5)))
+  let_go(tab)
+  expect not has_pegs(tab) and caption(tab).is_empty()
+  expect_a_finger_draws(tab)
+}
+
+test "a tap does what a click does, even if it wobbles, and its caption stays up" {
+  set_time_limit(6m)
+  (tab, world) = (open_phone(), World(1))
+  stage = pixel_of(tab, center_of(world.site.lots[Int(Stage.foxglove)].plot))
+  expect tab.texts(css(".stage strong")).last() == "Poppy"
+  touch(tab, stage)
+  slide(tab, stage + vec2(2.0, 2.0))
+  let_go(tab)
+  wait(1s)
+  expect caption(tab) == ["Foxglove Stage, 2,338 standing"]
+  expect tab.texts(css(".stage strong")).last() == "Foxglove" and not has_pegs(tab)
+
+  tap(tab, pixel_of(tab, vec2(2.5, 45.5)))
+  expect caption(tab).is_empty() and not has_pegs(tab)
+
+  stranded = world.planner.stranded_lots(world.site)[0]
+  tap(tab, pixel_of(tab, center_of(world.site.lots[stranded].plot)))
+  expect has_pegs(tab)
+}
+
+test "two fingers zoom and move the picture, draw nothing, and a tap then finds the right cell" {
+  set_time_limit(6m)
+  tab = open_phone()
+  box = tab.bounding_box(css("canvas"))
+  (middle, moved) = (vec2(F32(box.width), F32(box.height)) / 2.0, vec2(25.0, -40.0))
+  for (finger, side) in [(1, F32(-1.0)), (2, F32(1.0))] {
+    touch(tab, middle + vec2(side * 20.0, 0.0), finger: finger)
+  }
+
+  for shift in [Vec2.zero(), moved] {
+    slide(tab, middle + shift + vec2(-60.0, 0.0), finger: 1)
+    slide(tab, middle + shift + vec2(60.0, 0.0), finger: 2)
+  }
+
+  let_go(tab, finger: 1)
+  let_go(tab, finger: 2)
+  expect not has_pegs(tab) and caption(tab).is_empty()
+
+  // The fingers ended three times as far apart. Only these two corners of the plot, and not the
+  // cells that are just outside them, should answer as the wheel.
+  plot = World(1).site.lots[wheel_lot].plot
+  for (x, y, is_wheel) in [
+    (plot.left, plot.top, true),
+    (plot.left - 1, plot.top, false),
+    (plot.left, plot.top - 1, false),
+    (plot.right - 1, plot.bottom - 1, true),
+    (plot.right, plot.bottom - 1, false),
+    (plot.right - 1, plot.bottom, false),
+  ] {
+    tap(tab, middle + moved + (pixel_of(tab, middle_of(Cell { x, y })) - middle) * 3.0)
+    expect caption(tab).any(title => title.starts_with("Big wheel")) == is_wheel
+  }
+}
