@@ -25,30 +25,54 @@ and each open stage plays one part of a tune.
 
 The rules are in site/src/rules, in whole numbers. The planner and the player only propose, and
 nothing outside that folder can move a piece, a panel or a wagon except by its methods. These are
-**proved**, for any layout and any sequence of calls:
+**proved**, for any layout and any sequence of calls, and a method that's added has to prove them too:
 
 - **Nothing is cut off.** Every panel that's down has unbroken road to the gate. Every wagon is on a
-  road, and every open stage has one within reach. Lifting a panel never takes the last road from a
-  lot that still has something standing. A lot may start with no road, and then waits for one.
+  road, and every open stage has one within reach, which is two cells. A lot that has a road keeps
+  one while any of it stands. A lot may start with no road, and then waits for one.
 - **Nothing is removed before what rests on it.** While any of a load is standing, not one piece is
-  missing from the load under it, and nothing is taken from an open stage. A closed lot that isn't
-  empty always has a load that's free to go.
-- **Every piece is standing, on a wagon or counted out,** and the total never changes. A piece only
-  gets on a wagon that's within reach, and is only counted out at the gate. Likewise, every road
-  panel is down, on a wagon or in the yard.
+  missing from the load under it, or from any below that. What rests on what never changes. Nothing
+  is taken from an open stage, and a stage is open exactly while it's in the running order. A closed
+  lot that isn't empty always has a load that's free to go.
+- **Every piece is standing, on a wagon or counted out,** and the total never changes. Likewise,
+  every road panel is down, on a wagon or in the yard.
+- **Every piece leaves by road.** It gets on a wagon that's within reach of its lot, and stays on
+  that wagon until it's counted out at the gate. A wagon moves one cell at a time, along the road.
+
+It's also proved exactly when each of today's methods drives, loads, unloads, closes, lays or lifts,
+and that it leaves the other wagons, lots and loads alone. So none of them passes by refusing.
+
+**Where the proofs stop:**
+
+- They know of loads, such as a tent's roof, and take the town's word for what each rests on. They
+  don't know where a piece is, or the order within a load.
+- Of the planner and the player's requests, it's proved that they never change the total, put a piece
+  back, reopen a stage or leave a lot without a road. That they never put the wagons back where they
+  were, from an old copy of the site, is only tested.
+- They say nothing of a call that panics, or of the picture and the panel.
+
+**Checked at run time,** as a town is built: that every open stage starts with a road, that those
+roads fit the stock, that each plot is in the meadow, and that a load rests only on an earlier one
+that isn't empty. So is the number of the wagon, lot or load in a call, where that isn't proved.
 
 These are **only tested**:
 
-- That a town has exactly 100,000 pieces, and that its parts are recorded as resting on the right
-  ones. The rules know of loads, such as a tent's roof, and not of the order within one.
-- That "within reach" is two cells. The claims and the code share that definition.
-- That the planner finishes, takes the shortest ways, and lifts what's spare. Whole festivals are run
-  to the end, some with a player who scribbles at random, while a separate search checks every road.
+- That a town has exactly 100,000 pieces, for generated seeds.
+- That what's recorded as resting on what is right. Every design is compared with a list written by
+  hand. In four whole towns, the shapes show that no piece can be left in the air or lose what it
+  stands on, even within a load, as with stacked chairs.
+- That the planner finishes and lifts what's spare, and that the signposts give the shortest ways.
+  Whole festivals are run to the end, some with a player who scribbles or clicks at random, while a
+  separate search checks every road.
 - That the stages close in order, and that the crowd follows them. People walk on the grass, so the
   rules don't cover them.
-- The picture and the panel. Tests look in the picture for the stages, roads, pegs, wagons, wheel,
-  crowd, night and print. They don't look at pieces in flight, headlights or stage beams. They've
-  only run on a software GPU, and nobody has listened to the music.
+- The picture and the panel. Tests look in the picture for the stages, roads, pegs, wagons, pieces in
+  flight, wheel, crowd, night and print. Others check that just the pieces that were taken fly, to a
+  wagon that's loading from their lot.
+- Drawing and clicking with a mouse, and drawing, tapping, pinching and moving with simulated fingers.
+
+**Not tested:** the headlights and stage beams, and moving the picture by the wheel, the keys, Shift
+or the right button. The page has only run on a software GPU, and nobody has listened to the music.
 
 ## The code
 

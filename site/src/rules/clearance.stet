@@ -30,7 +30,7 @@ pub type Clearance {
   // gate.
   claim every wagon in @wagons { @roads.has(wagon.at) and @roads.has(wagon.from) }
   claim every lot in @lots { not lot.is_open or has_road(lot, @roads) }
-  // The claims from here on hold of each method, including any that's added later.
+  // The claims from here on hold of each method that edits it, including any that's added later.
   claim every method { @total == old @total and @wagons.size == old @wagons.size }
   // A wagon goes one cell at a time, and doesn't load or unload in the same move.
   claim every method {
@@ -73,8 +73,8 @@ pub type Clearance {
   claim every method except [lay, lift] { identical(@roads, old @roads) }
   claim every method { follows_from(self, old self) }
 
-// What stays true over any number of calls. Code that's lent a Clearance claims this, which shows
-// that it doesn't swap that for a new one or put back an old copy.
+// What stays true over any number of calls. Code that's lent a Clearance claims this, since it
+// could otherwise undo the work by swapping that for a new one, or for an old copy.
 pub spec fn follows_from(now: Clearance, before: Clearance) -> Bool {
   now.total == before.total
     and now.counted_out >= before.counted_out
