@@ -64,7 +64,7 @@ pub fn Planner.step(edit self, edit site: Clearance) {
   }
 
   for wagon in 0..@drivers.size {
-    // Each wagon's turn keeps this, so the whole tick does. Stating it saves a long search.
+    // Each wagon's turn keeps this, so the whole tick does.
     invariant follows_from(site, old site) and has_same_stages_open(site, old site)
 
     if @drivers[wagon].drive(edit site, wagon, traffic) { @work(edit site, wagon) }
