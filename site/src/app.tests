@@ -50,6 +50,18 @@ test "the meadow has grass and a pond, and comes back after the GPU is lost" {
   expect is_water(color_of(tab, pond))
 }
 
+test "the festival goes on after the GPU is lost and comes back while the tab is hidden" {
+  set_time_limit(12m)
+  tab = open_meadow()
+  tab.hide()
+  tab.lose_gpu(missing_for: 1s)
+  wait(10s)
+  tab.show()
+  wait(1s)
+  expect is_water(color_of(tab, center_of(World(1).town.land.pond)))
+  expect tab.texts(css(".clock")) == ["0:12"]
+}
+
 test "a browser with no GPU is told so" {
   tab = open_tab("/")
   wait(100ms)
