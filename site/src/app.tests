@@ -62,6 +62,28 @@ test "the festival goes on after the GPU is lost and comes back while the tab is
   expect tab.texts(css(".clock")) == ["0:12"]
 }
 
+test "however many frames there are while the GPU is away, the page goes on drawing" {
+  set_time_limit(12m)
+  tab = open_meadow()
+  tab.set_gpu_drawing(false)
+  pond = center_of(World(1).town.land.pond)
+
+  // The page gets its GPU back after two seconds, and a hidden tab has no frames.
+  for (losses, hidden_for) in [(1, 0s), (1, 1500ms), (1, 3s), (2, 3s)] {
+    tab.hide()
+    for _ in 0..losses {
+      tab.lose_gpu(missing_for: 1s)
+      wait(hidden_for)
+    }
+
+    tab.show()
+    clock = tab.texts(css(".clock"))
+    wait(2500ms)
+    draw_frame(tab)
+    expect is_water(color_of(tab, pond)) and tab.texts(css(".clock")) != clock
+  }
+}
+
 test "a browser with no GPU is told so" {
   tab = open_tab("/")
   wait(100ms)
