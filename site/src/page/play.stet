@@ -32,6 +32,9 @@ var pointed_at: Cell? = none
 var waiting: List<Request> = []
 var is_starting_over = false
 
+// A hidden tab has no frames, so its GPU can go and come back between one frame and the next.
+var was_gpu_lost = false
+
 // The request is carried out before the next frame is drawn.
 pub fn ask(request: Request) { @waiting.push(request) }
 
@@ -51,7 +54,7 @@ task find_gpu {
     @has_gpu = await gpu.start()
     if @has_gpu == true {
       await gpu.lost()
-      @has_gpu = none
+      (@has_gpu, @was_gpu_lost) = (none, true)
     }
 
     await sleep(2s)
@@ -84,7 +87,8 @@ fn run_festival(canvas: HTMLCanvasElement) {
     @latest = Report.of(world)
     @inspected = if @pointed_at is some(cell) { inspect(world, cell) } else { none }
     fit_camera(canvas)
-    if @has_gpu != true { scene = none } else if scene is none { scene = Scene(world) }
+    if replace(edit @was_gpu_lost, false) { scene = none }
+    if @has_gpu == true and scene is none { scene = Scene(world) }
     if edit scene is some(ready) { ready.draw(world, @inspected, canvas, @camera.view()) }
   }
 }
