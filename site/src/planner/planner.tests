@@ -102,3 +102,33 @@ test "a lot that's hurried gets the first wagon, though it's nearer" {
   run(edit planner, edit site, 1)
   expect planner.drivers[0].job == :fetch(near_tent)
 }
+
+// Lays straight road from each corner to the next.
+fn lay_through(edit roads: Roads, corners: [Cell]) {
+  var here = corners[0]
+  for corner in corners {
+    while here != corner {
+      (east, south) = ((corner.x - here.x).clamp(-1, 1), (corner.y - here.y).clamp(-1, 1))
+      next = Cell { x: here.x + east, y: here.y + south }
+      roads.lay(next, here)
+      here = next
+    }
+  }
+}
+
+// Each short cut turns the signposts at the top of the ring. One wagon is sent to lift a panel
+// there from the west, and another to lift the one beside it from the east.
+test "two wagons that each come to lift the panel under the other don't wait for ever" {
+  var roads = Roads()
+  lay_through(edit roads, [gate, at(0, 1), at(-1, 1), at(-1, 2), at(-3, 2), at(-3, 4), at(-1, 4)])
+  lay_through(edit roads, [at(-1, 4), at(-1, 15), at(1, 15)])
+  lay_through(edit roads, [at(0, 1), at(2, 1), at(2, 2), at(4, 2), at(4, 4), at(2, 4), at(2, 15)])
+
+  var site = Clearance([], roads, 12), planner = Planner(site)
+  run(edit planner, edit site, 2)
+  planner.peg_out([at(2, 3)], site)
+  for _ in 0..210 { planner.step(edit site) }
+  planner.peg_out([at(-1, 3)], site)
+  run(edit planner, edit site, 150)
+  expect site.is_finished()
+}
