@@ -132,3 +132,35 @@ test "two wagons that each come to lift the panel under the other don't wait for
   run(edit planner, edit site, 150)
   expect site.is_finished()
 }
+
+type Column = Int where 0 <= it <= 2
+type Row = Int where 1 <= it <= 2
+type Side = Int where 0 <= it <= 3
+type Errand = lift(Side) | lay(Side) | go_home
+type Errands = List<(Column, Row, Errand)> where it.size <= 16
+
+// The roads can change in any way while a wagon is driving, so a job may make no sense on arrival.
+test "wherever the wagons stand, and whatever they came for, the road is lifted" (
+  errands: Errands,
+) {
+  var roads = Roads()
+  lay_through(edit roads, [gate, at(0, 1), at(2, 1)])
+  for east in 0..=2 { roads.lay(at(east, 2), at(east, 1)) }
+
+  var site = Clearance([], roads, errands.size + 1), planner = Planner(site)
+  for wagon, (east, north, errand) in errands {
+    place = at(east, north)
+    for cell in site.roads.way_out(place).reversed()[1..] { expect site.drive(wagon, cell) }
+    site.arrive(wagon)
+    (job, destination) = match errand {
+      :lift(side) => (Job.lift(place.neighbors()[side]), place)
+      :lay(side) => (Job.lay(place.neighbors()[side]), place)
+      :go_home => (Job.go_home, gate)
+    }
+
+    planner.drivers[wagon] = Driver { job, destination, down_track: 0.0 }
+  }
+
+  run(edit planner, edit site, 30)
+  expect site.is_finished() and planner.drivers.all(driver => driver.is_in_barn())
+}
