@@ -223,7 +223,12 @@ fn Planner.lay(edit self, edit site: Clearance, wagon: Size, peg: Cell) {
 // The wagon backs toward the gate, and takes up the road in front of it as it goes.
 fn Planner.lift(edit self, edit site: Clearance, wagon: Size, panel: Cell) {
   is_spare = @survey.spare.has(panel)
-  if is_spare and site.dependent_on(panel) == :wagon { return @drivers[wagon].wait(0.3) }
+
+  // A wagon only waits for one that's farther from the gate, so no two can wait for each other.
+  is_beyond = site.roads.panels.get(panel)?.next == site.wagons[wagon].at
+  if is_spare and is_beyond and site.dependent_on(panel) == :wagon {
+    return @drivers[wagon].wait(0.3)
+  }
 
   @drivers[wagon].assign(:go_home, gate)
   if not is_spare or not site.lift(wagon, panel) { return }
