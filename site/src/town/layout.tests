@@ -18,3 +18,11 @@ test "a town has 100,000 pieces, nothing overlaps, and a road could reach every 
 test "a seed always gives the same town, and another seed gives another" {
   expect Town(7) == Town(7) and Town(7).structures[0] != Town(8).structures[0]
 }
+
+// In these towns, the road to one stage runs alongside the road to another.
+test "a town's first signposts don't lead the long way round" {
+  roads = Town(each(9, 42, 100)).first_roads
+  for cell, sign in roads.panels {
+    expect cell.neighbors().filter_map(other => roads.steps(other)).min() == sign.steps - 1
+  }
+}
