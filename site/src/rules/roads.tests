@@ -2,10 +2,7 @@
 fn at(east: Int, north: Int) -> Cell { Cell { x: gate.x + east, y: gate.y - north } }
 
 fn lay_along(edit roads: Roads, way: [Cell]) {
-  for k in 1..way.size {
-    roads.lay(way[k], way[k - 1])
-    roads.find_short_cuts(way[k])
-  }
+  for k in 1..way.size { roads.lay(way[k], way[k - 1]) }
 }
 
 test "a road leads back to the gate, and only its last panel is an end" {
