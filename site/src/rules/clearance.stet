@@ -262,7 +262,6 @@ pub fn Clearance.lay(edit self, wagon: Size, cell: Cell) -> Bool {
   if not cell.is_in_meadow() or @roads.has(cell) or @is_built_on(cell) { return false }
   @wagons[wagon].panels -= 1
   @roads.lay(cell, at)
-  @roads.find_short_cuts(cell)
   true
 }
 

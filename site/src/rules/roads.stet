@@ -68,7 +68,7 @@ pub spec fn Roads.is_way_out(self, way: [Cell], from: Cell) -> Bool {
     and (every k in 1..way.size { way[k - 1].is_beside(way[k]) })
 }
 
-// Lays a panel on bare ground, beside the road at `from`.
+// Lays a panel on bare ground, beside the road at `from`, and turns the signposts to suit.
 pub fn Roads.lay(edit self, cell: Cell, from: Cell) {
   require @has(from) and not @has(cell) and cell.is_beside(from)
   claim every other: Cell { @has(other) == (other == cell or old @has(other)) }
@@ -77,6 +77,7 @@ pub fn Roads.lay(edit self, cell: Cell, from: Cell) {
 
   steps = @steps(from) else panic("there's road at `from`")
   @panels[cell] = Signpost { next: from, steps: steps + 1 }
+  @find_short_cuts(cell)
 }
 
 // Lifts the panel at the end of a road.
@@ -90,7 +91,7 @@ pub fn Roads.lift(edit self, cell: Cell) {
 
 // Turns the signposts to the shortest ways. When a new road closes a loop, the long way round
 // becomes two dead ends, which can then be lifted.
-pub fn Roads.find_short_cuts(edit self, from: Cell) {
+fn Roads.find_short_cuts(edit self, from: Cell) {
   claim every cell: Cell { @has(cell) == old @has(cell) }
   claim @panels.size == old @panels.size
 
