@@ -151,3 +151,18 @@ test "the stages close in the order that the player chose" {
   while world.order.closed.size < 2 { world.step() }
   expect world.order.closed == [c, d] and world.site.lots[Int(a)].is_open
 }
+
+// Part of this line runs beside an old road, and is laid from there long before the rest.
+test "a short cut is still whole when its last peg is laid" {
+  var world = World.under_way(1)
+  (near, far) = (Cell { x: 47, y: 39 }, Cell { x: 52, y: 17 })
+  world.sketch_to(far)
+  world.sketch_to(near)
+  line = copy world.sketch
+  expect line.size == 28 and world.site.roads.steps(near) == 20
+  expect world.site.roads.steps(far) == 55
+
+  world.finish_sketch()
+  while line.any(cell => world.planner.pegs.cells.has(cell)) { world.step() }
+  expect world.site.roads.steps(far) is some(steps) and steps <= 20 + 27
+}
