@@ -164,3 +164,29 @@ test "wherever the wagons stand, and whatever they came for, the road is lifted"
   run(edit planner, edit site, 30)
   expect site.is_finished() and planner.drivers.all(driver => driver.is_in_barn())
 }
+
+type East = Int where -6 <= it <= 6
+type North = Int where 1 <= it <= 36
+type Pause = Int where 0 <= it <= 20
+type Stroke { from: (East, North), to: (East, North), seconds_after: Pause }
+type Strokes = List<Stroke> where it.size <= 6
+
+test "no part of a drawn road is lifted until all of it has been laid" (strokes: Strokes) {
+  var site = avenue(), planner = Planner(site), unfinished = List<List<Cell>>()
+  for stroke in strokes {
+    var sketch = List<Cell>()
+    for (east, north) in [stroke.from, stroke.to] {
+      planner.pegs.extend(edit sketch, at(east, north), site)
+    }
+
+    planner.peg_out(sketch, site)
+    unfinished.push(sketch)
+    for _ in 0..=stroke.seconds_after * 60 {
+      unfinished.retain(line => line.any(cell => planner.pegs.cells.has(cell)))
+      planner.step(edit site)
+      for line in unfinished {
+        expect line.all(cell => site.roads.has(cell) or planner.pegs.cells.has(cell))
+      }
+    }
+  }
+}
