@@ -7,8 +7,13 @@ import /site/src/rules/clearance { Clearance, panel_stock }
 pub type Refusal = too_few_panels(needed: Int, left: Int) | no_way_through
 
 // Every line of pegs is joined to a road, and there are enough panels in the stock to lay them all.
+// `unfinished` has the whole of each line that still has a peg, with any road that it runs over.
 // `obstacles` are the places that no road can ever cross.
-pub type Pegs { pub readonly cells: Set<Cell> = Set(), obstacles: List<Plot> }
+pub type Pegs {
+  pub readonly cells: Set<Cell> = Set(),
+  unfinished: List<List<Cell>> = [],
+  obstacles: List<Plot>,
+}
 
 pub fn Pegs.new(take obstacles: List<Plot>) -> Pegs { Pegs { obstacles } }
 
@@ -56,6 +61,7 @@ pub fn Pegs.add(edit self, sketch: [Cell], site: Clearance) {
   if fresh.size > @panels_left(site) { fail Refusal.too_few_panels(fresh.size, @panels_left(site)) }
 
   for cell in fresh { @cells.add(cell) }
+  if has_peg(line, @cells) { @unfinished.push(line) }
 }
 
 // Pegs out the shortest road from the edge of a lot.
@@ -81,6 +87,18 @@ pub fn Pegs.frontier(self, site: Clearance) -> List<(Cell, Cell)> {
   found
 }
 
-pub fn Pegs.remove(edit self, cell: Cell) { @cells.swap_remove(cell) }
+// The panels that the pegged roads need: those that they lead on from, and those that are part of
+// them. A stretch that's laid early may lead nowhere until the rest arrives.
+pub fn Pegs.panels_needed(self, site: Clearance) -> List<Cell> {
+  @frontier(site).map(((_, road)) => road)
+    + @unfinished.flat_map(line => line.filter(cell => site.roads.has(cell)))
+}
 
-pub fn Pegs.pull_up(edit self) { @cells = Set() }
+pub fn Pegs.remove(edit self, cell: Cell) {
+  @cells.swap_remove(cell)
+  @unfinished.retain(line => has_peg(line, @cells))
+}
+
+fn has_peg(line: [Cell], pegged: Set<Cell>) -> Bool { line.any(cell => pegged.has(cell)) }
+
+pub fn Pegs.pull_up(edit self) { (@cells, @unfinished) = (Set(), []) }

@@ -71,10 +71,10 @@ pub fn Planner.step(edit self, edit site: Clearance) {
   }
 }
 
-// Besides the roads to the lots, this keeps those that pegs lead on from, those that are new, and
-// those that a wagon has been sent down.
+// Besides the roads to the lots, this keeps those that the pegs need, those that are new, and those
+// that a wagon has been sent down.
 fn Planner.look_round(edit self, site: Clearance) {
-  var wanted = @pegs.frontier(site).map(((_, road)) => road)
+  var wanted = @pegs.panels_needed(site)
   for cell, time in @laid_at {
     if @time() < time + trial_seconds { wanted.push(cell) }
   }
