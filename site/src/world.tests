@@ -166,3 +166,16 @@ test "a short cut is still whole when its last peg is laid" {
   while line.any(cell => world.planner.pegs.cells.has(cell)) { world.step() }
   expect world.site.roads.steps(far) is some(steps) and steps <= 20 + 27
 }
+
+test "a stroke that's still in hand when the last wagon comes home lays no road" {
+  set_time_limit(3m)
+  var world = World(1)
+  while world.site.roads.panels.size > 0 { world.step() }
+  world.sketch_to(Cell { x: 10, y: 10 })
+  run(edit world, 10)
+  expect world.finished_at is not none
+
+  world.finish_sketch()
+  run(edit world, 10)
+  expect world.site.is_finished() and world.planner.pegs.cells.size == 0
+}
