@@ -33,6 +33,13 @@ pub type World {
 }
   claim @order.agrees_with(@site)
   claim every method { follows_from(@site, old @site) }
+  // Once the meadow is said to be clear, there's no road to come, and no lot that could ask for
+  // one.
+  claim if @finished_at is not none {
+    @sketch.is_empty()
+      and @planner.pegs.cells.size == 0
+      and not @site.lots.any(lot => lot.remains())
+  }
 
 pub fn World.new(seed: Int) -> World {
   town = Town(seed)

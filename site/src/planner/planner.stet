@@ -53,6 +53,7 @@ pub fn Planner.time(self) -> F32 { F32(@ticks) * tick }
 
 pub fn Planner.step(edit self, edit site: Clearance) {
   claim follows_from(site, old site) and has_same_stages_open(site, old site)
+  claim @pegs.cells.size <= old @pegs.cells.size
 
   @ticks += 1
   if @ticks % ticks_between_surveys == 0 { @look_round(site) }
@@ -66,6 +67,7 @@ pub fn Planner.step(edit self, edit site: Clearance) {
   for wagon in 0..@drivers.size {
     // Each wagon's turn keeps this, so the whole tick does.
     invariant follows_from(site, old site) and has_same_stages_open(site, old site)
+    invariant @pegs.cells.size <= old @pegs.cells.size
 
     if @drivers[wagon].drive(edit site, wagon, traffic) { @work(edit site, wagon) }
   }
@@ -100,6 +102,8 @@ pub fn Planner.peg_spur(edit self, lot: Size, site: Clearance) {
 
 // The lots that have no road, and none pegged out.
 pub fn Planner.stranded_lots(self, site: Clearance) -> List<Size> {
+  claim every lot in result { lot < site.lots.size and site.lots[lot].remains() }
+
   var stranded = List<Size>()
   for number, lot in site.lots {
     if not lot.remains() or @survey.docks[number] is not none { continue }
@@ -176,6 +180,7 @@ fn Planner.wants_wagon(self, site: Clearance, lot: Size) -> Bool {
 
 fn Planner.work(edit self, edit site: Clearance, wagon: Size) {
   claim follows_from(site, old site) and has_same_stages_open(site, old site)
+  claim @pegs.cells.size <= old @pegs.cells.size
 
   match @drivers[wagon].job {
     :rest => {}
