@@ -73,7 +73,7 @@ pub fn World.step(edit self) {
   @hour = min(@hour + tick * 0.004, max(@hour, @hour_due()))
   if @has_surveyor and @time() >= @surveyor_due { @survey_next_road() }
   is_clear = @site.is_finished() and @planner.pegs.cells.size == 0
-  if @finished_at is none and is_clear { @finished_at = @time() }
+  if @finished_at is none and is_clear { (@finished_at, @sketch) = (@time(), []) }
 }
 
 // The sun keeps pace with the work. Night falls as the town goes, and lasts as long as the music.
