@@ -179,3 +179,14 @@ test "a stroke that's still in hand when the last wagon comes home lays no road"
   run(edit world, 10)
   expect world.site.is_finished() and world.planner.pegs.cells.size == 0
 }
+
+test "the surveyor waits for a player who stops to think partway through a stroke" {
+  var world = World.under_way(1)
+  world.sketch_to(Cell { x: 40, y: 47 })
+  run(edit world, 60)
+  expect world.planner.pegs.cells.size == 0 and world.planner.panels_laid == 0
+
+  world.drop_sketch()
+  run(edit world, 30)
+  expect world.planner.pegs.cells.size > 0
+}
