@@ -66,6 +66,11 @@ pub fn World.time(self) -> F32 { @planner.time() }
 
 // Moves the world on by one tick.
 pub fn World.step(edit self) {
+  // Nobody else pegs out a road while the player is drawing one, or if the surveyor has gone home.
+  claim if not old @sketch.is_empty() or not @has_surveyor {
+    @planner.pegs.cells.size <= old @planner.pegs.cells.size
+  }
+
   @planner.step(edit @site)
   @order.step(edit @site, @planner.survey.spare.size > 0, @time())
   @crowd.step(@order.stages)
