@@ -76,7 +76,7 @@ pub fn World.step(edit self) {
   @crowd.step(@order.stages)
   if not @planner.loading_places.has(wheel_lot) { @wheel.angle += tick * 0.15 }
   @hour = min(@hour + tick * 0.004, max(@hour, @hour_due()))
-  if @has_surveyor and @time() >= @surveyor_due { @survey_next_road() }
+  if @has_surveyor and @sketch.is_empty() and @time() >= @surveyor_due { @survey_next_road() }
   is_clear = @site.is_finished() and @planner.pegs.cells.size == 0
   if @finished_at is none and is_clear { (@finished_at, @sketch) = (@time(), []) }
 }
