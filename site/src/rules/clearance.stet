@@ -48,6 +48,14 @@ pub type Clearance {
           and @counted_out == old @counted_out + (old @wagons)[k].pieces
       })
   }
+  // No piece passes from one wagon to another, since only one wagon's load changes at a time.
+  claim every method {
+    every j, first in old @wagons {
+      every k, second in old @wagons {
+        j == k or @wagons[j].pieces == first.pieces or @wagons[k].pieces == second.pieces
+      }
+    }
+  }
   // Lots only close and lose pieces, and only `close_stage` closes one.
   claim every method {
     @lots.size == old @lots.size
