@@ -15,7 +15,8 @@ pub data Wagon { at: Cell = gate, from: Cell = gate, pieces: Size = 0, panels: S
 // What keeps a panel from being lifted. A lot is given by its number.
 pub type Dependent = wagon | lot(Size) | road_beyond
 
-pub type Clearance {
+// It's unique, so code that's lent one can't keep a copy and put that back later.
+pub unique type Clearance {
   pub readonly lots: List<Lot>,
   pub readonly roads: Roads,
   pub readonly wagons: List<Wagon>,
@@ -82,7 +83,7 @@ pub type Clearance {
   claim every method { follows_from(self, old self) }
 
 // What stays true over any number of calls. Code that's lent a Clearance claims this, since it
-// could otherwise undo the work by swapping that for a new one, or for an old copy.
+// could otherwise undo the work by swapping that for a new one.
 pub spec fn follows_from(now: Clearance, before: Clearance) -> Bool {
   now.total == before.total
     and now.counted_out >= before.counted_out
