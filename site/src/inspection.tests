@@ -44,5 +44,20 @@ test "a click makes a stage last, gives a lot a road, and then puts it first in 
   expect inspect(world, cell) is some(seen) and seen.detail.ends_with("this is their print.")
 }
 
+test "the caption only calls the end of a road free when the rules would let it be lifted" {
+  set_time_limit(3m)
+  var world = World(each(1..=3)), free = 0
+  for _ in 0..200 * 6 {
+    for _ in 0..10 { world.step() }
+    for cell in world.site.roads.panels.keys().filter(cell => world.site.roads.is_end(cell)) {
+      if not inspect_panel(world, cell).detail.starts_with("Nothing depends on it") { continue }
+      expect world.site.dependent_on(cell) is none
+      free += 1
+    }
+  }
+
+  expect free > 100
+}
+
 expect users_in_words(1200, 1, []) == ["1,200 pieces", "1 wagon"]
 expect in_a_list(["a", "b", "c"]) == "a, b and c"
