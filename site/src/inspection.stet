@@ -56,7 +56,7 @@ fn inspect_panel(world: World, cell: Cell) -> Inspection {
     if lot.is_open { stages.push(Stage.all[number].title) } else { pieces += lot.standing() }
   }
 
-  wagons = site.wagons.count(wagon => site.roads.way_out(wagon.at).has(cell))
+  wagons = site.wagons.count(wagon => wagon.from == cell or site.roads.way_out(wagon.at).has(cell))
   users = users_in_words(pieces, wagons, stages)
   detail = if not users.is_empty() {
     "It's the way out for {in_a_list(users)}."
