@@ -2,6 +2,7 @@
 // records, against where the pieces really are.
 import /site/src/geometry { cell_at, plot_at }
 import /site/src/rules/cells { Cell }
+import ./fair
 import ./layout { Town }
 import ./stages
 
@@ -164,4 +165,22 @@ test "every part of every design is recorded as resting on the right one" {
     piles = List.filled_by(built.parts.size, number => pile_under(built, number))
     expect piles.sorted() == piles_in(built.name).sorted()
   }
+}
+
+// The kinds of piece that are in exactly the same place as another, to a thousandth of a cell.
+fn doubles_in(built: Structure) -> List<Text> {
+  var seen = Set<List<Int>>(), doubles = List<Text>()
+  for solid in solids_of(built) {
+    corners = [solid.low, solid.high].flat_map(at => [at.x, at.y, at.z])
+    place = corners.map(length => (length * 1000.0).round().to_int_clamped())
+    if seen.has(place) { doubles.push("{built.name}: {solid.kind.one}") }
+    seen.add(place)
+  }
+
+  doubles
+}
+
+test "a terrace's strings of lamps cross without two lamps meeting" {
+  side = each(3, 4)
+  expect doubles_in(fair.terrace(plot_at(10, 20, side, side), cream)) == []
 }
