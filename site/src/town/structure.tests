@@ -184,3 +184,8 @@ test "a terrace's strings of lamps cross without two lamps meeting" {
   side = each(3, 4)
   expect doubles_in(fair.terrace(plot_at(10, 20, side, side), cream)) == []
 }
+
+test "no two pieces of a town are in the same place" {
+  set_time_limit(2m)
+  expect Town(each(1..=4)).structures.flat_map(doubles_in) == []
+}
