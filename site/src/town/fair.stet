@@ -15,8 +15,10 @@ pub fn terrace(plot: Plot, color: Rgb) -> Structure {
   tables = plot.cells().map(middle_of)
   shaded = plot.cells().filter(cell => luck_of(cell) < 0.35).map(middle_of)
   feet = corners(center, size - 0.1)
-  strings = [(0, 2), (1, 3), (0, 1), (2, 3)].flat_map(
-    ((from, to)) => festoon(raised(feet[from], 0.9), raised(feet[to], 0.9))
+
+  // One string is tied lower than the rest, so that it passes under the one that it crosses.
+  strings = [(0, 2, 0.9), (1, 3, 0.75), (0, 1, 0.9), (2, 3, 0.9)].flat_map(
+    ((from, to, height)) => festoon(raised(feet[from], F32(height)), raised(feet[to], F32(height)))
   )
 
   var built = Structure { name: "Terrace", plot }
