@@ -13,3 +13,10 @@ test "zooming keeps the place under the pointer still" {
   expect (camera.place_at(225.0, 135.0) - vec2(20.0, 10.0)).length() < 0.01
   expect (camera.place_at(265.0, 135.0) - vec2(21.0, 10.0)).length() < 0.01
 }
+
+test "on a wide screen too, zooming in on a tent keeps it under the pointer" {
+  var camera = Camera { width: 1584.0, height: 900.0 }
+  tent = camera.place_at(350.0, 300.0)
+  for _ in 0..12 { camera.follow(Motion { x: 350.0, y: 300.0, scale: 1.1 }) }
+  expect (camera.place_at(350.0, 300.0) - tent).length() < 0.01
+}
