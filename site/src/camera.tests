@@ -20,3 +20,19 @@ test "on a wide screen too, zooming in on a tent keeps it under the pointer" {
   for _ in 0..12 { camera.follow(Motion { x: 350.0, y: 300.0, scale: 1.1 }) }
   expect (camera.place_at(350.0, 300.0) - tent).length() < 0.01
 }
+
+type Pixels = Int where 200 <= it <= 3000
+type Percent = Int where 0 <= it <= 100
+
+test "zooming in keeps the place under the pointer still, on a canvas of any shape" (
+  size: (Pixels, Pixels),
+  zooms: List<(Percent, Percent, Percent)>,
+) {
+  var camera = Camera { width: F64(size.0), height: F64(size.1) }
+  for (across, down, gain) in zooms {
+    (x, y) = (camera.width * F64(across) / 100.0, camera.height * F64(down) / 100.0)
+    before = camera.place_at(x, y)
+    camera.follow(Motion { x, y, scale: 1.0 + F64(gain) / 100.0 })
+    expect (camera.place_at(x, y) - before).length() < 0.01
+  }
+}
