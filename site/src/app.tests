@@ -302,8 +302,7 @@ test "the big wheel goes round" {
 
 const magnified = 6.0
 
-// Pinches the picture open about a place. That stays where it is on the canvas, as long as the
-// picture fills the canvas, and so isn't being kept in its middle.
+// Pinches the picture open about a place, which stays where it is on the canvas.
 fn magnify(tab: BrowserTab, place: Vec2) {
   (x, y) = pixel_of(tab, place)
   tab.finger_down(css("canvas"), x - 10.0, y, finger: 1)
@@ -331,7 +330,6 @@ test "chairs are seen flying over the grass to their wagon, and are gone once th
   // A strip of grass lies between this bank of chairs and the road where its wagons stop.
   (bank, stop, to_strip) = (14, vec2(53.5, 17.25), vec2(0.0, -0.85))
   tab.set_gpu_drawing(false)
-  tab.resize(960, 482)
   run_both(tab, edit world, 1)
   tab.set_gpu_drawing(false)
   magnify(tab, stop)

@@ -12,12 +12,17 @@ const picture_size = vec2(77.0, 59.5)
 // `width` and `height` are the canvas's, in CSS pixels.
 pub data Camera { zoom: Zoom = Zoom.new(), width: F64 = 1.0, height: F64 = 1.0 }
 
-// Each way, the canvas's size and the size of the whole picture when it's fitted inside.
-fn Camera.extents(self) -> (Extent, Extent) {
-  whole = picture_size.to_f64()
-  fit = min(@width / whole.x, @height / whole.y)
-  (Extent(@width, whole.x * fit), Extent(@height, whole.y * fit))
+// The ground that's shown before any zoom: the whole picture, and enough of the fields on two sides
+// of it to fill the canvas.
+fn Camera.widest(self) -> Camera2d {
+  canvas = vec2(F32(@width), F32(@height))
+  size = canvas * max(picture_size.x / canvas.x, picture_size.y / canvas.y)
+  Camera2d { top_left: picture_corner + (picture_size - size) / 2.0, size }
 }
+
+// A Zoom keeps anything that's smaller than the canvas in its middle, which would pull it from
+// under the pointer. So it's given all of that ground, and not just the picture.
+fn Camera.extents(self) -> (Extent, Extent) { (Extent(@width, @width), Extent(@height, @height)) }
 
 pub fn Camera.follow(edit self, motion: Motion) {
   (across, down) = @extents()
@@ -31,7 +36,8 @@ pub fn Camera.place_at(self, x: F64, y: F64) -> Vec2 {
     F32(zoom.point_at(x, @zoom.x, @zoom.scale, across)),
     F32(zoom.point_at(y, @zoom.y, @zoom.scale, down)),
   )
-  picture_corner + share * picture_size
+  widest = @widest()
+  widest.top_left + share * widest.size
 }
 
 pub fn Camera.view(self) -> Camera2d {
