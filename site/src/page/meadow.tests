@@ -1,4 +1,4 @@
-// Drawing, tapping and pinching with fingers, on a phone.
+// Drawing, pointing and moving the picture, with fingers, a mouse and the keys.
 import shading { Vec2, vec2 }
 import test_tabs { BrowserTab, css, open_blank_tab, wait }
 import /site/src/camera { Camera }
@@ -136,8 +136,14 @@ test "two fingers zoom and move the picture, draw nothing, and a tap then finds 
   let_go(tab, finger: 2)
   expect not has_pegs(tab) and caption(tab).is_empty()
 
-  // The fingers ended three times as far apart. Only these two corners of the plot, and not the
-  // cells that are just outside them, should answer as the wheel.
+  // The fingers ended three times as far apart.
+  expect_the_wheel_at(tab, pixel => tap(tab, middle + moved + (pixel - middle) * 3.0))
+}
+
+// `look_at` is given where a cell was before the picture moved, and points at where it should be
+// now. Two corners of the plot have to answer as the wheel, and the cells just outside them
+// mustn't.
+fn expect_the_wheel_at(tab: BrowserTab, look_at: fn(Vec2)) {
   plot = World(1).site.lots[wheel_lot].plot
   for (x, y, is_wheel) in [
     (plot.left, plot.top, true),
@@ -147,7 +153,67 @@ test "two fingers zoom and move the picture, draw nothing, and a tap then finds 
     (plot.right, plot.bottom - 1, false),
     (plot.right - 1, plot.bottom, false),
   ] {
-    tap(tab, middle + moved + (pixel_of(tab, middle_of(Cell { x, y })) - middle) * 3.0)
+    look_at(pixel_of(tab, middle_of(Cell { x, y })))
+    expect caption(tab).any(title => title.starts_with("Big wheel")) == is_wheel
+  }
+}
+
+fn open_desktop() -> BrowserTab {
+  tab = open_blank_tab()
+  tab.add_gpu()
+  tab.resize(1200, 600)
+  tab.set_frame_rate(4)
+  tab.set_gpu_drawing(false)
+  tab.visit("/")
+  wait(300ms)
+  tab
+}
+
+fn point(tab: BrowserTab, pixel: Vec2) {
+  tab.point_at(css("canvas"), F64(pixel.x), F64(pixel.y))
+  wait(250ms)
+}
+
+fn size_of_canvas(tab: BrowserTab) -> Vec2 {
+  box = tab.bounding_box(css("canvas"))
+  vec2(F32(box.width), F32(box.height))
+}
+
+test "an arrow and a drag with Shift move the picture, and draw nothing" {
+  set_time_limit(6m)
+  tab = open_desktop()
+  (middle, dragged) = (size_of_canvas(tab) / 2.0, vec2(30.0, -50.0))
+  tab.click("Zoom in")
+  tab.press_in(css("canvas"), "left")
+  point(tab, middle)
+  tab.key_down("shift")
+  tab.pointer_down()
+  point(tab, middle + dragged)
+  tab.pointer_up()
+  tab.key_up("shift")
+  wait(250ms)
+  expect not has_pegs(tab)
+
+  // An arrow moves the picture by a tenth of the canvas.
+  moved = dragged + vec2(size_of_canvas(tab).x / 10.0, 0.0)
+  expect_the_wheel_at(tab, pixel => point(tab, middle + moved + (pixel - middle) * 2.0))
+}
+
+test "the right button doesn't choose what's under it, and the wheel zooms in as far as it may" {
+  set_time_limit(6m)
+  (tab, world) = (open_desktop(), World(1))
+  point(tab, pixel_of(tab, center_of(world.site.lots[Int(Stage.foxglove)].plot)))
+  tab.right_click(css("canvas"))
+  wait(250ms)
+  expect caption(tab) == ["Foxglove Stage, 2,338 standing"]
+  expect tab.texts(css(".stage strong")).last() == "Poppy"
+
+  // This turns the wheel over the middle of the canvas.
+  for _ in 0..20 { tab.scroll_by(css("canvas"), 0.0, -100.0) }
+  expect tab.is_disabled("Zoom in")
+  (middle, plot) = (size_of_canvas(tab) / 2.0, world.site.lots[wheel_lot].plot)
+  for (x, is_wheel) in [(plot.left, true), (plot.left - 1, false)] {
+    point(tab, middle + (pixel_of(tab, middle_of(Cell { x, y: plot.top })) - middle) * 10.0)
     expect caption(tab).any(title => title.starts_with("Big wheel")) == is_wheel
   }
 }
