@@ -217,3 +217,30 @@ test "the right button doesn't choose what's under it, and the wheel zooms in as
     expect caption(tab).any(title => title.starts_with("Big wheel")) == is_wheel
   }
 }
+
+fn press_keys(tab: BrowserTab, keys: Str) {
+  for key in keys.split(' ') { tab.press(key) }
+  wait(250ms)
+}
+
+// The marker starts on the panel inside the gate, and eight new panels lead east from there.
+test "a road can be drawn with the keys alone, and Escape or leaving the meadow drops it" {
+  set_time_limit(6m)
+  tab = open_desktop()
+  for interruption in ["escape", "tab"] {
+    tab.focus(css("canvas"))
+    press_keys(tab, "space w a a {interruption}")
+    tab.focus(css("canvas"))
+    press_keys(tab, "d d s")
+    expect not has_pegs(tab)
+  }
+
+  press_keys(tab, "space d d d d d d d d")
+  expect not has_pegs(tab)
+
+  press_keys(tab, "space")
+  expect has_pegs(tab)
+
+  wait(9s)
+  expect tab.has_text(css(".panels"), ": 158 down") and caption(tab) == ["Road panel"]
+}
