@@ -2,7 +2,7 @@
 import shading { Vec2, vec2 }
 import test_tabs { BrowserTab, css, open_blank_tab, wait }
 import /site/src/camera { Camera }
-import /site/src/geometry { center_of, middle_of }
+import /site/src/geometry { cell_at, center_of, middle_of }
 import /site/src/town/layout { wheel_lot }
 import /site/src/town/stages { Stage }
 import /site/src/world { World }
@@ -243,4 +243,49 @@ test "a road can be drawn with the keys alone, and Escape or leaving the meadow 
 
   wait(9s)
   expect tab.has_text(css(".panels"), ": 158 down") and caption(tab) == ["Road panel"]
+}
+
+fn move_marker(tab: BrowserTab, from: Cell, to: Cell) {
+  for _ in 0..(to.x - from.x).abs() {
+    tab.press(if to.x > from.x { "d" } else { "a" })
+  }
+
+  for _ in 0..(to.y - from.y).abs() {
+    tab.press(if to.y > from.y { "s" } else { "w" })
+  }
+
+  wait(250ms)
+}
+
+fn all_said(tab: BrowserTab) -> List<Text> { tab.texts(css(".caption, .panel")) }
+
+test "the keys find out and do all that a mouse does, at every kind of place" {
+  set_time_limit(6m)
+  (mouse, keys, world) = (open_desktop(), open_desktop(), World(1))
+  for tab in [mouse, keys] {
+    tab.click("Pause")
+    tab.click("Start over")
+    wait(1s)
+  }
+
+  stranded = world.planner.stranded_lots(world.site)
+  seating = wheel_lot + 1
+  lots = [Int(Stage.buttercup), stranded[0], seating].map(lot => world.site.lots[lot].plot)
+  places =
+    lots.map(plot => cell_at(center_of(plot))) + [Cell { x: 36, y: 42 }, Cell { x: 0, y: 47 }]
+
+  var marker = Cell { x: 36, y: 47 }
+  keys.focus(css("canvas"))
+  for cell in places {
+    point(mouse, pixel_of(mouse, middle_of(cell)))
+    move_marker(keys, replace(edit marker, cell), cell)
+    expect all_said(keys) == all_said(mouse)
+
+    mouse.pointer_down()
+    mouse.pointer_up()
+    press_keys(keys, "enter")
+    expect all_said(keys) == all_said(mouse)
+  }
+
+  expect has_pegs(keys) and keys.texts(css(".stage strong")).last() == "Buttercup"
 }
