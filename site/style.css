@@ -7,9 +7,13 @@
 html, body, main { height: 100%; margin: 0; overflow: hidden; }
 main { display: grid; grid-template: 100% / 1fr 21rem; }
 
-.meadow { position: relative; background: #2c4a2c; }
+.meadow { position: relative; overflow: hidden; background: #2c4a2c; }
 .meadow canvas { position: absolute; inset: 0; width: 100%; height: 100%; touch-action: none; cursor: crosshair; outline-offset: -2px; }
 .caption { position: absolute; left: 0.75rem; bottom: 0.75rem; display: grid; max-width: min(19rem, 60%); margin: 0; padding: 0.5rem 0.75rem; border-radius: 0.5rem; color: #f5eeda; background: #16241de6; pointer-events: none; }
+.marker { position: absolute; width: 1.3rem; height: 1.3rem; translate: -50% -50%; border: 2px solid white; border-radius: 50%; box-shadow: 0 0 0 2px #16241d; pointer-events: none; }
+.keys { position: absolute; top: 0.5rem; right: 0.5rem; margin-left: 0.5rem; padding: 0.3rem 0.75rem; border-radius: 0.5rem; font-size: 0.75rem; color: #f5eeda; background: #16241de6; pointer-events: none; }
+.keys dl { display: flex; flex-wrap: wrap; gap: 0.2rem 1rem; margin: 0; }
+.keys dl > div { gap: 0.4rem; padding: 0; border: 0; }
 .no-gpu { position: absolute; inset: 40% 1rem auto; }
 .toasts { --toasts-inset: 1rem auto auto 1rem; }
 

@@ -40,6 +40,20 @@ pub fn Camera.place_at(self, x: F64, y: F64) -> Vec2 {
   widest.top_left + share * widest.size
 }
 
+// The pixel of the canvas where a place is drawn. It may be beyond the canvas's edge.
+pub fn Camera.pixel_of(self, place: Vec2) -> (F64, F64) {
+  shown = @view()
+  share = ((place - shown.top_left) / shown.size).to_f64()
+  (share.x * @width, share.y * @height)
+}
+
+// The least motion that brings a place clear of the canvas's edges.
+pub fn Camera.motion_to_show(self, place: Vec2) -> Motion {
+  (x, y) = @pixel_of(place)
+  (to_x, to_y) = (x.clamp(@width * 0.2, @width * 0.8), y.clamp(@height * 0.2, @height * 0.8))
+  Motion { x: to_x, y: to_y, dx: to_x - x, dy: to_y - y }
+}
+
 pub fn Camera.view(self) -> Camera2d {
   top_left = @place_at(0.0, 0.0)
   Camera2d { top_left, size: @place_at(@width, @height) - top_left }

@@ -36,3 +36,13 @@ test "zooming in keeps the place under the pointer still, on a canvas of any sha
     expect (camera.place_at(x, y) - before).length() < 0.01
   }
 }
+
+test "a corner of the meadow can be brought into view at any zoom" {
+  var camera = Camera { width: 944.0, height: 800.0 }
+  camera.follow(Motion { x: 400.0, y: 400.0, scale: each(1.0, 2.0, closest_zoom) })
+  for place in [vec2(0.5, 0.5), vec2(71.5, 47.5), vec2(71.5, 0.5)] {
+    camera.follow(camera.motion_to_show(place))
+    (x, y) = camera.pixel_of(place)
+    expect 0.0 < x < 944.0 and 0.0 < y < 800.0 and (camera.place_at(x, y) - place).length() < 0.01
+  }
+}

@@ -5,6 +5,7 @@ import extra/zoomable/buttons { Buttons }
 import /site/src/camera { closest_zoom }
 import /site/src/geometry { cell_at }
 import /site/src/rules/cells { Cell }
+import ./marker { Marker }
 import ./play
 
 var pointers = gestures.Pointers.new()
@@ -17,6 +18,7 @@ fn cell_under(event: PointerEvent) -> Cell { cell_at(play.camera.place_at(event.
 
 // One finger or the main button draws. Two fingers, another button or Shift move the picture.
 fn press(event: PointerEvent) {
+  marker.put_away()
   @pointers.press(event)
   draws = @pointers.count() == 1 and event.button == 0 and not event.shift
   @stroke_start = if draws { cell_under(event) } else { none }
@@ -48,7 +50,9 @@ fn cancel(event: PointerEvent) {
 }
 
 fn press_key(event: KeyEvent) {
-  play.move_camera(gestures.key(event, play.camera.width, play.camera.height) else return)
+  motion =
+    gestures.key(event, play.camera.width, play.camera.height) else return marker.press(event)
+  play.move_camera(motion)
   event.prevent_default()
 }
 
@@ -71,7 +75,10 @@ pub view Meadow() {
       on.contextmenu.prevent={}
       on.wheel.prevent={play.move_camera(gestures.wheel(event, always_zooms: true))}
       on.keydown={press_key(event)}
+      on.keyup={if event.key == "Tab" { marker.show() }}
+      on.blur={marker.put_away()}
     ></canvas>
+    <Marker/>
     if play.inspected is some(seen) {
       <p class="caption"><strong>{seen.title}</strong><span>{seen.detail}</span></p>
     }

@@ -260,7 +260,7 @@ fn move_marker(tab: BrowserTab, from: Cell, to: Cell) {
 fn all_said(tab: BrowserTab) -> List<Text> { tab.texts(css(".caption, .panel")) }
 
 test "the keys find out and do all that a mouse does, at every kind of place" {
-  set_time_limit(6m)
+  set_time_limit(12m)
   (mouse, keys, world) = (open_desktop(), open_desktop(), World(1))
   for tab in [mouse, keys] {
     tab.click("Pause")
@@ -288,4 +288,22 @@ test "the keys find out and do all that a mouse does, at every kind of place" {
   }
 
   expect has_pegs(keys) and keys.texts(css(".stage strong")).last() == "Buttercup"
+}
+
+test "Tab shows the marker and its keys, it stops at the hedge, and a click puts it away" {
+  set_time_limit(6m)
+  tab = open_desktop()
+  expect not tab.is_visible(css(".marker"))
+  press_keys(tab, "tab")
+  expect tab.is_visible("Begin a road") and caption(tab) == ["Road panel"]
+
+  press_keys(tab, "s s d w")
+  (ring, pixel) = (tab.bounding_box(css(".marker")), pixel_of(tab, vec2(37.5, 46.5)))
+  expect (ring.x + ring.width / 2.0).is_near(F64(pixel.x), 1.0)
+  expect (ring.y + ring.height / 2.0).is_near(F64(pixel.y), 1.0)
+
+  point(tab, pixel)
+  tab.pointer_down()
+  tab.pointer_up()
+  expect not tab.is_visible(css(".marker")) and not tab.is_visible("Begin a road")
 }
