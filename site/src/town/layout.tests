@@ -26,3 +26,9 @@ test "a town's first signposts don't lead the long way round" {
     expect cell.neighbors().filter_map(other => roads.steps(other)).min() == sign.steps - 1
   }
 }
+
+test "no piece of a town or its scenery has less than none of a color" {
+  town = Town(each(1..=4))
+  all = town.scenery + town.structures.flat_map(built => built.parts.flat_map(part => part.pieces))
+  expect all.count(piece => min(piece.color.r, min(piece.color.g, piece.color.b)) < 0.0) == 0
+}
