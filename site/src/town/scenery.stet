@@ -52,7 +52,8 @@ fn tree(foot: Vec2, radius: F32, edit rng: Rng) -> List<Piece> {
     (turn, tint) = rng.float32_pair()
     up = F32(k) / 18.0
     offset = direction(F32(k) * 2.4 + turn * tau / 8.0) * (radius * 0.75 * (1.0 - up).sqrt())
-    color = shaded_leaves.mix(sunlit_leaves, up * 0.6 + tint * 0.2 - offset.x / radius * 0.2)
+    lit = shading.saturate(up * 0.6 + tint * 0.2 - offset.x / radius * 0.2)
+    color = shaded_leaves.mix(sunlit_leaves, lit)
     level(:leaves, raised(foot + offset, radius * (0.55 + up * 0.5)), radius * 0.5, color)
   })
 }
