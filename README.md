@@ -11,15 +11,25 @@ Left alone, it takes about nine minutes. Here's what you can do meanwhile:
 
 - **Drag to draw a road.** It's pegged out, and a wagon comes to lay it. A road serves whatever is
   within two panels of it, and lots that have none are outlined in yellow. There are only 360
-  panels. Draw a short cut, and the long way round turns red and is lifted.
+  panels. Draw a short cut, and the long way round turns red and is lifted. No part of your road is
+  lifted until all of it has been laid.
 - **Choose the running order.** A stage closes as each fifth of the town goes, and the last plays
   until everything else has gone. Drag the stages into order, or close one at once.
 - **Point at a panel** to see what depends on it, or at a tent to see what comes off it next.
 - **Click** a lot to peg out a road to it or have it cleared first, or a stage to have it play last.
 - Zoom with the wheel or a pinch, and move with Shift, the right button, two fingers or the arrows.
+- **With no mouse,** Tab to the meadow and point with W, A, S and D. Enter clicks, Space begins a
+  road and pegs it out, and Escape drops it. + and - zoom.
 
 A surveyor pegs out roads whenever you aren't drawing, unless you switch that off. Turn on the sound,
 and each open stage plays one part of a tune.
+
+## Questions for the owner
+
+- **Should a festival in progress be kept?** A reload, Start over and New festival each discard it,
+  with the player's roads, and none of them asks first. It could ask, or be saved in the browser.
+- **Should the rules keep roads off the pond and the oaks?** Today only the pegs go round them, which
+  is tested. The rules would let a wagon lay a panel there.
 
 ## The rules
 
@@ -42,13 +52,19 @@ nothing outside that folder can move a piece, a panel or a wagon except by its m
 It's also proved exactly when each of today's methods drives, loads, unloads, closes, lays or lifts,
 and that it leaves the other wagons, lots and loads alone. So none of them passes by refusing.
 
+Two things are proved of the world as a whole. Once the meadow is said to be clear, there's no peg
+and no stroke in hand. And the pegs never grow in number by themselves while a stroke is in hand, or
+while the surveyor is off.
+
 **Where the proofs stop:**
 
 - They know of loads, such as a tent's roof, and take the town's word for what each rests on. They
   don't know where a piece is, or the order within a load.
 - Of the planner and the player's requests, it's proved that they never change the total, put a piece
-  back, reopen a stage or leave a lot without a road. That they never put the wagons back where they
-  were, from an old copy of the site, is only tested.
+  back, reopen a stage or leave a lot without a road. The compiler won't let anything copy the site,
+  and only world.stet may make a new one.
+- The claims on what a call may change bind methods. A plain function that's added to the same file
+  could go round them, and there's none that does today.
 - They say nothing of a call that panics, or of the picture and the panel.
 
 **Checked at run time,** as a town is built: that every open stage starts with a road, that those
@@ -63,16 +79,18 @@ These are **only tested**:
   stands on, even within a load, as with stacked chairs.
 - That the planner finishes and lifts what's spare, and that the signposts give the shortest ways.
   Whole festivals are run to the end, some with a player who scribbles or clicks at random, while a
-  separate search checks every road.
+  separate search checks every road. Small sites are given generated strokes, none of which may lose
+  a panel before it's finished, and wagons with generated jobs, none of which may get stuck.
 - That the stages close in order, and that the crowd follows them. People walk on the grass, so the
   rules don't cover them.
 - The picture and the panel. Tests look in the picture for the stages, roads, pegs, wagons, pieces in
   flight, wheel, crowd, night and print. Others check that just the pieces that were taken fly, to a
-  wagon that's loading from their lot.
-- Drawing and clicking with a mouse, and drawing, tapping, pinching and moving with simulated fingers.
+  wagon that's loading from their lot, and where the headlights and stage beams are. The picture has
+  to come back after the GPU is lost, even in a hidden tab.
+- Drawing, pointing, clicking and moving the picture, with a mouse, the keys and simulated fingers.
 
-**Not tested:** the headlights and stage beams, and moving the picture by the wheel, the keys, Shift
-or the right button. The page has only run on a software GPU, and nobody has listened to the music.
+**Not tested:** dragging with the right button, and how the headlights and beams look. The page has
+only run on a software GPU, and nobody has listened to the music.
 
 ## The code
 
@@ -84,9 +102,9 @@ It's all in site/src. Start with rules/clearance.stet, and then world.stet.
 | town/ | The design of every tent and stage, piece by piece, and their layout from a seed |
 | planner/ | Which wagon goes where, the pegs, and the running order |
 | draw/ | The shaders. Each piece is a flat shape that's drawn farther up the picture the higher it is |
-| page/ | The canvas, the panel and the music |
+| page/ | The canvas, the keyboard's marker, the panel and the music |
 
-The page uses Stet's look, extra/sortable, extra/gestures, toasts, and extra/zoomable's rules and
-buttons. It leaves out the `Zoomable` view, which would stretch the canvas and take the drag that
-draws a road. The caption isn't a tooltip, since it's about a place in the canvas and not an element.
-There's no dialog at the end, as it would cover the print, and no keys that need widgets/shortcuts.
+The page uses Stet's look, extra/sortable, extra/gestures, toasts, shortcuts, and extra/zoomable's
+rules and buttons. It leaves out the `Zoomable` view, which would stretch the canvas and take the drag
+that draws a road. The caption isn't a tooltip, since it's about a place in the canvas and not an
+element. There's no dialog at the end, as it would cover the print.
