@@ -24,12 +24,13 @@ Left alone, it takes about nine minutes. Here's what you can do meanwhile:
 A surveyor pegs out roads whenever you aren't drawing, unless you switch that off. Turn on the sound,
 and each open stage plays one part of a tune.
 
-## Questions for the owner
+The key in the panel says what the marks mean, and each open stage has its name on it. The pace
+buttons and the clock are always in view, and on a phone nothing stands over the meadow or the yard.
+People step aside for a wagon and then carry on. A wagon never waits for them.
 
-- **Should a festival in progress be kept?** A reload, Start over and New festival each discard it,
-  with the player's roads, and none of them asks first. It could ask, or be saved in the browser.
-- **Should the rules keep roads off the pond and the oaks?** Today only the pegs go round them, which
-  is tested. The rules would let a wagon lay a panel there.
+Until the meadow is clear, **Start over** and **New festival** ask first. The festival stands still
+while the question is up, and "Keep going" or Escape carries on with nothing changed. A festival in
+progress isn't saved, so **a reload starts afresh,** without asking.
 
 ## The rules
 
@@ -40,6 +41,7 @@ nothing outside that folder can move a piece, a panel or a wagon except by its m
 - **Nothing is cut off.** Every panel that's down has unbroken road to the gate. Every wagon is on a
   road, and every open stage has one within reach, which is two cells. A lot that has a road keeps
   one while any of it stands. A lot may start with no road, and then waits for one.
+- **No panel is ever on the pond or under an oak,** whoever proposes it, even in a town's first roads.
 - **Nothing is removed before what rests on it.** While any of a load is standing, not one piece is
   missing from the load under it, or from any below that. What rests on what never changes. Nothing
   is taken from an open stage, and a stage is open exactly while it's in the running order. A closed
