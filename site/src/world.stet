@@ -46,7 +46,7 @@ pub fn World.new(seed: Int) -> World {
   lots = List.filled_by(town.structures.size, k => town.structures[k].lot(k < Stage.all.size))
   site = Clearance(lots, town.first_roads, wagon_count)
   World {
-    planner: Planner(site, town.land.obstacles()),
+    planner: Planner(site),
     order: RunningOrder(site),
     crowd: Crowd(town, seed),
     wheel: Wheel { hub: fair.hub_of(town.structures[wheel_lot].plot) },
@@ -99,7 +99,7 @@ fn World.survey_next_road(edit self) {
 
 pub fn World.sketch_to(edit self, cell: Cell) {
   @surveyor_due = @time() + standing_back_seconds
-  if @finished_at is none { @planner.pegs.extend(edit @sketch, cell, @site) }
+  if @finished_at is none { pegs.extend(edit @sketch, cell, @site) }
 }
 
 pub fn World.finish_sketch(edit self) { @planner.peg_out(replace(edit @sketch, []), @site) }

@@ -39,6 +39,27 @@ fn expect_nothing_cut_off(site: Clearance, edit had_road: Set<Size>) {
   }
 }
 
+// The shortest roads to some of its lots would cross them.
+test "left alone, the second festival never has a panel on the pond or under an oak" {
+  set_time_limit(3m)
+  var world = World(2)
+  land = copy world.town.land
+  forbidden = land.pond.cells() + land.oaks.flat_map(oak => oak.cells())
+  while world.finished_at is none and world.time() < 700.0 {
+    expect not forbidden.any(cell => world.site.roads.has(cell))
+    world.step()
+  }
+
+  expect world.finished_at is not none
+}
+
+test "the rules refuse a panel on any cell of a town's pond or oaks" {
+  world = World(each(1..=4))
+  land = world.town.land
+  forbidden = land.pond.cells() + land.oaks.flat_map(oak => oak.cells())
+  expect forbidden.size == 64 and forbidden.all(cell => world.site.roads.is_obstructed(cell))
+}
+
 test "any seed gives a world of 100,000 pieces, with just its five stages open" (seed: u32) {
   set_time_limit(2m)
   world = World(seed)

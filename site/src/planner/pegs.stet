@@ -8,18 +8,13 @@ pub type Refusal = too_few_panels(needed: Int, left: Int) | no_way_through
 
 // Every line of pegs is joined to a road, and there are enough panels in the stock to lay them all.
 // `unfinished` has the whole of each line that still has a peg, with any road that it runs over.
-// `obstacles` are the places that no road can ever cross.
-pub type Pegs {
-  pub readonly cells: Set<Cell> = Set(),
-  unfinished: List<List<Cell>> = [],
-  obstacles: List<Plot>,
-}
+pub type Pegs { pub readonly cells: Set<Cell> = Set(), unfinished: List<List<Cell>> = [] }
 
-pub fn Pegs.new(take obstacles: List<Plot>) -> Pegs { Pegs { obstacles } }
+pub fn Pegs.new() -> Pegs { Pegs {} }
 
-fn Pegs.blocked(self, site: Clearance) -> Set<Cell> {
+fn blocked_cells(site: Clearance) -> Set<Cell> {
   built_on = site.lots.filter(lot => lot.remains()).map(lot => lot.plot)
-  Set.of((built_on + @obstacles).flat_map(plot => plot.cells()))
+  Set.of((built_on + site.roads.obstacles).flat_map(plot => plot.cells()))
 }
 
 // The panels that are neither down nor promised to a peg.
@@ -32,12 +27,12 @@ fn Pegs.is_road_or_peg(self, site: Clearance, cell: Cell) -> Bool {
 }
 
 // Carries a sketch on to a cell, round whatever is in the way. Going back a little rubs it out.
-pub fn Pegs.extend(self, edit sketch: List<Cell>, to: Cell, site: Clearance) {
+pub fn extend(edit sketch: List<Cell>, to: Cell, site: Clearance) {
   if sketch.find_last_where(cell => cell == to) is some(k) and k + 4 >= sketch.size {
     return sketch.truncate(k + 1)
   }
 
-  blocked = @blocked(site)
+  blocked = blocked_cells(site)
   if not to.is_in_meadow() or blocked.has(to) { return }
   from = sketch.last() else return sketch.push(to)
   line = routes.find(from, blocked, cell => cell == to) else return
@@ -50,7 +45,7 @@ pub fn Pegs.add(edit self, sketch: [Cell], site: Clearance) {
   line.extend(sketch)
   if not sketch.any(cell => cell.neighbors().any(other => @is_road_or_peg(site, other))) {
     [first, ..] = sketch else return
-    blocked = @blocked(site)
+    blocked = blocked_cells(site)
     links = [first, sketch[sketch.size - 1]].filter_map(
       end => routes.find(end, blocked, cell => @is_road_or_peg(site, cell))
     )
@@ -66,7 +61,7 @@ pub fn Pegs.add(edit self, sketch: [Cell], site: Clearance) {
 
 // Pegs out the shortest road from the edge of a lot.
 pub fn Pegs.add_spur(edit self, plot: Plot, site: Clearance) {
-  var blocked = @blocked(site)
+  var blocked = blocked_cells(site)
   for cell in plot.cells() { blocked.swap_remove(cell) }
   found = routes.find(cell_at(center_of(plot)), blocked, cell => @is_road_or_peg(site, cell))
   line = found else fail Refusal.no_way_through

@@ -2,7 +2,7 @@
 // and to lift those that nothing depends on. It only proposes, and Clearance refuses anything that
 // would break a rule.
 import shading { Vec2 }
-import /site/src/rules/cells { Cell, Plot, gate }
+import /site/src/rules/cells { Cell, gate }
 import /site/src/rules/clearance {
   Clearance, follows_from, has_same_stages_open, most_panels_aboard, most_pieces_aboard,
 }
@@ -40,11 +40,11 @@ pub type Planner {
   ticks: Int = 0,
 }
 
-pub fn Planner.new(site: Clearance, obstacles: [Plot] = []) -> Planner {
+pub fn Planner.new(site: Clearance) -> Planner {
   Planner {
     drivers: List.filled(site.wagons.size, Driver {}),
     survey: Survey(site, []),
-    pegs: Pegs(obstacles),
+    pegs: Pegs(),
     laid_at: Map.of(site.roads.panels.keys(), cell => (cell, -trial_seconds)),
   }
 }

@@ -18,7 +18,7 @@ const stranded_tent = 3
 
 // A road of 30 panels runs north from the gate, past a stage and two tents.
 fn avenue() -> Clearance {
-  var roads = Roads()
+  var roads = Roads([])
   for north in 1..=30 { roads.lay(at(0, north), at(0, north - 1)) }
   lots = [lot_at(at(1, 10), is_open: true), lot_at(at(-1, 5)), lot_at(at(1, 30)), lot_at(at(9, 8))]
   Clearance(lots, roads, 8)
@@ -119,7 +119,7 @@ fn lay_through(edit roads: Roads, corners: [Cell]) {
 // Each short cut turns the signposts at the top of the ring. One wagon is sent to lift a panel
 // there from the west, and another to lift the one beside it from the east.
 test "two wagons that each come to lift the panel under the other don't wait for ever" {
-  var roads = Roads()
+  var roads = Roads([])
   lay_through(edit roads, [gate, at(0, 1), at(-1, 1), at(-1, 2), at(-3, 2), at(-3, 4), at(-1, 4)])
   lay_through(edit roads, [at(-1, 4), at(-1, 15), at(1, 15)])
   lay_through(edit roads, [at(0, 1), at(2, 1), at(2, 2), at(4, 2), at(4, 4), at(2, 4), at(2, 15)])
@@ -143,7 +143,7 @@ type Errands = List<(Column, Row, Errand)> where it.size <= 16
 test "wherever the wagons stand, and whatever they came for, the road is lifted" (
   errands: Errands,
 ) {
-  var roads = Roads()
+  var roads = Roads([])
   lay_through(edit roads, [gate, at(0, 1), at(2, 1)])
   for east in 0..=2 { roads.lay(at(east, 2), at(east, 1)) }
 
@@ -176,7 +176,7 @@ test "no part of a drawn road is lifted until all of it has been laid" (strokes:
   for stroke in strokes {
     var sketch = List<Cell>()
     for (east, north) in [stroke.from, stroke.to] {
-      planner.pegs.extend(edit sketch, at(east, north), site)
+      pegs.extend(edit sketch, at(east, north), site)
     }
 
     planner.peg_out(sketch, site)

@@ -87,6 +87,7 @@ pub unique type Clearance {
 pub spec fn follows_from(now: Clearance, before: Clearance) -> Bool {
   now.total == before.total
     and now.counted_out >= before.counted_out
+    and now.roads.obstacles == before.roads.obstacles
     and now.lots.size == before.lots.size
     and (every k, lot in before.lots {
       is_later_state(now.lots[k], lot)
@@ -260,7 +261,9 @@ pub fn Clearance.lay(edit self, wagon: Size, cell: Cell) -> Bool {
     if lot.plot.covers(cell) { not lot.remains() }
   }
 
-  spec is_bare = cell.is_in_meadow() and not old @roads.has(cell) and is_clear
+  spec is_grass =
+    cell.is_in_meadow() and (every plot in old @roads.obstacles { not plot.covers(cell) })
+  spec is_bare = is_grass and not old @roads.has(cell) and is_clear
   claim result == (cart.panels > 0 and cell.is_beside(cart.at) and is_bare)
   claim @wagons[wagon] == (if result { Wagon { ..cart, panels: cart.panels - 1 } } else { cart })
   claim differ_only_at(wagon, old @wagons, @wagons)
@@ -268,7 +271,8 @@ pub fn Clearance.lay(edit self, wagon: Size, cell: Cell) -> Bool {
 
   at = @wagons[wagon].at
   if @wagons[wagon].panels == 0 or not cell.is_beside(at) { return false }
-  if not cell.is_in_meadow() or @roads.has(cell) or @is_built_on(cell) { return false }
+  if not cell.is_in_meadow() or @roads.is_obstructed(cell) { return false }
+  if @roads.has(cell) or @is_built_on(cell) { return false }
   @wagons[wagon].panels -= 1
   @roads.lay(cell, at)
   true

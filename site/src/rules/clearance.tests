@@ -14,11 +14,13 @@ fn lot_at(cell: Cell, is_open: Bool) -> Lot {
 
 const stage = 0
 const tent = 1
+const pond = Plot { left: gate.x - 3, top: gate.y - 2, right: gate.x, bottom: gate.y - 1 }
+const oak = Plot { left: gate.x + 1, top: gate.y - 3, right: gate.x + 2, bottom: gate.y - 2 }
 
 // Four panels run north from the gate. The stage is in reach of the first three, and the tent is in
-// reach of the last alone.
+// reach of the last alone. The pond is west of the second panel, and an oak is east of the third.
 fn small_festival() -> Clearance {
-  var roads = Roads()
+  var roads = Roads([pond, oak])
   for north in 1..=4 { roads.lay(at(0, north), at(0, north - 1)) }
   Clearance([lot_at(at(2, 1), true), lot_at(at(0, 6), false)], roads, 2)
 }
@@ -103,6 +105,17 @@ test "a panel has to be fetched, and can't be laid under a lot or outside the he
   expect site.lay(0, at(1, 1)) and site.drive(0, at(1, 1)) and not site.lay(0, at(2, 1))
 }
 
+test "a panel is refused on the pond and under an oak, and the wagon keeps it" {
+  (north, refused, allowed) = each((2, at(-1, 2), at(1, 2)), (3, at(1, 3), at(-1, 3)))
+  var site = small_festival()
+  site.fetch_panels(0, 5)
+  drive_to(edit site, 0, north)
+  before = copy (site.roads, site.wagons, site.lots, site.spare_panels)
+  expect not site.lay(0, refused)
+  expect (site.roads, site.wagons, site.lots, site.spare_panels) == before
+  expect site.lay(0, allowed)
+}
+
 type Which = Int where 0 <= it <= 1
 type Side = Int where 0 <= it <= 3
 type Order = drive(Side) | lay(Side) | lift(Side) | load(Which, Which) | unload | fetch | close
@@ -140,6 +153,7 @@ test "no run of orders cuts anything off" (orders: List<(Which, Order)>) {
 
     joined = joined_cells(site.roads)
     expect joined.size == site.roads.panels.size + 1
+    expect not joined.any(cell => pond.covers(cell) or oak.covers(cell))
     expect site.wagons.all(each => joined.has(each.at))
     expect site.lots.all(lot => not lot.remains() or joined.any(cell => lot.reaches(cell)))
     expect site.standing() + site.aboard() + site.counted_out == 560

@@ -1,12 +1,20 @@
 // The temporary roads. Other modules can only change them through these methods, so every panel
-// stays joined to the gate whatever they do.
-import ./cells { Cell, gate }
+// stays joined to the gate, and off the pond and the oaks, whatever they do.
+import ./cells { Cell, Plot, gate }
 
 // A panel's signpost. The way to the gate goes on at `next`, and is at most `steps` long.
 pub data Signpost { next: Cell, steps: Size }
 
-pub type Roads { pub readonly panels: Map<Cell, Signpost> = Map() }
+// `obstacles` are the places that no road can ever cross.
+pub type Roads {
+  pub readonly panels: Map<Cell, Signpost> = Map(),
+  pub readonly obstacles: List<Plot>,
+}
   claim not @panels.has(gate)
+  claim every cell, _ in @panels {
+    every plot in @obstacles { not plot.covers(cell) }
+  }
+  claim every method { @obstacles == old @obstacles }
   // Each signpost points to road that's nearer the gate, so they can't lead round in a circle.
   claim every cell, sign in @panels { cell.is_beside(sign.next) and leads_nearer(@panels, sign) }
 
@@ -18,11 +26,13 @@ spec fn leads_nearer(panels: Map<Cell, Signpost>, sign: Signpost) -> Bool {
   }
 }
 
-pub fn Roads.new() -> Roads {
-  claim result.panels.size == 0
+pub fn Roads.new(take obstacles: List<Plot>) -> Roads {
+  claim result.panels.size == 0 and result.obstacles == obstacles
 
-  Roads {}
+  Roads { obstacles }
 }
+
+pub fn Roads.is_obstructed(self, cell: Cell) -> Bool { @obstacles.any(plot => plot.covers(cell)) }
 
 // Whether a wagon can stand here.
 pub fn Roads.has(self, cell: Cell) -> Bool {
@@ -70,7 +80,7 @@ pub spec fn Roads.is_way_out(self, way: [Cell], from: Cell) -> Bool {
 
 // Lays a panel on bare ground, beside the road at `from`, and turns the signposts to suit.
 pub fn Roads.lay(edit self, cell: Cell, from: Cell) {
-  require @has(from) and not @has(cell) and cell.is_beside(from)
+  require @has(from) and not @has(cell) and cell.is_beside(from) and not @is_obstructed(cell)
   claim every other: Cell { @has(other) == (other == cell or old @has(other)) }
   claim every other, _ in old @panels { @panels.has(other) }
   claim @panels.size == old @panels.size + 1

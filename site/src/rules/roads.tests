@@ -6,7 +6,7 @@ fn lay_along(edit roads: Roads, way: [Cell]) {
 }
 
 test "a road leads back to the gate, and only its last panel is an end" {
-  var roads = Roads()
+  var roads = Roads([])
   lay_along(edit roads, [gate, at(0, 1), at(0, 2), at(1, 2)])
   expect roads.way_out(at(1, 2)) == [at(1, 2), at(0, 2), at(0, 1), gate]
   expect roads.is_end(at(1, 2)) and not roads.is_end(at(0, 2))
@@ -16,7 +16,7 @@ test "a road leads back to the gate, and only its last panel is an end" {
 }
 
 test "a short cut turns the long way round into a dead end" {
-  var roads = Roads()
+  var roads = Roads([])
   lay_along(edit roads, [
     gate,
     at(0, 1),
@@ -51,7 +51,7 @@ fn flood(roads: Roads) -> Map<Cell, Int> {
 }
 
 test "the signposts always give the shortest way" (touches: List<(Near, Near)>) {
-  var roads = Roads()
+  var roads = Roads([])
   lay_along(edit roads, [
     gate,
     at(0, 1),

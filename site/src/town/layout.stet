@@ -57,7 +57,7 @@ fn landmarks(land: Land, edit rng: Rng) -> List<Structure> {
 fn roads_to_stages(structures: [Structure], land: Land) -> Roads {
   plots = structures.map(built => built.plot) + land.obstacles()
   blocked = Set.of(plots.flat_map(plot => plot.cells()))
-  var roads = Roads()
+  var roads = Roads(land.obstacles())
   for north in 1..=9 {
     roads.lay(Cell { ..gate, y: gate.y - north }, Cell { ..gate, y: gate.y - north + 1 })
   }
