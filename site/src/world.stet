@@ -33,6 +33,11 @@ pub type World {
 }
   claim @order.agrees_with(@site)
   claim every method { follows_from(@site, old @site) }
+  // The rules have been told of this town's pond and of each of its oaks, so no panel is on one.
+  claim @site.roads.obstacles == @town.land.oaks + [@town.land.pond]
+  claim every cell, _ in @site.roads.panels {
+    not @town.land.pond.covers(cell) and (every oak in @town.land.oaks { not oak.covers(cell) })
+  }
   // Once the meadow is said to be clear, there's no road to come, and no lot that could ask for
   // one.
   claim if @finished_at is not none {

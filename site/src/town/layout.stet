@@ -22,6 +22,8 @@ pub const wheel_lot = Stage.all.size
 pub data Town { land: Land, scenery: List<Piece>, structures: List<Structure>, first_roads: Roads }
 
 pub fn Town.new(seed: Int) -> Town {
+  claim result.first_roads.obstacles == result.land.oaks + [result.land.pond]
+
   var rng = random.new(seed)
   land = Land.new(edit rng)
   var structures = landmarks(land, edit rng)
@@ -55,6 +57,8 @@ fn landmarks(land: Land, edit rng: Rng) -> List<Structure> {
 }
 
 fn roads_to_stages(structures: [Structure], land: Land) -> Roads {
+  claim result.obstacles == land.oaks + [land.pond]
+
   plots = structures.map(built => built.plot) + land.obstacles()
   blocked = Set.of(plots.flat_map(plot => plot.cells()))
   var roads = Roads(land.obstacles())
