@@ -19,17 +19,23 @@ const steps: List<Command<Action>> = [
   Command { id: :step(1, 0), label: "Right", keys: "d" },
 ]
 
-const while_pointing: List<Command<Action>> = [
-  Command { id: :begin_road, label: "Begin a road", keys: "space" },
-  Command { id: :click, label: "Click", keys: "enter" },
-]
+// As constants, these two would hold up the claim in app.stet, since the prover can't check a
+// named key.
+fn while_pointing() -> List<Command<Action>> {
+  [
+    Command { id: :begin_road, label: "Begin a road", keys: "space" },
+    Command { id: :click, label: "Click", keys: "enter" },
+  ]
+}
 
-const while_drawing: List<Command<Action>> = [
-  Command { id: :finish_road, label: "Peg it out", keys: "space" },
-  Command { id: :drop_road, label: "Drop it", keys: "escape" },
-]
+fn while_drawing() -> List<Command<Action>> {
+  [
+    Command { id: :finish_road, label: "Peg it out", keys: "space" },
+    Command { id: :drop_road, label: "Drop it", keys: "escape" },
+  ]
+}
 
-live commands = steps + (if @is_drawing { while_drawing } else { while_pointing })
+live commands = steps + (if @is_drawing { while_drawing() } else { while_pointing() })
 
 pub fn press(event: KeyEvent) {
   action = @listener.press(event, @commands) else return

@@ -265,6 +265,7 @@ test "the keys find out and do all that a mouse does, at every kind of place" {
   for tab in [mouse, keys] {
     tab.click("Pause")
     tab.click("Start over")
+    tab.click("Yes, start over")
     wait(1s)
   }
 
@@ -306,4 +307,73 @@ test "Tab shows the marker and its keys, it stops at the hedge, and a click puts
   tab.pointer_down()
   tab.pointer_up()
   expect not tab.is_visible(css(".marker")) and not tab.is_visible("Begin a road")
+}
+
+// At 3×, this draws a road and has Foxglove play last.
+fn open_and_play() -> BrowserTab {
+  tab = open_desktop()
+  tab.click("3×")
+  point(tab, pixel_of(tab, vec2(39.5, 47.5)))
+  tab.pointer_down()
+  point(tab, pixel_of(tab, vec2(64.5, 47.5)))
+  tab.pointer_up()
+  point(tab, pixel_of(tab, center_of(World(1).site.lots[Int(Stage.foxglove)].plot)))
+  tab.pointer_down()
+  tab.pointer_up()
+  wait(250ms)
+  tab
+}
+
+fn panel(tab: BrowserTab) -> List<Text> { tab.texts(css(".panel")) }
+
+test "a festival stands still while it asks, and then goes on as if it hadn't" {
+  set_time_limit(12m)
+  unasked = open_and_play()
+  wait(10s)
+  later = panel(unasked)
+  unasked.close()
+
+  tab = open_and_play()
+  before = panel(tab)
+  expect has_pegs(tab) and tab.texts(css(".stage strong")).last() == "Foxglove"
+  for button in ["Start over", "New festival"] {
+    tab.click(button)
+    wait(10s)
+    expect tab.is_visible("This festival will be lost.") and panel(tab) == before
+
+    if button == "Start over" { tab.press("escape") } else { tab.click("Keep going") }
+    expect not tab.is_visible("This festival will be lost.") and panel(tab) == before
+    expect has_pegs(tab) and tab.attribute("3×", "aria-pressed") == "true"
+  }
+
+  wait(10s)
+  expect panel(tab) == later and later != before
+}
+
+test "the question can be answered by the keys, and a second Enter doesn't agree" {
+  set_time_limit(6m)
+  tab = open_desktop()
+  tab.click("Close Poppy")
+  tab.focus("Start over")
+  press_keys(tab, "enter")
+  expect tab.is_focused("Keep going")
+
+  press_keys(tab, "enter")
+  expect tab.texts(css(".closed strong")) == ["Poppy"] and tab.is_focused("Start over")
+
+  press_keys(tab, "enter tab enter")
+  wait(1s)
+  expect tab.texts(css(".closed strong")).is_empty()
+}
+
+test "the question can be answered by a finger" {
+  set_time_limit(6m)
+  tab = open_phone()
+  tab.tap("Close Poppy")
+  for (answer, closed) in [("Keep going", 1), ("Yes, start a new one", 0)] {
+    tab.tap("New festival")
+    tab.tap(answer)
+    wait(1s)
+    expect tab.count(css(".closed")) == closed
+  }
 }

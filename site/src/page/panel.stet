@@ -105,11 +105,16 @@ view Controls() {
       <button class="small" disabled={not play.latest.has_pegs} on.click={play.ask(:pull_up_pegs)}>
         "Pull up pegs"
       </button>
-      <button class="small" on.click={play.start(play.seed)}>"Start over"</button>
+      <button
+        class="small"
+        on.click={play.ask_to_start(play.seed, "Start over?", "Yes, start over")}
+      >
+        "Start over"
+      </button>
       <button
         class="small"
         class.primary={play.latest.is_finished}
-        on.click={play.start(play.seed + 1)}
+        on.click={play.ask_to_start(play.seed + 1, "Start a new festival?", "Yes, start a new one")}
       >
         "New festival"
       </button>

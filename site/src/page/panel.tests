@@ -1,4 +1,4 @@
-import test_tabs { BrowserTab, css, open_blank_tab, wait }
+import test_tabs { BrowserTab, becomes_true, css, open_blank_tab, wait }
 import /site/src/world { World }
 
 with test_tabs
@@ -33,6 +33,7 @@ test "the count starts with everything standing, and then follows the world" {
   expect tab.texts(css(".count dd")) == figures.map(figure => figure.with_commas())
 
   tab.click("Start over")
+  tab.click("Yes, start over")
   wait(1s)
   expect tab.texts(css(".count dd")) == ["100,000", "0", "0"]
 }
@@ -71,4 +72,49 @@ test "the music is off until it's asked for, and the world goes on while it play
   tab.click("Hear the stages")
   wait(2s)
   expect tab.is_checked("Hear the stages") and tab.texts(css(".clock")) == ["0:13"]
+}
+
+fn all_said(tab: BrowserTab) -> List<Text> { tab.texts(css(".panel")) }
+
+test "Start over brings back the same town, and New festival another, once the player agrees" {
+  set_time_limit(2m)
+  tab = open_panel()
+  tab.click("Pause")
+  opening = all_said(tab)
+  tab.click("8×")
+  wait(8s)
+  tab.click("Pause")
+  tab.click("Start over")
+  wait(1s)
+  expect tab.is_visible("This festival will be lost.") and tab.texts(css(".clock")) == ["1:15"]
+
+  tab.click("Yes, start over")
+  wait(1s)
+  expect all_said(tab) == opening and not tab.is_visible("This festival will be lost.")
+  expect tab.texts(css(".count dd"))[0] == "100,000" and tab.has_text(css(".panels"), ": 150 down")
+
+  tab.click("New festival")
+  wait(1s)
+  expect tab.is_visible("This festival will be lost.") and all_said(tab) == opening
+
+  tab.click("Yes, start a new one")
+  wait(1s)
+  expect stage_rows(tab) == World(2).order.stages.map(stage => copy stage.title)
+  expect all_said(tab) != opening
+}
+
+test "once the meadow is clear, neither button asks, and the next festival asks again" {
+  set_time_limit(12m)
+  (button, seed) = each(("Start over", 1), ("New festival", 2))
+  tab = open_panel()
+  tab.click("8×")
+  expect becomes_true(70s, () => tab.has_text(css(".headline"), "The meadow is clear."))
+  tab.click("Pause")
+  tab.click(button)
+  wait(1s)
+  expect not tab.is_visible("Keep going") and tab.texts(css(".count dd"))[0] == "100,000"
+  expect stage_rows(tab) == World(seed).order.stages.map(stage => copy stage.title)
+
+  tab.click(button)
+  expect tab.is_visible("Keep going")
 }

@@ -3,6 +3,7 @@ import browser
 import gpu
 import graphics
 import extra/gestures { Motion }
+import widgets/dialog
 import widgets/toasts
 import /site/src/camera { Camera }
 import /site/src/draw/scene { Scene }
@@ -28,6 +29,9 @@ pub var has_surveyor = true
 pub var latest = Report {}
 pub var inspected: Inspection? = none
 
+// The festival stands still while the player is being asked whether to discard it.
+pub live is_still = @pace == :paused or ask_to_start.running
+
 var pointed_at: Cell? = none
 var waiting: List<Request> = []
 var is_starting_over = false
@@ -46,6 +50,18 @@ pub fn set_pace(chosen: Pace) { @pace = chosen }
 
 pub fn set_surveyor(is_wanted: Bool) { @has_surveyor = is_wanted }
 
+// Starts the festival that has this seed, if the player agrees or there's nothing left to lose.
+pub action ask_to_start(chosen_seed: Int, question: Text, agreement: Text) {
+  skip if running
+
+  if is_clear() { return start(chosen_seed) }
+  is_agreed = await dialog.confirm(question, detail: "This festival will be lost.", accept: agreement, decline: "Keep going", is_destructive: true)
+  if is_agreed { start(chosen_seed) }
+}
+
+pub fn is_clear() -> Bool { @latest.is_finished }
+
+// Buttons call `ask_to_start`. The claim in app.stet stops them from calling this.
 pub fn start(chosen_seed: Int) { (@seed, @is_starting_over) = (chosen_seed, true) }
 
 // A browser may take its GPU away, as after a long sleep, and then have none for a while.
@@ -76,9 +92,12 @@ fn run_festival(canvas: HTMLCanvasElement) {
     now = await Window.next_frame()
 
     // Frame times are in milliseconds. A hidden tab gets no frames, so the gap is limited.
-    unspent += F32(min(now - last_frame, 250.0) / 1000.0) * @pace.times
+    if not @is_still {
+      unspent += F32(min(now - last_frame, 250.0) / 1000.0) * @pace.times
+    }
+
     last_frame = now
-    pass_on_requests(edit world)
+    if not ask_to_start.running { pass_on_requests(edit world) }
     while unspent >= tick {
       world.step()
       unspent -= tick
