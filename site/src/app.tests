@@ -6,16 +6,17 @@ import ./town/pieces { flatten, raised }
 import ./town/stages { Stage, deck_height, footlights, shell_point }
 import ./camera { Camera }
 import ./draw/marks { peg_color }
+import ./draw/sky { Sky }
 import ./draw/wagons { cab_paint, pallet_place }
 import ./geometry { center_of }
 import ./world { World }
 
 with test_tabs
 
-fn open_meadow() -> BrowserTab {
+fn open_meadow(width: Int = 960, height: Int = 600) -> BrowserTab {
   tab = open_blank_tab()
   tab.add_gpu()
-  tab.resize(960, 600)
+  tab.resize(width, height)
   tab.set_frame_rate(4)
   tab.visit("/")
   wait(300ms)
@@ -181,11 +182,62 @@ fn draw_frame(tab: BrowserTab) {
   tab.set_gpu_drawing(false)
 }
 
-// An outline is dashed, so this looks at several points along its southern side.
+// The brightest of three pixels across the middle of where a plot's outline would have its southern
+// side.
+fn outline_of(tab: BrowserTab, plot: Plot) -> TestColor {
+  (x, y) = pixel_of(tab, vec2(center_of(plot).x, F32(plot.bottom) + 0.2))
+  colors = [-0.5, 0.0, 0.5].map(down => tab.color_at(css("canvas"), x, y + down))
+  colors.max_by(brightness) else panic("there are three")
+}
+
+// A peg's yellow is (255, 225, 74), and no grass, canvas or lamplight comes this near it.
 fn is_outlined(tab: BrowserTab, plot: Plot) -> Bool {
-  points =
-    List.filled_by(8, k => vec2(F32(plot.left) + 0.3 + F32(k) * 0.12, F32(plot.bottom) + 0.2))
-  points.any(place => has_hue_of(color_of(tab, place), peg_color))
+  color = outline_of(tab, plot)
+  color.r > 230 and color.g > 200 and has_hue_of(color, peg_color)
+}
+
+test "just the 50 lots that have no road are outlined as brightly as a peg, even on a phone" {
+  set_time_limit(12m)
+  (width, height) = each((1280, 800), (390, 740))
+  tab = open_meadow(width: width, height: height)
+  world = World.under_way(1)
+  stranded = world.planner.stranded_lots(world.site)
+  expect stranded.size == 50
+  for number, lot in world.site.lots { expect is_outlined(tab, lot.plot) == stranded.has(number) }
+}
+
+test "an outline is as bright at night, and turns white as a stroke comes within reach" {
+  set_time_limit(12m)
+  tab = open_meadow()
+  tab.set_gpu_drawing(false)
+  var world = World.under_way(1)
+  for _ in 0..18 { world.step() }
+
+  // The surveyor goes home with a few lots still to do, and they wait until it's dark.
+  tab.click("8×")
+  while Sky.at(world.hour).darkness < 1.0 {
+    if world.has_surveyor and world.planner.stranded_lots(world.site).size <= 4 {
+      tab.click("A surveyor draws roads too")
+      world.has_surveyor = false
+    }
+
+    wait(500ms)
+    for _ in 0..4 * 60 { world.step() }
+  }
+
+  tab.click("Pause")
+  draw_frame(tab)
+  stranded = world.planner.stranded_lots(world.site).map(number => world.site.lots[number].plot)
+  expect brightness(color_of(tab, vec2(2.0, 45.0))) < 170
+  expect stranded.size >= 2 and stranded.all(plot => is_outlined(tab, plot))
+
+  beside = vec2(F32(stranded[0].left) - 0.5, F32(stranded[0].top) - 0.5)
+  point_to(tab, beside + vec2(2.0, 0.0))
+  tab.pointer_down()
+  point_to(tab, beside)
+  draw_frame(tab)
+  expect brightness(outline_of(tab, stranded[0])) > 700
+  expect stranded[1..].any(plot => is_outlined(tab, plot))
 }
 
 test "a road that's drawn is pegged out, laid, found to be spare and lifted, and leaves a print" {

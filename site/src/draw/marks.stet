@@ -1,7 +1,7 @@
 // The marks that are drawn over the picture, for the player: pegs, sketches and outlines.
 import gpu
 import graphics { RenderPass }
-import shading { Quad, Rgba, Vec2, abs, sin, smoothstep, srgb, vec2, white }
+import shading { Quad, Rgba, Vec2, abs, clamp, srgb, vec2, white }
 import /site/src/geometry { center_of, middle_of, outside_box, size_of }
 import /site/src/inspection { Inspection }
 import /site/src/rules/cells { Cell, Plot }
@@ -10,7 +10,7 @@ import ./look { Look }
 
 pub const peg_color = srgb(0xffe14a)
 
-// A rounded rectangle. If it isn't filled, it's a dashed outline.
+// A rounded rectangle. If it isn't filled, it's an outline.
 data Mark { center: Vec2, half_size: Vec2, color: Rgba, is_filled: Bool }
 
 fn dot(cell: Cell, radius: F32, color: Rgba) -> Mark {
@@ -21,14 +21,12 @@ fn outline(plot: Plot, color: Rgba) -> Mark {
   Mark { center: center_of(plot), half_size: size_of(plot) / 2.0 + 0.2, color, is_filled: false }
 }
 
-// A lot that has no road is outlined. The outlines stand out while a road is being drawn, and turn
-// white as it comes within reach of them.
+// A lot that has no road is outlined. The outline turns white as a stroke comes within reach of it.
 fn marks_of(world: World) -> List<Mark> {
-  strength: F32 = if world.sketch.is_empty() { 0.3 } else { 1.0 }
   var marks = world.planner.stranded_lots(world.site).map(number => {
     lot = world.site.lots[number]
     is_reached = world.sketch.any(cell => lot.reaches(cell))
-    outline(lot.plot, (if is_reached { white } else { peg_color }).with_alpha(strength))
+    outline(lot.plot, (if is_reached { white } else { peg_color }).opaque())
   })
 
   for peg in world.planner.pegs.cells { marks.push(dot(peg, 0.22, peg_color.opaque())) }
@@ -42,24 +40,34 @@ fn highlights(inspected: Inspection?) -> List<Mark> {
     + seen.way_out.map(cell => dot(cell, 0.2, white.opaque()))
 }
 
-pub fn draw(edit pass: RenderPass, world: World, inspected: Inspection?, look: Look) {
+// `css_pixel` is in cells. A phone has several of its own pixels to each, so a line that was
+// measured in those would be a hair.
+pub fn draw(
+  edit pass: RenderPass,
+  world: World,
+  inspected: Inspection?,
+  look: Look,
+  css_pixel: F32,
+) {
   pass.draw_quads(
     gpu.Buffer.of(marks_of(world) + highlights(inspected)),
     :alpha,
-    mark => Quad.rectangle(mark.center, (mark.half_size + look.pixel * 3.0) * 2.0, 0.0),
-    (pixel, mark) => mark.color_at(pixel.position_2d(), look),
+    mark => Quad.rectangle(mark.center, (mark.half_size + css_pixel * 3.0 + look.pixel * 2.0) * 2.0, 0.0),
+    (pixel, mark) => mark.color_at(pixel.position_2d(), look, css_pixel),
   )
 }
 
-fn Mark.color_at(self, at: Vec2, look: Look) -> Rgba {
+// A dark rim keeps a mark clear against pale canvas and bright grass.
+fn Mark.color_at(self, at: Vec2, look: Look, css_pixel: F32) -> Rgba {
   outside = outside_box(at - @center, @half_size - 0.2) - 0.2
   if @is_filled {
-    // A dark rim keeps it clear against pale canvas.
     return (@color.rgb() * look.coverage(outside)).with_alpha(
       @color.a * look.coverage(outside - look.pixel)
     )
   }
 
-  dashes = smoothstep(-0.3, 0.1, sin((at.x + at.y) * 8.0 - look.time * 2.0))
-  @color.rgb().with_alpha(@color.a * dashes * look.coverage(abs(outside) - look.pixel * 0.8))
+  // A line under two of the screen's pixels wide would be dimmed wherever it fell between them.
+  off_line = abs(outside) - max(clamp(0.085, css_pixel * 0.7, css_pixel * 2.0), look.pixel)
+  (line, rim) = (look.coverage(off_line), look.coverage(off_line - css_pixel * 0.8) * 0.65)
+  (@color.rgb() * line).with_alpha(@color.a * max(line, rim))
 }

@@ -66,7 +66,7 @@ pub fn Scene.draw(
     pass.camera = shown
     @draw_from_the_ground_up(edit pass, world, light)
     lamps.draw_flares(edit pass)
-    marks.draw(edit pass, world, inspected, look)
+    marks.draw(edit pass, world, inspected, look, shown.size.y / F32(max(canvas.client_height, 1)))
   })
 }
 

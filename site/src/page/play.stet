@@ -55,7 +55,13 @@ pub action ask_to_start(chosen_seed: Int, question: Text, agreement: Text) {
   skip if running
 
   if is_clear() { return start(chosen_seed) }
-  is_agreed = await dialog.confirm(question, detail: "This festival will be lost.", accept: agreement, decline: "Keep going", is_destructive: true)
+  is_agreed = await dialog.confirm(
+    question,
+    detail: "This festival will be lost.",
+    accept: agreement,
+    decline: "Keep going",
+    is_destructive: true,
+  )
   if is_agreed { start(chosen_seed) }
 }
 
