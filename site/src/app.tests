@@ -6,6 +6,7 @@ import ./town/pieces { flatten, raised }
 import ./town/stages { Stage, deck_height, footlights, shell_point }
 import ./camera { Camera }
 import ./draw/marks { peg_color }
+import ./draw/roadway { rust }
 import ./draw/sky { Sky }
 import ./draw/wagons { cab_paint, pallet_place }
 import ./geometry { center_of }
@@ -204,6 +205,25 @@ test "just the 50 lots that have no road are outlined as brightly as a peg, even
   stranded = world.planner.stranded_lots(world.site)
   expect stranded.size == 50
   for number, lot in world.site.lots { expect is_outlined(tab, lot.plot) == stranded.has(number) }
+}
+
+test "the key is in view, and its samples have the colors of the marks" {
+  set_time_limit(12m)
+  (width, height) = each((1280, 800), (390, 740))
+  tab = open_meadow(width: width, height: height)
+  expect tab.texts(css(".key li"))
+    == ["Lot with no road", "Peg for a new road", "Panel about to be lifted"]
+  box = tab.bounding_box(css(".key"))
+  expect box.x + box.width <= F64(width) and box.y + box.height <= F64(height)
+
+  for (sample, paint, color) in [
+    (".no-road", "stroke", peg_color),
+    (".peg", "fill", peg_color),
+    (".spare", "fill", rust),
+  ] {
+    hex = try (try tab.attribute(css(sample), paint))[1..].parse_digits(16)
+    expect shading.srgb(u32(hex)) == color
+  }
 }
 
 test "an outline is as bright at night, and turns white as a stroke comes within reach" {

@@ -10,7 +10,7 @@ import ./look { Look }
 
 pub const plate = srgb(0x59606e)
 pub const curb = srgb(0xc9ced6)
-const rust = srgb(0xa34e48)
+pub const rust = srgb(0xa34e48)
 
 // `toward_gate` is the way that the panel's signpost points. One that `is_spare` is due to be
 // lifted.

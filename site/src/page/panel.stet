@@ -10,11 +10,31 @@ pub view Panel() {
     <header>
       <h1>"Taking Up the Last Road"</h1>
       <p class="headline">{play.latest.headline}</p>
+      <Key/>
     </header>
     <Count/>
     <Stages/>
     <Controls/>
   </aside>
+}
+
+view Key() {
+  <ul class="key" aria-label="Key to the marks">
+    <Sample label="Lot with no road">
+      <rect class="no-road" x="3" y="3" width="12" height="12" rx="2" fill="none" stroke="#ffe14a" stroke-width="2"/>
+    </Sample>
+    <Sample label="Peg for a new road">
+      <circle class="peg" cx="9" cy="9" r="3.5" fill="#ffe14a" stroke="black"/>
+    </Sample>
+    <Sample label="Panel about to be lifted">
+      <rect class="spare" x="2.5" y="2.5" width="13" height="13" rx="1" fill="#a34e48" stroke="#b4908f"/>
+    </Sample>
+  </ul>
+}
+
+// A mark on a patch of grass, with what it means.
+view Sample(label: Str, children: view()) {
+  <li><svg viewBox="0 0 18 18" aria-hidden="true">children()</svg>{label}</li>
 }
 
 view Count() {
