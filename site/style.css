@@ -10,6 +10,7 @@ main { display: grid; grid-template: 100% / 1fr 21rem; }
 .meadow { position: relative; overflow: hidden; background: #2c4a2c; }
 .meadow canvas { position: absolute; inset: 0; width: 100%; height: 100%; touch-action: none; cursor: crosshair; outline-offset: -2px; }
 .caption { position: absolute; left: 0.75rem; bottom: 0.75rem; display: grid; max-width: min(19rem, 60%); margin: 0; padding: 0.5rem 0.75rem; border-radius: 0.5rem; color: #f5eeda; background: #16241de6; pointer-events: none; }
+.stage-name { position: absolute; translate: -50% -50%; padding: 0 0.45em; border: 1px solid var(--dye); border-radius: 1em; font-size: clamp(0.625rem, 1vw, 0.8rem); font-weight: 600; line-height: 1.3; color: #f5eeda; background: #16241de6; pointer-events: none; user-select: none; }
 .marker { position: absolute; width: 1.3rem; height: 1.3rem; translate: -50% -50%; border: 2px solid white; border-radius: 50%; box-shadow: 0 0 0 2px #16241d; pointer-events: none; }
 .keys { position: absolute; top: 0.5rem; right: 0.5rem; margin-left: 0.5rem; padding: 0.3rem 0.75rem; border-radius: 0.5rem; font-size: 0.75rem; color: #f5eeda; background: #16241de6; pointer-events: none; }
 .keys dl { display: flex; flex-wrap: wrap; gap: 0.2rem 1rem; margin: 0; }

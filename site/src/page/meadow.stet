@@ -1,9 +1,10 @@
 // The canvas, and what the pointer and the keys do on it.
 import browser
+import shading { vec2 }
 import extra/gestures { Motion }
 import extra/zoomable/buttons { Buttons }
 import /site/src/camera { closest_zoom }
-import /site/src/geometry { cell_at }
+import /site/src/geometry { cell_at, center_of }
 import /site/src/rules/cells { Cell }
 import ./marker { Marker }
 import ./play
@@ -78,6 +79,7 @@ pub view Meadow() {
       on.keyup={if event.key == "Tab" { marker.show() }}
       on.blur={marker.put_away()}
     ></canvas>
+    <StageNames/>
     <Marker/>
     if play.inspected is some(seen) {
       <p class="caption"><strong>{seen.title}</strong><span>{seen.detail}</span></p>
@@ -89,4 +91,13 @@ pub view Meadow() {
     />
     if play.has_gpu == false { <p class="alert no-gpu">"This page needs WebGPU."</p> }
   </div>
+}
+
+// Each name is on the back of its stage's roof, where it hides neither the band nor a lane.
+view StageNames() {
+  for stage in play.latest.open_stages key stage {
+    plot = play.latest.stage_plots[Int(stage)]
+    (x, y) = play.camera.pixel_of(vec2(center_of(plot).x, F32(plot.top) + 0.4))
+    <span class="stage-name {stage.name}" style.left="{x}px" style.top="{y}px">{stage.title}</span>
+  }
 }

@@ -377,3 +377,61 @@ test "the question can be answered by a finger" {
     expect tab.count(css(".closed")) == closed
   }
 }
+
+fn name_of(stage: Stage) -> Text { css(".stage-name", text: stage.title) }
+
+fn middle_of_name(tab: BrowserTab, stage: Stage) -> Vec2 {
+  box = tab.bounding_box(name_of(stage))
+  vec2(F32(box.x + box.width / 2.0), F32(box.y + box.height / 2.0))
+}
+
+test "each open stage is named at the stage, and a click on the name goes through it" {
+  set_time_limit(6m)
+  tab = open_desktop()
+  tab.resize(1280, 800)
+  wait(250ms)
+  for stage in Stage.all {
+    point(tab, middle_of_name(tab, stage))
+    expect caption(tab) == ["{stage.title} Stage, 2,338 standing"]
+  }
+
+  point(tab, middle_of_name(tab, :foxglove))
+  tab.pointer_down()
+  tab.pointer_up()
+  tab.click("Close Kingfisher")
+  wait(250ms)
+  expect tab.texts(css(".stage strong")).last() == "Foxglove"
+  expect tab.texts(css(".stage-name")).sorted() == ["Buttercup", "Cornflower", "Foxglove", "Poppy"]
+}
+
+test "a stroke can begin on a name" {
+  set_time_limit(6m)
+  tab = open_phone()
+  touch(tab, middle_of_name(tab, :poppy))
+  slide(tab, middle_of_name(tab, :poppy) - vec2(0.0, 6.0))
+  slide(tab, pixel_of(tab, vec2(20.5, 0.5)))
+  let_go(tab)
+  expect has_pegs(tab)
+}
+
+test "the names keep their places as the picture is zoomed and moved, and follow a new town" {
+  set_time_limit(6m)
+  tab = open_desktop()
+  middle = size_of_canvas(tab) / 2.0
+  before = Stage.all.map(stage => middle_of_name(tab, stage))
+  tab.click("Zoom in")
+  tab.press_in(css("canvas"), "left")
+  for k, stage in Stage.all {
+    expected = middle + (before[k] - middle) * 2.0 + vec2(middle.x / 5.0, 0.0)
+    expect (middle_of_name(tab, stage) - expected).length() < 1.0
+  }
+
+  tab.click("Show all")
+  tab.click("New festival")
+  tab.click("Yes, start a new one")
+  wait(1s)
+  for stage in Stage.all {
+    point(tab, middle_of_name(tab, stage))
+    expect caption(tab) == ["{stage.title} Stage, 2,338 standing"]
+  }
+}

@@ -91,6 +91,7 @@ fn run_festival(canvas: HTMLCanvasElement) {
   (@is_starting_over, @waiting) = (false, [])
   var world = World.under_way(@seed), scene: Scene? = none
   @latest = Report.of(world)
+  fit_camera(canvas)
 
   // Starting half a tick in keeps rounding from giving one frame two ticks and the next none.
   var last_frame = await Window.next_frame(), unspent = tick / 2.0

@@ -1,7 +1,9 @@
-// The figures and the words that the panel shows.
+// The figures and the words that the page shows.
+import /site/src/rules/cells { Plot }
 import /site/src/town/stages { Stage }
 import /site/src/world { World }
 
+// `stage_plots` has every stage's plot, in their table's order.
 pub data Report {
   headline: Text = "",
   seconds: Int = 0,
@@ -14,6 +16,7 @@ pub data Report {
   has_pegs: Bool = false,
   open_stages: List<Stage> = [],
   closed_stages: List<Stage> = [],
+  stage_plots: List<Plot> = [],
   is_finished: Bool = false,
 }
 
@@ -30,6 +33,7 @@ pub fn Report.of(world: World) -> Report {
     has_pegs: world.planner.pegs.cells.size > 0,
     open_stages: world.order.stages,
     closed_stages: world.order.closed,
+    stage_plots: Stage.all.map(stage => world.site.lots[Int(stage)].plot),
     is_finished: world.finished_at is not none,
   }
 }
