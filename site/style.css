@@ -7,7 +7,8 @@
 html, body, main { height: 100%; margin: 0; overflow: hidden; }
 main { display: grid; grid-template: 100% / 1fr 21rem; }
 
-.meadow { position: relative; overflow: hidden; background: #2c4a2c; }
+.meadow { position: relative; display: grid; background: #16241d; }
+.picture { position: relative; overflow: hidden; background: #2c4a2c; }
 .meadow canvas { position: absolute; inset: 0; width: 100%; height: 100%; touch-action: none; cursor: crosshair; outline-offset: -2px; }
 .caption { position: absolute; left: 0.75rem; bottom: 0.75rem; display: grid; max-width: min(19rem, 60%); margin: 0; padding: 0.5rem 0.75rem; border-radius: 0.5rem; color: #f5eeda; background: #16241de6; pointer-events: none; }
 .stage-name { position: absolute; translate: -50% -50%; padding: 0 0.45em; border: 1px solid var(--dye); border-radius: 1em; font-size: clamp(0.625rem, 1vw, 0.8rem); font-weight: 600; line-height: 1.3; color: #f5eeda; background: #16241de6; pointer-events: none; user-select: none; }
@@ -20,7 +21,12 @@ main { display: grid; grid-template: 100% / 1fr 21rem; }
 
 .panel { display: flex; flex-direction: column; gap: 1.4rem; padding: 1.25rem; overflow-y: auto; color: #f5eeda; background: #16241d; --card: #20332a; --background: #20332a; }
 .panel header, .panel section { display: flex; flex-direction: column; gap: 0.6rem; }
-.panel section:last-child { margin-top: auto; gap: 0.8rem; }
+.panel section:last-child { gap: 0.8rem; }
+
+/* However the panel is scrolled, this stays in view, and whatever takes the focus is clear of it. */
+.pace { position: sticky; inset-block: -1.25rem; z-index: 1; margin: auto -1.25rem -1.2rem; padding: 0.6rem 1.25rem; background: #16241d; }
+.panel { scroll-padding-block: 4rem; }
+
 .panel p { margin: 0; }
 .panel .muted { font-size: 0.75rem; }
 .panel .row { --gap: 0.4rem; }
@@ -55,6 +61,19 @@ main { display: grid; grid-template: 100% / 1fr 21rem; }
 .stage small { opacity: 0.7; }
 .stage.closed { padding-left: 2.4rem; opacity: 0.45; }
 
-@media (max-width: 720px) {
-  main { grid-template: minmax(0, 85vw) minmax(40%, 1fr) / 100%; }
+/* A phone has no room to spare on the picture. So the caption and the zoom buttons get a strip
+   under it, and the toasts go over the panel. */
+@media (max-width: 720px), (max-height: 480px) {
+  .meadow { padding-bottom: 4rem; }
+  .caption { inset: auto 8rem 0 1.25rem; align-content: center; min-height: 4rem; max-width: none; padding: 0; font-size: 0.75rem; line-height: 1.25; }
+  .meadow .zoomable-buttons { bottom: 1rem; }
+  .panel { gap: 1rem; }
+  .pace { margin-bottom: -0.8rem; }
+  .toasts { --toasts-inset: auto 0.5rem 4rem auto; }
+}
+
+/* Held upright, it has the panel under the picture. */
+@media (max-width: 599px), (max-width: 720px) and (min-height: 481px) {
+  main { grid-template: minmax(0, calc(78vw + 4rem)) minmax(40%, 1fr) / 100%; }
+  .panel header { margin-top: -1.25rem; }
 }

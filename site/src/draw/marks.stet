@@ -52,7 +52,11 @@ pub fn draw(
   pass.draw_quads(
     gpu.Buffer.of(marks_of(world) + highlights(inspected)),
     :alpha,
-    mark => Quad.rectangle(mark.center, (mark.half_size + css_pixel * 3.0 + look.pixel * 2.0) * 2.0, 0.0),
+    mark => Quad.rectangle(
+      mark.center,
+      (mark.half_size + css_pixel * 3.0 + look.pixel * 2.0) * 2.0,
+      0.0,
+    ),
     (pixel, mark) => mark.color_at(pixel.position_2d(), look, css_pixel),
   )
 }

@@ -63,24 +63,26 @@ fn zoom_about_middle(scale: F64) {
 
 pub view Meadow() {
   <div class="meadow">
-    <canvas
-      role="img"
-      aria-label="A festival in a meadow, seen from above. Drag to draw a road."
-      tabindex="0"
-      on.mount={await play.run(element)}
-      on.pointerdown={press(event)}
-      on.pointermove={move(event)}
-      on.pointerup={lift(event)}
-      on.pointercancel={cancel(event)}
-      on.pointerleave={if not event.touch { play.point_at(none) }}
-      on.contextmenu.prevent={}
-      on.wheel.prevent={play.move_camera(gestures.wheel(event, always_zooms: true))}
-      on.keydown={press_key(event)}
-      on.keyup={if event.key == "Tab" { marker.show() }}
-      on.blur={marker.put_away()}
-    ></canvas>
-    <StageNames/>
-    <Marker/>
+    <div class="picture">
+      <canvas
+        role="img"
+        aria-label="A festival in a meadow, seen from above. Drag to draw a road."
+        tabindex="0"
+        on.mount={await play.run(element)}
+        on.pointerdown={press(event)}
+        on.pointermove={move(event)}
+        on.pointerup={lift(event)}
+        on.pointercancel={cancel(event)}
+        on.pointerleave={if not event.touch { play.point_at(none) }}
+        on.contextmenu.prevent={}
+        on.wheel.prevent={play.move_camera(gestures.wheel(event, always_zooms: true))}
+        on.keydown={press_key(event)}
+        on.keyup={if event.key == "Tab" { marker.show() }}
+        on.blur={marker.put_away()}
+      ></canvas>
+      <StageNames/>
+      <Marker/>
+    </div>
     if play.inspected is some(seen) {
       <p class="caption"><strong>{seen.title}</strong><span>{seen.detail}</span></p>
     }

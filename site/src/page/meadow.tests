@@ -1,6 +1,6 @@
 // Drawing, pointing and moving the picture, with fingers, a mouse and the keys.
 import shading { Vec2, vec2 }
-import test_tabs { BrowserTab, css, open_blank_tab, wait }
+import test_tabs { BoundingBox, BrowserTab, css, open_blank_tab, wait }
 import /site/src/camera { Camera }
 import /site/src/geometry { cell_at, center_of, middle_of }
 import /site/src/town/layout { wheel_lot }
@@ -434,4 +434,47 @@ test "the names keep their places as the picture is zoomed and moved, and follow
     point(tab, middle_of_name(tab, stage))
     expect caption(tab) == ["{stage.title} Stage, 2,338 standing"]
   }
+}
+
+// The meadow, and the yard outside its gate, in the window's pixels.
+fn ground_in(tab: BrowserTab) -> BoundingBox {
+  canvas = tab.bounding_box(css("canvas"))
+  (from, to) = (pixel_of(tab, Vec2.zero()).to_f64(), pixel_of(tab, vec2(72.0, 55.5)).to_f64())
+  BoundingBox {
+    x: canvas.x + from.x,
+    y: canvas.y + from.y,
+    width: to.x - from.x,
+    height: to.y - from.y,
+  }
+}
+
+fn is_in_window(box: BoundingBox, width: Int, height: Int) -> Bool {
+  box.x >= 0.0
+    and box.y >= 0.0
+    and box.x + box.width <= F64(width)
+    and box.y + box.height <= F64(height)
+}
+
+test "on a phone, the pace and the clock are in view, and the meadow and the yard are uncovered" {
+  set_time_limit(6m)
+  tab = open_phone()
+  for (width, height) in [(390, 740), (360, 640), (320, 568), (740, 360), (667, 375)] {
+    tab.resize(width, height)
+    wait(250ms)
+    tap(tab, pixel_of(tab, center_of(World(1).site.lots[wheel_lot].plot)))
+    ground = ground_in(tab)
+    expect is_in_window(ground, width, height) and tab.is_visible(css(".caption"))
+    expect not tab.bounding_boxes(css("button, .caption")).any(box => box.overlaps(ground))
+
+    in_view = tab.bounding_boxes(css(".pace button, .clock, .zoomable-buttons button"))
+    expect in_view.size == 8 and in_view.all(box => is_in_window(box, width, height))
+    expect not tab.overflows_horizontally(css("html"))
+  }
+
+  // Nothing that has scrolled under Pause takes its tap.
+  tab.resize(390, 740)
+  pause = tab.bounding_box("Pause")
+  tab.finger_down(css("main"), pause.x + 20.0, pause.y + 20.0)
+  let_go(tab)
+  expect tab.attribute("Pause", "aria-pressed") == "true"
 }

@@ -14,6 +14,7 @@ pub view Panel() {
     </header>
     <Count/>
     <Stages/>
+    <PaceAndClock/>
     <Controls/>
   </aside>
 }
@@ -21,13 +22,32 @@ pub view Panel() {
 view Key() {
   <ul class="key" aria-label="Key to the marks">
     <Sample label="Lot with no road">
-      <rect class="no-road" x="3" y="3" width="12" height="12" rx="2" fill="none" stroke="#ffe14a" stroke-width="2"/>
+      <rect
+        class="no-road"
+        x="3"
+        y="3"
+        width="12"
+        height="12"
+        rx="2"
+        fill="none"
+        stroke="#ffe14a"
+        stroke-width="2"
+      />
     </Sample>
     <Sample label="Peg for a new road">
       <circle class="peg" cx="9" cy="9" r="3.5" fill="#ffe14a" stroke="black"/>
     </Sample>
     <Sample label="Panel about to be lifted">
-      <rect class="spare" x="2.5" y="2.5" width="13" height="13" rx="1" fill="#a34e48" stroke="#b4908f"/>
+      <rect
+        class="spare"
+        x="2.5"
+        y="2.5"
+        width="13"
+        height="13"
+        rx="1"
+        fill="#a34e48"
+        stroke="#b4908f"
+      />
     </Sample>
   </ul>
 }
@@ -96,18 +116,21 @@ view OpenStage(stage: Stage) {
   </span>
 }
 
+view PaceAndClock() {
+  <div class="row pace">
+    <div class="segmented" role="group" aria-label="Pace">
+      for pace in Pace.all key pace {
+        <button aria-pressed={play.pace == pace} on.click={play.set_pace(pace)}>
+          {pace.label}
+        </button>
+      }
+    </div>
+    <span class="clock end">{clock(play.latest.seconds)}</span>
+  </div>
+}
+
 view Controls() {
   <section>
-    <div class="row">
-      <div class="segmented" role="group" aria-label="Pace">
-        for pace in Pace.all key pace {
-          <button aria-pressed={play.pace == pace} on.click={play.set_pace(pace)}>
-            {pace.label}
-          </button>
-        }
-      </div>
-      <span class="clock end">{clock(play.latest.seconds)}</span>
-    </div>
     <label>
       <input
         type="checkbox"
