@@ -1,13 +1,15 @@
 // The audience. People dance at an open stage, and when it closes they walk to another or go home.
 // They cross the grass on foot, so they need no road and the rules take no account of them.
+// They step aside for the wagons.
 import math { pi }
 import random { Rng }
 import shading { Vec2, direction, vec2 }
 import ./geometry { cell_at, middle_of }
-import ./planner/drivers { tick }
-import ./rules/cells { Cell, gate }
+import ./planner/drivers { Driver, tick }
+import ./rules/cells { Cell, Plot, gate }
 import ./town/layout { Town }
 import ./town/stages { Stage, footlights }
+import ./traffic { Traffic }
 
 const crowd_size = 1800
 const cells_per_second: F32 = 1.5
@@ -27,6 +29,7 @@ pub type Crowd {
   fronts: List<Vec2>,
   to_stages: List<Footpath>,
   to_gate: Footpath,
+  pond: Plot,
   open_count: Size = Stage.all.size,
   rng: Rng,
 }
@@ -48,7 +51,7 @@ pub fn Crowd.new(town: Town, seed: Int) -> Crowd {
   plots = solid.map(built => built.plot) + town.land.obstacles()
   blocked = Set.of(plots.flat_map(plot => plot.cells()))
   to_stages = fronts.map(front => footpath(cell_at(front + vec2(0.0, 3.0)), blocked))
-  Crowd { people, to_stages, to_gate: footpath(gate, blocked), fronts, rng }
+  Crowd { people, to_stages, to_gate: footpath(gate, blocked), pond: town.land.pond, fronts, rng }
 }
 
 fn footpath(goal: Cell, blocked: Set<Cell>) -> Footpath {
@@ -81,7 +84,7 @@ fn spot(quirk: Vec2, open_count: Size) -> Vec2 {
   place + vec2(aisle.copysign(place.x), 0.5)
 }
 
-pub fn Crowd.step(edit self, open: [Stage]) {
+pub fn Crowd.step(edit self, open: [Stage], drivers: [Driver]) {
   if open.size != @open_count { @move_on(open) }
 
   // There's always someone on the way to hear what's on elsewhere.
@@ -92,8 +95,10 @@ pub fn Crowd.step(edit self, open: [Stage]) {
     }
   }
 
+  wagons = Traffic(drivers, @pond)
   for k in 0..@people.size {
-    if not @people[k].is_dancing { @people[k] = @walked(@people[k]) }
+    if @people[k].is_dancing and wagons.is_clear(@people[k].place) { continue }
+    @people[k] = @walked(@people[k], wagons)
   }
 
   @people.retain(person => person.place.y < F32(gate.y) + 2.5)
@@ -110,14 +115,16 @@ fn Crowd.move_on(edit self, open: [Stage]) {
   }
 }
 
-fn Crowd.walked(self, person: Person) -> Person {
+// A dancer who has to step aside stops dancing, and so walks back afterward.
+fn Crowd.walked(self, person: Person, wagons: Traffic) -> Person {
   stride = cells_per_second * tick * (0.65 + shading.fract(person.quirk.x * 57.0) * 0.7)
   toward = @goal_of(person) - person.place
-  if toward.length() <= stride {
+  if toward.length() <= stride and wagons.is_clear(person.place) {
     return Person { ..person, is_dancing: person.stage is not none }
   }
 
-  Person { ..person, place: person.place + toward.normalize_or_zero() * stride }
+  place = wagons.step(person.place, person.place + toward.normalize_or_zero() * stride)
+  Person { ..person, place, is_dancing: false }
 }
 
 fn Crowd.goal_of(self, person: Person) -> Vec2 {

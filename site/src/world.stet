@@ -78,7 +78,7 @@ pub fn World.step(edit self) {
 
   @planner.step(edit @site)
   @order.step(edit @site, @planner.survey.spare.size > 0, @time())
-  @crowd.step(@order.stages)
+  @crowd.step(@order.stages, @planner.drivers)
   if not @planner.loading_places.has(wheel_lot) { @wheel.angle += tick * 0.15 }
   @hour = min(@hour + tick * 0.004, max(@hour, @hour_due()))
   if @has_surveyor and @sketch.is_empty() and @time() >= @surveyor_due { @survey_next_road() }

@@ -1,8 +1,10 @@
 import random
 import ./draw/sky { Sky }
+import ./geometry { cell_at }
 import ./inspection { inspect }
 import ./rules/cells { columns, gate, rows }
 import ./rules/roads { Roads }
+import ./town/stages { footlights }
 
 fn run(edit world: World, seconds: Int) {
   for _ in 0..seconds * 60 { world.step() }
@@ -60,6 +62,33 @@ test "the rules refuse a panel on any cell of a town's pond or oaks" {
   expect forbidden.size == 64 and forbidden.all(cell => world.site.roads.is_obstructed(cell))
 }
 
+fn expect_nobody_under_a_wagon(world: World) {
+  for driver in world.planner.drivers {
+    expect world.crowd.people.all(person => (person.place - driver.place).length() > 0.25)
+  }
+}
+
+// These figures are from before people stepped aside, so the wagons haven't waited for anyone.
+test "the first festival takes as long as ever, while its crowd steps aside, gathers and goes home" {
+  set_time_limit(3m)
+  var world = World(1), gathered = 0
+  front = footlights(world.site.lots[Int(Stage.poppy)].plot)
+  water = world.town.land.pond.grown(-1)
+  while world.finished_at is none and world.time() < 600.0 {
+    run(edit world, 1)
+    expect_nobody_under_a_wagon(world)
+    expect not world.crowd.people.any(person => water.covers(cell_at(person.place)))
+    if world.order.stages == [:poppy] and world.order.encore_began is not none {
+      gathered = world.crowd.people.size
+      expect world.crowd.people.all(person => (person.place - front).length() < 7.5)
+    }
+  }
+
+  expect (try world.finished_at).floor() == 8.0 * 60.0 + 34.0
+  expect (world.planner.trips, world.planner.panels_laid) == (596, 226)
+  expect gathered > 1200 and world.crowd.people.is_empty()
+}
+
 test "any seed gives a world of 100,000 pieces, with just its five stages open" (seed: u32) {
   set_time_limit(2m)
   world = World(seed)
@@ -98,6 +127,7 @@ test "a player who scribbles and meddles cuts nothing off, and the meadow is sti
     if world.time() < 300.0 { meddle(edit world, edit rng) }
     run(edit world, 2)
     expect_nothing_cut_off(world.site, edit had_road)
+    expect_nobody_under_a_wagon(world)
   }
 
   expect world.finished_at is not none
@@ -140,6 +170,7 @@ test "a player who clicks and doodles cuts nothing off, and is shown only real r
     if world.time() < 300.0 { doodle(edit world, edit rng) }
     run(edit world, 2)
     expect_nothing_cut_off(world.site, edit had_road)
+    expect_nobody_under_a_wagon(world)
 
     // The planner's survey may be half a second old, so it could name a panel that has gone.
     if inspect(world, cell) is some(seen) {

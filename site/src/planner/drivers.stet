@@ -28,6 +28,7 @@ pub data Driver {
   pause: F32 = 0.0,
   held_up: F32 = 0.0,
   place: Vec2 = middle_of(gate) + vec2(0.0, track_length),
+  velocity: Vec2 = Vec2.zero(),
   heading: Vec2 = vec2(0.0, -1.0),
   delivered: Wagon = Wagon {},
   last_load: (Size, Size) = (0, 0),
@@ -104,7 +105,8 @@ fn Driver.steer(edit self, wagon: Wagon) {
   // A wagon that's lifting a road goes on facing it, and reverses.
   facing = if @job == :lift(wagon.from) { travel * -1.0 } else { travel }
   if facing != Vec2.zero() { @heading = turned_toward(@heading, facing) }
-  @place = @place.mix(on_road - @heading.perpendicular() * 0.25, 0.2)
+  next = @place.mix(on_road - @heading.perpendicular() * 0.25, 0.2)
+  (@velocity, @place) = ((next - @place) / tick, next)
 }
 
 fn turned_toward(heading: Vec2, wanted: Vec2) -> Vec2 {
