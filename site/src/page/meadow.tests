@@ -378,6 +378,24 @@ test "the question can be answered by a finger" {
   }
 }
 
+test "a stroke that's let go while the question is up waits for the answer" {
+  set_time_limit(6m)
+  tab = open_phone()
+  touch(tab, pixel_of(tab, vec2(33.5, 47.5)))
+  slide(tab, pixel_of(tab, vec2(24.5, 47.5)))
+  tab.press_in("Start over", "enter")
+  let_go(tab)
+  expect tab.is_visible("Keep going") and tab.count(css(".panel button:disabled")) == 1
+
+  tab.tap("Keep going")
+  wait(250ms)
+  expect has_pegs(tab)
+
+  tab.tap("Pull up pegs")
+  wait(250ms)
+  expect_a_finger_draws(tab)
+}
+
 fn name_of(stage: Stage) -> Text { css(".stage-name", text: stage.title) }
 
 fn middle_of_name(tab: BrowserTab, stage: Stage) -> Vec2 {
