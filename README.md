@@ -10,9 +10,9 @@ road. By morning there's only a pale print of the town in the grass.
 Left alone, it takes about nine minutes. Here's what you can do meanwhile:
 
 - **Drag to draw a road.** It's pegged out, and a wagon comes to lay it. A road serves whatever is
-  within two panels of it, and lots that have none are outlined in yellow. There are only 360
-  panels. Draw a short cut, and the long way round turns red and is lifted. No part of your road is
-  lifted until all of it has been laid.
+  within two panels of it, and lots that have none are outlined in yellow, which turns white as
+  your stroke comes within reach. There are only 360 panels. Draw a short cut, and the long way round
+  turns red and is lifted. No part of your road is lifted until all of it has been laid.
 - **Choose the running order.** A stage closes as each fifth of the town goes, and the last plays
   until everything else has gone. Drag the stages into order, or close one at once.
 - **Point at a panel** to see what depends on it, or at a tent to see what comes off it next.
@@ -25,12 +25,13 @@ A surveyor pegs out roads whenever you aren't drawing, unless you switch that of
 and each open stage plays one part of a tune.
 
 The key in the panel says what the marks mean, and each open stage has its name on it. The pace
-buttons and the clock are always in view, and on a phone nothing stands over the meadow or the yard.
-People step aside for a wagon and then carry on. A wagon never waits for them.
+buttons and the clock are always in view. On a phone, the zoom buttons and the caption are under the
+picture, so that they cover none of it. People step aside for a wagon and then carry on, and a wagon
+never waits for them.
 
-Until the meadow is clear, **Start over** and **New festival** ask first. The festival stands still
-while the question is up, and "Keep going" or Escape carries on with nothing changed. A festival in
-progress isn't saved, so **a reload starts afresh,** without asking.
+Until the meadow is clear, **Start over** and **New festival** ask first. The festival and its music
+stand still while the question is up, and "Keep going" or Escape carries on with nothing changed. A
+festival in progress isn't saved, so **a reload starts afresh,** without asking.
 
 ## The rules
 
@@ -42,6 +43,7 @@ nothing outside that folder can move a piece, a panel or a wagon except by its m
   road, and every open stage has one within reach, which is two cells. A lot that has a road keeps
   one while any of it stands. A lot may start with no road, and then waits for one.
 - **No panel is ever on the pond or under an oak,** whoever proposes it, even in a town's first roads.
+  The rules are told of the town's own pond and of every oak, and can't forget one.
 - **Nothing is removed before what rests on it.** While any of a load is standing, not one piece is
   missing from the load under it, or from any below that. What rests on what never changes. Nothing
   is taken from an open stage, and a stage is open exactly while it's in the running order. A closed
@@ -58,6 +60,9 @@ Two things are proved of the world as a whole. Once the meadow is said to be cle
 and no stroke in hand. And the pegs never grow in number by themselves while a stroke is in hand, or
 while the surveyor is off.
 
+One thing is proved of the page: whatever calls `play.start`, which discards the festival, has first
+been told yes by the player, or by the page's record that the meadow is clear.
+
 **Where the proofs stop:**
 
 - They know of loads, such as a tent's roof, and take the town's word for what each rests on. They
@@ -67,11 +72,13 @@ while the surveyor is off.
   and only world.stet may make a new one.
 - The claims on what a call may change bind methods. A plain function that's added to the same file
   could go round them, and there's none that does today.
-- They say nothing of a call that panics, or of the picture and the panel.
+- Only code in page/play.stet could discard a festival without calling `start`, and none does.
+- They say nothing of a call that panics, or of what the picture and the panel show.
 
 **Checked at run time,** as a town is built: that every open stage starts with a road, that those
-roads fit the stock, that each plot is in the meadow, and that a load rests only on an earlier one
-that isn't empty. So is the number of the wagon, lot or load in a call, where that isn't proved.
+roads fit the stock and miss the pond and the oaks, that each plot is in the meadow, and that a load
+rests only on an earlier one that isn't empty. A town that broke one would panic, and never appear.
+The number of the wagon, lot or load in a call is checked too, where that isn't proved.
 
 These are **only tested**:
 
@@ -85,14 +92,19 @@ These are **only tested**:
   a panel before it's finished, and wagons with generated jobs, none of which may get stuck.
 - That the stages close in order, and that the crowd follows them. People walk on the grass, so the
   rules don't cover them.
-- The picture and the panel. Tests look in the picture for the stages, roads, pegs, wagons, pieces in
-  flight, wheel, crowd, night and print. Others check that just the pieces that were taken fly, to a
-  wagon that's loading from their lot, and where the headlights and stage beams are. The picture has
-  to come back after the GPU is lost, even in a hidden tab.
+- That nobody is within a quarter of a cell of a wagon's middle, in whole festivals and among
+  generated wagons. People step aside at a run, and one who's hemmed in leaps clear.
+- That the question is asked until the meadow is clear, that the festival stands still for it, and
+  that after "Keep going" it runs just as one that was never asked.
+- The picture and the panel. Tests look in the picture for the stages, roads, pegs, outlines, wagons,
+  pieces in flight, wheel, crowd, night and print. Others check that just the pieces that were taken
+  fly, to a wagon that's loading from their lot, and where the headlights and stage beams are. The
+  picture has to come back after the GPU is lost, even in a hidden tab.
+- The key, the stages' names, and the layout on five sizes of phone.
 - Drawing, pointing, clicking and moving the picture, with a mouse, the keys and simulated fingers.
 
-**Not tested:** dragging with the right button, and how the headlights and beams look. The page has
-only run on a software GPU, and nobody has listened to the music.
+**Not tested:** dragging with the right button, how the headlights and beams look, and that the music
+stops for the question. The page has only run on a software GPU, and nobody has listened to the music.
 
 ## The code
 
@@ -103,10 +115,11 @@ It's all in site/src. Start with rules/clearance.stet, and then world.stet.
 | rules/ | The roads, the lots and the count, with their claims |
 | town/ | The design of every tent and stage, piece by piece, and their layout from a seed |
 | planner/ | Which wagon goes where, the pegs, and the running order |
+| crowd.stet, traffic.stet | Where people walk, and how they keep out of the wagons' way |
 | draw/ | The shaders. Each piece is a flat shape that's drawn farther up the picture the higher it is |
 | page/ | The canvas, the keyboard's marker, the panel and the music |
 
-The page uses Stet's look, extra/sortable, extra/gestures, toasts, shortcuts, and extra/zoomable's
-rules and buttons. It leaves out the `Zoomable` view, which would stretch the canvas and take the drag
-that draws a road. The caption isn't a tooltip, since it's about a place in the canvas and not an
-element. There's no dialog at the end, as it would cover the print.
+The page uses Stet's look, extra/sortable, extra/gestures, dialog, toasts, shortcuts, and
+extra/zoomable's rules and buttons. It leaves out the `Zoomable` view, which would stretch the canvas
+and take the drag that draws a road. The caption and the stages' names aren't tooltips, since they're
+about places in the canvas and not elements. There's no dialog at the end, as it would cover the print.
