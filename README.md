@@ -33,6 +33,36 @@ Until the meadow is clear, **Start over** and **New festival** ask first. The fe
 stand still while the question is up, and "Keep going" or Escape carries on with nothing changed. A
 festival in progress isn't saved, so **a reload starts afresh,** without asking.
 
+## Ruts and the bill
+
+**Wear.** When a wagon drives on to a cell, the cell's wear grows by the pieces aboard. Road panels
+aboard add nothing, and the gate never wears. Wear stays when a panel is lifted or laid again, and a
+cell is rutted once it reaches 20,000. Panels grow muddier until then, and a rutted one leaves a
+brown scar, which is darker the more it's worn. Point at a panel or a scar to see its wear.
+
+**Ways round.** Wagons take the cheapest way to the gate, where a rutted cell counts as three sound
+ones, and on a tie they keep the way that they have. They move over as soon as a cell ruts or a way
+round is laid, and the stretch that they leave is lifted like any other. So is a way round that
+nothing takes. Ruts count the same when a lot's wagons choose where to stop. They don't slow a wagon,
+and the surveyor takes no notice of them, so ways round are your job. The page says so at the first rut.
+
+**The bill** grows until the meadow is clear, and is then final:
+
+| Line | Charge |
+|-|-|
+| Ruts | £1 for each full 1,000, when every cell's wear beyond 20,000 is added up |
+| Wagon hire | £1 for each whole second on the clock |
+| Refunds | £50 for each stage that you close by hand, even during its encore |
+
+Beside it is **the surveyor's bill,** which is what this festival costs when it's left alone with the
+surveyor on, and which takes a few seconds to work out. At the end, the panel says by how much you
+beat or missed it. **Your best** is your lowest bill for clearing this festival, and is kept in the
+browser. If the browser won't keep it, or what it kept is damaged, there's none.
+
+**Each festival has a number,** which is in the panel and in the address, as in `/?festival=7`.
+Anything but a whole number from 1 to 9,999 gives the first, which also follows 9,999. New festival
+adds nothing to the browser's history.
+
 ## The rules
 
 The rules are in site/src/rules, in whole numbers. The planner and the player only propose, and
