@@ -89,6 +89,28 @@ test "the first festival takes as long as ever, while its crowd steps aside, gat
   expect gathered > 1200 and world.crowd.people.is_empty()
 }
 
+// This watches the wagons from outside, and keeps its own tally.
+test "a cell's wear is the pieces that have been driven on to it, whatever the player does" {
+  set_time_limit(3m)
+  var world = World(15), rng = random.new(15), tally = Map<Cell, Size>()
+  while world.finished_at is none and world.time() < 1200.0 {
+    if world.time() < 300.0 { doodle(edit world, edit rng) }
+    for _ in 0..10 * 60 {
+      before = copy world.site.wagons
+      world.step()
+      for k, wagon in world.site.wagons {
+        if wagon.at != before[k].at and wagon.at != gate and wagon.pieces > 0 {
+          tally.get_or_insert(wagon.at, 0) += wagon.pieces
+        }
+      }
+    }
+
+    expect world.site.roads.wear.cells == tally
+  }
+
+  expect world.finished_at is not none and tally.any((_, pieces) => pieces > 20_000)
+}
+
 test "any seed gives a world of 100,000 pieces, with just its five stages open" (seed: u32) {
   set_time_limit(2m)
   world = World(seed)

@@ -79,7 +79,13 @@ pub unique type Clearance {
       if lot.remains() and has_road(lot, old @roads) { has_road(lot, @roads) }
     }
   }
-  claim every method except [lay, lift] { identical(@roads, old @roads) }
+  claim every method except [lay, lift] { @roads.has_same_panels(old @roads) }
+  claim every method except [drive, lay, lift] { identical(@roads, old @roads) }
+  // Only `drive` moves a wagon or wears the ground, and it claims by just how much.
+  claim every method except [drive] {
+    identical(@roads.wear, old @roads.wear)
+      and (every k, before in old @wagons { @wagons[k].at == before.at })
+  }
   claim every method { follows_from(self, old self) }
 
 // What stays true over any number of calls. Code that's lent a Clearance claims this, since it
@@ -88,6 +94,7 @@ pub spec fn follows_from(now: Clearance, before: Clearance) -> Bool {
   now.total == before.total
     and now.counted_out >= before.counted_out
     and now.roads.obstacles == before.roads.obstacles
+    and (every cell: Cell { now.roads.wear.at(cell) >= before.roads.wear.at(cell) })
     and now.lots.size == before.lots.size
     and (every k, lot in before.lots {
       is_later_state(now.lots[k], lot)
@@ -150,18 +157,20 @@ pub fn Clearance.is_finished(self) -> Bool {
 
 // ## Driving
 
-// Sets a wagon moving to a cell beside it, if there's road there.
+// Sets a wagon moving to a cell beside it, if there's road there. Its pieces wear that cell.
 pub fn Clearance.drive(edit self, wagon: Size, to: Cell) -> Bool {
   require wagon < @wagons.size
   spec cart = (old @wagons)[wagon]
   claim result == (@roads.has(to) and to.is_beside(cart.at))
   claim @wagons[wagon] == (if result { Wagon { ..cart, at: to, from: cart.at } } else { cart })
   claim differ_only_at(wagon, old @wagons, @wagons)
-  claim identical(self, Clearance { ..old self, wagons: @wagons })
+  claim @roads.wear.has_grown_from(old @roads.wear, to, if result { cart.pieces } else { 0 })
+  claim identical(self, Clearance { ..old self, roads: @roads, wagons: @wagons })
 
   from = @wagons[wagon].at
   if not @roads.has(to) or not to.is_beside(from) { return false }
   @wagons[wagon] = Wagon { ..@wagons[wagon], at: to, from }
+  @roads.wear_down(to, @wagons[wagon].pieces)
   true
 }
 

@@ -116,6 +116,33 @@ test "a panel is refused on the pond and under an oak, and the wagon keeps it" {
   expect site.lay(0, allowed)
 }
 
+fn wear_up_the_road(site: Clearance) -> List<Size> {
+  List.filled_by(5, north => site.roads.wear.at(at(0, north)))
+}
+
+test "pieces wear each cell that they're driven on to, and the wear outlasts the panels" {
+  var roads = Roads([])
+  for north in 1..=4 { roads.lay(at(0, north), at(0, north - 1)) }
+  plot = lot_at(at(0, 6), false).plot
+  var site = Clearance([Lot(plot, [Load { size: 150, standing: 150, rests_on: none }])], roads, 2)
+  cart_away(edit site, 0, 4)
+  expect wear_up_the_road(site) == [0, 150, 150, 150, 0]
+
+  for north in reverse 1..=4 {
+    drive_to(edit site, 1, north - 1)
+    expect site.lift(1, at(0, north))
+  }
+
+  expect site.roads.panels.size == 0 and wear_up_the_road(site) == [0, 150, 150, 150, 0]
+
+  for north in 1..=4 {
+    expect site.lay(1, at(0, north))
+    drive_to(edit site, 1, north)
+  }
+
+  expect wear_up_the_road(site) == [0, 150, 150, 150, 0]
+}
+
 type Which = Int where 0 <= it <= 1
 type Side = Int where 0 <= it <= 3
 type Order = drive(Side) | lay(Side) | lift(Side) | load(Which, Which) | unload | fetch | close

@@ -1,6 +1,7 @@
 // The temporary roads. Other modules can only change them through these methods, so every panel
 // stays joined to the gate, and off the pond and the oaks, whatever they do.
 import ./cells { Cell, Plot, gate }
+import ./wear { Wear }
 
 // A panel's signpost. The way to the gate goes on at `next`, and is at most `steps` long.
 pub data Signpost { next: Cell, steps: Size }
@@ -9,12 +10,14 @@ pub data Signpost { next: Cell, steps: Size }
 pub type Roads {
   pub readonly panels: Map<Cell, Signpost> = Map(),
   pub readonly obstacles: List<Plot>,
+  pub readonly wear: Wear,
 }
   claim not @panels.has(gate)
   claim every cell, _ in @panels {
     every plot in @obstacles { not plot.covers(cell) }
   }
   claim every method { @obstacles == old @obstacles }
+  claim every method except [wear_down] { identical(@wear, old @wear) }
   // Each signpost points to road that's nearer the gate, so they can't lead round in a circle.
   claim every cell, sign in @panels { cell.is_beside(sign.next) and leads_nearer(@panels, sign) }
 
@@ -28,8 +31,9 @@ spec fn leads_nearer(panels: Map<Cell, Signpost>, sign: Signpost) -> Bool {
 
 pub fn Roads.new(take obstacles: List<Plot>) -> Roads {
   claim result.panels.size == 0 and result.obstacles == obstacles
+  claim every cell: Cell { result.wear.at(cell) == 0 }
 
-  Roads { obstacles }
+  Roads { obstacles, wear: Wear() }
 }
 
 pub fn Roads.is_obstructed(self, cell: Cell) -> Bool { @obstacles.any(plot => plot.covers(cell)) }
@@ -97,6 +101,19 @@ pub fn Roads.lift(edit self, cell: Cell) {
   claim @panels.size == old @panels.size - 1
 
   _ = @panels.swap_remove(cell)
+}
+
+// Records the pieces that a wagon has driven on to a cell.
+pub fn Roads.wear_down(edit self, cell: Cell, pieces: Size) {
+  claim @wear.has_grown_from(old @wear, cell, pieces)
+  claim @has_same_panels(old self)
+
+  @wear.add(cell, pieces)
+}
+
+pub spec fn Roads.has_same_panels(self, before: Roads) -> Bool {
+  @panels.size == before.panels.size
+    and (every cell: Cell { @panels.has(cell) == before.panels.has(cell) })
 }
 
 // Turns the signposts to the shortest ways. When a new road closes a loop, the long way round
