@@ -133,6 +133,66 @@ test "two wagons that each come to lift the panel under the other don't wait for
   expect site.is_finished()
 }
 
+const straight = [at(0, 3), at(0, 4), at(0, 5)]
+
+// The straight road has two ruts, and the first full wagon will make the third. The way round has
+// seven panels, and the tent is beyond them both.
+fn nearly_rutted(has_way_round: Bool) -> Clearance {
+  var roads = Roads([])
+  lay_through(edit roads, [gate, at(0, 12)])
+  if has_way_round {
+    lay_through(edit roads, [at(0, 2), at(2, 2), at(2, 6), at(1, 6)])
+  }
+
+  for k, cell in straight {
+    roads.wear_down(cell, if k == 2 { 19_900 } else { 20_000 })
+  }
+
+  tent =
+    Lot(plot_at(gate.x, gate.y - 13, 1, 1), [Load { size: 4000, standing: 4000, rests_on: none }])
+  Clearance([tent], roads, 8)
+}
+
+test "when the third panel ruts, its wagon gets home, the rest go round, and the three are lifted" {
+  var site = nearly_rutted(true), planner = Planner(site)
+
+  // A way round that nothing takes is spare, so this one has to be new to last until it's needed.
+  for cell in site.roads.panels.keys() { planner.laid_at[cell] = 0.0 }
+  while not site.roads.wear.is_rutted(at(0, 5)) { planner.step(edit site) }
+  expect site.wagons.any(wagon => wagon.at == at(0, 5) and wagon.pieces == 200)
+  expect site.roads.way_out(at(0, 12)).has(at(2, 4))
+
+  while planner.time() < 13.0 { planner.step(edit site) }
+  expect planner.survey.spare == Set.of(straight) and site.counted_out > 0
+
+  run(edit planner, edit site, 20)
+  expect site.lots[0].remains() and not straight.any(cell => site.roads.has(cell))
+
+  run(edit planner, edit site, 90)
+  expect site.is_finished() and site.roads.wear.at(at(2, 4)) == 3800
+}
+
+test "with no way round, rutted panels are kept and used, and are no slower" {
+  var site = nearly_rutted(false), planner = Planner(site), roads = Roads([])
+  lay_through(edit roads, [gate, at(0, 12)])
+  var sound = Clearance(site.lots, roads, 8), other = Planner(sound)
+  while site.lots[0].remains() {
+    expect straight.all(cell => site.roads.has(cell)) and site.wagons == sound.wagons
+    planner.step(edit site)
+    other.step(edit sound)
+  }
+
+  run(edit planner, edit site, 60)
+  expect site.is_finished() and site.roads.wear.at(at(0, 4)) == 24_000
+}
+
+test "a way round that nothing takes is lifted" {
+  var site = nearly_rutted(true), planner = Planner(site)
+  expect planner.survey.spare.size == 7 and planner.survey.spare.has(at(2, 4))
+  run(edit planner, edit site, 30)
+  expect site.lots[0].remains() and site.roads.panels.size == 12 and site.roads.has(at(0, 4))
+}
+
 type Column = Int where 0 <= it <= 2
 type Row = Int where 1 <= it <= 2
 type Side = Int where 0 <= it <= 3
@@ -189,4 +249,37 @@ test "no part of a drawn road is lifted until all of it has been laid" (strokes:
       }
     }
   }
+}
+
+type Across = Int where 0 <= it <= 3
+type Along = Int where 2 <= it <= 9
+type Loads = Int where 0 <= it <= 6
+type WeakCells = List<(Across, Along, Loads)> where it.size <= 30
+
+// Each weak cell ruts after a few loads, so the traffic is turned again and again under the wagons.
+test "however ruts and ways round turn the traffic, no wagon is left stuck" (
+  weak: WeakCells,
+  strokes: Strokes,
+) {
+  var roads = Roads([])
+  lay_through(edit roads, [gate, at(0, 12)])
+  for (east, north, loads) in weak { roads.wear_down(at(east, north), 20_000 - loads * 200) }
+  tents = [at(0, 13), at(-2, 6)].map(cell => {
+    Lot(plot_at(cell.x, cell.y, 1, 1), [Load { size: 3000, standing: 3000, rests_on: none }])
+  })
+
+  var site = Clearance(tents, roads, 12), planner = Planner(site)
+  planner.peg_out(plot_at(gate.x + 1, gate.y - 9, 3, 8).cells(), site)
+  for stroke in strokes {
+    run(edit planner, edit site, stroke.seconds_after / 2)
+    var sketch = List<Cell>()
+    for (east, north) in [stroke.from, stroke.to] {
+      pegs.extend(edit sketch, at(east / 2, north / 4 + 1), site)
+    }
+
+    planner.peg_out(sketch, site)
+  }
+
+  run(edit planner, edit site, 150)
+  expect site.is_finished() and planner.drivers.all(driver => driver.is_in_barn())
 }

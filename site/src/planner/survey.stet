@@ -30,12 +30,12 @@ fn keep_way_out(edit spare: Set<Cell>, roads: Roads, from: Cell) {
   }
 }
 
-// A cell of carrying is as bad as three of driving.
+// A cell of carrying is as bad as three of driving on sound road.
 fn dock_of(lot: Lot, roads: Roads) -> Cell? {
   var best: Cell? = none, least = F32.infinity()
   for cell, sign in roads.panels {
     if not lot.reaches(cell) { continue }
-    effort = F32(sign.steps) + (middle_of(cell) - center_of(lot.plot)).length() * 3.0
+    effort = F32(sign.cost) + (middle_of(cell) - center_of(lot.plot)).length() * 3.0
     if effort < least { (best, least) = (cell, effort) }
   }
 

@@ -1,14 +1,12 @@
 // The temporary roads. Other modules can only change them through these methods, so every panel
 // stays joined to the gate, and off the pond and the oaks, whatever they do.
 import ./cells { Cell, Plot, gate }
+import ./signposts { Signpost, Signposts, cost_via }
 import ./wear { Wear }
-
-// A panel's signpost. The way to the gate goes on at `next`, and is at most `steps` long.
-pub data Signpost { next: Cell, steps: Size }
 
 // `obstacles` are the places that no road can ever cross.
 pub type Roads {
-  pub readonly panels: Map<Cell, Signpost> = Map(),
+  pub readonly panels: Signposts = Map(),
   pub readonly obstacles: List<Plot>,
   pub readonly wear: Wear,
 }
@@ -19,15 +17,9 @@ pub type Roads {
   claim every method { @obstacles == old @obstacles }
   claim every method except [wear_down] { identical(@wear, old @wear) }
   // Each signpost points to road that's nearer the gate, so they can't lead round in a circle.
-  claim every cell, sign in @panels { cell.is_beside(sign.next) and leads_nearer(@panels, sign) }
-
-spec fn leads_nearer(panels: Map<Cell, Signpost>, sign: Signpost) -> Bool {
-  if sign.next == gate {
-    sign.steps > 0
-  } else {
-    panels.get(sign.next) is some(next) and next.steps < sign.steps
+  claim every cell, sign in @panels {
+    cell.is_beside(sign.next) and cost_via(@panels, @wear, sign.next) == sign.cost
   }
-}
 
 pub fn Roads.new(take obstacles: List<Plot>) -> Roads {
   claim result.panels.size == 0 and result.obstacles == obstacles
@@ -45,9 +37,9 @@ pub fn Roads.has(self, cell: Cell) -> Bool {
   cell == gate or @panels.has(cell)
 }
 
-// How far the signposts say it is to the gate, or none where there's no road.
+// How many cells it is to the gate by the signposts, or none where there's no road.
 pub fn Roads.steps(self, cell: Cell) -> Size? {
-  if cell == gate { 0 } else { @panels.get(cell)?.steps }
+  if @has(cell) { @way_out(cell).size - 1 } else { none }
 }
 
 // Whether no signpost points here, so that nothing beyond this cell leaves by it.
@@ -64,7 +56,7 @@ pub fn Roads.way_out(self, from: Cell) -> List<Cell> {
   while @panels.get(here) is some(sign) {
     invariant way.size > 0 and way[0] == from and way[way.size - 1] == here
     invariant every k in 1..way.size { way[k - 1].is_beside(way[k]) }
-    decreases @steps(here) else 0
+    decreases @panels.get(here)?.cost else 0
 
     here = sign.next
     way.push(here)
@@ -89,9 +81,9 @@ pub fn Roads.lay(edit self, cell: Cell, from: Cell) {
   claim every other, _ in old @panels { @panels.has(other) }
   claim @panels.size == old @panels.size + 1
 
-  steps = @steps(from) else panic("there's road at `from`")
-  @panels[cell] = Signpost { next: from, steps: steps + 1 }
-  @find_short_cuts(cell)
+  cost = cost_via(@panels, @wear, from) else panic("there's road at `from`")
+  @panels[cell] = Signpost { next: from, cost }
+  signposts.turn(edit @panels, @wear)
 }
 
 // Lifts the panel at the end of a road.
@@ -103,41 +95,20 @@ pub fn Roads.lift(edit self, cell: Cell) {
   _ = @panels.swap_remove(cell)
 }
 
-// Records the pieces that a wagon has driven on to a cell.
+// Records the pieces that a wagon has driven on to a cell. If that ruts it, traffic moves over.
 pub fn Roads.wear_down(edit self, cell: Cell, pieces: Size) {
   claim @wear.has_grown_from(old @wear, cell, pieces)
   claim @has_same_panels(old self)
 
+  was_rutted = @wear.is_rutted(cell)
   @wear.add(cell, pieces)
+  if not was_rutted and @wear.is_rutted(cell) {
+    signposts.allow_for_rut(edit @panels, cell)
+    signposts.turn(edit @panels, @wear)
+  }
 }
 
 pub spec fn Roads.has_same_panels(self, before: Roads) -> Bool {
   @panels.size == before.panels.size
     and (every cell: Cell { @panels.has(cell) == before.panels.has(cell) })
-}
-
-// Turns the signposts to the shortest ways. When a new road closes a loop, the long way round
-// becomes two dead ends, which can then be lifted.
-fn Roads.find_short_cuts(edit self, from: Cell) {
-  claim every cell: Cell { @has(cell) == old @has(cell) }
-  claim @panels.size == old @panels.size
-
-  var waiting: List<Cell> = [from]
-  waiting.extend(from.neighbors())
-  while waiting.pop() is some(via) {
-    for cell in via.neighbors() {
-      if @turn_if_shorter(cell, via) { waiting.push(cell) }
-    }
-  }
-}
-
-fn Roads.turn_if_shorter(edit self, cell: Cell, via: Cell) -> Bool {
-  claim every other: Cell { @has(other) == old @has(other) }
-  claim @panels.size == old @panels.size
-
-  sign = @panels.get(cell) else return false
-  steps = @steps(via) else return false
-  if steps + 1 >= sign.steps or not cell.is_beside(via) { return false }
-  @panels[cell] = Signpost { next: via, steps: steps + 1 }
-  true
 }

@@ -4,6 +4,9 @@ import ./cells { Cell, gate }
 
 pub const rutting_wear = 20_000
 
+// A rutted cell counts as this many sound ones.
+pub const rut_cost = 3
+
 // `cells` has the pieces that have been driven on to each cell, and leaves out those that have had
 // none.
 pub type Wear { pub readonly cells: Map<Cell, Size> = Map() }
@@ -22,6 +25,13 @@ pub fn Wear.is_rutted(self, cell: Cell) -> Bool {
   claim result == (@at(cell) >= 20_000)
 
   @at(cell) >= rutting_wear
+}
+
+// What it costs to drive on to a cell.
+pub fn Wear.cost_of(self, cell: Cell) -> Size {
+  claim result == (if @is_rutted(cell) { 3 } else { 1 })
+
+  if @is_rutted(cell) { rut_cost } else { 1 }
 }
 
 pub fn Wear.add(edit self, cell: Cell, pieces: Size) {

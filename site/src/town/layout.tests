@@ -23,7 +23,7 @@ test "a seed always gives the same town, and another seed gives another" {
 test "a town's first signposts don't lead the long way round" {
   roads = Town(each(9, 42, 100)).first_roads
   for cell, sign in roads.panels {
-    expect cell.neighbors().filter_map(other => roads.steps(other)).min() == sign.steps - 1
+    expect cell.neighbors().filter_map(other => roads.steps(other)).min() == sign.cost - 1
   }
 }
 
