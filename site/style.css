@@ -34,7 +34,8 @@ main { display: grid; grid-template: 100% / 1fr 21rem; }
 .panel h2 { margin: 0; font-size: 1.05rem; font-weight: 400; }
 .headline { min-height: 3em; color: #ffe08a; }
 .segmented [aria-pressed="true"] { color: #16241d; background: #ffe08a; }
-.clock { font-size: 1.2rem; font-variant-numeric: tabular-nums; }
+.clock, .running-total { font-size: 1.2rem; font-variant-numeric: tabular-nums; }
+.running-total { margin-right: 0.3rem; color: #ffe08a; }
 
 .key { display: flex; flex-wrap: wrap; gap: 0.3rem 1rem; margin: 0; padding: 0; list-style: none; font-size: 0.75rem; }
 .key li { display: flex; align-items: center; gap: 0.4rem; margin: 0; }
@@ -49,6 +50,12 @@ main { display: grid; grid-template: 100% / 1fr 21rem; }
 .count div { display: block; }
 .count dt { font-size: 0.75rem; color: var(--tone); }
 .count dd { margin: 0; font-size: 1.3rem; font-variant-numeric: tabular-nums; }
+
+.bill { display: grid; grid-template-columns: repeat(3, 1fr); gap: 0.4rem 0; margin: 0; }
+.bill div { display: block; }
+.bill dt { font-size: 0.75rem; }
+.bill dd { margin: 0; font-variant-numeric: tabular-nums; }
+.bill .total dd { font-size: 1.3rem; color: #ffe08a; }
 
 /* These match the colors in src/town/stages.stet. */
 .poppy { --dye: #f0483a; }

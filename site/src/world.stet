@@ -4,6 +4,7 @@ import ./planner/drivers { tick }
 import ./planner/pegs
 import ./planner/planner { Planner }
 import ./planner/running_order { RunningOrder }
+import ./rules/bill { Bill }
 import ./rules/cells { Cell }
 import ./rules/clearance { Clearance, follows_from }
 import ./town/fair { Wheel }
@@ -28,11 +29,13 @@ pub type World {
   pub readonly hour: F32 = 0.0,
   pub readonly sketch: List<Cell> = [],
   pub readonly finished_at: F32? = none,
+  pub readonly closed_by_hand: Size = 0,
   pub has_surveyor: Bool = true,
   surveyor_due: F32 = 35.0,
 }
   claim @order.agrees_with(@site)
   claim every method { follows_from(@site, old @site) }
+  claim every method except [close_stage] { @closed_by_hand == old @closed_by_hand }
   // The rules have been told of this town's pond and of each of its oaks, so no panel is on one.
   claim @site.roads.obstacles == @town.land.oaks + [@town.land.pond]
   claim every cell, _ in @site.roads.panels {
@@ -68,6 +71,11 @@ pub fn World.under_way(seed: Int) -> World {
 }
 
 pub fn World.time(self) -> F32 { @planner.time() }
+
+// The whole seconds on the clock, which stops when the meadow is clear.
+pub fn World.seconds(self) -> Int { (@finished_at else @time()).to_int_clamped() }
+
+pub fn World.bill(self) -> Bill { Bill(@site.roads.wear, @seconds(), @closed_by_hand) }
 
 // Moves the world on by one tick.
 pub fn World.step(edit self) {
@@ -128,4 +136,12 @@ pub fn World.pull_up_pegs(edit self) { @planner.pull_up_pegs() }
 
 pub fn World.move_stage(edit self, stage: Stage, before: Stage?) { @order.move(stage, before) }
 
-pub fn World.close_stage(edit self, stage: Stage) { @order.close(stage, edit @site) }
+// The stage may have closed by itself since its button was pressed, and then there's no refund.
+pub fn World.close_stage(edit self, stage: Stage) {
+  spec was_open = (old @site).lots[Int(stage)].is_open
+  claim @closed_by_hand == old @closed_by_hand + (if was_open { 1 } else { 0 })
+  claim not @site.lots[Int(stage)].is_open
+
+  if @order.stages.has(stage) { @closed_by_hand += 1 }
+  @order.close(stage, edit @site)
+}

@@ -264,3 +264,31 @@ test "the surveyor waits for a player who stops to think partway through a strok
   run(edit world, 30)
   expect world.planner.pegs.cells.size > 0
 }
+
+test "a stage that's closed by hand is refunded once, and moving one is free" {
+  var world = World(1)
+  world.close_stage(:kingfisher)
+  world.close_stage(:kingfisher)
+  world.move_stage(:foxglove, none)
+  world.choose(cell_at(footlights(world.site.lots[Int(Stage.buttercup)].plot)))
+  expect world.order.stages.last() == :buttercup and world.bill().refunds == 50
+}
+
+test "cutting an encore short is refunded, a stage that closes by itself isn't, and the bill is final" {
+  set_time_limit(3m)
+  var world = World(1)
+  while world.order.encore_began is none { world.step() }
+  world.close_stage(:kingfisher)
+  expect world.bill().refunds == 0
+
+  world.close_stage(:poppy)
+  while world.finished_at is none { world.step() }
+  final = world.bill()
+  var rng = random.new(1)
+  for _ in 0..60 {
+    meddle(edit world, edit rng)
+    run(edit world, 1)
+  }
+
+  expect final.refunds == 50 and world.bill() == final
+}

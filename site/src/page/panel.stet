@@ -3,7 +3,7 @@ import extra/sortable { Sortable }
 import /site/src/town/stages { Stage }
 import ./music
 import ./play { Pace }
-import ./report { clock }
+import ./report { clock, pounds }
 
 pub view Panel() {
   <aside class="panel">
@@ -13,6 +13,7 @@ pub view Panel() {
       <Key/>
     </header>
     <Count/>
+    <TheBill/>
     <Stages/>
     <PaceAndClock/>
     <Controls/>
@@ -77,6 +78,19 @@ view Count() {
   </section>
 }
 
+view TheBill() {
+  bill = play.latest.bill
+
+  <section aria-label="The bill">
+    <dl class="bill">
+      <div><dt>"Ruts"</dt><dd>{pounds(bill.ruts)}</dd></div>
+      <div><dt>"Wagon hire"</dt><dd>{pounds(bill.hire)}</dd></div>
+      <div><dt>"Refunds"</dt><dd>{pounds(bill.refunds)}</dd></div>
+      <div class="total"><dt>"Your bill"</dt><dd>{pounds(bill.total())}</dd></div>
+    </dl>
+  </section>
+}
+
 view Stages() {
   <section>
     <h2>"Running order"</h2>
@@ -125,7 +139,9 @@ view PaceAndClock() {
         </button>
       }
     </div>
-    <span class="clock end">{clock(play.latest.seconds)}</span>
+    // A small screen may have scrolled the bill away, so its total is here too.
+    <span class="running-total end" title="Your bill">{pounds(play.latest.bill.total())}</span>
+    <span class="clock">{clock(play.latest.seconds)}</span>
   </div>
 }
 

@@ -54,6 +54,32 @@ test "a stage can be moved to the end of the running order, or closed at once" {
   expect tab.texts(css(".stage small")) == ["closed", "closes next", "plays last"]
 }
 
+fn bill(tab: BrowserTab) -> List<Text> { tab.texts(css(".bill dd"))[..4] }
+
+test "the bill's lines grow with the clock, the ruts and each stage that's closed by hand" {
+  set_time_limit(6m)
+  tab = open_panel()
+  expect tab.texts(css(".bill dt"))[..4] == ["Ruts", "Wagon hire", "Refunds", "Your bill"]
+  expect bill(tab) == ["£0", "£11", "£0", "£11"]
+
+  tab.click("Close Kingfisher")
+  wait(250ms)
+  expect bill(tab) == ["£0", "£11", "£50", "£61"]
+
+  tab.press_in(css("li:first-child .sortable-handle"), "space")
+  for key in ["down", "down", "down", "space"] { tab.press(key) }
+  wait(250ms)
+  expect stage_rows(tab).last() == "Foxglove" and bill(tab)[2] == "£50"
+
+  tab.click("8×")
+  wait(20s)
+  [ruts, hire, refunds, total] = bill(tab).filter_map(figure => figure.replace("£", "").to_int())
+    else panic("there are four figures")
+  expect tab.texts(css(".clock")) == [clock(hire)] and hire == 171
+  expect ruts > 0 and refunds == 50 and total == ruts + hire + refunds
+  expect tab.texts(css(".running-total")) == ["£{total}"]
+}
+
 test "the surveyor's pegs can be pulled up, and the surveyor can be sent home" {
   set_time_limit(2m)
   tab = open_panel()

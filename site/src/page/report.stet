@@ -1,4 +1,5 @@
 // The figures and the words that the page shows.
+import /site/src/rules/bill { Bill }
 import /site/src/rules/cells { Plot }
 import /site/src/town/stages { Stage }
 import /site/src/world { World }
@@ -7,6 +8,7 @@ import /site/src/world { World }
 pub data Report {
   headline: Text = "",
   seconds: Int = 0,
+  bill: Bill = Bill {},
   standing: Int = 0,
   aboard: Int = 0,
   counted_out: Int = 0,
@@ -23,7 +25,8 @@ pub data Report {
 pub fn Report.of(world: World) -> Report {
   Report {
     headline: headline(world),
-    seconds: (world.finished_at else world.time()).to_int_clamped(),
+    seconds: world.seconds(),
+    bill: world.bill(),
     standing: world.site.standing(),
     aboard: world.site.aboard(),
     counted_out: world.site.counted_out,
@@ -39,6 +42,8 @@ pub fn Report.of(world: World) -> Report {
 }
 
 pub fn clock(seconds: Int) -> Text { "{seconds / 60}:{(seconds % 60).zero_pad(2)}" }
+
+pub fn pounds(amount: Int) -> Text { "£{amount.with_commas()}" }
 
 fn headline(world: World) -> Text {
   if world.finished_at is not none {
