@@ -1,6 +1,7 @@
 // The panel beside the meadow: the count, the running order and the controls.
 import extra/sortable { Sortable }
 import /site/src/town/stages { Stage }
+import ./festival
 import ./music
 import ./play { Pace }
 import ./report { clock, pounds }
@@ -81,7 +82,8 @@ view Count() {
 view TheBill() {
   bill = play.latest.bill
 
-  <section aria-label="The bill">
+  <section>
+    <h2>"The bill for " <span class="festival">"festival {play.number}"</span></h2>
     <dl class="bill">
       <div><dt>"Ruts"</dt><dd>{pounds(bill.ruts)}</dd></div>
       <div><dt>"Wagon hire"</dt><dd>{pounds(bill.hire)}</dd></div>
@@ -166,14 +168,18 @@ view Controls() {
       </button>
       <button
         class="small"
-        on.click={play.ask_to_start(play.seed, "Start over?", "Yes, start over")}
+        on.click={play.ask_to_start(play.number, "Start over?", "Yes, start over")}
       >
         "Start over"
       </button>
       <button
         class="small"
         class.primary={play.latest.is_finished}
-        on.click={play.ask_to_start(play.seed + 1, "Start a new festival?", "Yes, start a new one")}
+        on.click={play.ask_to_start(
+          festival.after(play.number),
+          "Start a new festival?",
+          "Yes, start a new one",
+        )}
       >
         "New festival"
       </button>

@@ -4,10 +4,10 @@ import /site/src/world { World }
 with test_tabs
 
 // The world runs without a GPU, so these tests don't pay for drawing it.
-fn open_panel() -> BrowserTab {
+fn open_panel(address: Str = "/") -> BrowserTab {
   tab = open_blank_tab()
   tab.set_frame_rate(4)
-  tab.visit("/")
+  tab.visit(address)
   wait(300ms)
   tab
 }
@@ -143,4 +143,46 @@ test "once the meadow is clear, neither button asks, and the next festival asks 
 
   tab.click(button)
   expect tab.is_visible("Keep going")
+}
+
+fn expect_fresh_festival(tab: BrowserTab, number: Int) {
+  expect tab.texts(css(".festival")) == ["festival {number}"]
+  expect tab.address() == "/?festival={number}" and tab.texts(css(".count dd"))[0] == "100,000"
+  world = World(number)
+  expect stage_rows(tab) == world.order.stages.map(stage => copy stage.title)
+  expect tab.has_text(css(".panels"), ": {world.site.roads.panels.size} down")
+}
+
+test "an address opens the festival that it asks for, or else the first" {
+  set_time_limit(6m)
+  (asked, number) = each(("7", 7), ("0", 1), ("-3", 1), ("2.5", 1), ("10000", 1), ("abc", 1))
+  expect_fresh_festival(open_panel(address: "/?festival={asked}"), number)
+}
+
+fn start_next(tab: BrowserTab) {
+  tab.click("New festival")
+  tab.click("Yes, start a new one")
+  wait(1s)
+}
+
+test "the first festival follows the last, a reload starts the same again, and Back skips them" {
+  set_time_limit(6m)
+  tab = open_panel(address: "/?festival=7")
+  tab.visit("/?festival=9999")
+  wait(300ms)
+  expect_fresh_festival(tab, 9999)
+  for number in [1, 2] {
+    start_next(tab)
+    expect_fresh_festival(tab, number)
+  }
+
+  tab.click("Close Poppy")
+  wait(1s)
+  tab.reload()
+  wait(300ms)
+  expect_fresh_festival(tab, 2)
+
+  tab.back()
+  wait(300ms)
+  expect_fresh_festival(tab, 7)
 }

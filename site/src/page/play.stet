@@ -2,6 +2,7 @@
 import browser
 import gpu
 import graphics
+import router
 import extra/gestures { Motion }
 import widgets/dialog
 import widgets/toasts
@@ -11,6 +12,7 @@ import /site/src/inspection { Inspection, inspect }
 import /site/src/planner/drivers { tick }
 import /site/src/rules/cells { Cell }
 import /site/src/world { World }
+import ./festival { Festival }
 import ./report { Report }
 import ./requests { Request, carry_out }
 
@@ -23,18 +25,20 @@ pub table Pace | label: Str | times: F32 {
 
 pub var has_gpu: Bool? = none
 pub var camera = Camera {}
-pub var seed = 1
 pub var pace = Pace.steady
 pub var has_surveyor = true
-pub var latest = Report {}
 pub var inspected: Inspection? = none
+
+// These two change together, so that one festival's bill is never taken for another's.
+pub var number = festival.asked_for(router.query("festival"))
+pub var latest = Report {}
 
 // The festival stands still while the player is being asked whether to discard it.
 pub live is_still = @pace == :paused or ask_to_start.running
 
 var pointed_at: Cell? = none
 var waiting: List<Request> = []
-var is_starting_over = false
+var due_to_start: Festival? = none
 
 // A hidden tab has no frames, so its GPU can go and come back between one frame and the next.
 var was_gpu_lost = false
@@ -50,11 +54,11 @@ pub fn set_pace(chosen: Pace) { @pace = chosen }
 
 pub fn set_surveyor(is_wanted: Bool) { @has_surveyor = is_wanted }
 
-// Starts the festival that has this seed, if the player agrees or there's nothing left to lose.
-pub action ask_to_start(chosen_seed: Int, question: Text, agreement: Text) {
+// Starts a festival, if the player agrees or there's nothing left to lose.
+pub action ask_to_start(chosen: Festival, question: Text, agreement: Text) {
   skip if running
 
-  if is_clear() { return start(chosen_seed) }
+  if is_clear() { return start(chosen) }
   is_agreed = await dialog.confirm(
     question,
     detail: "This festival will be lost.",
@@ -62,13 +66,20 @@ pub action ask_to_start(chosen_seed: Int, question: Text, agreement: Text) {
     decline: "Keep going",
     is_destructive: true,
   )
-  if is_agreed { start(chosen_seed) }
+  if is_agreed { start(chosen) }
 }
 
 pub fn is_clear() -> Bool { @latest.is_finished }
 
 // Buttons call `ask_to_start`. The claim in app.stet stops them from calling this.
-pub fn start(chosen_seed: Int) { (@seed, @is_starting_over) = (chosen_seed, true) }
+pub fn start(chosen: Festival) { @due_to_start = chosen }
+
+// Back may return to an address that has an earlier festival's number, without loading the page.
+task keep_address {
+  restart on @number, router.url
+
+  if router.query("festival") != "{@number}" { router.replace("?festival={@number}") }
+}
 
 // A browser may take its GPU away, as after a long sleep, and then have none for a while.
 task find_gpu {
@@ -88,14 +99,14 @@ pub fn run(canvas: HTMLCanvasElement) {
 }
 
 fn run_festival(canvas: HTMLCanvasElement) {
-  (@is_starting_over, @waiting) = (false, [])
-  var world = World.under_way(@seed), scene: Scene? = none
+  (@number, @waiting) = (@due_to_start.take() else @number, [])
+  var world = World.under_way(@number), scene: Scene? = none
   @latest = Report.of(world)
   fit_camera(canvas)
 
   // Starting half a tick in keeps rounding from giving one frame two ticks and the next none.
   var last_frame = await Window.next_frame(), unspent = tick / 2.0
-  while not @is_starting_over {
+  while @due_to_start is none {
     now = await Window.next_frame()
 
     // Frame times are in milliseconds. A hidden tab gets no frames, so the gap is limited.
