@@ -55,7 +55,10 @@ main { display: grid; grid-template: 100% / 1fr 21rem; }
 .bill div { display: block; }
 .bill dt { font-size: 0.75rem; }
 .bill dd { margin: 0; font-variant-numeric: tabular-nums; }
-.bill .total dd { font-size: 1.3rem; color: #ffe08a; }
+.bill .total dd, .bill .surveyor dd { font-size: 1.3rem; }
+.bill .total { color: #ffe08a; }
+.bill small { font-size: 0.75rem; opacity: 0.7; }
+.verdict { font-size: 1.15rem; font-weight: 600; }
 
 /* These match the colors in src/town/stages.stet. */
 .poppy { --dye: #f0483a; }

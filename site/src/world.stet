@@ -84,14 +84,26 @@ pub fn World.step(edit self) {
     @planner.pegs.cells.size <= old @planner.pegs.cells.size
   }
 
-  @planner.step(edit @site)
-  @order.step(edit @site, @planner.survey.spare.size > 0, @time())
+  @work()
   @crowd.step(@order.stages, @planner.drivers)
   if not @planner.loading_places.has(wheel_lot) { @wheel.angle += tick * 0.15 }
   @hour = min(@hour + tick * 0.004, max(@hour, @hour_due()))
+}
+
+// The part of a tick that the bill depends on. The rest is only for show.
+fn World.work(edit self) {
+  @planner.step(edit @site)
+  @order.step(edit @site, @planner.survey.spare.size > 0, @time())
   if @has_surveyor and @sketch.is_empty() and @time() >= @surveyor_due { @survey_next_road() }
   is_clear = @site.is_finished() and @planner.pegs.cells.size == 0
   if @finished_at is none and is_clear { (@finished_at, @sketch) = (@time(), []) }
+}
+
+// What a festival costs when it's left alone with the surveyor on. This runs the whole of it.
+pub fn surveyors_bill(seed: Int) -> Bill {
+  var world = World(seed)
+  while world.finished_at is none { world.work() }
+  world.bill()
 }
 
 // The sun keeps pace with the work. Night falls as the town goes, and lasts as long as the music.

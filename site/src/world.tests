@@ -292,3 +292,14 @@ test "cutting an encore short is refunded, a stage that closes by itself isn't, 
 
   expect final.refunds == 50 and world.bill() == final
 }
+
+test "left alone, the first festival ruts its main road, and costs just what the surveyor's does" {
+  set_time_limit(3m)
+  var world = World.under_way(1)
+  while world.finished_at is none { world.step() }
+  bill = world.bill()
+  expect world.seconds() < 600
+    and world.site.roads.wear.at(Cell { ..gate, y: gate.y - 1 }) == 100_000
+  expect 2050 <= bill.ruts < 2150 and bill.hire == world.seconds() and bill.refunds == 0
+  expect surveyors_bill(1) == bill
+}

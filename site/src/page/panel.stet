@@ -4,13 +4,17 @@ import /site/src/town/stages { Stage }
 import ./festival
 import ./music
 import ./play { Pace }
-import ./report { clock, pounds }
+import ./report { clock, pounds, verdict }
+import ./surveyor
 
 pub view Panel() {
   <aside class="panel">
     <header>
       <h1>"Taking Up the Last Road"</h1>
       <p class="headline">{play.latest.headline}</p>
+      if play.latest.is_finished and surveyor.total is some(surveyors) {
+        <p class="verdict" role="status">{verdict(play.latest.bill.total(), surveyors)}</p>
+      }
       <Key/>
     </header>
     <Count/>
@@ -89,6 +93,12 @@ view TheBill() {
       <div><dt>"Wagon hire"</dt><dd>{pounds(bill.hire)}</dd></div>
       <div><dt>"Refunds"</dt><dd>{pounds(bill.refunds)}</dd></div>
       <div class="total"><dt>"Your bill"</dt><dd>{pounds(bill.total())}</dd></div>
+      <div class="surveyor">
+        <dt>"Surveyor's bill"</dt>
+        <dd>
+          if surveyor.total is some(total) { {pounds(total)} } else { <small>"adding up…"</small> }
+        </dd>
+      </div>
     </dl>
   </section>
 }

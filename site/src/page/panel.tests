@@ -1,5 +1,5 @@
 import test_tabs { BrowserTab, becomes_true, css, open_blank_tab, wait }
-import /site/src/world { World }
+import /site/src/world { World, surveyors_bill }
 
 with test_tabs
 
@@ -185,4 +185,43 @@ test "the first festival follows the last, a reload starts the same again, and B
   tab.back()
   wait(300ms)
   expect_fresh_festival(tab, 7)
+}
+
+fn surveyors(tab: BrowserTab) -> List<Text> { tab.texts(css(".surveyor dd")) }
+
+fn wait_until_clear(tab: BrowserTab, time: Duration = 75s) {
+  expect becomes_true(time, () => tab.has_text(css(".headline"), "The meadow is clear."))
+}
+
+test "left alone, the player matches the surveyor at any pace, and with pauses" {
+  set_time_limit(12m)
+  paces = each(["1×"], ["8×"], ["3×", "Pause", "8×", "Pause", "1×", "8×"])
+  tab = open_panel()
+  for pace in paces {
+    tab.click(pace)
+    wait(2750ms)
+    expect tab.count(css(".verdict")) == 0
+  }
+
+  wait_until_clear(tab, time: 10m)
+  wait(5s)
+  expected = surveyors_bill(1)
+  expect bill(tab) == [expected.ruts, expected.hire, 0, expected.total()].map(pounds)
+  expect surveyors(tab) == [pounds(expected.total())]
+  expect tab.texts(css(".panel .verdict")) == ["You matched the surveyor."]
+}
+
+test "a new festival gets its own surveyor's bill, even while paused with the surveyor off" {
+  set_time_limit(6m)
+  (first, second) = ([pounds(surveyors_bill(1).total())], [pounds(surveyors_bill(2).total())])
+  tab = open_panel()
+  tab.click("Pause")
+  tab.click("A surveyor draws roads too")
+  expect surveyors(tab) == first and first != second
+
+  always(
+    () => tab.texts(css(".festival")) == ["festival 1"] or surveyors(tab) != first,
+    () => start_next(tab),
+  )
+  expect surveyors(tab) == second
 }

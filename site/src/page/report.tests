@@ -1,4 +1,7 @@
 expect clock(0) == "0:00" and clock(605) == "10:05"
+expect verdict(1400, 2600) == "You beat the surveyor by £1,200."
+expect verdict(2601, 2600) == "You missed the surveyor's bill by £1."
+expect verdict(2600, 2600) == "You matched the surveyor."
 
 test "the headline follows the clearance from start to finish" {
   var world = World(1), headlines = List<Text>()
