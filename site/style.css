@@ -55,7 +55,7 @@ main { display: grid; grid-template: 100% / 1fr 21rem; }
 .bill div { display: block; }
 .bill dt { font-size: 0.75rem; }
 .bill dd { margin: 0; font-variant-numeric: tabular-nums; }
-.bill .total dd, .bill .surveyor dd { font-size: 1.3rem; }
+.bill :is(.total, .surveyor, .best) dd { font-size: 1.3rem; }
 .bill .total { color: #ffe08a; }
 .bill small { font-size: 0.75rem; opacity: 0.7; }
 .verdict { font-size: 1.15rem; font-weight: 600; }

@@ -99,6 +99,12 @@ view TheBill() {
           if surveyor.total is some(total) { {pounds(total)} } else { <small>"adding up…"</small> }
         </dd>
       </div>
+      <div class="best">
+        <dt>"Your best"</dt>
+        <dd>
+          if play.best_bill is some(total) { {pounds(total)} } else { <small>"none yet"</small> }
+        </dd>
+      </div>
     </dl>
   </section>
 }

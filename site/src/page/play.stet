@@ -12,6 +12,7 @@ import /site/src/inspection { Inspection, inspect }
 import /site/src/planner/drivers { tick }
 import /site/src/rules/cells { Cell }
 import /site/src/world { World }
+import ./best
 import ./festival { Festival }
 import ./report { Report }
 import ./requests { Request, carry_out }
@@ -29,9 +30,10 @@ pub var pace = Pace.steady
 pub var has_surveyor = true
 pub var inspected: Inspection? = none
 
-// These two change together, so that one festival's bill is never taken for another's.
+// These change together, so that one festival's bill is never taken for another's.
 pub var number = festival.asked_for(router.query("festival"))
 pub var latest = Report {}
+pub var best_bill: Int? = none
 
 // The festival stands still while the player is being asked whether to discard it.
 pub live is_still = @pace == :paused or ask_to_start.running
@@ -101,7 +103,7 @@ pub fn run(canvas: HTMLCanvasElement) {
 fn run_festival(canvas: HTMLCanvasElement) {
   (@number, @waiting) = (@due_to_start.take() else @number, [])
   var world = World.under_way(@number), scene: Scene? = none
-  @latest = Report.of(world)
+  (@latest, @best_bill) = (Report.of(world), best.lowest(@number))
   fit_camera(canvas)
 
   // Starting half a tick in keeps rounding from giving one frame two ticks and the next none.
@@ -121,12 +123,20 @@ fn run_festival(canvas: HTMLCanvasElement) {
       unspent -= tick
     }
 
-    @latest = Report.of(world)
+    take_stock(world)
     @inspected = if @pointed_at is some(cell) { inspect(world, cell) } else { none }
     fit_camera(canvas)
     if replace(edit @was_gpu_lost, false) { scene = none }
     if @has_gpu == true and scene is none { scene = Scene(world) }
     if edit scene is some(ready) { ready.draw(world, @inspected, canvas, @camera.view()) }
+  }
+}
+
+fn take_stock(world: World) {
+  before = replace(edit @latest, Report.of(world))
+  if @latest.is_finished and not before.is_finished {
+    best.record(@number, @latest.bill.total())
+    @best_bill = best.lowest(@number)
   }
 }
 
