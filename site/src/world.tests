@@ -1,6 +1,6 @@
 import random
 import ./draw/sky { Sky }
-import ./geometry { cell_at }
+import ./geometry { cell_at, plot_at }
 import ./inspection { inspect }
 import ./rules/cells { columns, gate, rows }
 import ./rules/roads { Roads }
@@ -302,4 +302,74 @@ test "left alone, the first festival ruts its main road, and costs just what the
     and world.site.roads.wear.at(Cell { ..gate, y: gate.y - 1 }) == 100_000
   expect 2050 <= bill.ruts < 2150 and bill.hire == world.seconds() and bill.refunds == 0
   expect surveyors_bill(1) == bill
+}
+
+// For each cell of open ground, the next cell of its cheapest line to the gate, and that line's
+// cost.
+fn lines_to_gate(site: Clearance) -> Map<Cell, (Cell, Int)> {
+  var found = Map.of([gate], cell => (cell, (cell, 0))), waiting: List<Cell> = [gate], k = 0
+  open = Set.of(plot_at(0, 0, columns, rows).cells().filter(cell => {
+    not site.is_built_on(cell) and not site.roads.is_obstructed(cell)
+  }))
+
+  while waiting.get(k) is some(via) {
+    cost = (found.get(via) else panic("it's been reached")).1 + site.roads.wear.cost_of(via)
+    for cell in via.neighbors() {
+      if not open.has(cell) or (found.get(cell) is some((_, known)) and known <= cost) { continue }
+      found[cell] = (via, cost)
+      waiting.push(cell)
+    }
+
+    k += 1
+  }
+
+  found
+}
+
+// Draws a line to the gate from the panel where that would save the most, for the pieces to come.
+fn draw_way_round(edit world: World) -> Bool {
+  var to_come = Map<Cell, Int>()
+  for number, lot in world.site.lots {
+    dock = world.planner.survey.docks[number] else continue
+    if lot.is_open { continue }
+    for cell in world.site.roads.way_out(dock) { to_come.get_or_insert(cell, 0) += lot.standing() }
+  }
+
+  lines = lines_to_gate(world.site)
+  var here = gate, most_saved = 0
+  for cell, sign in world.site.roads.panels {
+    (_, cost) = lines.get(cell) else continue
+    has_ruts = world.site.roads.steps(cell) != sign.cost
+    saved = (sign.cost - cost) * (to_come.get(cell) else 0)
+    if has_ruts and saved > most_saved { (here, most_saved) = (cell, saved) }
+  }
+
+  while here != gate and lines.get(here) is some((next, _)) {
+    world.sketch_to(here)
+    here = next
+  }
+
+  world.finish_sketch() catch pegs.Refusal(_) { return false }
+  most_saved > 0
+}
+
+test "with up to twenty ways round, 15 seconds apart, a player beats the surveyor by a third" {
+  set_time_limit(3m)
+  var world = World.under_way(1), had_road = Set<Size>(), drawn = 0, due = 0
+  world.has_surveyor = false
+  while world.finished_at is none and world.seconds() < 1200 {
+    if drawn < 20 and world.seconds() >= due and draw_way_round(edit world) {
+      (drawn, due) = (drawn + 1, world.seconds() + 15)
+    }
+
+    stranded = world.planner.stranded_lots(world.site).map(lot => world.site.lots[lot].plot)
+    if stranded.min_by(plot => plot.top) is some(plot) {
+      world.choose(Cell { x: plot.left, y: plot.top }) catch pegs.Refusal(_) {}
+    }
+
+    run(edit world, 5)
+    expect_nothing_cut_off(world.site, edit had_road)
+  }
+
+  expect world.finished_at is not none and world.bill().total() * 3 <= surveyors_bill(1).total() * 2
 }
