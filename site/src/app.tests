@@ -1,15 +1,15 @@
 import shading { Rgb, Vec2, vec2, vec3 }
 import test_tabs { BrowserTab, TestColor, becomes_true, css, open_blank_tab, open_tab, wait }
-import ./rules/cells { Plot }
+import ./rules/cells { Cell, Plot }
 import ./town/layout { wheel_lot }
 import ./town/pieces { flatten, raised }
 import ./town/stages { Stage, deck_height, footlights, shell_point }
 import ./camera { Camera }
 import ./draw/marks { peg_color }
-import ./draw/roadway { rust }
+import ./draw/roadway { clay, furrow, rust }
 import ./draw/sky { Sky }
 import ./draw/wagons { cab_paint, pallet_place }
-import ./geometry { center_of }
+import ./geometry { center_of, middle_of }
 import ./world { World }
 
 with test_tabs
@@ -212,7 +212,7 @@ test "the key is in view, and its samples have the colors of the marks" {
   (width, height) = each((1280, 800), (390, 740))
   tab = open_meadow(width: width, height: height)
   expect tab.texts(css(".key li"))
-    == ["Lot with no road", "Peg for a new road", "Panel about to be lifted"]
+    == ["Lot with no road", "Peg for a new road", "Panel about to be lifted", "Ruts"]
   box = tab.bounding_box(css(".key"))
   expect box.x + box.width <= F64(width) and box.y + box.height <= F64(height)
 
@@ -220,6 +220,8 @@ test "the key is in view, and its samples have the colors of the marks" {
     (".no-road", "stroke", peg_color),
     (".peg", "fill", peg_color),
     (".spare", "fill", rust),
+    (".clay", "fill", clay),
+    (".furrow", "stroke", furrow),
   ] {
     hex = try (try tab.attribute(css(sample), paint))[1..].parse_digits(16)
     expect shading.srgb(u32(hex)) == color
@@ -318,7 +320,99 @@ test "the last stage plays on into the night, lit up, at the end of the last roa
   expect tab.texts(css(".count dd")) == ["0", "0", "100,000"]
   expect is_grass(color_of(tab, far_corner))
   expect is_pale_grass(color_of(tab, dance_floor))
-    and is_pale_grass(color_of(tab, vec2(36.5, 44.5)))
+
+  // The main road is a scar that darkens toward the gate, and the far spurs are only pale.
+  scars = [vec2(27.5, 15.5), vec2(32.5, 28.5), vec2(36.5, 44.5)].map(place => color_of(tab, place))
+  expect scars.all(color => color.r > color.g + 12 and color.g > color.b + 12)
+  expect brightness(scars[0]) > brightness(scars[1]) + 40 > brightness(scars[2]) + 80
+  for spur in [vec2(12.5, 4.5), vec2(47.5, 1.5), vec2(68.5, 27.5)] {
+    expect is_pale_grass(color_of(tab, spur))
+  }
+}
+
+// The colors of a panel between the wheel tracks and in one of them.
+fn ridge_and_track(tab: BrowserTab, world: World, cell: Cell) -> (TestColor, TestColor) {
+  ahead = middle_of(world.site.roads.way_out(cell)[1]) - middle_of(cell)
+  ridge = middle_of(cell) + ahead * 0.3
+  (color_of(tab, ridge), color_of(tab, ridge + ahead.perpendicular() * 0.25))
+}
+
+fn is_empty(world: World, cell: Cell) -> Bool {
+  world.planner.drivers.all(driver => (driver.place - middle_of(cell)).length() > 1.3)
+    and world.crowd.people.all(person => (person.place - middle_of(cell)).length() > 0.9)
+}
+
+// The panels that nothing stands on or over.
+fn panels_in_the_open(world: World) -> List<Cell> {
+  hiding = world.site.lots.filter(lot => lot.remains()).map(lot => lot.plot) + world.town.land.oaks
+  world.site.roads.panels.keys().filter(cell => {
+    is_empty(world, cell) and not hiding.any(plot => plot.grown(2).covers(cell))
+  })
+}
+
+type Seen = plain | furrowed | red
+
+fn how_it_looks(tab: BrowserTab, world: World, cell: Cell) -> Seen {
+  (ridge, track) = ridge_and_track(tab, world, cell)
+  if brightness(ridge) * 2 > brightness(track) * 3 and ridge.g * 2 > ridge.b * 3 {
+    return :furrowed
+  }
+
+  if [ridge, track].all(color => color.r * 2 > color.g * 3) { :red } else { :plain }
+}
+
+fn expect_three_kinds_of_panel(tab: BrowserTab, world: World) {
+  var kinds = Set<Seen>()
+  for cell in panels_in_the_open(world) {
+    is_rutted = world.site.roads.wear.at(cell) >= 20_000
+    kind: Seen = if world.planner.survey.spare.has(cell) {
+      :red
+    } else if is_rutted {
+      :furrowed
+    } else {
+      :plain
+    }
+
+    expect (cell, how_it_looks(tab, world, cell)) == (cell, kind)
+    kinds.add(kind)
+  }
+
+  expect kinds.size == 3
+}
+
+// The page is paused before and after, so that drawing it takes none of the world's time.
+fn skip_both(tab: BrowserTab, edit world: World, seconds: Int) {
+  tab.click("8×")
+  wait(125ms * seconds)
+  tab.click("Pause")
+  draw_frame(tab)
+  for _ in 0..seconds * 60 { world.step() }
+}
+
+test "panels grow muddier, and ruts look like neither a sound panel nor a red one, day or night" {
+  set_time_limit(12m)
+  tab = open_meadow(width: 1280, height: 800)
+  tab.set_gpu_drawing(false)
+  var world = World.under_way(1)
+  for _ in 0..18 { world.step() }
+
+  // The mud makes a blue-gray plate browner. This road is still sound after three minutes.
+  var browns = List<Int>()
+  for seconds in [2, 118, 60] {
+    skip_both(tab, edit world, seconds)
+    in_view = Plot { left: 22, top: 15, right: 29, bottom: 16 }.cells()
+      .filter(cell => is_empty(world, cell))
+    (_, track) = ridge_and_track(tab, world, in_view[0])
+    expect world.site.roads.wear.at(in_view[0]) < 20_000
+    browns.push(track.r - track.b)
+  }
+
+  expect browns[0] + 30 < browns[1] + 15 < browns[2] and Sky.at(world.hour).darkness == 0.0
+  expect_three_kinds_of_panel(tab, world)
+
+  skip_both(tab, edit world, 210)
+  expect Sky.at(world.hour).darkness == 1.0
+  expect_three_kinds_of_panel(tab, world)
 }
 
 // How many of 24 points along a dance floor are darker than any of its panels.

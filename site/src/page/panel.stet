@@ -55,6 +55,10 @@ view Key() {
         stroke="#b4908f"
       />
     </Sample>
+    <Sample label="Ruts">
+      <rect class="clay" x="2.5" y="2.5" width="13" height="13" rx="1" fill="#c79a45"/>
+      <path class="furrow" d="M5.75 2.5v13M12.25 2.5v13" stroke="#2b1c0e" stroke-width="2.2"/>
+    </Sample>
   </ul>
 }
 

@@ -46,8 +46,14 @@ pub fn clock(seconds: Int) -> Text { "{seconds / 60}:{(seconds % 60).zero_pad(2)
 pub fn pounds(amount: Int) -> Text { "£{amount.with_commas()}" }
 
 pub fn verdict(total: Int, surveyors: Int) -> Text {
-  if total < surveyors { return "You beat the surveyor by {pounds(surveyors - total)}." }
-  if total > surveyors { return "You missed the surveyor's bill by {pounds(total - surveyors)}." }
+  if total < surveyors {
+    return "You beat the surveyor by {pounds(surveyors - total)}."
+  }
+
+  if total > surveyors {
+    return "You missed the surveyor's bill by {pounds(total - surveyors)}."
+  }
+
   "You matched the surveyor."
 }
 

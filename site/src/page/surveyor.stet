@@ -6,7 +6,11 @@ import ./play
 
 var found: (Festival, Int)? = none
 
-pub live total = if @found is some((number, pounds)) and number == play.number { pounds } else { none }
+pub live total = if @found is some((number, pounds)) and number == play.number {
+  pounds
+} else {
+  none
+}
 
 task work_out {
   restart on play.number
