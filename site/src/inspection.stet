@@ -8,6 +8,11 @@ pub data Inspection { title: Text, detail: Text, plots: List<Plot> = [], way_out
 
 pub fn inspect(world: World, cell: Cell) -> Inspection? {
   if world.site.roads.panels.has(cell) { return inspect_panel(world, cell) }
+  if world.site.roads.wear.is_rutted(cell) {
+    detail = "The ground is rutted, and a road that's laid here again will be too."
+    return Inspection { title: "Scar, {wear_in_words(world, cell)}", detail }
+  }
+
   number = try world.site.lots.find_where(lot => lot.plot.covers(cell))
   (lot, built) = (world.site.lots[number], world.town.structures[number])
   if not lot.remains() {
@@ -21,6 +26,10 @@ pub fn inspect(world: World, cell: Cell) -> Inspection? {
     plots: [lot.plot],
     way_out: way_out_of(world, number),
   }
+}
+
+fn wear_in_words(world: World, cell: Cell) -> Text {
+  "wear {world.site.roads.wear.at(cell).with_commas()}"
 }
 
 fn way_out_of(world: World, lot: Size) -> List<Cell> {
@@ -66,7 +75,9 @@ fn inspect_panel(world: World, cell: Cell) -> Inspection {
     "It's kept for a new road."
   }
 
-  Inspection { title: "Road panel", detail, plots, way_out: site.roads.way_out(cell) }
+  kind = if site.roads.wear.is_rutted(cell) { "Rutted panel" } else { "Road panel" }
+  title = "{kind}, {wear_in_words(world, cell)}"
+  Inspection { title, detail, plots, way_out: site.roads.way_out(cell) }
 }
 
 fn users_in_words(pieces: Int, wagons: Int, stages: [Text]) -> List<Text> {

@@ -59,5 +59,23 @@ test "the caption only calls the end of a road free when the rules would let it 
   expect free > 100
 }
 
+test "a panel gives its wear, and so does its scar, but a pale print doesn't" {
+  set_time_limit(3m)
+  (inside_gate, far_spur) = (Cell { ..gate, y: gate.y - 1 }, Cell { x: 12, y: 4 })
+  var world = World(1)
+  expect inspect(world, inside_gate)?.title == "Road panel, wear 0"
+
+  while world.site.roads.wear.at(inside_gate) == 0 { world.step() }
+  first_home = try world.site.wagons.first_where(cart => cart.at == inside_gate and cart.pieces > 0)
+  expect inspect(world, inside_gate)?.title == "Road panel, wear {first_home.pieces}"
+
+  while world.site.counted_out < 100_000 { world.step() }
+  expect inspect(world, inside_gate)?.title == "Rutted panel, wear 100,000"
+
+  while world.finished_at is none { world.step() }
+  expect inspect(world, inside_gate)?.title == "Scar, wear 100,000"
+  expect world.site.roads.wear.at(far_spur) > 0 and inspect(world, far_spur) is none
+}
+
 expect users_in_words(1200, 1, []) == ["1,200 pieces", "1 wagon"]
 expect in_a_list(["a", "b", "c"]) == "a, b and c"

@@ -66,7 +66,7 @@ fn expect_a_finger_draws(tab: BrowserTab) {
   wait(9s)
   expect not has_pegs(tab) and tab.has_text(css(".panels"), ": 158 down")
   tap(tab, pixel_of(tab, vec2(44.5, 47.5)))
-  expect caption(tab) == ["Road panel"]
+  expect caption(tab) == ["Road panel, wear 0"]
 }
 
 test "one finger draws a road, which is pegged out when it lets go" {
@@ -242,7 +242,7 @@ test "a road can be drawn with the keys alone, and Escape or leaving the meadow 
   expect has_pegs(tab)
 
   wait(9s)
-  expect tab.has_text(css(".panels"), ": 158 down") and caption(tab) == ["Road panel"]
+  expect tab.has_text(css(".panels"), ": 158 down") and caption(tab) == ["Road panel, wear 0"]
 }
 
 fn move_marker(tab: BrowserTab, from: Cell, to: Cell) {
@@ -296,7 +296,7 @@ test "Tab shows the marker and its keys, it stops at the hedge, and a click puts
   tab = open_desktop()
   expect not tab.is_visible(css(".marker"))
   press_keys(tab, "tab")
-  expect tab.is_visible("Begin a road") and caption(tab) == ["Road panel"]
+  expect tab.is_visible("Begin a road") and caption(tab) == ["Road panel, wear 0"]
 
   press_keys(tab, "s s d w")
   (ring, pixel) = (tab.bounding_box(css(".marker")), pixel_of(tab, vec2(37.5, 46.5)))

@@ -187,6 +187,23 @@ test "the first festival follows the last, a reload starts the same again, and B
   expect_fresh_festival(tab, 7)
 }
 
+test "each festival's first rut brings word of a way round, and later ones don't" {
+  set_time_limit(6m)
+  var world = World(1)
+  while not world.site.roads.wear.cells.any((_, worn) => worn >= 20_000) { world.step() }
+  tab = open_panel()
+  tab.click("8×")
+  for _ in 0..2 {
+    expect becomes_true(30s, () => tab.count(css(".toast"), showing: "a way round") > 0)
+    expect [0, 1, 2].any(late => tab.texts(css(".clock")) == [clock(world.seconds() + late)])
+
+    wait(13s)
+    expect tab.count(css(".toast")) == 0
+    tab.click("Start over")
+    tab.click("Yes, start over")
+  }
+}
+
 fn surveyors(tab: BrowserTab) -> List<Text> { tab.texts(css(".surveyor dd")) }
 
 fn wait_until_clear(tab: BrowserTab, time: Duration = 75s) {

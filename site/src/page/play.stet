@@ -134,6 +134,10 @@ fn run_festival(canvas: HTMLCanvasElement) {
 
 fn take_stock(world: World) {
   before = replace(edit @latest, Report.of(world))
+  if @latest.has_ruts and not before.has_ruts {
+    toasts.show("The first rut! Draw a way round, and it will spare the ground.", duration: 12s)
+  }
+
   if @latest.is_finished and not before.is_finished {
     best.record(@number, @latest.bill.total())
     @best_bill = best.lowest(@number)

@@ -16,6 +16,7 @@ pub data Report {
   panels_aboard: Int = 0,
   panels_in_yard: Int = 0,
   has_pegs: Bool = false,
+  has_ruts: Bool = false,
   open_stages: List<Stage> = [],
   closed_stages: List<Stage> = [],
   stage_plots: List<Plot> = [],
@@ -34,6 +35,7 @@ pub fn Report.of(world: World) -> Report {
     panels_aboard: world.site.wagons.sum(wagon => Int(wagon.panels)),
     panels_in_yard: world.site.spare_panels,
     has_pegs: world.planner.pegs.cells.size > 0,
+    has_ruts: world.site.roads.wear.has_ruts(),
     open_stages: world.order.stages,
     closed_stages: world.order.closed,
     stage_plots: Stage.all.map(stage => world.site.lots[Int(stage)].plot),

@@ -27,6 +27,8 @@ pub fn Wear.is_rutted(self, cell: Cell) -> Bool {
   @at(cell) >= rutting_wear
 }
 
+pub fn Wear.has_ruts(self) -> Bool { @cells.any((_, worn) => worn >= rutting_wear) }
+
 // What it costs to drive on to a cell.
 pub fn Wear.cost_of(self, cell: Cell) -> Size {
   claim result == (if @is_rutted(cell) { 3 } else { 1 })
