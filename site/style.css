@@ -19,12 +19,12 @@ main { display: grid; grid-template: 100% / 1fr 21rem; }
 .no-gpu { position: absolute; inset: 40% 1rem auto; }
 .toasts { --toasts-inset: 1rem auto auto 1rem; }
 
-.panel { display: flex; flex-direction: column; gap: 1.4rem; padding: 1.25rem; overflow-y: auto; color: #f5eeda; background: #16241d; --card: #20332a; --background: #20332a; }
-.panel header, .panel section { display: flex; flex-direction: column; gap: 0.6rem; }
-.panel section:last-child { gap: 0.8rem; }
+.panel { display: flex; flex-direction: column; gap: 0.8rem; padding: 1.25rem; overflow-y: auto; color: #f5eeda; background: #16241d; --card: #20332a; --background: #20332a; }
+.panel header, .panel section { display: flex; flex-direction: column; gap: 0.4rem; }
+.panel section:last-child { gap: 0.7rem; }
 
 /* However the panel is scrolled, this stays in view, and whatever takes the focus is clear of it. */
-.pace { position: sticky; inset-block: -1.25rem; z-index: 1; margin: auto -1.25rem -1.2rem; padding: 0.6rem 1.25rem; background: #16241d; }
+.pace { position: sticky; inset-block: -1.25rem; z-index: 1; flex-wrap: nowrap; margin: auto -1.25rem -0.8rem; padding: 0.6rem 1.25rem; background: #16241d; }
 .panel { scroll-padding-block: 4rem; }
 
 .panel p { margin: 0; }
@@ -34,8 +34,9 @@ main { display: grid; grid-template: 100% / 1fr 21rem; }
 .panel h2 { margin: 0; font-size: 1.05rem; font-weight: 400; }
 .headline { min-height: 3em; color: #ffe08a; }
 .segmented [aria-pressed="true"] { color: #16241d; background: #ffe08a; }
-.clock, .running-total { font-size: 1.2rem; font-variant-numeric: tabular-nums; }
-.running-total { margin-right: 0.3rem; color: #ffe08a; }
+.so-far { display: grid; justify-items: end; line-height: 1.1; white-space: nowrap; font-variant-numeric: tabular-nums; }
+.running-total { font-size: 0.85rem; color: #ffe08a; }
+.clock { font-size: 1.1rem; }
 
 .key { display: flex; flex-wrap: wrap; gap: 0.3rem 1rem; margin: 0; padding: 0; list-style: none; font-size: 0.75rem; }
 .key li { display: flex; align-items: center; gap: 0.4rem; margin: 0; }
@@ -68,6 +69,8 @@ main { display: grid; grid-template: 100% / 1fr 21rem; }
 .foxglove { --dye: #ee54b0; }
 .stage { display: flex; flex: 1; align-items: center; gap: 0.5rem; }
 .stage::before { content: ""; width: 1.1rem; height: 0.65rem; border-radius: 1rem 1rem 0 0; background: var(--dye); }
+.panel .sortable { gap: 0.2rem; }
+.panel .sortable > li { padding-block: 0; }
 .stage small { opacity: 0.7; }
 .stage.closed { padding-left: 2.4rem; opacity: 0.45; }
 
@@ -77,8 +80,6 @@ main { display: grid; grid-template: 100% / 1fr 21rem; }
   .meadow { padding-bottom: 4rem; }
   .caption { inset: auto 8rem 0 1.25rem; align-content: center; min-height: 4rem; max-width: none; padding: 0; font-size: 0.75rem; line-height: 1.25; }
   .meadow .zoomable-buttons { bottom: 1rem; }
-  .panel { gap: 1rem; }
-  .pace { margin-bottom: -0.8rem; }
   .toasts { --toasts-inset: auto 0.5rem 4rem auto; }
 }
 

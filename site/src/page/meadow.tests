@@ -473,7 +473,7 @@ fn is_in_window(box: BoundingBox, width: Int, height: Int) -> Bool {
     and box.y + box.height <= F64(height)
 }
 
-test "on a phone, the pace and the clock are in view, and the meadow and the yard are uncovered" {
+test "on a phone, the pace, the total and the clock are in view, and the ground is uncovered" {
   set_time_limit(6m)
   tab = open_phone()
   for (width, height) in [(390, 740), (360, 640), (320, 568), (740, 360), (667, 375)] {
@@ -484,8 +484,9 @@ test "on a phone, the pace and the clock are in view, and the meadow and the yar
     expect is_in_window(ground, width, height) and tab.is_visible(css(".caption"))
     expect not tab.bounding_boxes(css("button, .caption")).any(box => box.overlaps(ground))
 
-    in_view = tab.bounding_boxes(css(".pace button, .clock, .zoomable-buttons button"))
-    expect in_view.size == 8 and in_view.all(box => is_in_window(box, width, height))
+    in_view =
+      tab.bounding_boxes(css(".pace button, .running-total, .clock, .zoomable-buttons button"))
+    expect in_view.size == 9 and in_view.all(box => is_in_window(box, width, height))
     expect not tab.overflows_horizontally(css("html"))
   }
 
@@ -495,4 +496,15 @@ test "on a phone, the pace and the clock are in view, and the meadow and the yar
   tab.finger_down(css("main"), pause.x + 20.0, pause.y + 20.0)
   let_go(tab)
   expect tab.attribute("Pause", "aria-pressed") == "true"
+}
+
+test "at 1280 by 800, the bills, the running order and every control are in view at once" {
+  set_time_limit(6m)
+  tab = open_desktop()
+  tab.resize(1280, 800)
+  wait(250ms)
+  pace = tab.bounding_box(css(".pace"))
+  above = tab.bounding_boxes(css("h1, .festival, .bill dd, .stage"))
+  expect above.size == 13 and above.all(box => box.y >= 0.0 and box.y + box.height <= pace.y)
+  expect tab.bounding_boxes(css(".panel button")).all(box => is_in_window(box, 1280, 800))
 }

@@ -162,8 +162,10 @@ view PaceAndClock() {
       }
     </div>
     // A small screen may have scrolled the bill away, so its total is here too.
-    <span class="running-total end" title="Your bill">{pounds(play.latest.bill.total())}</span>
-    <span class="clock">{clock(play.latest.seconds)}</span>
+    <div class="so-far end">
+      <span class="running-total">"Bill {pounds(play.latest.bill.total())}"</span>
+      <span class="clock">{clock(play.latest.seconds)}</span>
+    </div>
   </div>
 }
 

@@ -77,7 +77,7 @@ test "the bill's lines grow with the clock, the ruts and each stage that's close
     else panic("there are four figures")
   expect tab.texts(css(".clock")) == [clock(hire)] and hire == 171
   expect ruts > 0 and refunds == 50 and total == ruts + hire + refunds
-  expect tab.texts(css(".running-total")) == ["£{total}"]
+  expect tab.texts(css(".running-total")) == ["Bill £{total}"]
 }
 
 test "the surveyor's pegs can be pulled up, and the surveyor can be sent home" {
