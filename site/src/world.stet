@@ -47,9 +47,20 @@ pub type World {
     @sketch.is_empty()
       and @planner.pegs.cells.size == 0
       and not @site.lots.any(lot => lot.remains())
+      and @site.counted_out == @site.total
+  }
+  // The bill is worked out from these three, so it's final once the meadow is clear.
+  claim every method {
+    if old @finished_at is not none {
+      identical(@site.roads.wear, old @site.roads.wear)
+        and identical(@finished_at, old @finished_at)
+        and @closed_by_hand == old @closed_by_hand
+    }
   }
 
 pub fn World.new(seed: Int) -> World {
+  claim result.closed_by_hand == 0 and (every cell: Cell { result.site.roads.wear.at(cell) == 0 })
+
   town = Town(seed)
   lots = List.filled_by(town.structures.size, k => town.structures[k].lot(k < Stage.all.size))
   site = Clearance(lots, town.first_roads, wagon_count)
@@ -94,6 +105,7 @@ pub fn World.step(edit self) {
 fn World.work(edit self) {
   @planner.step(edit @site)
   @order.step(edit @site, @planner.survey.spare.size > 0, @time())
+  prove every k, lot in @site.lots { (old @site).lots[k].remains() or not lot.remains() }
   if @has_surveyor and @sketch.is_empty() and @time() >= @surveyor_due { @survey_next_road() }
   is_clear = @site.is_finished() and @planner.pegs.cells.size == 0
   if @finished_at is none and is_clear { (@finished_at, @sketch) = (@time(), []) }

@@ -11,10 +11,14 @@ pub const gate = Cell { x: columns / 2, y: rows }
 pub fn Cell.is_in_meadow(self) -> Bool { 0 <= @x < columns and 0 <= @y < rows }
 
 // A wagon can go between cells that share a side, but not across a corner.
+pub spec fn Cell.shares_side(self, other: Cell) -> Bool {
+  is_across = @y == other.y and (@x == other.x + 1 or @x == other.x - 1)
+  is_along = @x == other.x and (@y == other.y + 1 or @y == other.y - 1)
+  is_across or is_along
+}
+
 pub fn Cell.is_beside(self, other: Cell) -> Bool {
-  spec is_across = @y == other.y and (@x == other.x + 1 or @x == other.x - 1)
-  spec is_along = @x == other.x and (@y == other.y + 1 or @y == other.y - 1)
-  claim result == (is_across or is_along)
+  claim result == @shares_side(other)
 
   (@x - other.x).abs() + (@y - other.y).abs() == 1
 }

@@ -3,6 +3,7 @@
 import ./cells { Cell, gate }
 import ./lots { Lot, is_later_state, pieces_in }
 import ./roads { Roads }
+import ./signposts { have_same_cells }
 
 pub const most_pieces_aboard = 200
 pub const most_panels_aboard = 24
@@ -79,7 +80,7 @@ pub unique type Clearance {
       if lot.remains() and has_road(lot, old @roads) { has_road(lot, @roads) }
     }
   }
-  claim every method except [lay, lift] { @roads.has_same_panels(old @roads) }
+  claim every method except [lay, lift] { have_same_cells(@roads.panels, old @roads.panels) }
   claim every method except [drive, lay, lift] { identical(@roads, old @roads) }
   // Only `drive` moves a wagon or wears the ground, and it claims by just how much.
   claim every method except [drive] {
@@ -95,6 +96,7 @@ pub spec fn follows_from(now: Clearance, before: Clearance) -> Bool {
     and now.counted_out >= before.counted_out
     and now.roads.obstacles == before.roads.obstacles
     and (every cell: Cell { now.roads.wear.at(cell) >= before.roads.wear.at(cell) })
+    and (before.counted_out < before.total or identical(now.roads.wear, before.roads.wear))
     and now.lots.size == before.lots.size
     and (every k, lot in before.lots {
       is_later_state(now.lots[k], lot)
@@ -151,6 +153,9 @@ pub fn Clearance.aboard(self) -> Int { @wagons.sum(wagon => Int(wagon.pieces)) }
 pub fn Clearance.is_finished(self) -> Bool {
   spec is_bare = @roads.panels.size == 0 and (every lot in @lots { pieces_in(lot) == 0 })
   claim result == (is_bare and (every wagon in @wagons { wagon.pieces == 0 and wagon.panels == 0 }))
+  claim if result {
+    @counted_out == @total and not @lots.any(lot => lot.remains())
+  }
 
   @counted_out == @total and @spare_panels == panel_stock
 }

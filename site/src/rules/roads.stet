@@ -1,7 +1,9 @@
 // The temporary roads. Other modules can only change them through these methods, so every panel
 // stays joined to the gate, and off the pond and the oaks, whatever they do.
 import ./cells { Cell, Plot, gate }
-import ./signposts { Signpost, Signposts, cost_via }
+import ./signposts {
+  Signpost, Signposts, cost_via, have_same_cells, kept_on_ties, lead_to_gate, offers_nothing,
+}
 import ./wear { Wear }
 
 // `obstacles` are the places that no road can ever cross.
@@ -10,16 +12,15 @@ pub type Roads {
   pub readonly obstacles: List<Plot>,
   pub readonly wear: Wear,
 }
-  claim not @panels.has(gate)
   claim every cell, _ in @panels {
     every plot in @obstacles { not plot.covers(cell) }
   }
   claim every method { @obstacles == old @obstacles }
   claim every method except [wear_down] { identical(@wear, old @wear) }
-  // Each signpost points to road that's nearer the gate, so they can't lead round in a circle.
-  claim every cell, sign in @panels {
-    cell.is_beside(sign.next) and cost_via(@panels, @wear, sign.next) == sign.cost
-  }
+  claim lead_to_gate(@panels, @wear)
+  // Traffic takes the cheapest way, and on a tie it keeps the way that it has.
+  claim every via: Cell { offers_nothing(@panels, @wear, via) }
+  claim every method { kept_on_ties(@panels, old @panels, @wear) }
 
 pub fn Roads.new(take obstacles: List<Plot>) -> Roads {
   claim result.panels.size == 0 and result.obstacles == obstacles
@@ -49,6 +50,7 @@ pub fn Roads.is_end(self, cell: Cell) -> Bool { not @panels.any((_, sign) => sig
 pub fn Roads.way_out(self, from: Cell) -> List<Cell> {
   require @has(from)
   claim @is_way_out(result, from)
+  claim @cost_of(result) <= @signed_cost(from)
   claim never panics
   claim terminates
 
@@ -56,7 +58,8 @@ pub fn Roads.way_out(self, from: Cell) -> List<Cell> {
   while @panels.get(here) is some(sign) {
     invariant way.size > 0 and way[0] == from and way[way.size - 1] == here
     invariant every k in 1..way.size { way[k - 1].is_beside(way[k]) }
-    decreases @panels.get(here)?.cost else 0
+    invariant @cost_of(way) + @signed_cost(here) <= @signed_cost(from)
+    decreases @signed_cost(here)
 
     here = sign.next
     way.push(here)
@@ -72,6 +75,27 @@ pub spec fn Roads.is_way_out(self, way: [Cell], from: Cell) -> Bool {
     and way[way.size - 1] == gate
     and (every cell in way { @has(cell) })
     and (every k in 1..way.size { way[k - 1].is_beside(way[k]) })
+}
+
+// A way costs 1 for each sound cell that it drives on to, and 3 for each rutted one.
+spec fn Roads.cost_of(self, way: [Cell]) -> Int { way[1..].sum(cell => Int(@wear.cost_of(cell))) }
+
+spec fn Roads.signed_cost(self, from: Cell) -> Int { @panels.get(from)?.cost else 0 }
+
+// No way by road to the gate is cheaper than the one that the wagons take.
+pub proof fn way_out_is_cheapest(roads: Roads, from: Cell, other: [Cell]) {
+  require roads.has(from) and roads.is_way_out(other, from)
+  claim roads.cost_of(roads.way_out(from)) <= roads.cost_of(other)
+
+  costs_what_is_signed(roads, from, other)
+}
+
+proof fn costs_what_is_signed(roads: Roads, from: Cell, way: [Cell]) {
+  require roads.is_way_out(way, from)
+  claim roads.signed_cost(from) <= roads.cost_of(way)
+  decreases way.size
+
+  if way.size > 1 { costs_what_is_signed(roads, way[1], way[1..]) }
 }
 
 // Lays a panel on bare ground, beside the road at `from`, and turns the signposts to suit.
@@ -98,7 +122,7 @@ pub fn Roads.lift(edit self, cell: Cell) {
 // Records the pieces that a wagon has driven on to a cell. If that ruts it, traffic moves over.
 pub fn Roads.wear_down(edit self, cell: Cell, pieces: Size) {
   claim @wear.has_grown_from(old @wear, cell, pieces)
-  claim @has_same_panels(old self)
+  claim have_same_cells(@panels, old @panels)
 
   was_rutted = @wear.is_rutted(cell)
   @wear.add(cell, pieces)
@@ -106,9 +130,4 @@ pub fn Roads.wear_down(edit self, cell: Cell, pieces: Size) {
     signposts.allow_for_rut(edit @panels, cell)
     signposts.turn(edit @panels, @wear)
   }
-}
-
-pub spec fn Roads.has_same_panels(self, before: Roads) -> Bool {
-  @panels.size == before.panels.size
-    and (every cell: Cell { @panels.has(cell) == before.panels.has(cell) })
 }

@@ -38,6 +38,7 @@ pub fn Wear.cost_of(self, cell: Cell) -> Size {
 
 pub fn Wear.add(edit self, cell: Cell, pieces: Size) {
   claim @has_grown_from(old self, cell, pieces)
+  claim if pieces == 0 { identical(self, old self) }
 
   if pieces > 0 and cell != gate { @cells[cell] = @at(cell) + pieces }
 }

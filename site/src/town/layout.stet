@@ -23,6 +23,7 @@ pub data Town { land: Land, scenery: List<Piece>, structures: List<Structure>, f
 
 pub fn Town.new(seed: Int) -> Town {
   claim result.first_roads.obstacles == result.land.oaks + [result.land.pond]
+  claim every cell: Cell { result.first_roads.wear.at(cell) == 0 }
 
   var rng = random.new(seed)
   land = Land.new(edit rng)
@@ -58,6 +59,7 @@ fn landmarks(land: Land, edit rng: Rng) -> List<Structure> {
 
 fn roads_to_stages(structures: [Structure], land: Land) -> Roads {
   claim result.obstacles == land.oaks + [land.pond]
+  claim every cell: Cell { result.wear.at(cell) == 0 }
 
   plots = structures.map(built => built.plot) + land.obstacles()
   blocked = Set.of(plots.flat_map(plot => plot.cells()))
