@@ -204,6 +204,16 @@ test "each festival's first rut brings word of a way round, and later ones don't
   }
 }
 
+test "going back over a fragment doesn't leave an earlier festival's number in the address" {
+  set_time_limit(6m)
+  tab = open_panel()
+  tab.visit("/?festival=1#key")
+  start_next(tab)
+  tab.back()
+  wait(300ms)
+  expect_fresh_festival(tab, 2)
+}
+
 fn surveyors(tab: BrowserTab) -> List<Text> { tab.texts(css(".surveyor dd")) }
 
 fn wait_until_clear(tab: BrowserTab, time: Duration = 75s) {
