@@ -25,9 +25,9 @@ A surveyor pegs out roads whenever you aren't drawing, unless you switch that of
 and each open stage plays one part of a tune.
 
 The key in the panel says what the marks mean, and each open stage has its name on it. The pace
-buttons and the clock are always in view. On a phone, the zoom buttons and the caption are under the
-picture, so that they cover none of it. People step aside for a wagon and then carry on, and a wagon
-never waits for them.
+buttons, the clock and the bill's total are always in view. On a phone, the zoom buttons and the
+caption are under the picture, so that they cover none of it. People step aside for a wagon and then
+carry on, and a wagon never waits for them.
 
 Until the meadow is clear, **Start over** and **New festival** ask first. The festival and its music
 stand still while the question is up, and "Keep going" or Escape carries on with nothing changed. A
@@ -38,13 +38,15 @@ festival in progress isn't saved, so **a reload starts afresh,** without asking.
 **Wear.** When a wagon drives on to a cell, the cell's wear grows by the pieces aboard. Road panels
 aboard add nothing, and the gate never wears. Wear stays when a panel is lifted or laid again, and a
 cell is rutted once it reaches 20,000. Panels grow muddier until then, and a rutted one leaves a
-brown scar, which is darker the more it's worn. Point at a panel or a scar to see its wear.
+brown scar, which is darker the more it's worn. A panel that's about to be lifted is red, even if
+it's rutted. Point at a panel or a scar to see its wear.
 
 **Ways round.** Wagons take the cheapest way to the gate, where a rutted cell counts as three sound
 ones, and on a tie they keep the way that they have. They move over as soon as a cell ruts or a way
 round is laid, and the stretch that they leave is lifted like any other. So is a way round that
-nothing takes. Ruts count the same when a lot's wagons choose where to stop. They don't slow a wagon,
-and the surveyor takes no notice of them, so ways round are your job. The page says so at the first rut.
+nothing takes, so draw it once the ruts have come. Ruts also count as three when a lot's wagons
+choose where to stop. They don't slow a wagon, and the surveyor takes no notice of them, so ways round
+are your job. The page says so at the first rut.
 
 **The bill** grows until the meadow is clear, and is then final:
 
@@ -82,13 +84,24 @@ nothing outside that folder can move a piece, a panel or a wagon except by its m
   every road panel is down, on a wagon or in the yard.
 - **Every piece leaves by road.** It gets on a wagon that's within reach of its lot, and stays on
   that wagon until it's counted out at the gate. A wagon moves one cell at a time, along the road.
+- **A cell's wear is exactly the pieces that have been driven on to it.** A new festival has none,
+  the gate never has any, and nothing but driving changes it.
+- **The signposts show the cheapest way.** After every rut, and every panel that's laid or lifted, no
+  other way by road to the gate is cheaper, and a signpost has only turned if its old way is dearer.
+  That the drivers follow them is only tested.
 
 It's also proved exactly when each of today's methods drives, loads, unloads, closes, lays or lifts,
 and that it leaves the other wagons, lots and loads alone. So none of them passes by refusing.
 
-Two things are proved of the world as a whole. Once the meadow is said to be clear, there's no peg
-and no stroke in hand. And the pegs never grow in number by themselves while a stroke is in hand, or
-while the surveyor is off.
+Each line of the bill is proved to be what the table says, given the wear, the seconds and the number
+of stages closed by hand. Handing it those, and adding up the three lines, is only tested.
+
+These are proved of the world as a whole:
+
+- Once the meadow is said to be clear, there's no peg and no stroke in hand. The wear, the finishing
+  time and the number of stages closed by hand never change again.
+- That number grows by one when the player closes a stage that's open, and at no other time.
+- The pegs never grow in number by themselves while a stroke is in hand, or while the surveyor is off.
 
 One thing is proved of the page: whatever calls `play.start`, which discards the festival, has first
 been told yes by the player, or by the page's record that the meadow is clear.
@@ -98,8 +111,8 @@ been told yes by the player, or by the page's record that the meadow is clear.
 - They know of loads, such as a tent's roof, and take the town's word for what each rests on. They
   don't know where a piece is, or the order within a load.
 - Of the planner and the player's requests, it's proved that they never change the total, put a piece
-  back, reopen a stage or leave a lot without a road. The compiler won't let anything copy the site,
-  and only world.stet may make a new one.
+  back, lessen any wear, reopen a stage or leave a lot without a road. The compiler won't let anything
+  copy the site, and only world.stet may make a new one.
 - The claims on what a call may change bind methods. A plain function that's added to the same file
   could go round them, and there's none that does today.
 - Only code in page/play.stet could discard a festival without calling `start`, and none does.
@@ -116,10 +129,14 @@ These are **only tested**:
 - That what's recorded as resting on what is right. Every design is compared with a list written by
   hand. In four whole towns, the shapes show that no piece can be left in the air or lose what it
   stands on, even within a load, as with stacked chairs.
-- That the planner finishes and lifts what's spare, and that the signposts give the shortest ways.
-  Whole festivals are run to the end, some with a player who scribbles or clicks at random, while a
-  separate search checks every road. Small sites are given generated strokes, none of which may lose
-  a panel before it's finished, and wagons with generated jobs, none of which may get stuck.
+- That the planner finishes and lifts what's spare. Whole festivals are run to the end, some with a
+  player who scribbles or clicks at random, while a separate search checks every road. Small sites
+  are given generated strokes, none of which may lose a panel before it's finished. They're also given
+  wagons with generated jobs, and generated ruts that keep turning the traffic, and no wagon may get
+  stuck.
+- That the first festival, left alone, matches the surveyor's bill at 1×, at 8× and with pauses, and
+  that a player who draws twenty ways round can beat it by a third.
+- The festival's address, and the best bill, with storage that's full or damaged.
 - That the stages close in order, and that the crowd follows them. People walk on the grass, so the
   rules don't cover them.
 - That nobody is within a quarter of a cell of a wagon's middle, in whole festivals and among
@@ -127,14 +144,15 @@ These are **only tested**:
 - That the question is asked until the meadow is clear, that the festival stands still for it, and
   that after "Keep going" it runs just as one that was never asked.
 - The picture and the panel. Tests look in the picture for the stages, roads, pegs, outlines, wagons,
-  pieces in flight, wheel, crowd, night and print. Others check that just the pieces that were taken
-  fly, to a wagon that's loading from their lot, and where the headlights and stage beams are. The
-  picture has to come back after the GPU is lost, even in a hidden tab.
-- The key, the stages' names, and the layout on five sizes of phone.
+  pieces in flight, wheel, crowd, night, mud, ruts, scars and print. Others check that just the pieces
+  that were taken fly, to a wagon that's loading from their lot, and where the headlights and stage
+  beams are. The picture has to come back after the GPU is lost, even in a hidden tab.
+- The key, the stages' names, and the layout at 1280 by 800 and on five sizes of phone.
 - Drawing, pointing, clicking and moving the picture, with a mouse, the keys and simulated fingers.
 
-**Not tested:** dragging with the right button, how the headlights and beams look, and that the music
-stops for the question. The page has only run on a software GPU, and nobody has listened to the music.
+**Not tested:** dragging with the right button, how the headlights and beams look, that the music
+stops for the question, and that the page tries again if the surveyor's worker can't be loaded. The
+page has only run on a software GPU, and nobody has listened to the music.
 
 ## The code
 
@@ -142,14 +160,15 @@ It's all in site/src. Start with rules/clearance.stet, and then world.stet.
 
 | Where | What |
 |-|-|
-| rules/ | The roads, the lots and the count, with their claims |
+| rules/ | The roads, their wear, the lots, the count and the bill, with their claims |
 | town/ | The design of every tent and stage, piece by piece, and their layout from a seed |
 | planner/ | Which wagon goes where, the pegs, and the running order |
 | crowd.stet, traffic.stet | Where people walk, and how they keep out of the wagons' way |
 | draw/ | The shaders. Each piece is a flat shape that's drawn farther up the picture the higher it is |
-| page/ | The canvas, the keyboard's marker, the panel and the music |
+| page/ | The canvas, the keyboard's marker, the panel, the bills to beat and the music |
 
 The page uses Stet's look, extra/sortable, extra/gestures, dialog, toasts, shortcuts, and
 extra/zoomable's rules and buttons. It leaves out the `Zoomable` view, which would stretch the canvas
 and take the drag that draws a road. The caption and the stages' names aren't tooltips, since they're
 about places in the canvas and not elements. There's no dialog at the end, as it would cover the print.
+The bill is six labeled figures with nothing to sort, so it's a plain list and not extra/data_table.
