@@ -57,6 +57,7 @@ pub fn Roads.way_out(self, from: Cell) -> List<Cell> {
   var way: List<Cell> = [from], here = from
   while @panels.get(here) is some(sign) {
     invariant way.size > 0 and way[0] == from and way[way.size - 1] == here
+
     // The way so far is unbroken, and costs no more than the signposts said that it would.
     invariant every k in 1..way.size { way[k - 1].is_beside(way[k]) }
     invariant @cost_of(way) + @signed_cost(here) <= @signed_cost(from)
