@@ -16,7 +16,8 @@ Left alone, it takes about nine minutes. Here's what you can do meanwhile:
 - **Choose the running order.** A stage closes as each fifth of the town goes, and the last plays
   until everything else has gone. Drag the stages into order, or close one at once.
 - **Point at a panel** to see what depends on it, or at a tent to see what comes off it next.
-- **Click** a lot to peg out a road to it or have it cleared first, or a stage to have it play last.
+- **Click** a lot to peg out a road to it or have it cleared first, a stage to have it play last, or
+  a panel to mark it for lifting.
 - Zoom with the wheel or a pinch, and move with Shift, the right button, two fingers or the arrows.
 - **With no mouse,** Tab to the meadow and point with W, A, S and D. Enter clicks, Space begins a
   road and pegs it out, and Escape drops it. + and - zoom.
@@ -44,9 +45,25 @@ it's rutted. Point at a panel or a scar to see its wear.
 **Ways round.** Wagons take the cheapest way to the gate, where a rutted cell counts as three sound
 ones, and on a tie they keep the way that they have. They move over as soon as a cell ruts or a way
 round is laid, and the stretch that they leave is lifted like any other. So is a way round that
-nothing takes, so draw it once the ruts have come. Ruts also count as three when a lot's wagons
-choose where to stop. They don't slow a wagon, and the surveyor takes no notice of them, so ways round
-are your job. The page says so at the first rut.
+nothing takes, so mark the muddy panel, or wait until the ruts have come. Ruts also count as three
+when a lot's wagons choose where to stop. They don't slow a wagon, and the surveyor takes no notice of
+them, so ways round are your job. The page says so at the first rut.
+
+**Marking a panel.** Click any panel, at any pace or while paused, and it gets a cross. Traffic moves
+off it at once and takes the cheapest other way, however much dearer that is. A wagon lifts it as soon
+as it can, and the stretch that's left unused is lifted like any other. The mark stays until the panel
+is lifted or you click it again, and then the cell counts as it did before. Marking costs nothing, the
+surveyor doesn't stand back for it, and "Pull up pegs" leaves the marks alone.
+
+- Where there's no other way, wagons go on using a marked panel, and it stays until there is one or
+  nothing needs it. Where every way is marked, they take the one with the fewest marks, and the
+  cheapest of those.
+- Wagons don't stop on a marked panel or beyond one if they can work from somewhere else, and those
+  on their way are told so. One that has begun to load finishes first.
+- A marked panel, and any spare road beyond it, is lifted before other spare road, however many wagons
+  are lifting already. It doesn't get the few seconds' grace that a new panel has. But if it's part of
+  a road that's still being laid, it stays until that's finished.
+- The surveyor takes no notice of marks, and may join a new road to a marked panel.
 
 **The bill** grows until the meadow is clear, and is then final:
 
