@@ -81,7 +81,7 @@ pub unique type Clearance {
     }
   }
   claim every method except [lay, lift] { have_same_cells(@roads.panels, old @roads.panels) }
-  claim every method except [drive, lay, lift] { identical(@roads, old @roads) }
+  claim every method except [drive, lay, lift, toggle_mark] { identical(@roads, old @roads) }
   // Only `drive` moves a wagon or wears the ground, and it claims by just how much.
   claim every method except [drive] {
     identical(@roads.wear, old @roads.wear)
@@ -290,6 +290,13 @@ pub fn Clearance.lay(edit self, wagon: Size, cell: Cell) -> Bool {
   @wagons[wagon].panels -= 1
   @roads.lay(cell, at)
   true
+}
+
+// Marks a panel for lifting, or takes its mark off. That only turns the signposts.
+pub fn Clearance.toggle_mark(edit self, cell: Cell) {
+  claim identical(self, Clearance { ..old self, roads: @roads })
+
+  @roads.toggle_mark(cell)
 }
 
 // The first thing that would be cut off if this panel were lifted.

@@ -145,7 +145,16 @@ test "pieces wear each cell that they're driven on to, and the wear outlasts the
 
 type Which = Int where 0 <= it <= 1
 type Side = Int where 0 <= it <= 3
-type Order = drive(Side) | lay(Side) | lift(Side) | load(Which, Which) | unload | fetch | close
+
+type Order =
+  | drive(Side)
+  | lay(Side)
+  | lift(Side)
+  | load(Which, Which)
+  | unload
+  | fetch
+  | close
+  | mark(Side)
 
 // Spreads out from the gate over the panels, without reading the signposts.
 fn joined_cells(roads: Roads) -> List<Cell> {
@@ -176,6 +185,7 @@ test "no run of orders cuts anything off" (orders: List<(Which, Order)>) {
       :unload => site.unload(wagon)
       :fetch => site.fetch_panels(wagon, 3)
       :close => site.close_stage(stage)
+      :mark(side) => site.toggle_mark(beside[side])
     }
 
     joined = joined_cells(site.roads)

@@ -2,25 +2,28 @@
 // stays joined to the gate, and off the pond and the oaks, whatever they do.
 import ./cells { Cell, Plot, gate }
 import ./signposts {
-  Signpost, Signposts, cost_via, have_same_cells, kept_on_ties, lead_to_gate, offers_nothing,
+  Signpost, Signposts, cost_via, have_same_cells, kept_on_ties, lead_to_gate, mark_cost,
+  offers_nothing,
 }
-import ./wear { Wear }
+import ./wear { Wear, rut_cost }
 
-// `obstacles` are the places that no road can ever cross.
+// `obstacles` are the places that no road can ever cross, and `marked` has the panels that the
+// player wants lifted.
 pub type Roads {
   pub readonly panels: Signposts = Map(),
   pub readonly obstacles: List<Plot>,
   pub readonly wear: Wear,
+  pub readonly marked: Set<Cell> = Set(),
 }
   claim every cell, _ in @panels {
     every plot in @obstacles { not plot.covers(cell) }
   }
   claim every method { @obstacles == old @obstacles }
   claim every method except [wear_down] { identical(@wear, old @wear) }
-  claim lead_to_gate(@panels, @wear)
+  claim lead_to_gate(@panels, @wear, @marked)
   // Traffic takes the cheapest way, and on a tie it keeps the way that it has.
-  claim every via: Cell { offers_nothing(@panels, @wear, via) }
-  claim every method { kept_on_ties(@panels, old @panels, @wear) }
+  claim every via: Cell { offers_nothing(@panels, @wear, @marked, via) }
+  claim every method { kept_on_ties(@panels, old @panels, @wear, @marked) }
 
 pub fn Roads.new(take obstacles: List<Plot>) -> Roads {
   claim result.panels.size == 0 and result.obstacles == obstacles
@@ -41,6 +44,11 @@ pub fn Roads.has(self, cell: Cell) -> Bool {
 // How many cells it is to the gate by the signposts, or none where there's no road.
 pub fn Roads.steps(self, cell: Cell) -> Size? {
   if @has(cell) { @way_out(cell).size - 1 } else { none }
+}
+
+// How many marked panels there are from here to the gate by the signposts, counting this one.
+pub fn Roads.marks_from(self, cell: Cell) -> Size {
+  (@panels.get(cell)?.cost else 0) / mark_cost + (if @marked.has(cell) { 1 } else { 0 })
 }
 
 // Whether no signpost points here, so that nothing beyond this cell leaves by it.
@@ -79,8 +87,11 @@ pub spec fn Roads.is_way_out(self, way: [Cell], from: Cell) -> Bool {
     and (every k in 1..way.size { way[k - 1].is_beside(way[k]) })
 }
 
-// A way costs 1 for each sound cell that it drives on to, and 3 for each rutted one.
-spec fn Roads.cost_of(self, way: [Cell]) -> Int { way[1..].sum(cell => Int(@wear.cost_of(cell))) }
+// A way costs 1 for each sound cell that it drives on to, and 3 for each rutted one. Marks are
+// extra.
+spec fn Roads.cost_of(self, way: [Cell]) -> Int {
+  way[1..].sum(cell => Int(@wear.cost_of(cell)) + (if @marked.has(cell) { mark_cost } else { 0 }))
+}
 
 spec fn Roads.signed_cost(self, from: Cell) -> Int { @panels.get(from)?.cost else 0 }
 
@@ -107,9 +118,9 @@ pub fn Roads.lay(edit self, cell: Cell, from: Cell) {
   claim every other, _ in old @panels { @panels.has(other) }
   claim @panels.size == old @panels.size + 1
 
-  cost = cost_via(@panels, @wear, from) else panic("there's road at `from`")
+  cost = cost_via(@panels, @wear, @marked, from) else panic("there's road at `from`")
   @panels[cell] = Signpost { next: from, cost }
-  signposts.turn(edit @panels, @wear)
+  signposts.turn(edit @panels, @wear, @marked)
 }
 
 // Lifts the panel at the end of a road.
@@ -119,6 +130,22 @@ pub fn Roads.lift(edit self, cell: Cell) {
   claim @panels.size == old @panels.size - 1
 
   _ = @panels.swap_remove(cell)
+  @marked.swap_remove(cell)
+}
+
+// Marks a panel, or takes its mark off, and turns the signposts to suit.
+pub fn Roads.toggle_mark(edit self, cell: Cell) {
+  claim have_same_cells(@panels, old @panels)
+
+  if not @panels.has(cell) { return }
+  if @marked.has(cell) {
+    @marked.swap_remove(cell)
+  } else {
+    @marked.add(cell)
+    signposts.allow_for(edit @panels, cell, mark_cost)
+  }
+
+  signposts.turn(edit @panels, @wear, @marked)
 }
 
 // Records the pieces that a wagon has driven on to a cell. If that ruts it, traffic moves over.
@@ -129,7 +156,7 @@ pub fn Roads.wear_down(edit self, cell: Cell, pieces: Size) {
   was_rutted = @wear.is_rutted(cell)
   @wear.add(cell, pieces)
   if not was_rutted and @wear.is_rutted(cell) {
-    signposts.allow_for_rut(edit @panels, cell)
-    signposts.turn(edit @panels, @wear)
+    signposts.allow_for(edit @panels, cell, rut_cost - 1)
+    signposts.turn(edit @panels, @wear, @marked)
   }
 }

@@ -71,23 +71,74 @@ test "a new way round is taken only if it's cheaper, and its ground's old ruts c
   expect roads.way_out(at(0, 5)).has(at(2, 3)) == goes_round
 }
 
-type Near = Int where 0 <= it <= 4
-type Times = Int where 0 <= it <= 2
-type Touch = lay_or_lift | wear(Times)
-
-fn toll(cell: Cell, worn: Map<Cell, Int>) -> Int {
-  if (worn.get(cell) else 0) >= 20_000 { 3 } else { 1 }
+// Three panels run straight between two junctions, and seven go round.
+fn ring() -> Roads {
+  var roads = Roads([])
+  lay_along(edit roads, line([gate, at(0, 5)]))
+  lay_along(edit roads, line([at(0, 1), at(2, 1), at(2, 5), at(1, 5)]))
+  roads
 }
 
-// This is the slow and obvious way to measure: spread out from the gate, one unit of cost at a
-// time.
-fn flood(roads: Roads, worn: Map<Cell, Int>) -> Map<Cell, Int> {
-  var found = Map.of([gate], cell => (cell, 0))
-  for cost in 1..=roads.panels.size * 3 {
-    for cell, _ in roads.panels {
-      is_reached = cell.neighbors().any(other => found.get(other) == cost - toll(other, worn))
-      if is_reached and not found.has(cell) { found[cell] = cost }
+test "traffic goes round a marked panel, however long and rutted the way round is" {
+  round = line([at(0, 1), at(35, 1), at(35, 48), at(-36, 48), at(-36, 3), at(0, 3)])
+  var roads = Roads([])
+  lay_along(edit roads, line([gate, at(0, 2)]))
+  lay_along(edit roads, round)
+  for cell in round { roads.wear_down(cell, 20_000) }
+  before = copy roads
+  roads.toggle_mark(at(0, 2))
+  expect roads.way_out(at(0, 3)) == round.reversed() + [gate] and round.size > 230
+
+  roads.toggle_mark(at(0, 2))
+  expect roads == before
+}
+
+test "a mark that has no way round doesn't hide one that has, and the fewest marks win" {
+  var roads = ring()
+  for (cell, goes_round, marks) in [
+    (at(0, 1), false, 1),
+    (at(0, 3), true, 1),
+    (at(2, 3), false, 2),
+    (at(0, 4), true, 2),
+  ] {
+    roads.toggle_mark(cell)
+    expect (roads.way_out(at(0, 5)).has(at(2, 3)), roads.marks_from(at(0, 5)))
+      == (goes_round, marks)
+  }
+}
+
+test "only a panel can be marked, and its mark goes when it's lifted" {
+  var roads = ring()
+  for cell in [gate, at(1, 3), at(0, 3)] { roads.toggle_mark(cell) }
+  expect roads.marked == Set.of([at(0, 3)])
+
+  roads.lift(at(0, 3))
+  roads.lay(at(0, 3), at(0, 2))
+  expect roads.marked.is_empty() and roads == ring()
+}
+
+type Near = Int where 0 <= it <= 4
+type Times = Int where 0 <= it <= 2
+type Touch = lay_or_lift | wear(Times) | click
+
+// What a way costs: first its marks, and then its ground.
+fn toll(way: [Cell], worn: Map<Cell, Int>, clicked: Set<Cell>) -> (Int, Int) {
+  ground = way[1..].sum(cell => if (worn.get(cell) else 0) >= 20_000 { 3 } else { 1 })
+  (way[1..].count(cell => clicked.has(cell)), ground)
+}
+
+// This is the slow and obvious way to measure: spread out from the gate, always to the panel that
+// can be reached most cheaply.
+fn flood(roads: Roads, worn: Map<Cell, Int>, clicked: Set<Cell>) -> Map<Cell, List<Cell>> {
+  var found = Map<Cell, List<Cell>>(), ways: List<List<Cell>> = [[gate]]
+  while ways.min_by(way => toll(way, worn, clicked)) is some(cheapest) {
+    way = copy cheapest
+    found[way[0]] = way
+    for cell in way[0].neighbors() {
+      if roads.has(cell) { ways.push([cell] + way) }
     }
+
+    ways.retain(other => not found.has(other[0]))
   }
 
   found
@@ -96,26 +147,34 @@ fn flood(roads: Roads, worn: Map<Cell, Int>) -> Map<Cell, Int> {
 test "the signposts always give the cheapest way, and only turn for a cheaper" (
   touches: List<(Near, Near, Touch)>,
 ) {
-  var roads = Roads([]), worn = Map<Cell, Int>()
+  var roads = Roads([]), worn = Map<Cell, Int>(), clicked = Set<Cell>()
   lay_along(edit roads, line([gate, at(0, 1), at(3, 1), at(3, 3), at(1, 3)]))
   for (east, north, touch) in touches {
     (cell, before) = (at(east, north + 1), copy roads)
     if touch is :wear(times) {
       roads.wear_down(cell, times * 10_000)
       worn.get_or_insert(cell, 0) += times * 10_000
+    } else if touch == :click {
+      roads.toggle_mark(cell)
+      if roads.has(cell) and not clicked.swap_remove(cell) { clicked.add(cell) }
     } else if roads.has(cell) {
-      if roads.is_end(cell) { roads.lift(cell) }
+      if roads.is_end(cell) {
+        roads.lift(cell)
+        clicked.swap_remove(cell)
+      }
     } else if cell.neighbors().last_where(other => roads.has(other)) is some(from) {
       lay_along(edit roads, [from, cell])
     }
 
-    cheapest = flood(roads, worn)
+    expect roads.marked == clicked
+    cheapest = flood(roads, worn, clicked)
     for panel, sign in roads.panels {
-      way = roads.way_out(panel)
-      expect cheapest.get(panel) == sign.cost and way[1..].sum(on => toll(on, worn)) == sign.cost
+      (way, least) = (roads.way_out(panel), toll(try cheapest.get(panel), worn, clicked))
+      expect toll(way, worn, clicked) == least and sign.cost == least.0 * mark_cost + least.1
+      expect roads.marks_from(panel) == way.count(on => clicked.has(on))
       if not before.has(panel) { continue }
       old_way = before.way_out(panel)
-      expect way == old_way or old_way[1..].sum(on => toll(on, worn)) > sign.cost
+      expect way == old_way or toll(old_way, worn, clicked) > least
     }
   }
 }
