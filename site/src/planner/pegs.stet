@@ -3,6 +3,7 @@ import /site/src/geometry { cell_at, center_of }
 import /site/src/routes
 import /site/src/rules/cells { Cell, Plot }
 import /site/src/rules/clearance { Clearance, panel_stock }
+import /site/src/rules/roads { Roads }
 
 pub type Refusal = too_few_panels(needed: Int, left: Int) | no_way_through
 
@@ -69,14 +70,18 @@ pub fn Pegs.add_spur(edit self, plot: Plot, site: Clearance) {
   @add(line[last_inside + 1..], site)
 }
 
-// Each peg that's beside a road, with the cell of that road which is nearest the gate.
+// A peg is laid from the road beside it that has the fewest marks to cross, and then is nearest the
+// gate.
+pub fn road_beside(peg: Cell, roads: Roads) -> Cell? {
+  beside = peg.neighbors().filter(cell => roads.has(cell))
+  beside.min_by(cell => (roads.marks_from(cell), roads.steps(cell) else 0))
+}
+
+// Each peg that's beside a road, with the cell that it's laid from.
 pub fn Pegs.frontier(self, site: Clearance) -> List<(Cell, Cell)> {
   var found = List<(Cell, Cell)>()
   for peg in @cells {
-    beside = peg.neighbors().filter(cell => site.roads.has(cell))
-    if beside.min_by(cell => site.roads.steps(cell) else 0) is some(road) {
-      found.push((peg, road))
-    }
+    if road_beside(peg, site.roads) is some(road) { found.push((peg, road)) }
   }
 
   found

@@ -7,8 +7,8 @@ import /site/src/rules/clearance {
   Clearance, follows_from, has_same_stages_open, most_panels_aboard, most_pieces_aboard,
 }
 import ./drivers { Driver, Job, Lane, tick }
-import ./pegs { Pegs }
-import ./survey { Survey }
+import ./pegs { Pegs, road_beside }
+import ./survey { Survey, dock_of }
 
 const pieces_per_tick = 2
 const ticks_between_surveys = 30
@@ -18,7 +18,7 @@ const seconds_per_panel: F32 = 0.12
 const most_lifting = 6
 const most_laying = 6
 
-// A new panel is left down for this many seconds, even if it leads nowhere.
+// A new panel is left down for this many seconds, even if it leads nowhere, unless it's marked.
 const trial_seconds: F32 = 12.0
 
 // Wagons for one lot leave this many seconds apart, so that each arrives as the last one is full.
@@ -76,9 +76,10 @@ pub fn Planner.step(edit self, edit site: Clearance) {
 // Besides the roads to the lots, this keeps those that the pegs need, those that are new, and those
 // that a wagon has been sent down.
 fn Planner.look_round(edit self, site: Clearance) {
+  @call_off_marks(site)
   var wanted = @pegs.panels_needed(site)
   for cell, time in @laid_at {
-    if @time() < time + trial_seconds { wanted.push(cell) }
+    if @time() < time + trial_seconds and not site.roads.marked.has(cell) { wanted.push(cell) }
   }
 
   for driver in @drivers {
@@ -86,6 +87,31 @@ fn Planner.look_round(edit self, site: Clearance) {
   }
 
   @survey = Survey(site, wanted)
+}
+
+// ## Marked panels
+
+// It looks round at once, so that the player sees what will be lifted even while paused.
+pub fn Planner.toggle_mark(edit self, edit site: Clearance, panel: Cell) {
+  site.toggle_mark(panel)
+  @look_round(site)
+}
+
+// A wagon that was sent to a marked panel, or beyond one, goes somewhere else if it can do its job
+// from there. One that has begun to load finishes first.
+fn Planner.call_off_marks(edit self, site: Clearance) {
+  for wagon, edit driver in @drivers {
+    marks = site.roads.marks_from(driver.destination)
+    if marks == 0 or site.wagons[wagon].pieces > 0 { continue }
+    best = match driver.job {
+      :fetch(lot) => dock_of(site.lots[lot], site.roads)
+      :lay(peg) => road_beside(peg, site.roads)
+      :lift(panel) => site.roads.panels.get(panel)?.next
+      :rest | :go_home => none
+    }
+
+    if best is some(place) and site.roads.marks_from(place) < marks { driver.destination = place }
+  }
 }
 
 // ## New roads

@@ -4,6 +4,7 @@ import /site/src/rules/cells { Cell }
 import /site/src/rules/clearance { Clearance }
 import /site/src/rules/lots { Lot }
 import /site/src/rules/roads { Roads }
+import /site/src/rules/signposts { mark_cost }
 
 // `docks` has the panel where each lot's wagons stop, or none if it's cleared or has no road.
 // `spare` has the panels that nothing depends on, and `spare_ends` has those that can go first.
@@ -30,12 +31,14 @@ fn keep_way_out(edit spare: Set<Cell>, roads: Roads, from: Cell) {
   }
 }
 
-// A cell of carrying is as bad as three of driving on sound road.
-fn dock_of(lot: Lot, roads: Roads) -> Cell? {
-  var best: Cell? = none, least = F32.infinity()
+// The fewest marks come first. After that, a cell of carrying is as bad as three of driving on
+// sound road.
+pub fn dock_of(lot: Lot, roads: Roads) -> Cell? {
+  var best: Cell? = none, least = (Size.largest(), F32.infinity())
   for cell, sign in roads.panels {
     if not lot.reaches(cell) { continue }
-    effort = F32(sign.cost) + (middle_of(cell) - center_of(lot.plot)).length() * 3.0
+    carrying = (middle_of(cell) - center_of(lot.plot)).length()
+    effort = (roads.marks_from(cell), F32(sign.cost % mark_cost) + carrying * 3.0)
     if effort < least { (best, least) = (cell, effort) }
   }
 
