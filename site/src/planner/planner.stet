@@ -162,11 +162,14 @@ fn Planner.find_peg(self, site: Clearance, near: Cell) -> (Job, Cell)? {
   (:lay(peg), road)
 }
 
-// A wagon lifts the end of a road while it stands on the panel before.
+// A wagon lifts the end of a road while it stands on the panel before. An end that frees a marked
+// panel goes first, however many wagons are lifting already.
 fn Planner.find_spare_road(self, site: Clearance, near: Cell) -> (Job, Cell)? {
-  if @drivers.count(driver => driver.job is :lift(_)) >= most_lifting { return none }
   unclaimed = @survey.spare_ends.filter(end => not @drivers.any(driver => driver.job == :lift(end)))
-  end = try unclaimed.min_by(end => end.steps_to(near))
+  urgent = unclaimed.filter(end => @survey.frees_a_mark(end, site.roads))
+  is_crowded = @drivers.count(driver => driver.job is :lift(_)) >= most_lifting
+  choices = if is_crowded or not urgent.is_empty() { urgent } else { unclaimed }
+  end = try choices.min_by(end => end.steps_to(near))
   (:lift(end), (try site.roads.panels.get(end)).next)
 }
 

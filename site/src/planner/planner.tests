@@ -367,6 +367,31 @@ test "a new panel that's marked is spare at once, unless its road is still being
   }
 }
 
+// Ten spare spurs lead off the avenue, and the farthest would be the last to get a wagon. The
+// avenue itself is needed, so a mark on it hurries none of them.
+test "a marked panel's spur gets the next wagon, even if six are lifting already" {
+  (seconds, lifting) = each((0, 0), (4, 6))
+  var roads = Roads([])
+  lay_through(edit roads, [gate, at(0, 40)])
+  for k in 1..=10 {
+    lay_through(edit roads, [at(0, 18 + k * 2), at(5, 18 + k * 2)])
+  }
+
+  var site = Clearance([lot_at(at(0, 41), is_open: true)], roads, 12), planner = Planner(site)
+  planner.toggle_mark(edit site, at(0, 1))
+  run(edit planner, edit site, seconds)
+  expect planner.trips == lifting
+
+  marked = at(each(5, 2), 38)
+  planner.toggle_mark(edit site, marked)
+  for _ in 0..30 { planner.step(edit site) }
+  expect planner.drivers[lifting].job == :lift(at(5, 38))
+
+  // The drive takes 14 seconds, with a wait behind the wagons that were sent first.
+  run(edit planner, edit site, 16)
+  expect not site.roads.has(marked)
+}
+
 type Column = Int where 0 <= it <= 2
 type Row = Int where 1 <= it <= 2
 type Side = Int where 0 <= it <= 3

@@ -31,6 +31,12 @@ fn keep_way_out(edit spare: Set<Cell>, roads: Roads, from: Cell) {
   }
 }
 
+// Whether the spare stretch that ends here has a marked panel in it.
+pub fn Survey.frees_a_mark(self, end: Cell, roads: Roads) -> Bool {
+  roads.marks_from(end) > 0
+    and roads.way_out(end).any(cell => roads.marked.has(cell) and @spare.has(cell))
+}
+
 // The fewest marks come first. After that, a cell of carrying is as bad as three of driving on
 // sound road.
 pub fn dock_of(lot: Lot, roads: Roads) -> Cell? {
