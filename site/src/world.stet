@@ -141,8 +141,10 @@ pub fn World.sketch_to(edit self, cell: Cell) {
 
 pub fn World.finish_sketch(edit self) { @planner.peg_out(replace(edit @sketch, []), @site) }
 
-// A click on a lot does whatever would help it most.
+// A click on a panel marks or unmarks it, and one on a lot does whatever would help that most.
 pub fn World.choose(edit self, cell: Cell) {
+  if @site.roads.panels.has(cell) { return @planner.toggle_mark(edit @site, cell) }
+
   lot = @site.lots.find_where(lot => lot.plot.covers(cell) and lot.remains()) else return
   if @site.lots[lot].is_open {
     @order.move(Stage.all[lot], none)

@@ -2,6 +2,7 @@ import random
 import ./draw/sky { Sky }
 import ./geometry { cell_at, plot_at }
 import ./inspection { inspect }
+import ./routes
 import ./rules/cells { columns, gate, rows }
 import ./rules/roads { Roads }
 import ./town/stages { footlights }
@@ -301,7 +302,7 @@ test "left alone, the first festival ruts its main road, and costs just what the
   expect world.seconds() < 600
     and world.site.roads.wear.at(Cell { ..gate, y: gate.y - 1 }) == 100_000
   expect 2050 <= bill.ruts < 2150 and bill.hire == world.seconds() and bill.refunds == 0
-  expect surveyors_bill(1) == bill
+  expect surveyors_bill(1) == bill and (world.seconds(), bill.total()) == (8 * 60 + 33, 2633)
 }
 
 // For each cell of open ground, the next cell of its cheapest line to the gate, and that line's
@@ -372,4 +373,88 @@ test "with up to twenty ways round, 15 seconds apart, a player beats the surveyo
   }
 
   expect world.finished_at is not none and world.bill().total() * 3 <= surveyors_bill(1).total() * 2
+}
+
+test "a click marks a panel, but not the grass, a peg, a scar, the gate or a lot" {
+  set_time_limit(3m)
+  var world = World(1)
+  while world.site.roads.wear.cells.all(
+    (cell, worn) => worn < 20_000 or world.site.roads.has(cell)
+  ) {
+    world.work()
+  }
+
+  for x in [39, 44] { world.sketch_to(Cell { x, y: 47 }) }
+  world.finish_sketch()
+  expect world.planner.pegs.cells.has(Cell { x: 44, y: 47 })
+
+  (panels, others) = (world.site.roads.panels.keys(), plot_at(-1, -1, 74, 51).cells())
+  for cell in others.filter(cell => not panels.has(cell)) {
+    world.choose(cell) catch pegs.Refusal(_) {}
+    expect world.site.roads.marked.is_empty()
+  }
+
+  for expected in [Set.of(panels), Set()] {
+    for cell in panels { world.choose(cell) }
+    world.pull_up_pegs()
+    expect world.site.roads.marked == expected
+  }
+}
+
+test "marking costs nothing, and the surveyor doesn't stand back for it" {
+  var world = World(1), alone = World(1)
+  for _ in 0..60 {
+    world.choose(Cell { ..gate, y: gate.y - 1 })
+    for _ in 0..60 {
+      world.work()
+      alone.work()
+    }
+
+    expect world.bill() == alone.bill() and world.planner.pegs == alone.planner.pegs
+  }
+
+  expect world.planner.panels_laid > 0
+}
+
+// Whether there's road from a panel to the gate that crosses no other mark. This doesn't read the
+// signposts.
+fn has_clear_way(roads: Roads, from: Cell) -> Bool {
+  barred = Set.of(plot_at(-1, -1, columns + 2, rows + 2)
+    .cells()
+    .filter(cell => { not roads.has(cell) or roads.marked.has(cell) }))
+
+  routes.find(from, barred, cell => cell == gate) is not none
+}
+
+// The first player marks every panel that's down, again and again. The others mark some and unmark
+// some, until the very end.
+test "however a player marks panels, nothing is cut off, loads go round, and the meadow is cleared" {
+  set_time_limit(3m)
+  seed = each(16..=19)
+  var world = World(seed), had_road = Set<Size>(), rng = random.new(seed), crossings = 0
+  while world.finished_at is none and world.time() < 1200.0 {
+    if world.time() < 300.0 and rng.below(3) == 0 { doodle(edit world, edit rng) }
+    for cell in world.site.roads.panels.keys() {
+      is_marked = world.site.roads.marked.has(cell)
+      if seed == 16 and not is_marked
+          or seed > 16 and rng.below(if is_marked { 8 } else { 80 }) == 0 {
+        world.choose(cell)
+      }
+    }
+
+    for _ in 0..2 * 60 {
+      before = copy world.site.wagons
+      world.work()
+      for k, wagon in world.site.wagons {
+        is_crossing = wagon.at != before[k].at and world.site.roads.marked.has(wagon.at)
+        if not is_crossing or wagon.pieces == 0 { continue }
+        crossings += 1
+        if crossings % 20 == 0 { expect not has_clear_way(world.site.roads, wagon.from) }
+      }
+    }
+
+    expect_nothing_cut_off(world.site, edit had_road)
+  }
+
+  expect world.finished_at is not none and world.site.roads.marked.is_empty() and crossings > 1000
 }
