@@ -77,10 +77,15 @@ main { display: grid; grid-template: 100% / 1fr 21rem; }
 /* A phone has no room to spare on the picture. So the caption and the zoom buttons get a strip
    under it, and the toasts go over the panel. */
 @media (max-width: 720px), (max-height: 480px) {
-  .meadow { padding-bottom: 4rem; }
+  .meadow { container-type: inline-size; padding-bottom: 4rem; }
   .caption { inset: auto 8rem 0 1.25rem; align-content: center; min-height: 4rem; max-width: none; padding: 0; font-size: 0.75rem; line-height: 1.25; }
   .meadow .zoomable-buttons { bottom: 1rem; }
   .toasts { --toasts-inset: auto 0.5rem 4rem auto; }
+}
+
+/* In a narrow strip, a panel's caption may need five lines. */
+@container (max-width: 400px) {
+  .caption { inset-inline: 0.75rem 7.25rem; font-size: 0.6875rem; line-height: 1.15; }
 }
 
 /* Held upright, it has the panel under the picture. */

@@ -67,7 +67,7 @@ fn inspect_panel(world: World, cell: Cell) -> Inspection {
 
   wagons = site.wagons.count(wagon => wagon.from == cell or site.roads.way_out(wagon.at).has(cell))
   users = users_in_words(pieces, wagons, stages)
-  detail = if not users.is_empty() {
+  use = if not users.is_empty() {
     "It's the way out for {in_a_list(users)}."
   } else if world.planner.survey.spare.has(cell) {
     "Nothing depends on it, so a wagon will lift it."
@@ -75,9 +75,15 @@ fn inspect_panel(world: World, cell: Cell) -> Inspection {
     "It's kept for a new road."
   }
 
+  advice = if site.roads.marked.has(cell) {
+    "Marked for lifting. Click to unmark it."
+  } else {
+    "Not marked. Click to mark it for lifting."
+  }
+
   kind = if site.roads.wear.is_rutted(cell) { "Rutted panel" } else { "Road panel" }
   title = "{kind}, {wear_in_words(world, cell)}"
-  Inspection { title, detail, plots, way_out: site.roads.way_out(cell) }
+  Inspection { title, detail: "{use} {advice}", plots, way_out: site.roads.way_out(cell) }
 }
 
 fn users_in_words(pieces: Int, wagons: Int, stages: [Text]) -> List<Text> {

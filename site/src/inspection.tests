@@ -2,17 +2,34 @@ import ./geometry { cell_at, center_of }
 import ./rules/cells { gate }
 import ./town/layout { wheel_lot }
 
+const unmarked = "Not marked. Click to mark it for lifting."
+
 fn middle_cell(world: World, lot: Size) -> Cell { cell_at(center_of(world.site.lots[lot].plot)) }
 
 test "the first panel is the way out for every stage, and an aisle's last is for one" {
   world = World(1)
   first = inspect(world, Cell { ..gate, y: gate.y - 1 }) else panic("there's a panel")
-  expect first.detail.ends_with(" pieces and 5 open stages.")
+  expect first.detail.ends_with(" pieces and 5 open stages. {unmarked}")
   expect first.plots.size == world.site.lots.size - world.planner.stranded_lots(world.site).size
 
   plot = world.site.lots[Int(Stage.poppy)].plot
   aisle = inspect(world, Cell { x: plot.left + 4, y: plot.bottom }) else panic("there's a panel")
-  expect aisle.detail == "It's the way out for the Poppy Stage." and aisle.plots == [plot]
+  expect aisle.detail == "It's the way out for the Poppy Stage. {unmarked}"
+    and aisle.plots == [plot]
+}
+
+test "a panel says whether it's marked, and what a click will do" {
+  var world = World(1)
+  plot = copy world.site.lots[Int(Stage.poppy)].plot
+  aisle = Cell { x: plot.left + 4, y: plot.bottom }
+  world.choose(aisle)
+  expect inspect(world, aisle)?.detail
+    == "Nothing depends on it, so a wagon will lift it. Marked for lifting. Click to unmark it."
+  expect inspect(world, Cell { ..aisle, y: aisle.y + 1 })?.detail
+    == "It's the way out for the Poppy Stage. {unmarked}"
+
+  world.choose(aisle)
+  expect inspect(world, aisle)?.detail == "It's the way out for the Poppy Stage. {unmarked}"
 }
 
 test "a lot says what goes next, and bare grass says nothing" {

@@ -498,6 +498,103 @@ test "on a phone, the pace, the total and the clock are in view, and the ground 
   expect tab.attribute("Pause", "aria-pressed") == "true"
 }
 
+// Whether the caption says that the panel is marked, or none if it isn't about a panel.
+fn says_marked(tab: BrowserTab) -> Bool? {
+  if tab.count(css(".caption"), showing: "Marked for lifting. Click to unmark it.") == 1 {
+    return true
+  }
+
+  if tab.count(css(".caption"), showing: "Not marked. Click to mark it") == 1 {
+    false
+  } else {
+    none
+  }
+}
+
+test "a tap, a click or Enter marks a red panel while paused, and another takes the mark off" {
+  set_time_limit(6m)
+  hand = each("finger", "mouse", "keys")
+  tab = if hand == "finger" { open_phone() } else { open_desktop() }
+  (spur, end) = (pixel_of(tab, vec2(39.5, 47.5)), pixel_of(tab, vec2(44.5, 47.5)))
+  drag(tab, spur, end)
+  wait(19s)
+  tab.click("Pause")
+  drag(tab, pixel_of(tab, vec2(33.5, 47.5)), pixel_of(tab, vec2(24.5, 47.5)))
+  bill = tab.texts(css(".bill"))
+  if hand == "keys" {
+    tab.focus(css("canvas"))
+    press_keys(tab, "d d d d d d d d")
+  }
+
+  for is_marked in [true, false] {
+    match hand {
+      "finger" => tap(tab, end)
+      "mouse" => drag(tab, end, end)
+      else => press_keys(tab, "enter")
+    }
+
+    expect caption(tab) == ["Road panel, wear 0"] and says_marked(tab) == is_marked
+    expect tab.has_text(css(".caption"), "a wagon will lift it") and tab.texts(css(".bill")) == bill
+    expect has_pegs(tab) == is_marked
+    if not is_marked { break }
+
+    tab.click("Pull up pegs")
+    point(tab, end)
+    expect not has_pegs(tab) and says_marked(tab) == true
+    tab.focus(css("canvas"))
+  }
+}
+
+// With the mouse. If it doesn't move, this is a click.
+fn drag(tab: BrowserTab, from: Vec2, to: Vec2) {
+  point(tab, from)
+  tab.pointer_down()
+  point(tab, to)
+  tab.pointer_up()
+  wait(250ms)
+}
+
+test "a drag that starts on a panel marks nothing, and Start over leaves no marks" {
+  set_time_limit(6m)
+  tab = open_desktop()
+  first = pixel_of(tab, vec2(36.5, 47.5))
+  drag(tab, first, pixel_of(tab, vec2(44.5, 47.5)))
+  point(tab, first)
+  expect has_pegs(tab) and says_marked(tab) == false
+
+  drag(tab, first, first)
+  expect says_marked(tab) == true
+
+  tab.click("Start over")
+  tab.click("Yes, start over")
+  point(tab, first)
+  wait(1s)
+  expect says_marked(tab) == false
+}
+
+// The panel inside the gate has the most to say, and the most of all once it's rutted and serves
+// just one stage.
+test "on a phone, a panel's longest caption fits under the picture, marked or not" {
+  set_time_limit(6m)
+  tab = open_phone()
+  for stage in ["Poppy", "Foxglove", "Buttercup", "Kingfisher"] { tab.click("Close {stage}") }
+  tab.click("8×")
+  wait(14s)
+  tab.click("Pause")
+  for (width, height) in [(390, 740), (360, 640), (320, 568), (740, 360), (667, 375)] {
+    tab.resize(width, height)
+    wait(250ms)
+    for is_marked in [true, false] {
+      tap(tab, pixel_of(tab, vec2(36.5, 47.5)))
+      expect says_marked(tab) == is_marked and caption(tab)[0].starts_with("Rutted panel, wear ")
+      expect tab.has_text(css(".caption"), " wagons and the Cornflower Stage.")
+      box = tab.bounding_box(css(".caption"))
+      expect is_in_window(box, width, height)
+      expect not tab.bounding_boxes(css("canvas, button")).any(other => other.overlaps(box))
+    }
+  }
+}
+
 test "at 1280 by 800, the bills, the running order and every control are in view at once" {
   set_time_limit(6m)
   tab = open_desktop()
