@@ -38,8 +38,8 @@ main { display: grid; grid-template: 100% / 1fr 21rem; }
 .running-total { font-size: 0.85rem; color: #ffe08a; }
 .clock { font-size: 1.1rem; }
 
-.key { display: flex; flex-wrap: wrap; gap: 0.3rem 1rem; margin: 0; padding: 0; list-style: none; font-size: 0.75rem; }
-.key li { display: flex; align-items: center; gap: 0.4rem; margin: 0; }
+.key { display: flex; flex-wrap: wrap; gap: 0.3rem 0.5rem; margin: 0; padding: 0; list-style: none; font-size: 0.75rem; }
+.key li { display: flex; align-items: center; gap: 0.25rem; margin: 0; }
 .key svg { width: 1.125rem; height: 1.125rem; border-radius: 0.2rem; background: #3f7a3a; }
 
 .standing { --tone: #ee54b0; }

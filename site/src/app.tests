@@ -5,7 +5,7 @@ import ./town/layout { wheel_lot }
 import ./town/pieces { flatten, raised }
 import ./town/stages { Stage, deck_height, footlights, shell_point }
 import ./camera { Camera }
-import ./draw/marks { peg_color }
+import ./draw/marks { cross_color, peg_color }
 import ./draw/roadway { clay, furrow, rust }
 import ./draw/sky { Sky }
 import ./draw/wagons { cab_paint, pallet_place }
@@ -212,7 +212,7 @@ test "the key is in view, and its samples have the colors of the marks" {
   (width, height) = each((1280, 800), (390, 740))
   tab = open_meadow(width: width, height: height)
   expect tab.texts(css(".key li"))
-    == ["Lot with no road", "Peg for a new road", "Panel about to be lifted", "Ruts"]
+    == ["Lot with no road", "Peg for a new road", "Panel about to be lifted", "Ruts", "Marked"]
   box = tab.bounding_box(css(".key"))
   expect box.x + box.width <= F64(width) and box.y + box.height <= F64(height)
 
@@ -222,6 +222,7 @@ test "the key is in view, and its samples have the colors of the marks" {
     (".spare", "fill", rust),
     (".clay", "fill", clay),
     (".furrow", "stroke", furrow),
+    (".cross", "stroke", cross_color),
   ] {
     hex = try (try tab.attribute(css(sample), paint))[1..].parse_digits(16)
     expect shading.srgb(u32(hex)) == color
@@ -413,6 +414,65 @@ test "panels grow muddier, and ruts look like neither a sound panel nor a red on
   skip_both(tab, edit world, 210)
   expect Sky.at(world.hour).darkness == 1.0
   expect_three_kinds_of_panel(tab, world)
+}
+
+fn click(tab: BrowserTab, edit world: World, cell: Cell) {
+  point_to(tab, middle_of(cell))
+  tab.pointer_down()
+  tab.pointer_up()
+  world.choose(cell)
+}
+
+// Whether there are four white arms, with a dark rim between them.
+fn has_cross(tab: BrowserTab, cell: Cell) -> Bool {
+  (x, y) = pixel_of(tab, middle_of(cell))
+  reach = max((pixel_of(tab, middle_of(cell) + vec2(0.36, 0.0)).0 - x), 3.0)
+  [(1.0, 0.0), (0.0, 1.0), (-1.0, 0.0), (0.0, -1.0)].all(((east, south)) => {
+    arm = brightness_round(tab, x + (east - south) * reach * 0.8, y + (east + south) * reach * 0.8)
+    rim = brightness_round(tab, x + east * reach * 0.65, y + south * reach * 0.65)
+    arm.any(level => level > 700) and rim.any(level => level < 200)
+  })
+}
+
+// A line may fall between pixels, so this looks at the four that are nearest a point.
+fn brightness_round(tab: BrowserTab, x: F64, y: F64) -> List<Int> {
+  [(-0.5, -0.5), (0.5, -0.5), (-0.5, 0.5), (0.5, 0.5)].map(((across, down)) => {
+    brightness(tab.color_at(css("canvas"), x + across, y + down))
+  })
+}
+
+test "a cross is plain on a sound, a rutted and a red panel, by day and by night, and can go again" {
+  set_time_limit(12m)
+  tab = open_meadow(width: 390, height: 740)
+  tab.set_gpu_drawing(false)
+  var world = World.under_way(1)
+  for _ in 0..18 { world.step() }
+
+  for (seconds, darkness) in [(180, F32(0.0)), (210, F32(1.0))] {
+    skip_both(tab, edit world, seconds)
+    (roads, spare) = copy (world.site.roads, world.planner.survey.spare)
+    ends = roads.panels.keys().filter(cell => roads.is_end(cell))
+    chosen = [
+      try roads.panels.keys().first_where(cell => {
+        not spare.has(cell) and not roads.wear.is_rutted(cell) and not ends.has(cell)
+      }),
+      Cell { x: 36, y: 44 },
+      try ends.first_where(cell => spare.has(cell)),
+    ]
+    expect Sky.at(world.hour).darkness == darkness and roads.wear.is_rutted(chosen[1])
+
+    for cell in chosen { click(tab, edit world, cell) }
+    expect chosen.map(cell => world.planner.survey.spare.has(cell)) == [false, false, true]
+    for (width, height, ratio) in [(1280, 800, 1.0), (390, 740, 2.0)] {
+      tab.resize(width, height, pixel_ratio: ratio)
+      draw_frame(tab)
+      for cell in chosen { expect has_cross(tab, cell) }
+    }
+
+    for cell in chosen { click(tab, edit world, cell) }
+    draw_frame(tab)
+    expect not chosen.any(cell => has_cross(tab, cell))
+  }
 }
 
 // How many of 24 points along a dance floor are darker than any of its panels.

@@ -1,4 +1,5 @@
-// The marks that are drawn over the picture, for the player: pegs, sketches and outlines.
+// The marks that are drawn over the picture, for the player: pegs, sketches, outlines and
+// crosses.
 import gpu
 import graphics { RenderPass }
 import shading { Quad, Rgba, Vec2, abs, clamp, srgb, vec2, white }
@@ -9,6 +10,7 @@ import /site/src/world { World }
 import ./look { Look }
 
 pub const peg_color = srgb(0xffe14a)
+pub const cross_color = white
 
 // A rounded rectangle. If it isn't filled, it's an outline.
 data Mark { center: Vec2, half_size: Vec2, color: Rgba, is_filled: Bool }
@@ -34,10 +36,11 @@ fn marks_of(world: World) -> List<Mark> {
   marks
 }
 
-fn highlights(inspected: Inspection?) -> List<Mark> {
+// A dot would blur a cross, so a marked panel has none.
+fn highlights(inspected: Inspection?, marked: Set<Cell>) -> List<Mark> {
   seen = inspected else return []
   seen.plots.map(plot => outline(plot, white.opaque()))
-    + seen.way_out.map(cell => dot(cell, 0.2, white.opaque()))
+    + seen.way_out.filter(cell => not marked.has(cell)).map(cell => dot(cell, 0.2, white.opaque()))
 }
 
 // `css_pixel` is in cells. A phone has several of its own pixels to each, so a line that was
@@ -49,8 +52,9 @@ pub fn draw(
   look: Look,
   css_pixel: F32,
 ) {
+  marked = world.site.roads.marked
   pass.draw_quads(
-    gpu.Buffer.of(marks_of(world) + highlights(inspected)),
+    gpu.Buffer.of(marks_of(world) + highlights(inspected, marked)),
     :alpha,
     mark => Quad.rectangle(
       mark.center,
@@ -59,6 +63,25 @@ pub fn draw(
     ),
     (pixel, mark) => mark.color_at(pixel.position_2d(), look, css_pixel),
   )
+
+  // A panel is only a few pixels wide on a phone, so there its cross is larger than it is.
+  reach = max(0.36, css_pixel * 3.0)
+  pass.draw_quads(
+    gpu.Buffer.of(marked.map(middle_of)),
+    :alpha,
+    center => Quad.square(center, reach * 2.0 + look.pixel),
+    (pixel, center) => cross_at(pixel.position_2d() - center, reach, look),
+  )
+}
+
+// No light or shadow falls on a cross, and it has a black rim, so it's plain on any panel at any
+// hour.
+fn cross_at(offset: Vec2, reach: F32, look: Look) -> Rgba {
+  folded = vec2(abs(offset.x), abs(offset.y))
+  along = min((folded.x + folded.y) / 2.0, reach)
+  off_line = (folded - vec2(along, along)).length() - reach * 0.26
+  rim = max(reach * 0.28, look.pixel * 1.6)
+  (cross_color * look.coverage(off_line)).with_alpha(look.coverage(off_line - rim))
 }
 
 // A dark rim keeps a mark clear against pale canvas and bright grass.

@@ -605,3 +605,13 @@ test "at 1280 by 800, the bills, the running order and every control are in view
   expect above.size == 13 and above.all(box => box.y >= 0.0 and box.y + box.height <= pace.y)
   expect tab.bounding_boxes(css(".panel button")).all(box => is_in_window(box, 1280, 800))
 }
+
+test "the key has only two rows, even on the smallest phone, so it pushes nothing out of view" {
+  set_time_limit(6m)
+  tab = open_phone()
+  for (width, height) in [(1280, 800), (390, 740), (360, 640), (320, 568), (740, 360), (667, 375)] {
+    tab.resize(width, height)
+    wait(250ms)
+    expect tab.bounding_box(css(".key")).height < 41.0
+  }
+}

@@ -59,6 +59,12 @@ view Key() {
       <rect class="clay" x="2.5" y="2.5" width="13" height="13" rx="1" fill="#c79a45"/>
       <path class="furrow" d="M5.75 2.5v13M12.25 2.5v13" stroke="#2b1c0e" stroke-width="2.2"/>
     </Sample>
+    <Sample label="Marked">
+      <g stroke-linecap="round">
+        <path d="M5 5l8 8M13 5l-8 8" stroke="black" stroke-width="4.4"/>
+        <path class="cross" d="M5 5l8 8M13 5l-8 8" stroke="#ffffff" stroke-width="2.1"/>
+      </g>
+    </Sample>
   </ul>
 }
 
