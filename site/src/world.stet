@@ -6,7 +6,8 @@ import ./planner/planner { Planner }
 import ./planner/running_order { RunningOrder }
 import ./rules/bill { Bill }
 import ./rules/cells { Cell }
-import ./rules/clearance { Clearance, follows_from }
+import ./rules/clearance { Clearance, follows_from, has_no_new_marks }
+import ./rules/roads { has_toggled_mark }
 import ./town/fair { Wheel }
 import ./town/layout { Town, wheel_lot }
 import ./town/stages { Stage }
@@ -36,6 +37,8 @@ pub type World {
   claim @order.agrees_with(@site)
   claim every method { follows_from(@site, old @site) }
   claim every method except [close_stage] { @closed_by_hand == old @closed_by_hand }
+  // A mark only comes from a click.
+  claim every method except [choose] { has_no_new_marks(@site, old @site) }
   // The rules have been told of this town's pond and of each of its oaks, so no panel is on one.
   claim @site.roads.obstacles == @town.land.oaks + [@town.land.pond]
   claim every cell, _ in @site.roads.panels {
@@ -143,6 +146,15 @@ pub fn World.finish_sketch(edit self) { @planner.peg_out(replace(edit @sketch, [
 
 // A click on a panel marks or unmarks it, and one on a lot does whatever would help that most.
 pub fn World.choose(edit self, cell: Cell) {
+  claim has_toggled_mark(@site.roads, old @site.roads, cell)
+
+  // Marking costs nothing, and the surveyor doesn't stand back for it.
+  claim if (old @site).roads.panels.has(cell) {
+    identical(@site.roads.wear, old @site.roads.wear)
+      and identical(@time(), old @time())
+      and identical(self, World { ..old self, site: @site, planner: @planner })
+  }
+
   if @site.roads.panels.has(cell) { return @planner.toggle_mark(edit @site, cell) }
 
   lot = @site.lots.find_where(lot => lot.plot.covers(cell) and lot.remains()) else return
@@ -158,7 +170,11 @@ pub fn World.choose(edit self, cell: Cell) {
 
 pub fn World.drop_sketch(edit self) { @sketch = [] }
 
-pub fn World.pull_up_pegs(edit self) { @planner.pull_up_pegs() }
+pub fn World.pull_up_pegs(edit self) {
+  claim identical(@site, old @site)
+
+  @planner.pull_up_pegs()
+}
 
 pub fn World.move_stage(edit self, stage: Stage, before: Stage?) { @order.move(stage, before) }
 

@@ -3,7 +3,9 @@
 import shading { Vec2, vec2 }
 import /site/src/geometry { middle_of }
 import /site/src/rules/cells { Cell, gate }
-import /site/src/rules/clearance { Clearance, Wagon, follows_from, has_same_stages_open }
+import /site/src/rules/clearance {
+  Clearance, Wagon, follows_from, has_no_new_marks, has_same_stages_open,
+}
 import /site/src/rules/roads { Roads }
 import /site/src/town/scenery { track_length }
 
@@ -45,6 +47,7 @@ pub fn Driver.wait(edit self, seconds: F32) { @pause = seconds }
 // Moves the wagon on by one tick. Returns true if it's at its destination, and ready to work.
 pub fn Driver.drive(edit self, edit site: Clearance, wagon: Size, traffic: [Lane]) -> Bool {
   claim follows_from(site, old site) and has_same_stages_open(site, old site)
+  claim has_no_new_marks(site, old site)
 
   @steer(site.wagons[wagon])
   distance = cells_per_second * tick

@@ -4,7 +4,8 @@
 import shading { Vec2 }
 import /site/src/rules/cells { Cell, gate }
 import /site/src/rules/clearance {
-  Clearance, follows_from, has_same_stages_open, most_panels_aboard, most_pieces_aboard,
+  Clearance, follows_from, has_no_new_marks, has_same_stages_open, most_panels_aboard,
+  most_pieces_aboard,
 }
 import ./drivers { Driver, Job, Lane, tick }
 import ./pegs { Pegs, road_beside }
@@ -53,6 +54,7 @@ pub fn Planner.time(self) -> F32 { F32(@ticks) * tick }
 
 pub fn Planner.step(edit self, edit site: Clearance) {
   claim follows_from(site, old site) and has_same_stages_open(site, old site)
+  claim has_no_new_marks(site, old site)
   claim @pegs.cells.size <= old @pegs.cells.size
 
   @ticks += 1
@@ -67,6 +69,7 @@ pub fn Planner.step(edit self, edit site: Clearance) {
   for wagon in 0..@drivers.size {
     // Each wagon's turn keeps this, so the whole tick does.
     invariant follows_from(site, old site) and has_same_stages_open(site, old site)
+    invariant has_no_new_marks(site, old site)
     invariant @pegs.cells.size <= old @pegs.cells.size
 
     if @drivers[wagon].drive(edit site, wagon, traffic) { @work(edit site, wagon) }
@@ -209,6 +212,7 @@ fn Planner.wants_wagon(self, site: Clearance, lot: Size) -> Bool {
 
 fn Planner.work(edit self, edit site: Clearance, wagon: Size) {
   claim follows_from(site, old site) and has_same_stages_open(site, old site)
+  claim has_no_new_marks(site, old site)
   claim @pegs.cells.size <= old @pegs.cells.size
 
   match @drivers[wagon].job {

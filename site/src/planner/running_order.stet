@@ -1,5 +1,5 @@
 // When each stage closes. A stage's lot has the same number as the stage.
-import /site/src/rules/clearance { Clearance, follows_from }
+import /site/src/rules/clearance { Clearance, follows_from, has_no_new_marks }
 import /site/src/town/stages { Stage }
 
 pub const encore_seconds: F32 = 20.0
@@ -53,7 +53,7 @@ pub fn RunningOrder.close(edit self, stage: Stage, edit site: Clearance) {
     @stages.has(other) == (other != stage and old @stages.has(other))
   }
 
-  claim follows_from(site, old site)
+  claim follows_from(site, old site) and has_no_new_marks(site, old site)
 
   _ = @stages.remove(@stages.find(stage) else return)
   @closed.push(stage)

@@ -2,7 +2,7 @@
 // the player can ask for anything, and these methods refuse whatever would break a rule.
 import ./cells { Cell, gate }
 import ./lots { Lot, is_later_state, pieces_in }
-import ./roads { Roads }
+import ./roads { Roads, has_kept_marks, has_toggled_mark }
 import ./signposts { have_same_cells }
 
 pub const most_pieces_aboard = 200
@@ -82,6 +82,7 @@ pub unique type Clearance {
   }
   claim every method except [lay, lift] { have_same_cells(@roads.panels, old @roads.panels) }
   claim every method except [drive, lay, lift, toggle_mark] { identical(@roads, old @roads) }
+  claim every method except [toggle_mark] { has_kept_marks(@roads, old @roads) }
   // Only `drive` moves a wagon or wears the ground, and it claims by just how much.
   claim every method except [drive] {
     identical(@roads.wear, old @roads.wear)
@@ -107,6 +108,10 @@ pub spec fn follows_from(now: Clearance, before: Clearance) -> Bool {
 pub spec fn has_same_stages_open(now: Clearance, before: Clearance) -> Bool {
   now.lots.size == before.lots.size
     and (every k, lot in before.lots { now.lots[k].is_open == lot.is_open })
+}
+
+pub spec fn has_no_new_marks(now: Clearance, before: Clearance) -> Bool {
+  every cell in now.roads.marked { before.roads.marked.has(cell) }
 }
 
 spec fn has_driven(before: Wagon, after: Wagon) -> Bool {
@@ -294,6 +299,7 @@ pub fn Clearance.lay(edit self, wagon: Size, cell: Cell) -> Bool {
 
 // Marks a panel for lifting, or takes its mark off. That only turns the signposts.
 pub fn Clearance.toggle_mark(edit self, cell: Cell) {
+  claim has_toggled_mark(@roads, old @roads, cell)
   claim identical(self, Clearance { ..old self, roads: @roads })
 
   @roads.toggle_mark(cell)

@@ -1,6 +1,6 @@
 // The temporary roads. Other modules can only change them through these methods, so every panel
 // stays joined to the gate, and off the pond and the oaks, whatever they do.
-import ./cells { Cell, Plot, gate }
+import ./cells { Cell, Plot, columns, gate, rows }
 import ./signposts {
   Signpost, Signposts, cost_via, have_same_cells, kept_on_ties, lead_to_gate, mark_cost,
   offers_nothing,
@@ -20,10 +20,28 @@ pub type Roads {
   }
   claim every method { @obstacles == old @obstacles }
   claim every method except [wear_down] { identical(@wear, old @wear) }
+  // Only a panel has a mark, and it keeps that until it's lifted or unmarked.
+  claim every cell in @marked { @panels.has(cell) }
+  claim every method except [toggle_mark] { has_kept_marks(self, old self) }
   claim lead_to_gate(@panels, @wear, @marked)
   // Traffic takes the cheapest way, and on a tie it keeps the way that it has.
   claim every via: Cell { offers_nothing(@panels, @wear, @marked, via) }
   claim every method { kept_on_ties(@panels, old @panels, @wear, @marked) }
+
+// Whether the marks are just the old ones, less those whose panels have gone.
+pub spec fn has_kept_marks(now: Roads, before: Roads) -> Bool {
+  every cell: Cell {
+    now.marked.has(cell) == (before.marked.has(cell) and now.panels.has(cell))
+  }
+}
+
+// Whether the only mark to change is this cell's, which does so if it has a panel.
+pub spec fn has_toggled_mark(now: Roads, before: Roads, cell: Cell) -> Bool {
+  every other: Cell {
+    (now.marked.has(other) != before.marked.has(other))
+      == (other == cell and before.panels.has(cell))
+  }
+}
 
 pub fn Roads.new(take obstacles: List<Plot>) -> Roads {
   claim result.panels.size == 0 and result.obstacles == obstacles
@@ -103,6 +121,27 @@ pub proof fn way_out_is_cheapest(roads: Roads, from: Cell, other: [Cell]) {
   costs_what_is_signed(roads, from, other)
 }
 
+spec fn Roads.marks_on(self, way: [Cell]) -> Int { way[1..].count(cell => @marked.has(cell)) }
+
+// However much dearer a way round is, the wagons don't cross a mark that they could avoid. No way
+// needs more cells than the meadow has.
+pub proof fn way_out_has_fewest_marks(roads: Roads, from: Cell, other: [Cell]) {
+  require roads.has(from) and roads.is_way_out(other, from) and other.size <= columns * rows
+  claim roads.marks_on(roads.way_out(from)) <= roads.marks_on(other)
+
+  way_out_is_cheapest(roads, from, other)
+  marks_outweigh_ground(roads, roads.way_out(from))
+  marks_outweigh_ground(roads, other)
+}
+
+proof fn marks_outweigh_ground(roads: Roads, way: [Cell]) {
+  require way.size > 0
+  claim 0 <= roads.cost_of(way) - roads.marks_on(way) * mark_cost <= (way.size - 1) * 3
+  decreases way.size
+
+  if way.size > 1 { marks_outweigh_ground(roads, way[1..]) }
+}
+
 proof fn costs_what_is_signed(roads: Roads, from: Cell, way: [Cell]) {
   require roads.is_way_out(way, from)
   claim roads.signed_cost(from) <= roads.cost_of(way)
@@ -135,6 +174,7 @@ pub fn Roads.lift(edit self, cell: Cell) {
 
 // Marks a panel, or takes its mark off, and turns the signposts to suit.
 pub fn Roads.toggle_mark(edit self, cell: Cell) {
+  claim has_toggled_mark(self, old self, cell)
   claim have_same_cells(@panels, old @panels)
 
   if not @panels.has(cell) { return }
