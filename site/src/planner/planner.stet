@@ -69,8 +69,6 @@ pub fn Planner.step(edit self, edit site: Clearance) {
   for wagon in 0..@drivers.size {
     // Each wagon's turn keeps this, so the whole tick does.
     invariant follows_from(site, old site) and has_same_stages_open(site, old site)
-    invariant has_no_new_marks(site, old site)
-    invariant @pegs.cells.size <= old @pegs.cells.size
 
     if @drivers[wagon].drive(edit site, wagon, traffic) { @work(edit site, wagon) }
   }

@@ -131,6 +131,8 @@ pub proof fn way_out_has_fewest_marks(roads: Roads, from: Cell, other: [Cell]) {
 
   way_out_is_cheapest(roads, from, other)
   marks_outweigh_ground(roads, roads.way_out(from))
+
+  // All the ground on the other way costs less than one more mark would.
   marks_outweigh_ground(roads, other)
 }
 
