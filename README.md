@@ -15,7 +15,8 @@ Left alone, it takes about nine minutes. Here's what you can do meanwhile:
   turns red and is lifted. No part of your road is lifted until all of it has been laid.
 - **Choose the running order.** A stage closes as each fifth of the town goes, and the last plays
   until everything else has gone. Drag the stages into order, or close one at once.
-- **Point at a panel** to see what depends on it, or at a tent to see what comes off it next.
+- **Point at a panel** to see what depends on it and whether it's marked, or at a tent to see what
+  comes off it next.
 - **Click** a lot to peg out a road to it or have it cleared first, a stage to have it play last, or
   a panel to mark it for lifting.
 - Zoom with the wheel or a pinch, and move with Shift, the right button, two fingers or the arrows.
@@ -103,9 +104,11 @@ nothing outside that folder can move a piece, a panel or a wagon except by its m
   that wagon until it's counted out at the gate. A wagon moves one cell at a time, along the road.
 - **A cell's wear is exactly the pieces that have been driven on to it.** A new festival has none,
   the gate never has any, and nothing but driving changes it.
-- **The signposts show the cheapest way.** After every rut, and every panel that's laid or lifted, no
-  other way by road to the gate is cheaper, and a signpost has only turned if its old way is dearer.
-  That the drivers follow them is only tested.
+- **The signposts show the cheapest way.** After every rut, and every panel that's laid, lifted,
+  marked or unmarked, no other way by road to the gate is cheaper, and a signpost has only turned if
+  its old way is dearer. A mark outweighs any way round, so no way that fits in the meadow crosses
+  fewer marks. That the drivers follow the signposts is only tested.
+- **Only a panel has a mark,** and it keeps that until it's lifted or unmarked. So a new panel has none.
 
 It's also proved exactly when each of today's methods drives, loads, unloads, closes, lays or lifts,
 and that it leaves the other wagons, lots and loads alone. So none of them passes by refusing.
@@ -118,6 +121,9 @@ These are proved of the world as a whole:
 - Once the meadow is said to be clear, there's no peg and no stroke in hand. The wear, the finishing
   time and the number of stages closed by hand never change again.
 - That number grows by one when the player closes a stage that's open, and at no other time.
+- A click on a panel marks or unmarks just that panel, and changes neither the bill nor when the
+  surveyor is next due. No other click changes a mark, and nothing but a click makes one. Pulling up
+  the pegs leaves them alone.
 - The pegs never grow in number by themselves while a stroke is in hand, or while the surveyor is off.
 
 One thing is proved of the page: whatever calls `play.start`, which discards the festival, has first
@@ -151,6 +157,9 @@ These are **only tested**:
   are given generated strokes, none of which may lose a panel before it's finished. They're also given
   wagons with generated jobs, and generated ruts that keep turning the traffic, and no wagon may get
   stuck.
+- That wagons keep off a marked panel and lift it, and that the meadow is cleared however panels are
+  marked. Small sites are given generated clicks, and whole festivals a player who marks at random, or
+  marks everything.
 - That the first festival, left alone, matches the surveyor's bill at 1×, at 8× and with pauses, and
   that a player who draws twenty ways round can beat it by a third.
 - The festival's address, and the best bill, with storage that's full or damaged.
@@ -161,9 +170,9 @@ These are **only tested**:
 - That the question is asked until the meadow is clear, that the festival stands still for it, and
   that after "Keep going" it runs just as one that was never asked.
 - The picture and the panel. Tests look in the picture for the stages, roads, pegs, outlines, wagons,
-  pieces in flight, wheel, crowd, night, mud, ruts, scars and print. Others check that just the pieces
-  that were taken fly, to a wagon that's loading from their lot, and where the headlights and stage
-  beams are. The picture has to come back after the GPU is lost, even in a hidden tab.
+  pieces in flight, wheel, crowd, night, mud, ruts, scars, crosses and print. Others check that just
+  the pieces that were taken fly, to a wagon that's loading from their lot, and where the headlights
+  and stage beams are. The picture has to come back after the GPU is lost, even in a hidden tab.
 - The key, the stages' names, and the layout at 1280 by 800 and on five sizes of phone.
 - Drawing, pointing, clicking and moving the picture, with a mouse, the keys and simulated fingers.
 
@@ -177,7 +186,7 @@ It's all in site/src. Start with rules/clearance.stet, and then world.stet.
 
 | Where | What |
 |-|-|
-| rules/ | The roads, their wear, the lots, the count and the bill, with their claims |
+| rules/ | The roads, their wear and marks, the lots, the count and the bill, with their claims |
 | town/ | The design of every tent and stage, piece by piece, and their layout from a seed |
 | planner/ | Which wagon goes where, the pegs, and the running order |
 | crowd.stet, traffic.stet | Where people walk, and how they keep out of the wagons' way |
