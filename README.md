@@ -104,14 +104,14 @@ nothing outside that folder can move a piece, a panel or a wagon except by its m
   that wagon until it's counted out at the gate. A wagon moves one cell at a time, along the road.
 - **A cell's wear is exactly the pieces that have been driven on to it.** A new festival has none,
   the gate never has any, and nothing but driving changes it.
-- **The signposts show the cheapest way.** After every rut, and every panel that's laid, lifted,
-  marked or unmarked, no other way by road to the gate is cheaper, and a signpost has only turned if
-  its old way is dearer. A mark outweighs any way round, so no way that fits in the meadow crosses
-  fewer marks. That the drivers follow the signposts is only tested.
-- **Only a panel has a mark,** and it keeps that until it's lifted or unmarked. So a new panel has none.
+- **Each panel's arrow shows the best way to the gate.** That's the way with the fewest marked panels,
+  and the cheapest of those. On a tie, the arrow stays as it was. That the wagons follow the arrows is
+  only tested.
+- **Only a panel has a mark.** The mark goes when the panel is lifted, so a new panel has none.
 
-It's also proved exactly when each of today's methods drives, loads, unloads, closes, lays or lifts,
-and that it leaves the other wagons, lots and loads alone. So none of them passes by refusing.
+The rules can't meet these by refusing everything. It's also proved exactly when each of today's
+methods drives, loads, unloads, closes, lays or lifts, and that it leaves the other wagons, lots and
+loads alone.
 
 Each line of the bill is proved to be what the table says, given the wear, the seconds and the number
 of stages closed by hand. Handing it those, and adding up the three lines, is only tested.
@@ -120,26 +120,29 @@ These are proved of the world as a whole:
 
 - Once the meadow is said to be clear, there's no peg and no stroke in hand. The wear, the finishing
   time and the number of stages closed by hand never change again.
-- That number grows by one when the player closes a stage that's open, and at no other time.
-- A click on a panel marks or unmarks just that panel, and changes neither the bill nor when the
-  surveyor is next due. No other click changes a mark, and nothing but a click makes one. Pulling up
-  the pegs leaves them alone.
+- A refund is counted once when the player closes a stage that's open, and at no other time.
+- A click on a panel marks or unmarks just that panel. It doesn't change the bill, or make the surveyor
+  stand back. Nothing else makes a mark, and neither a click elsewhere nor "Pull up pegs" takes one
+  off. That the planner never takes off a mark by itself isn't proved.
 - The pegs never grow in number by themselves while a stroke is in hand, or while the surveyor is off.
 
-One thing is proved of the page: whatever calls `play.start`, which discards the festival, has first
-been told yes by the player, or by the page's record that the meadow is clear.
+One thing is proved of the page: it only calls `play.start`, which discards the festival, if the
+player has agreed or the page's record says that the meadow is clear.
 
 **Where the proofs stop:**
 
 - They know of loads, such as a tent's roof, and take the town's word for what each rests on. They
   don't know where a piece is, or the order within a load.
 - Of the planner and the player's requests, it's proved that they never change the total, put a piece
-  back, lessen any wear, reopen a stage or leave a lot without a road. The compiler won't let anything
-  copy the site, and only world.stet may make a new one.
+  back, lessen any wear, reopen a stage or take the last road from a lot that's standing. The compiler
+  won't let anything copy the site, and only world.stet may make a new one.
+- They don't say that a wagon ever comes, or how soon, whether to fetch a load, lay a road or lift a
+  marked panel.
 - The claims on what a call may change bind methods. A plain function that's added to the same file
   could go round them, and there's none that does today.
 - Only code in page/play.stet could discard a festival without calling `start`, and none does.
-- They say nothing of a call that panics, or of what the picture and the panel show.
+- They say nothing of a call that panics, of which cell a click lands on, or of what the picture, the
+  caption and the side panel show.
 
 **Checked at run time,** as a town is built: that every open stage starts with a road, that those
 roads fit the stock and miss the pond and the oaks, that each plot is in the meadow, and that a load
