@@ -56,3 +56,61 @@ minor, as the next move of the mouse puts it right.
 - **Nothing proves that a mark stays until the player takes it off.** In a copy whose planner took a
   mark off by itself, the claims of planner.stet and world.stet were all still proved. Today's planner
   doesn't do that.
+
+## 2027-01-09, a second look, at f649a98
+
+The code hasn't changed since the review above, so its findings stand, and aren't repeated.
+
+**Tried.** The built page in Chromium, in real time: double clicks and taps on Close, and a double
+click on Start over; dragging with the right and middle buttons, off the canvas and round in a loop; a
+stage that closes while a row is being dragged; the music, which stops for the question and for Pause;
+a worker that can't be loaded at first; storage that's forbidden; and a solid block of road, all
+marked. Three festivals got about 1,000 random clicks, keys and strokes each, and all cleared, with the
+pieces, the panels and the bill adding up on every frame. The page's surveyor's bill is the same as a
+native build's for festivals 1 to 20. With the software GPU: crosses on three phones, and windows from
+100 to 9,000 pixels wide. Without the page: the crowd in 40 festivals, and marking and unmarking every
+panel at 32 moments. Not tried: a real GPU, and listening to the music.
+
+### Bugs
+
+**1. Marking a panel and unmarking it, all while paused, changes the bill.** So a stray click can't be
+undone.
+
+- Input: open `/?festival=7`. Press Pause, and then Start over and agree, so that the clock stands at
+  0:11. Click (14, 14), in the aisle of the Kingfisher Stage, and click it again. Press 8×, and leave
+  it alone.
+- Right answer: £2,910, and "You matched the surveyor", which is what the same steps give without the
+  two clicks. No time passed while the mark was on, and there's only one way to the gate, so this isn't
+  case 5's tie. The ticket says that marking costs nothing, and that an unmarked panel "counts as it
+  did before". One of the planner's tests is called "a mark that comes and goes while paused changes
+  nothing".
+- What it did: £2,931, and "You missed the surveyor's bill by £21". Five wagons were still bound for
+  other places after the mark had gone.
+- How often: in festival 1, I tried every panel at every tenth second from 0:11 to 3:21. Of 4,125
+  tries, 346 left a wagon bound for somewhere else. The bill rose in 155, by up to £8, and fell in 34.
+
+**2. On a phone, a stage's name hides the cross on a panel beside it.** It's minor, as the caption
+still says that the panel is marked.
+
+- Input: in festival 1 at 360 by 640, left alone, pause at 1:31. Tap (62, 6), on the surveyor's road up
+  the east side of the Foxglove Stage.
+- Right answer: a cross that's plain, as the ticket asks. It is at 1280 by 800.
+- What it did: the name "Foxglove" covers all but a speck of the cross. At 320 by 568 none of it shows,
+  and at 390 by 740 only the tips of two arms. The name is wider than the stage there, so it covers the
+  panel too.
+
+### For the owner to decide
+
+- **The surveyor can keep a marked, red panel down for three more minutes.** The README says that a
+  new road may be joined to a marked panel, and this is what that can cost. In festival 4, mark
+  (64, 15) at 2:31, and the caption says "Nothing depends on it, so a wagon will lift it". Four seconds
+  later the surveyor pegs a road from that stretch. The panel stays until 5:35, and 2,626 more pieces
+  cross it. It's rare: 6 of 2,079 red panels that were marked at random went on to bear over 1,000.
+- **Enter can mark a panel that the caption isn't about.** Click the grass, point the mouse at
+  (32, 30), and press Enter. That marks (36, 47), where the keyboard's pointer was, though it wasn't
+  showing. If it is showing, any move of the mouse takes the caption away from it.
+- **On a phone, a drag of two panels is a tap.** At 390 pixels wide a panel is 5 pixels, and a finger
+  may slip by 10. So that drag marks the panel where it began, and pegs nothing, unlike case 7.
+- **A refusal can cover part of the pace buttons and the clock,** which the README says are always in
+  view. At 390 by 740, scroll the panel to its end, and draw a road round the whole hedge. "That road
+  needs 232 panels" covers their lower part for five seconds.
