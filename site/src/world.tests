@@ -458,3 +458,44 @@ test "however a player marks panels, nothing is cut off, loads go round, and the
 
   expect world.finished_at is not none and world.site.roads.marked.is_empty() and crossings > 1000
 }
+
+fn left_alone_until(seed: Int, seconds: Int) -> World {
+  var world = World(seed)
+  while world.seconds() < seconds { world.work() }
+  world
+}
+
+// Returns the pegs that it adds.
+fn draw_round_the_gate(edit world: World) -> List<Cell> {
+  for (x, y) in [(36, 47), (38, 47), (38, 44), (36, 44)] { world.sketch_to(Cell { x, y }) }
+  fresh = world.sketch.filter(cell => not world.site.roads.has(cell))
+  world.finish_sketch()
+  fresh
+}
+
+fn comes_within(seconds: Int, edit world: World, has_come: fn(World) -> Bool) -> Bool {
+  for _ in 0..seconds * 60 {
+    if has_come(world) { return true }
+    world.work()
+  }
+
+  has_come(world)
+}
+
+test "a way round by the gate is laid in 15 seconds, and its marked panel goes in 15 more" {
+  set_time_limit(3m)
+  var world = left_alone_until(1, each(117, 129, 130, 196))
+  (way_round, marked) = (draw_round_the_gate(edit world), Cell { x: 36, y: 45 })
+  world.choose(marked)
+  expect way_round.size == 6 and world.site.roads.marked.has(marked)
+  expect comes_within(15, edit world, now => way_round.all(cell => now.site.roads.has(cell)))
+  expect comes_within(15, edit world, now => not now.site.roads.has(marked))
+}
+
+test "a way round by the gate is laid in 15 seconds when nothing is marked" {
+  set_time_limit(3m)
+  var world = left_alone_until(1, 159)
+  way_round = draw_round_the_gate(edit world)
+  expect way_round.size == 6
+  expect comes_within(15, edit world, now => way_round.all(cell => now.site.roads.has(cell)))
+}
