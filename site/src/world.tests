@@ -499,3 +499,64 @@ test "a way round by the gate is laid in 15 seconds when nothing is marked" {
   expect way_round.size == 6
   expect comes_within(15, edit world, now => way_round.all(cell => now.site.roads.has(cell)))
 }
+
+// A marked panel that's free to go, or the pegs that are left of a road. `steps` is how far from
+// the gate a wagon would stand to start on it.
+data RoadWork { cells: List<Cell>, steps: Size }
+
+fn road_work(world: World, drawn: [List<Cell>]) -> List<RoadWork> {
+  roads = world.site.roads
+  var found = List<RoadWork>()
+  for cell in roads.marked {
+    if not world.planner.survey.spare.has(cell) { continue }
+    if world.site.dependent_on(cell) is none and roads.steps(cell) is some(steps) {
+      found.push(RoadWork { cells: [cell], steps: steps - 1 })
+    }
+  }
+
+  if world.site.spare_panels == 0 { return found }
+  for line in drawn {
+    cells = line.filter(cell => world.planner.pegs.cells.has(cell))
+    steps = cells.filter_map(peg => roads.steps(try pegs.road_beside(peg, roads))).min()
+    found.push(RoadWork { cells, steps: steps else continue })
+  }
+
+  found
+}
+
+// Draws a short road beside a panel, or marks the end of a road. Returns the pegs that it adds.
+fn make_road_work(edit world: World, edit rng: random.Rng) -> List<Cell> {
+  before = copy world.planner.pegs.cells
+  if rng.below(2) == 0 { doodle(edit world, edit rng) }
+  ends = world.site.roads.panels.keys().filter(cell => world.site.roads.is_end(cell))
+  if ends.get(rng.below(ends.size + 1)) is some(end) { world.choose(end) }
+  world.planner.pegs.cells.map(cell => cell).filter(cell => not before.has(cell))
+}
+
+// A wagon drives four cells a second, and the track from the barn is six cells long. The deadline
+// allows five seconds more, for traffic.
+test "anywhere in the meadow, road work begins as soon as a wagon that went for a load could have" {
+  set_time_limit(3m)
+  seed = each(20..=27)
+  var world = World(seed), rng = random.new(seed), drawn = List<List<Cell>>()
+  var deadlines = Map<RoadWork, F32>(), timed = 0
+  while world.seconds() < 400 {
+    if rng.below(6) == 0 { drawn.push(make_road_work(edit world, edit rng)) }
+    was_in_barn = world.planner.drivers.map(driver => driver.job == :rest)
+    for _ in 0..30 { world.work() }
+
+    waiting = road_work(world, drawn)
+    deadlines.retain((work, _) => waiting.has(work))
+    expect deadlines.filter((_, due) => due < world.time()).is_empty()
+
+    for wagon, driver in world.planner.drivers {
+      if not was_in_barn[wagon] or driver.job is not :fetch(_) { continue }
+      for work in waiting.filter(work => not deadlines.has(work)) {
+        deadlines[work] = world.time() + F32(6 + work.steps) / 4.0 + 5.0
+        timed += 1
+      }
+    }
+  }
+
+  expect timed > 100
+}
