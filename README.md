@@ -35,6 +35,11 @@ Until the meadow is clear, **Start over** and **New festival** ask first. The fe
 stand still while the question is up, and "Keep going" or Escape carries on with nothing changed. A
 festival in progress isn't saved, so **a reload starts afresh,** without asking.
 
+**Road work comes before loads.** Each stretch of pegs, and each marked panel that's free to go, gets
+the next wagon in the barn, unless one that's no farther away has the job already. A farther one gives
+it up and goes home. So it only waits for the drive, except when all 48 wagons are out, or when a road
+needs panels and the yard has none.
+
 ## Ruts and the bill
 
 **Wear.** When a wagon drives on to a cell, the cell's wear grows by the pieces aboard. Road panels

@@ -408,10 +408,13 @@ test "panels grow muddier, and ruts look like neither a sound panel nor a red on
     browns.push(track.r - track.b)
   }
 
-  expect browns[0] + 30 < browns[1] + 15 < browns[2] and Sky.at(world.hour).darkness == 0.0
+  expect browns[0] + 30 < browns[1] + 15 < browns[2]
+
+  skip_both(tab, edit world, 10)
+  expect Sky.at(world.hour).darkness == 0.0
   expect_three_kinds_of_panel(tab, world)
 
-  skip_both(tab, edit world, 210)
+  skip_both(tab, edit world, 200)
   expect Sky.at(world.hour).darkness == 1.0
   expect_three_kinds_of_panel(tab, world)
 }

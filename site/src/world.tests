@@ -70,7 +70,7 @@ fn expect_nobody_under_a_wagon(world: World) {
 }
 
 // These figures are the same with no crowd, so the wagons haven't waited for anyone.
-test "the first festival takes 8:33, while its crowd steps aside, gathers and goes home" {
+test "the first festival takes 8:37, while its crowd steps aside, gathers and goes home" {
   set_time_limit(3m)
   var world = World(1), gathered = 0
   front = footlights(world.site.lots[Int(Stage.poppy)].plot)
@@ -85,8 +85,8 @@ test "the first festival takes 8:33, while its crowd steps aside, gathers and go
     }
   }
 
-  expect (try world.finished_at).floor() == 8.0 * 60.0 + 33.0
-  expect (world.planner.trips, world.planner.panels_laid) == (596, 226)
+  expect (try world.finished_at).floor() == 8.0 * 60.0 + 37.0
+  expect (world.planner.trips, world.planner.panels_laid) == (607, 226)
   expect gathered > 1200 and world.crowd.people.is_empty()
 }
 
@@ -302,7 +302,7 @@ test "left alone, the first festival ruts its main road, and costs just what the
   expect world.seconds() < 600
     and world.site.roads.wear.at(Cell { ..gate, y: gate.y - 1 }) == 100_000
   expect 2050 <= bill.ruts < 2150 and bill.hire == world.seconds() and bill.refunds == 0
-  expect surveyors_bill(1) == bill and (world.seconds(), bill.total()) == (8 * 60 + 33, 2633)
+  expect surveyors_bill(1) == bill and (world.seconds(), bill.total()) == (8 * 60 + 37, 2637)
 }
 
 // For each cell of open ground, the next cell of its cheapest line to the gate, and that line's
@@ -500,11 +500,23 @@ test "a way round by the gate is laid in 15 seconds when nothing is marked" {
   expect comes_within(15, edit world, now => way_round.all(cell => now.site.roads.has(cell)))
 }
 
-// A marked panel that's free to go, or the pegs that are left of a road. `steps` is how far from
-// the gate a wagon would stand to start on it.
+// A marked panel that's free to go, or a stretch of pegs. `steps` is how far from the gate a wagon
+// would stand to start on it.
 data RoadWork { cells: List<Cell>, steps: Size }
 
-fn road_work(world: World, drawn: [List<Cell>]) -> List<RoadWork> {
+// Sorts pegs into the groups that touch, without asking the planner.
+fn stretches(pegged: Set<Cell>) -> List<List<Cell>> {
+  var found = List<List<Cell>>()
+  for peg in pegged {
+    joined = found.filter(group => group.any(cell => cell.is_beside(peg)))
+    found.retain(group => not joined.has(group))
+    found.push((joined.flat_map(group => group) + [peg]).sorted_by(cell => (cell.x, cell.y)))
+  }
+
+  found
+}
+
+fn road_work(world: World) -> List<RoadWork> {
   roads = world.site.roads
   var found = List<RoadWork>()
   for cell in roads.marked {
@@ -515,8 +527,7 @@ fn road_work(world: World, drawn: [List<Cell>]) -> List<RoadWork> {
   }
 
   if world.site.spare_panels == 0 { return found }
-  for line in drawn {
-    cells = line.filter(cell => world.planner.pegs.cells.has(cell))
+  for cells in stretches(world.planner.pegs.cells) {
     steps = cells.filter_map(peg => roads.steps(try pegs.road_beside(peg, roads))).min()
     found.push(RoadWork { cells, steps: steps else continue })
   }
@@ -524,13 +535,11 @@ fn road_work(world: World, drawn: [List<Cell>]) -> List<RoadWork> {
   found
 }
 
-// Draws a short road beside a panel, or marks the end of a road. Returns the pegs that it adds.
-fn make_road_work(edit world: World, edit rng: random.Rng) -> List<Cell> {
-  before = copy world.planner.pegs.cells
+// Draws a short road beside a panel, and marks the end of a road.
+fn make_road_work(edit world: World, edit rng: random.Rng) {
   if rng.below(2) == 0 { doodle(edit world, edit rng) }
   ends = world.site.roads.panels.keys().filter(cell => world.site.roads.is_end(cell))
   if ends.get(rng.below(ends.size + 1)) is some(end) { world.choose(end) }
-  world.planner.pegs.cells.map(cell => cell).filter(cell => not before.has(cell))
 }
 
 // A wagon drives four cells a second, and the track from the barn is six cells long. The deadline
@@ -538,14 +547,13 @@ fn make_road_work(edit world: World, edit rng: random.Rng) -> List<Cell> {
 test "anywhere in the meadow, road work begins as soon as a wagon that went for a load could have" {
   set_time_limit(3m)
   seed = each(20..=27)
-  var world = World(seed), rng = random.new(seed), drawn = List<List<Cell>>()
-  var deadlines = Map<RoadWork, F32>(), timed = 0
+  var world = World(seed), rng = random.new(seed), deadlines = Map<RoadWork, F32>(), timed = 0
   while world.seconds() < 400 {
-    if rng.below(6) == 0 { drawn.push(make_road_work(edit world, edit rng)) }
+    if rng.below(6) == 0 { make_road_work(edit world, edit rng) }
     was_in_barn = world.planner.drivers.map(driver => driver.job == :rest)
     for _ in 0..30 { world.work() }
 
-    waiting = road_work(world, drawn)
+    waiting = road_work(world)
     deadlines.retain((work, _) => waiting.has(work))
     expect deadlines.filter((_, due) => due < world.time()).is_empty()
 

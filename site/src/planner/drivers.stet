@@ -20,13 +20,15 @@ const patience: F32 = 1.5
 pub type Job = rest | go_home | fetch(lot: Size) | lay(peg: Cell) | lift(panel: Cell)
 
 // `down_track` is how far the wagon is outside the gate, and `progress` is how far it has got from
-// one cell to the next. `delivered` is what it last brought out, and `last_load` is the lot and the
-// load that it last took from.
+// one cell to the next. It `is_homeward` while it follows the signposts, whatever its job is.
+// `delivered` is what it last brought out, and `last_load` is the lot and the load that it last
+// took from.
 pub data Driver {
   job: Job = :rest,
   destination: Cell = gate,
   down_track: F32 = track_length,
   progress: F32 = 1.0,
+  is_homeward: Bool = false,
   pause: F32 = 0.0,
   held_up: F32 = 0.0,
   place: Vec2 = middle_of(gate) + vec2(0.0, track_length),
@@ -75,14 +77,15 @@ pub data Lane { cell: Cell, is_homeward: Bool }
 // The lane that the wagon is in, unless it has pulled over to work or has left the meadow.
 pub fn Driver.lane(self, wagon: Wagon) -> Lane? {
   if @down_track > 0.0 or @pause > 0.0 or wagon.at == @destination { return none }
-  Lane { cell: wagon.at, is_homeward: @job == :go_home }
+  Lane { cell: wagon.at, is_homeward: @is_homeward }
 }
 
 fn Driver.set_off(edit self, edit site: Clearance, wagon: Size, traffic: [Lane]) {
   if not site.roads.has(@destination) { return @assign(:go_home, gate) }
 
   next = next_cell(site.roads, site.wagons[wagon].at, @destination)
-  if traffic.has(Lane { cell: next, is_homeward: @job == :go_home }) and @held_up < patience {
+  @is_homeward = site.roads.panels.get(site.wagons[wagon].at)?.next == next
+  if traffic.has(Lane { cell: next, is_homeward: @is_homeward }) and @held_up < patience {
     @held_up += tick
   } else if site.drive(wagon, next) {
     (@progress, @held_up) = (0.0, 0.0)
@@ -94,6 +97,14 @@ fn next_cell(roads: Roads, from: Cell, to: Cell) -> Cell {
   way_out = roads.way_out(to)
   if way_out.find(from) is some(k) { return way_out[k - 1] }
   roads.way_out(from)[1]
+}
+
+// How many cells the wagon would have to drive to a place, or none if that has no road.
+pub fn Driver.distance_to(self, place: Cell, wagon: Wagon, roads: Roads) -> F32? {
+  if not roads.has(place) { return none }
+  (from_here, from_there) = (roads.way_out(wagon.at), roads.way_out(place))
+  shared = from_here.count(cell => from_there.has(cell))
+  @down_track + F32(from_here.size + from_there.size - shared * 2)
 }
 
 // The wagon trails a little behind where it should be, which rounds its corners. It keeps left.

@@ -94,6 +94,18 @@ pub fn Pegs.panels_needed(self, site: Clearance) -> List<Cell> {
     + @unfinished.flat_map(line => line.filter(cell => site.roads.has(cell)))
 }
 
+// This peg, and all that are joined to it by other pegs.
+pub fn Pegs.stretch_of(self, peg: Cell) -> Set<Cell> {
+  var found = Set<Cell>(), waiting: List<Cell> = [peg]
+  while waiting.pop() is some(cell) {
+    if not @cells.has(cell) or found.has(cell) { continue }
+    found.add(cell)
+    waiting.extend(cell.neighbors())
+  }
+
+  found
+}
+
 pub fn Pegs.remove(edit self, cell: Cell) {
   @cells.swap_remove(cell)
   @unfinished.retain(line => has_peg(line, @cells))

@@ -4,7 +4,7 @@
 import shading { Vec2 }
 import /site/src/rules/cells { Cell, gate }
 import /site/src/rules/clearance {
-  Clearance, follows_from, has_no_new_marks, has_same_stages_open, most_panels_aboard,
+  Clearance, Wagon, follows_from, has_no_new_marks, has_same_stages_open, most_panels_aboard,
   most_pieces_aboard,
 }
 import ./drivers { Driver, Job, Lane, tick }
@@ -146,31 +146,71 @@ pub fn Planner.pull_up_pegs(edit self) { @pegs.pull_up() }
 
 fn Planner.send_wagon(edit self, edit site: Clearance) {
   wagon = @drivers.find_where(driver => driver.is_in_barn()) else return
-  laying = if site.spare_panels > 0 { @find_peg(site, gate) } else { none }
-  (job, destination) = (laying else @find_spare_road(site, gate) else @find_load(site)) else return
-  if job is :lay(_) { site.fetch_panels(wagon, @pegs.cells.size) }
+  laying = if site.spare_panels > 0 { @find_peg(site, wagon, gate) } else { none }
+  (job, destination) = (laying else @find_spare_road(site, wagon) else @find_load(site)) else return
+  if job is :lay(peg) { site.fetch_panels(wagon, @pegs.stretch_of(peg).size) }
   if job is :fetch(lot) { @sent_at[lot] = @time() }
-  @drivers[wagon].assign(job, destination)
+  @give_job(wagon, job, destination)
   @trips += 1
 }
 
-// Wagons that are laying keep a few cells apart, so that each has a road of its own to work on.
-fn Planner.find_peg(self, site: Clearance, near: Cell) -> (Job, Cell)? {
-  claimed = @drivers.filter_map(driver => if driver.job is :lay(peg) { peg } else { none })
-  if claimed.size >= most_laying { return none }
-  open = @pegs.frontier(site).filter(((peg, _)) => claimed.all(other => other.steps_to(peg) > 3))
-  (peg, road) = try open.min_by(((peg, _)) => peg.steps_to(near))
+// A peg or a panel is a job for one wagon, so any other that had it goes home.
+fn Planner.give_job(edit self, wagon: Size, job: Job, destination: Cell) {
+  for edit driver in @drivers {
+    if driver.job == job and job is not :fetch(_) { driver.assign(:go_home, gate) }
+  }
+
+  @drivers[wagon].assign(job, destination)
+}
+
+// Whether `wagon` should leave the work at `place` to another, whose job covers it. It needn't if
+// it's nearer than that one, and so is the barn, which keeps wagons from swapping to save a moment.
+fn Planner.is_in_hand(
+  self,
+  site: Clearance,
+  wagon: Size,
+  place: Cell,
+  covers: fn(Job) -> Bool,
+) -> Bool {
+  for other, driver in @drivers {
+    if not covers(driver.job) { continue }
+    to_go = driver.distance_to(driver.destination, site.wagons[other], site.roads) else continue
+    own = @drivers[wagon].distance_to(place, site.wagons[wagon], site.roads)
+    from_barn = Driver {}.distance_to(place, Wagon {}, site.roads)
+    if [own, from_barn].any(distance => distance is some(cells) and to_go <= cells) { return true }
+  }
+
+  false
+}
+
+// Each stretch of pegs gets a wagon, however many are laying already. If there aren't many, it can
+// have more, which keep a few cells apart.
+fn Planner.find_peg(self, site: Clearance, wagon: Size, near: Cell) -> (Job, Cell)? {
+  is_crowded = @drivers.count(driver => driver.job is :lay(_)) >= most_laying
+  nearest_first = @pegs.frontier(site).sorted_by(((peg, _)) => peg.steps_to(near))
+  (peg, road) = try nearest_first.first_where(((peg, road)) => {
+    stretch = @pegs.stretch_of(peg)
+    not @is_in_hand(site, wagon, road, job => {
+      job is :lay(other) and stretch.has(other) and (is_crowded or other.steps_to(peg) <= 3)
+    })
+  })
+
   (:lay(peg), road)
 }
 
 // A wagon lifts the end of a road while it stands on the panel before. An end that frees a marked
-// panel goes first, however many wagons are lifting already.
-fn Planner.find_spare_road(self, site: Clearance, near: Cell) -> (Job, Cell)? {
+// panel goes first, however many wagons are lifting already, and doesn't wait for a far-off one.
+fn Planner.find_spare_road(self, site: Clearance, wagon: Size) -> (Job, Cell)? {
   unclaimed = @survey.spare_ends.filter(end => not @drivers.any(driver => driver.job == :lift(end)))
-  urgent = unclaimed.filter(end => @survey.frees_a_mark(end, site.roads))
+  urgent = @survey.spare_ends.filter(end => {
+    place = site.roads.panels.get(end)?.next else return false
+    @survey.frees_a_mark(end, site.roads)
+      and not @is_in_hand(site, wagon, place, job => job == :lift(end))
+  })
+
   is_crowded = @drivers.count(driver => driver.job is :lift(_)) >= most_lifting
   choices = if is_crowded or not urgent.is_empty() { urgent } else { unclaimed }
-  end = try choices.min_by(end => end.steps_to(near))
+  end = try choices.min_by(end => end.steps_to(site.wagons[wagon].at))
   (:lift(end), (try site.roads.panels.get(end)).next)
 }
 
@@ -252,8 +292,8 @@ fn Planner.lay(edit self, edit site: Clearance, wagon: Size, peg: Cell) {
   @drivers[wagon].assign(:go_home, gate)
   @look_round(site)
   if site.wagons[wagon].panels == 0 { return }
-  (job, destination) = @find_peg(site, peg) else return
-  @drivers[wagon].assign(job, destination)
+  (job, destination) = @find_peg(site, wagon, peg) else return
+  @give_job(wagon, job, destination)
 }
 
 // The wagon backs toward the gate, and takes up the road in front of it as it goes.
@@ -271,6 +311,6 @@ fn Planner.lift(edit self, edit site: Clearance, wagon: Size, panel: Cell) {
   @drivers[wagon].wait(seconds_per_panel)
   @look_round(site)
   if site.wagons[wagon].panels == most_panels_aboard { return }
-  (job, destination) = @find_spare_road(site, site.wagons[wagon].at) else return
-  @drivers[wagon].assign(job, destination)
+  (job, destination) = @find_spare_road(site, wagon) else return
+  @give_job(wagon, job, destination)
 }

@@ -510,3 +510,79 @@ test "however panels are marked and unmarked, no wagon is stuck and no drawn roa
   run(edit planner, edit site, 150)
   expect site.is_finished() and planner.drivers.all(driver => driver.is_in_barn())
 }
+
+// An open stage keeps all 40 panels of this avenue. One spare panel leads off it, near the gate.
+fn long_avenue(wagons: Size) -> Clearance {
+  var roads = Roads([])
+  lay_through(edit roads, [gate, at(0, 40)])
+  lay_through(edit roads, [at(0, 2), at(1, 2)])
+  Clearance([lot_at(at(0, 41), is_open: true)], roads, wagons)
+}
+
+fn put_wagon(edit planner: Planner, edit site: Clearance, wagon: Size, place: Cell) {
+  for cell in site.roads.way_out(place).reversed()[1..] { expect site.drive(wagon, cell) }
+  site.arrive(wagon)
+  planner.drivers[wagon].down_track = 0.0
+}
+
+// From the barn, it's eight cells to where the work is done.
+test "a wagon from the barn takes over a peg or a marked panel, but only from one that's farther" {
+  (north, is_taken_over) = each((10, false), (11, true), (40, true))
+  job = each(Job.lay(at(-1, 2)), Job.lift(at(1, 2)))
+  var site = long_avenue(2), planner = Planner(site)
+  site.fetch_panels(0, 1)
+  put_wagon(edit planner, edit site, 0, at(0, north))
+  planner.laid_at[at(1, 2)] = 0.0
+  if job is :lay(peg) { planner.peg_out([peg], site) } else { site.toggle_mark(at(1, 2)) }
+  planner.drivers[0].assign(job, at(0, 2))
+  planner.drivers[0].wait(1.0)
+  for _ in 0..30 { planner.step(edit site) }
+  expect planner.drivers.map(driver => driver.job)
+    == (if is_taken_over { [:go_home, job] } else { [job, :rest] })
+}
+
+test "with no panels in the yard, a far-off wagon that has some keeps its peg" {
+  var site = long_avenue(15), planner = Planner(site)
+  for wagon in 0..14 { site.fetch_panels(wagon, 24) }
+  put_wagon(edit planner, edit site, 0, at(0, 40))
+  planner.peg_out([at(-1, 2)], site)
+  planner.drivers[0].assign(:lay(at(-1, 2)), at(0, 2))
+  run(edit planner, edit site, 2)
+  expect site.spare_panels == 0 and planner.drivers[0].job == :lay(at(-1, 2))
+}
+
+test "a road by the gate gets a wagon and its panels, though fifteen others are being laid" {
+  var site = long_avenue(20), planner = Planner(site)
+  for k in 0..15 {
+    planner.peg_out(
+      if k < 8 { line_east(1, 4, 26 + k * 2) } else { line_east(-4, -1, 10 + k * 2) },
+      site,
+    )
+  }
+
+  run(edit planner, edit site, 8)
+  expect planner.drivers.count(driver => driver.job is :lay(_)) == 15
+
+  planner.peg_out(line_east(-4, -1, 2), site)
+  run(edit planner, edit site, 5)
+  expect line_east(-4, -1, 2).all(cell => site.roads.has(cell))
+}
+
+test "a wagon that drives toward the gate to its next job passes those that are driving out" {
+  var site = long_avenue(12)
+  var planner = Planner(site)
+  var alone = long_avenue(1)
+  var other = Planner(alone)
+  put_wagon(edit planner, edit site, 0, at(0, 40))
+  put_wagon(edit other, edit alone, 0, at(0, 40))
+  for wagon in 1..12 {
+    put_wagon(edit planner, edit site, wagon, at(0, wagon * 2))
+    planner.drivers[wagon].assign(:fetch(0), at(0, 40))
+  }
+
+  planner.drivers[0].assign(:lift(at(1, 2)), at(0, 2))
+  other.drivers[0].assign(:lift(at(1, 2)), at(0, 2))
+  run(edit planner, edit site, 8)
+  run(edit other, edit alone, 8)
+  expect site.wagons[0] == alone.wagons[0] and site.wagons[0].at.y > at(0, 10).y
+}
