@@ -568,3 +568,35 @@ test "anywhere in the meadow, road work begins as soon as a wagon that went for 
 
   expect timed > 100
 }
+
+fn outcome(edit world: World) -> (F32?, Bill, Int) {
+  while world.finished_at is none { world.work() }
+  (world.finished_at, world.bill(), world.planner.trips)
+}
+
+test "marks that come and go while paused leave the seventh festival to match the surveyor" {
+  set_time_limit(3m)
+  columns_clicked: List<Int> = each([14, 14], [14, 14, 14, 14], [14, 15, 14, 15], [14, 15, 15, 14])
+  var world = World.under_way(7), alone = World.under_way(7)
+  for x in columns_clicked {
+    expect world.site.roads.has(Cell { x, y: 14 })
+    world.choose(Cell { x, y: 14 })
+  }
+
+  expect outcome(edit world) == outcome(edit alone) and world.bill() == surveyors_bill(7)
+}
+
+test "a mark that stays has the wagons that were sent to it, or beyond it, stop short" {
+  var world = World.under_way(7), called_off = 0
+  (marked, roads) = (Cell { x: 14, y: 14 }, copy world.site.roads)
+  sent = world.planner.drivers.map(driver => driver.destination)
+  world.choose(marked)
+  world.work()
+  for wagon, driver in world.planner.drivers {
+    if not roads.way_out(sent[wagon]).has(marked) { continue }
+    expect driver.job is :fetch(lot) and world.site.lots[lot].reaches(driver.destination)
+    if not roads.way_out(driver.destination).has(marked) { called_off += 1 }
+  }
+
+  expect called_off == 5
+}
