@@ -600,3 +600,66 @@ test "a mark that stays has the wagons that were sent to it, or beyond it, stop 
 
   expect called_off == 5
 }
+
+// One of the things that a player can do while paused, other than marking.
+fn fidget(edit world: World, seed: Int) {
+  var rng = random.new(seed)
+  match rng.below(40) {
+    0 => doodle(edit world, edit rng)
+    1 => world.pull_up_pegs()
+    2 => {
+      plot = copy world.site.lots[rng.below(world.site.lots.size)].plot
+      corner = Cell { x: plot.left, y: plot.top }
+      if not world.site.roads.has(corner) {
+        world.choose(corner) catch pegs.Refusal(_) {}
+      }
+    }
+    else => {}
+  }
+}
+
+// Two worlds get the same requests, but one also gets marks that come and go among them.
+test "whenever marks come and go with no time passing, the festival runs as if they hadn't" {
+  set_time_limit(3m)
+  seed = each(28..=30)
+  var world = World(seed), alone = World(seed), rng = random.new(seed), pauses = 0, ties = 0
+  while world.seconds() < 400 {
+    panels = world.site.roads.panels.keys()
+    chosen = List.filled_by(1 + rng.below(3), _ => panels[rng.below(panels.size)])
+    var clicks = chosen + chosen
+    rng.shuffle(edit clicks)
+    for cell in clicks {
+      world.choose(cell)
+      other = rng.below(1_000_000)
+      fidget(edit world, other)
+      fidget(edit alone, other)
+    }
+
+    // Only a way that's just as cheap may have changed. Then the other world is given it too.
+    expect world.site.roads.panels.all((cell, sign) => {
+      alone.site.roads.panels.get(cell)?.cost == sign.cost
+    })
+
+    if world.site.roads.panels != alone.site.roads.panels {
+      for cell in clicks { alone.choose(cell) }
+      ties += 1
+    }
+
+    // Some marks stay, so that clicks also take them off and put them back.
+    if rng.below(20) == 0 {
+      world.choose(chosen[0])
+      alone.choose(chosen[0])
+    }
+
+    for _ in 0..=rng.below(60) {
+      world.work()
+      alone.work()
+      expect world.planner.drivers == alone.planner.drivers
+    }
+
+    expect world.planner == alone.planner and world.site.roads == alone.site.roads
+    pauses += 1
+  }
+
+  expect pauses > 700 and ties * 10 < pauses
+}

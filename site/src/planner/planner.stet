@@ -94,6 +94,9 @@ fn Planner.look_round(edit self, site: Clearance) {
 
 // It looks round at once, so that the player sees what will be lifted even while paused.
 pub fn Planner.toggle_mark(edit self, edit site: Clearance, panel: Cell) {
+  // The mark may be gone again before the next tick, so nothing that the wagons go by can change.
+  claim identical(self, Planner { ..old self, survey: @survey })
+
   site.toggle_mark(panel)
   @look_round(site)
 }
