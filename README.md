@@ -61,6 +61,9 @@ as it can, and the stretch that's left unused is lifted like any other. The mark
 is lifted or you click it again, and then the cell counts as it did before. Marking costs nothing, the
 surveyor doesn't stand back for it, and "Pull up pegs" leaves the marks alone.
 
+- **A click can be taken back** if no time has passed. While paused, you see at once what a mark turns
+  red, but the wagons only hear of the marks that are there when the clock moves. So marks that come
+  and go meanwhile change nothing, except that traffic may be left on another way that's just as cheap.
 - Where there's no other way, wagons go on using a marked panel, and it stays until there is one or
   nothing needs it. Where every way is marked, they take the one with the fewest marks, and the
   cheapest of those.

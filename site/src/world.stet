@@ -148,10 +148,12 @@ pub fn World.finish_sketch(edit self) { @planner.peg_out(replace(edit @sketch, [
 pub fn World.choose(edit self, cell: Cell) {
   claim has_toggled_mark(@site.roads, old @site.roads, cell)
 
-  // Marking costs nothing, and the surveyor doesn't stand back for it.
+  // Marking costs nothing, and the surveyor doesn't stand back for it. The planner only hears of
+  // the marks that are there at the next tick.
   claim if (old @site).roads.panels.has(cell) {
     identical(@site.roads.wear, old @site.roads.wear)
       and identical(@time(), old @time())
+      and identical(@planner.without_preview(), (old @planner).without_preview())
       and identical(self, World { ..old self, site: @site, planner: @planner })
   }
 

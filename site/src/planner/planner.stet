@@ -27,7 +27,7 @@ const loading_seconds: F32 = 2.4
 
 // `sent_at` has the time that each lot was last sent a wagon, and `loading_places` has where that
 // wagon stood. `laid_at` has every cell that has had a road, and when that was laid. The `hurried`
-// lot gets its wagons before any other.
+// lot gets its wagons before any other. While `survey` is a preview, the real one is `set_aside`.
 pub type Planner {
   pub readonly drivers: List<Driver>,
   pub readonly survey: Survey,
@@ -39,6 +39,8 @@ pub type Planner {
   pub readonly trips: Int = 0,
   sent_at: Map<Size, F32> = Map(),
   ticks: Int = 0,
+  set_aside: Survey? = none,
+  has_new_pegs: Bool = false,
 }
 
 pub fn Planner.new(site: Clearance) -> Planner {
@@ -57,8 +59,10 @@ pub fn Planner.step(edit self, edit site: Clearance) {
   claim has_no_new_marks(site, old site)
   claim @pegs.cells.size <= old @pegs.cells.size
 
+  if @set_aside.take() is some(survey) { @survey = survey }
   @ticks += 1
-  if @ticks % ticks_between_surveys == 0 { @look_round(site) }
+  has_news = @has_new_pegs or site.roads.marked != @survey.marked
+  if has_news or @ticks % ticks_between_surveys == 0 { @look_round(site) }
   if @ticks % ticks_between_wagons == 0 { @send_wagon(edit site) }
 
   var traffic = List<Lane>()
@@ -87,18 +91,33 @@ fn Planner.look_round(edit self, site: Clearance) {
     if driver.job is :fetch(_) { wanted.push(driver.destination) }
   }
 
-  @survey = Survey(site, wanted)
+  (@survey, @has_new_pegs) = (Survey(site, wanted), false)
+}
+
+// Shows what the next look round will find, so that the player sees it even while paused. Nothing
+// is done about it until the next tick, as the player may yet take it back.
+fn Planner.preview(edit self, site: Clearance) {
+  claim identical(@without_preview(), old @without_preview())
+
+  var ahead = copy self
+  ahead.look_round(site)
+  shown = replace(edit @survey, ahead.survey)
+  if @set_aside is none { @set_aside = shown }
+}
+
+// The planner as the next tick will find it.
+pub spec fn Planner.without_preview(self) -> Planner {
+  Planner { ..self, survey: @set_aside else @survey, set_aside: none }
 }
 
 // ## Marked panels
 
-// It looks round at once, so that the player sees what will be lifted even while paused.
 pub fn Planner.toggle_mark(edit self, edit site: Clearance, panel: Cell) {
   // The mark may be gone again before the next tick, so nothing that the wagons go by can change.
-  claim identical(self, Planner { ..old self, survey: @survey })
+  claim identical(@without_preview(), old @without_preview())
 
   site.toggle_mark(panel)
-  @look_round(site)
+  @preview(site)
 }
 
 // A wagon that was sent to a marked panel, or beyond one, goes somewhere else if it can do its job
@@ -122,12 +141,14 @@ fn Planner.call_off_marks(edit self, site: Clearance) {
 
 pub fn Planner.peg_out(edit self, sketch: [Cell], site: Clearance) {
   @pegs.add(sketch, site)
-  @look_round(site)
+  @has_new_pegs = true
+  @preview(site)
 }
 
 pub fn Planner.peg_spur(edit self, lot: Size, site: Clearance) {
   @pegs.add_spur(site.lots[lot].plot, site)
-  @look_round(site)
+  @has_new_pegs = true
+  @preview(site)
 }
 
 // The lots that have no road, and none pegged out.

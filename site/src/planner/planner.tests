@@ -250,12 +250,16 @@ test "a marked panel's stretch is lifted with no more wear, and is used again wh
 
 test "a mark that comes and goes while paused changes nothing" {
   var (site, planner) = ring_in_use(0)
-  before = copy (site.roads, planner)
+  var (unclicked, other) = ring_in_use(0)
   planner.toggle_mark(edit site, straight[1])
   expect planner.survey.spare == Set.of(straight)
 
   planner.toggle_mark(edit site, straight[1])
-  expect (site.roads, planner) == before
+  expect (site.roads, planner.survey) == (unclicked.roads, other.survey)
+
+  planner.step(edit site)
+  other.step(edit unclicked)
+  expect (site.roads, planner) == (unclicked.roads, other)
   expect_traffic(edit planner, edit site, straight, seven)
 }
 
@@ -347,6 +351,9 @@ test "a wagon that was sent to lay or lift from a marked panel works from the ot
   if job is :lay(peg) { planner.peg_out([peg], site) }
   planner.drivers[0].assign(job, straight[1])
   planner.toggle_mark(edit site, straight[1])
+  expect planner.survey.spare.has(straight[1])
+
+  planner.step(edit site)
   expect planner.drivers[0].destination == place and planner.survey.spare.has(straight[1])
 }
 

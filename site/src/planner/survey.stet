@@ -8,7 +8,8 @@ import /site/src/rules/signposts { mark_cost }
 
 // `docks` has the panel where each lot's wagons stop, or none if it's cleared or has no road.
 // `spare` has the panels that nothing depends on, and `spare_ends` has those that can go first.
-pub data Survey { docks: List<Cell?>, spare: Set<Cell>, spare_ends: List<Cell> }
+// `marked` has the marks that there were when it was taken.
+pub data Survey { docks: List<Cell?>, spare: Set<Cell>, spare_ends: List<Cell>, marked: Set<Cell> }
 
 // The panels in `wanted` are kept as the docks are, along with their ways out.
 pub fn Survey.new(site: Clearance, wanted: [Cell]) -> Survey {
@@ -19,7 +20,7 @@ pub fn Survey.new(site: Clearance, wanted: [Cell]) -> Survey {
   passed_through = Set.of(site.roads.panels.map((_, sign) => sign.next))
   spare_ends =
     site.roads.panels.keys().filter(cell => spare.has(cell) and not passed_through.has(cell))
-  Survey { docks, spare, spare_ends }
+  Survey { docks, spare, spare_ends, marked: site.roads.marked }
 }
 
 // It can stop at a panel that's kept already, since the rest of the way has been kept too.
