@@ -1,6 +1,6 @@
 // Drawing, pointing and moving the picture, with fingers, a mouse and the keys.
 import shading { Vec2, vec2 }
-import test_tabs { BoundingBox, BrowserTab, css, open_blank_tab, wait }
+import test_tabs { BoundingBox, BrowserTab, becomes_true, css, open_blank_tab, wait }
 import /site/src/camera { Camera }
 import /site/src/geometry { cell_at, center_of, middle_of }
 import /site/src/town/layout { wheel_lot }
@@ -614,4 +614,52 @@ test "the key has only two rows, even on the smallest phone, so it pushes nothin
     wait(250ms)
     expect tab.bounding_box(css(".key")).height < 41.0
   }
+}
+
+fn scroll_panel(tab: BrowserTab, pixels: F64) {
+  tab.scroll_by(css(".panel"), 0.0, pixels)
+  wait(250ms)
+}
+
+fn wait_for_verdict(tab: BrowserTab) {
+  expect becomes_true(75s, () => tab.count(css(".verdict")) == 1)
+}
+
+fn is_inside(box: BoundingBox, frame: BoundingBox) -> Bool {
+  box.x >= frame.x
+    and box.y >= frame.y
+    and box.x + box.width <= frame.x + frame.width
+    and box.y + box.height <= frame.y + frame.height
+}
+
+// The verdict, the four pace buttons, the total and the clock are each whole, and off the picture.
+fn expect_result_in_view(tab: BrowserTab, width: Int, height: Int) {
+  boxes = tab.bounding_boxes(css(".verdict, .pace button, .running-total, .clock"))
+  (frame, picture) = (tab.bounding_box(css(".panel")), tab.bounding_box(css("canvas")))
+  expect boxes.size == 7 and is_in_window(frame, width, height) and not frame.overlaps(picture)
+  expect boxes.all(box => is_inside(box, frame))
+
+  verdict = tab.bounding_box(css(".verdict"))
+  expect boxes.count(box => box.overlaps(verdict)) == 1
+}
+
+test "on a phone whose panel is scrolled to its end, the result is in view when it comes" {
+  set_time_limit(12m)
+  (width, height) = each((390, 740), (320, 568))
+  tab = open_phone()
+  tab.resize(width, height)
+  tab.tap("Close Kingfisher")
+  tab.tap("8×")
+  scroll_panel(tab, 2000.0)
+  wait_for_verdict(tab)
+  expect tab.has_text(css(".verdict"), "You missed the surveyor's bill by £")
+  expect_result_in_view(tab, width, height)
+
+  // A finger goes to where the button is, so it would miss one that was covered.
+  scroll_panel(tab, 2000.0)
+  button = tab.bounding_box("New festival")
+  tab.finger_down(css("main"), button.x + button.width / 2.0, button.y + button.height / 2.0)
+  let_go(tab)
+  wait(1s)
+  expect tab.texts(css(".festival")) == ["festival 2"] and tab.count(css(".verdict")) == 0
 }
