@@ -663,3 +663,20 @@ test "on a phone whose panel is scrolled to its end, the result is in view when 
   wait(1s)
   expect tab.texts(css(".festival")) == ["festival 2"] and tab.count(css(".verdict")) == 0
 }
+
+test "the result is in view on any screen, however far the panel is scrolled" {
+  set_time_limit(12m)
+  tab = open_desktop()
+  tab.click("Close Kingfisher")
+  tab.click("8×")
+  wait_for_verdict(tab)
+  for width in [320, 390, 568, 667, 740, 1280] {
+    for height in [320, 375, 568, 740, 1000] {
+      tab.resize(width, height)
+      for pixels in [-2000.0, 150.0, 150.0, 150.0, 2000.0] {
+        scroll_panel(tab, pixels)
+        expect_result_in_view(tab, width, height)
+      }
+    }
+  }
+}
