@@ -27,9 +27,11 @@ A surveyor pegs out roads whenever you aren't drawing, unless you switch that of
 and each open stage plays one part of a tune.
 
 The key in the panel says what the marks mean, and each open stage has its name on it. The pace
-buttons, the clock and the bill's total are always in view. On a phone, the zoom buttons and the
-caption are under the picture, so that they cover none of it. People step aside for a wagon and then
-carry on, and a wagon never waits for them.
+buttons, the clock, the bill's total and, at the end, the result stay in view however the panel is
+scrolled. On a phone, a notice can cover part of them while it's up, which is five seconds for a
+refusal and twelve for the first rut. The zoom buttons and the caption are under the picture there, so
+that they cover none of it. People step aside for a wagon and then carry on, and a wagon never waits
+for them.
 
 Until the meadow is clear, **Start over** and **New festival** ask first. The festival and its music
 stand still while the question is up, and "Keep going" or Escape carries on with nothing changed. A

@@ -24,8 +24,10 @@ main { display: grid; grid-template: 100% / 1fr 21rem; }
 .panel section:last-child { gap: 0.7rem; }
 
 /* However the panel is scrolled, this stays in view, and whatever takes the focus is clear of it. */
-.pace { position: sticky; inset-block: -1.25rem; z-index: 1; flex-wrap: nowrap; margin: auto -1.25rem -0.8rem; padding: 0.6rem 1.25rem; background: #16241d; }
+.in-view { position: sticky; inset-block: -1.25rem; z-index: 1; display: grid; gap: 0.4rem; margin: auto -1.25rem -0.8rem; padding: 0.6rem 1.25rem; background: #16241d; }
 .panel { scroll-padding-block: 4rem; }
+.panel:has(.verdict) { scroll-padding-block: 6rem; }
+.pace { flex-wrap: nowrap; }
 
 .panel p { margin: 0; }
 .panel .muted { font-size: 0.75rem; }
@@ -59,7 +61,7 @@ main { display: grid; grid-template: 100% / 1fr 21rem; }
 .bill :is(.total, .surveyor, .best) dd { font-size: 1.3rem; }
 .bill .total { color: #ffe08a; }
 .bill small { font-size: 0.75rem; opacity: 0.7; }
-.verdict { font-size: 1.15rem; font-weight: 600; }
+.verdict { font-size: 1rem; font-weight: 600; line-height: 1.25; color: #ffe08a; }
 
 /* These match the colors in src/town/stages.stet. */
 .poppy { --dye: #f0483a; }

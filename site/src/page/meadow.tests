@@ -600,7 +600,7 @@ test "at 1280 by 800, the bills, the running order and every control are in view
   tab = open_desktop()
   tab.resize(1280, 800)
   wait(250ms)
-  pace = tab.bounding_box(css(".pace"))
+  pace = tab.bounding_box(css(".in-view"))
   above = tab.bounding_boxes(css("h1, .festival, .bill dd, .stage"))
   expect above.size == 13 and above.all(box => box.y >= 0.0 and box.y + box.height <= pace.y)
   expect tab.bounding_boxes(css(".panel button")).all(box => is_in_window(box, 1280, 800))

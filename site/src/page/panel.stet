@@ -12,15 +12,17 @@ pub view Panel() {
     <header>
       <h1>"Taking Up the Last Road"</h1>
       <p class="headline">{play.latest.headline}</p>
-      if play.latest.is_finished and surveyor.total is some(surveyors) {
-        <p class="verdict" role="status">{verdict(play.latest.bill.total(), surveyors)}</p>
-      }
       <Key/>
     </header>
     <Count/>
     <TheBill/>
     <Stages/>
-    <PaceAndClock/>
+    <div class="in-view">
+      if play.latest.is_finished and surveyor.total is some(surveyors) {
+        <p class="verdict" role="status">{verdict(play.latest.bill.total(), surveyors)}</p>
+      }
+      <PaceAndClock/>
+    </div>
     <Controls/>
   </aside>
 }
