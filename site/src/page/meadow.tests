@@ -680,3 +680,57 @@ test "the result is in view on any screen, however far the panel is scrolled" {
     }
   }
 }
+
+fn click_without_moving(tab: BrowserTab) {
+  tab.pointer_down()
+  tab.pointer_up()
+  wait(250ms)
+}
+
+// Where a cell is once the picture has been zoomed in about its middle.
+fn zoomed_pixel_of(tab: BrowserTab, cell: Cell) -> Vec2 {
+  pixel_of(tab, middle_of(cell)) * 2.0 - size_of_canvas(tab) / 2.0
+}
+
+test "when an arrow moves the picture under a still mouse, the caption says what a click will do" {
+  set_time_limit(6m)
+  tab = open_desktop()
+  tab.click("Pause")
+  tab.click("Zoom in")
+  tab.focus(css("canvas"))
+  point(tab, zoomed_pixel_of(tab, Cell { x: 32, y: 30 }))
+  expect says_marked(tab) == false
+
+  press_keys(tab, "right")
+  expect caption(tab)[0].starts_with("Big wheel")
+  expect tab.has_text(css(".caption"), "Click to have it cleared first.")
+
+  click_without_moving(tab)
+  expect tab.has_text(css(".caption"), "It's first in line.")
+
+  press_keys(tab, "left")
+  expect says_marked(tab) == false
+}
+
+test "a caption from a tap or from the keyboard's pointer stays with its cell as the picture moves" {
+  set_time_limit(6m)
+  tab = open_phone()
+  tab.tap("Pause")
+  tab.tap("Zoom in")
+  tap(tab, zoomed_pixel_of(tab, Cell { x: 32, y: 30 }))
+  tapped = tab.texts(css(".caption"))
+  for button in ["Zoom in", "Zoom out", "Zoom out"] {
+    tab.tap(button)
+    wait(250ms)
+    expect says_marked(tab) == true and tab.texts(css(".caption")) == tapped
+  }
+
+  point(tab, pixel_of(tab, vec2(40.5, 30.5)))
+  tab.focus(css("canvas"))
+  press_keys(tab, "w")
+  pointed = tab.texts(css(".caption"))
+  for key in ["+", "+", "up", "left", "-"] {
+    press_keys(tab, key)
+    expect says_marked(tab) == false and tab.texts(css(".caption")) == pointed
+  }
+}
