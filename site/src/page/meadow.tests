@@ -1,4 +1,5 @@
 // Drawing, pointing and moving the picture, with fingers, a mouse and the keys.
+import random
 import shading { Vec2, vec2 }
 import test_tabs { BoundingBox, BrowserTab, becomes_true, css, open_blank_tab, wait }
 import /site/src/camera { Camera }
@@ -733,4 +734,60 @@ test "a caption from a tap or from the keyboard's pointer stays with its cell as
     press_keys(tab, key)
     expect says_marked(tab) == false and tab.texts(css(".caption")) == pointed
   }
+}
+
+// The mouse comes to rest by a move, a click or a drag, and then the picture is moved.
+test "however the picture moves under a still mouse, the caption is as if the mouse had just come" {
+  set_time_limit(12m)
+  tab = open_desktop()
+  tab.click("Pause")
+  tab.click("Zoom in")
+  var rng = random.new(4), changes = 0
+  for turn in 0..24 {
+    mouse = vec2(F32(100 + rng.below(500)), F32(100 + rng.below(300)))
+    tab.focus(css("canvas"))
+    match turn % 3 {
+      0 => point(tab, mouse)
+      1 => drag(tab, mouse, mouse)
+      else => {
+        tab.key_down("shift")
+        drag(tab, mouse + vec2(40.0, 30.0), mouse)
+        tab.key_up("shift")
+      }
+    }
+
+    before = caption(tab)
+    match turn % 8 {
+      6 => tab.resize(1000 + turn * 10, 560 + turn * 5)
+      7 => tab.press_in("Zoom in", "enter")
+      k => tab.press(["left", "+", "up", "-", "right", "down"][k])
+    }
+
+    wait(250ms)
+    still = tab.texts(css(".caption"))
+    point(tab, mouse + vec2(50.0, 0.0))
+    point(tab, mouse)
+    expect still == tab.texts(css(".caption"))
+    if caption(tab) != before { changes += 1 }
+  }
+
+  expect changes > 12
+}
+
+test "if the picture moves while the button is down, the click is on what the caption then says" {
+  set_time_limit(6m)
+  tab = open_desktop()
+  tab.click("Pause")
+  tab.click("Zoom in")
+  point(tab, zoomed_pixel_of(tab, Cell { x: 32, y: 30 }))
+  tab.pointer_down()
+  press_keys(tab, "right")
+  expect tab.has_text(css(".caption"), "Click to have it cleared first.")
+
+  tab.pointer_up()
+  wait(250ms)
+  expect tab.has_text(css(".caption"), "It's first in line.")
+
+  press_keys(tab, "left")
+  expect says_marked(tab) == false
 }
