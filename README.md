@@ -16,7 +16,8 @@ Left alone, it takes about nine minutes. Here's what you can do meanwhile:
 - **Choose the running order.** A stage closes as each fifth of the town goes, and the last plays
   until everything else has gone. Drag the stages into order, or close one at once.
 - **Point at a panel** to see what depends on it and whether it's marked, or at a tent to see what
-  comes off it next.
+  comes off it next. The caption is about what's under the mouse, however the picture moves. After a
+  tap, or a move of the keyboard's pointer, it stays with that cell.
 - **Click** a lot to peg out a road to it or have it cleared first, a stage to have it play last, or
   a panel to mark it for lifting.
 - Zoom with the wheel or a pinch, and move with Shift, the right button, two fingers or the arrows.

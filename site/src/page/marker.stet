@@ -63,7 +63,7 @@ fn end_road(request: Request) {
 
 pub fn show() {
   @is_shown = true
-  play.point_at(@cell)
+  play.point_at(:cell(@cell))
 }
 
 // A road that's half drawn goes with it, as one does when a touch is interrupted.

@@ -4,10 +4,10 @@ import shading { vec2 }
 import extra/gestures { Motion }
 import extra/zoomable/buttons { Buttons }
 import /site/src/camera { closest_zoom }
-import /site/src/geometry { cell_at, center_of }
+import /site/src/geometry { center_of }
 import /site/src/rules/cells { Cell }
 import ./marker { Marker }
-import ./play
+import ./play { Target }
 
 var pointers = gestures.Pointers.new()
 
@@ -15,7 +15,12 @@ var pointers = gestures.Pointers.new()
 var stroke_start: Cell? = none
 var has_stroke_begun = false
 
-fn cell_under(event: PointerEvent) -> Cell { cell_at(play.camera.place_at(event.x, event.y)) }
+// A click is on what's under this pixel when it ends, since the picture may have moved meanwhile.
+var pressed_at = Target.pixel(0.0, 0.0)
+
+fn pixel_under(event: PointerEvent) -> Target { :pixel(event.x, event.y) }
+
+fn cell_under(event: PointerEvent) -> Cell { play.cell_of(pixel_under(event)) }
 
 // One finger or the main button draws. Two fingers, another button or Shift move the picture.
 fn press(event: PointerEvent) {
@@ -23,12 +28,12 @@ fn press(event: PointerEvent) {
   @pointers.press(event)
   draws = @pointers.count() == 1 and event.button == 0 and not event.shift
   @stroke_start = if draws { cell_under(event) } else { none }
-  @has_stroke_begun = false
+  (@pressed_at, @has_stroke_begun) = (pixel_under(event), false)
   play.ask(:drop_sketch)
 }
 
 fn move(event: PointerEvent) {
-  play.point_at(if @pointers.count() == 0 { cell_under(event) } else { none })
+  play.point_at(if @pointers.count() == 0 { pixel_under(event) } else { none })
   motion = @pointers.move(event) else return
   start = @stroke_start else return play.move_camera(motion)
   if not replace(edit @has_stroke_begun, true) { play.ask(:sketch_to(start)) }
@@ -37,11 +42,14 @@ fn move(event: PointerEvent) {
 
 fn lift(event: PointerEvent) {
   is_click = @pointers.lift(event)
-  start = @stroke_start.take() else return
-  play.ask(if is_click { :choose(start) } else { :finish_sketch })
+  if not event.touch { play.point_at(pixel_under(event)) }
+  if @stroke_start.take() is none { return }
+  if not is_click { return play.ask(:finish_sketch) }
+  cell = play.cell_of(@pressed_at)
+  play.ask(:choose(cell))
 
   // A finger can't hover, so its tap has to show what's there too.
-  if is_click { play.point_at(start) }
+  if event.touch { play.point_at(:cell(cell)) }
 }
 
 fn cancel(event: PointerEvent) {

@@ -741,11 +741,11 @@ test "however the picture moves under a still mouse, the caption is as if the mo
   set_time_limit(12m)
   tab = open_desktop()
   tab.click("Pause")
-  tab.click("Zoom in")
   var rng = random.new(4), changes = 0
   for turn in 0..24 {
     mouse = vec2(F32(100 + rng.below(500)), F32(100 + rng.below(300)))
     tab.focus(css("canvas"))
+    press_keys(tab, "0 +")
     match turn % 3 {
       0 => point(tab, mouse)
       1 => drag(tab, mouse, mouse)

@@ -8,6 +8,7 @@ import widgets/dialog
 import widgets/toasts
 import /site/src/camera { Camera }
 import /site/src/draw/scene { Scene }
+import /site/src/geometry { cell_at }
 import /site/src/inspection { Inspection, inspect }
 import /site/src/planner/drivers { tick }
 import /site/src/rules/cells { Cell }
@@ -24,6 +25,10 @@ pub table Pace | label: Str | times: F32 {
   headlong     | "8×"       | 8.0
 }
 
+// What the caption is about. A mouse stays on its pixel of the canvas as the picture moves, while a
+// tap and the keyboard's pointer stay with their cell.
+pub type Target = pixel(x: F64, y: F64) | cell(Cell)
+
 pub var has_gpu: Bool? = none
 pub var camera = Camera {}
 pub var pace = Pace.steady
@@ -38,7 +43,7 @@ pub var best_bill: Int? = none
 // The festival stands still while the player is being asked whether to discard it.
 pub live is_still = @pace == :paused or ask_to_start.running
 
-var pointed_at: Cell? = none
+var pointed_at: Target? = none
 var waiting: List<Request> = []
 var due_to_start: Festival? = none
 
@@ -50,7 +55,14 @@ pub fn ask(request: Request) { @waiting.push(request) }
 
 pub fn move_camera(motion: Motion) { @camera.follow(motion) }
 
-pub fn point_at(cell: Cell?) { @pointed_at = cell }
+pub fn point_at(target: Target?) { @pointed_at = target }
+
+pub fn cell_of(target: Target) -> Cell {
+  match target {
+    :pixel(x, y) => cell_at(@camera.place_at(x, y))
+    :cell(cell) => cell
+  }
+}
 
 pub fn set_pace(chosen: Pace) { @pace = chosen }
 
@@ -124,8 +136,8 @@ fn run_festival(canvas: HTMLCanvasElement) {
     }
 
     take_stock(world)
-    @inspected = if @pointed_at is some(cell) { inspect(world, cell) } else { none }
     fit_camera(canvas)
+    @inspected = if @pointed_at is some(target) { inspect(world, cell_of(target)) } else { none }
     if replace(edit @was_gpu_lost, false) { scene = none }
     if @has_gpu == true and scene is none { scene = Scene(world) }
     if edit scene is some(ready) { ready.draw(world, @inspected, canvas, @camera.view()) }
