@@ -1,5 +1,7 @@
 import shading { Rgb, Vec2, vec2, vec3 }
-import test_tabs { BrowserTab, TestColor, becomes_true, css, open_blank_tab, open_tab, wait }
+import test_tabs {
+  BoundingBox, BrowserTab, TestColor, becomes_true, css, open_blank_tab, open_tab, wait,
+}
 import ./rules/cells { Cell, Plot }
 import ./town/layout { wheel_lot }
 import ./town/pieces { flatten, raised }
@@ -574,4 +576,55 @@ test "chairs are seen flying over the grass to their wagon, and are gone once th
   expect world.planner.drivers.all(driver => (driver.place - stop).length() > 1.2)
   expect patch_at(tab, stop, to_strip).all(is_grass)
   expect patch_at(tab, stop, vec2(0.0, 0.1)).all(color => brightness(color) < 480)
+}
+
+fn pause_when_laid(tab: BrowserTab, cell: Cell) {
+  point_to(tab, middle_of(cell))
+  expect becomes_true(20s, () => tab.count(css(".caption"), showing: "Road panel") == 1)
+  tab.click("Pause")
+}
+
+fn click_on(tab: BrowserTab, place: Vec2) {
+  point_to(tab, place)
+  tab.pointer_down()
+  tab.pointer_up()
+  wait(250ms)
+}
+
+fn expect_cross_and_name(tab: BrowserTab, cell: Cell) {
+  click_on(tab, middle_of(cell))
+  for (width, height) in [(320, 568), (360, 640), (390, 740)] {
+    tab.resize(width, height, pixel_ratio: 2.0)
+    wait(250ms)
+    draw_frame(tab)
+    (x, y) = pixel_of(tab, middle_of(cell))
+    cross = BoundingBox { x: x - 5.0, y: y - 5.0, width: 10.0, height: 10.0 }
+    name = tab.bounding_box(css(".stage-name", text: "Foxglove"))
+    expect has_cross(tab, cell) and not name.overlaps(cross)
+    expect name.x >= 0.0 and name.y >= 0.0 and name.x + name.width <= F64(width)
+  }
+
+  click_on(tab, middle_of(cell))
+}
+
+test "on a phone, a cross beside the Foxglove Stage and its name both show, by day and by night" {
+  set_time_limit(12m)
+  tab = open_meadow(width: 390, height: 740)
+  tab.set_gpu_drawing(false)
+  beside = Cell { x: 62, y: 6 }
+  click_on(tab, footlights(World(1).site.lots[Int(Stage.foxglove)].plot))
+  tab.click("8×")
+  pause_when_laid(tab, beside)
+  expect_cross_and_name(tab, beside)
+
+  // That road has gone by nightfall, so it's drawn again.
+  tab.click("8×")
+  wait(40s)
+  point_to(tab, vec2(62.5, 10.5))
+  tab.pointer_down()
+  point_to(tab, middle_of(beside))
+  tab.pointer_up()
+  pause_when_laid(tab, beside)
+  expect_cross_and_name(tab, beside)
+  expect brightness(color_of(tab, vec2(2.0, 45.0))) < 170
 }
