@@ -791,3 +791,79 @@ test "if the picture moves while the button is down, the click is on what the ca
   press_keys(tab, "left")
   expect says_marked(tab) == false
 }
+
+// Draws a road through these corners, pauses once it's laid, and marks all of it.
+fn lay_and_mark(tab: BrowserTab, corners: [Cell]) -> List<Cell> {
+  var world = World(1)
+  for k, corner in corners {
+    world.sketch_to(corner)
+    point(tab, pixel_of(tab, middle_of(corner)))
+    if k == 0 { tab.pointer_down() }
+  }
+
+  tab.pointer_up()
+  wait(250ms)
+  tab.click("8×")
+  expect becomes_true(10s, () => not has_pegs(tab))
+  tab.click("Pause")
+  for cell in world.sketch {
+    pixel = pixel_of(tab, middle_of(cell))
+    tab.point_at(css("canvas"), F64(pixel.x), F64(pixel.y))
+    click_without_moving(tab)
+    expect says_marked(tab) == true
+  }
+
+  world.sketch
+}
+
+// A cross is ten pixels wide, or else a little wider than its panel.
+fn expect_all_plain(tab: BrowserTab, marked: [Cell], zoom: F32) {
+  (canvas, middle) = (tab.bounding_box(css("canvas")), size_of_canvas(tab) / 2.0)
+  corner = pixel_of(tab, Vec2.zero())
+  cell_size = pixel_of(tab, vec2(1.0, 0.0)).x - corner.x
+  side = F64(max(cell_size * zoom * 1.1, 10.0))
+  crosses = marked.map(cell => {
+    center = (middle + (corner + middle_of(cell) * cell_size - middle) * zoom).to_f64()
+    BoundingBox { x: center.x - side / 2.0, y: center.y - side / 2.0, width: side, height: side }
+  })
+
+  covers = tab.bounding_boxes(css(".stage-name, .caption, .keys"))
+  expect covers.size == 7
+  for cross in crosses.filter(cross => is_inside(cross, canvas)) {
+    expect covers.filter(box => box.overlaps(cross)).is_empty()
+  }
+
+  names = tab.bounding_boxes(css(".stage-name"))
+  expect names.all(name => names.count(other => other.overlaps(name)) == 1)
+  expect zoom > 1.0 or names.all(name => is_inside(name, canvas))
+}
+
+fn way_round(stage: Stage) -> List<(Int, Int)> {
+  lane = World(1).site.lots[Int(stage)].plot.grown(1)
+  (left, right) = (lane.left, lane.right - 1)
+  [(left, lane.top + 5), (left, lane.top), (right, lane.top), (right, lane.top + 5)]
+}
+
+// The roads go round two stages, and along the corners where the caption and the keys are shown.
+test "nothing that's written on the picture covers a cross, on any screen, and no name is lost" {
+  set_time_limit(12m)
+  corners: List<(Int, Int)> = each(
+    way_round(:foxglove),
+    way_round(:cornflower),
+    [(35, 47), (2, 47), (2, 44)],
+    [(71, 8), (71, 0), (50, 0)],
+  )
+  tab = open_desktop()
+  tab.click("A surveyor draws roads too")
+  tab.click("Pause")
+  marked = lay_and_mark(tab, corners.map(((x, y)) => Cell { x, y }))
+  for (width, height) in [(1200, 600), (1366, 500), (390, 740), (320, 568), (667, 375)] {
+    tab.resize(width, height)
+    for (keys, zoom) in [("0 s", F32(1.0)), ("+", F32(2.0))] {
+      tab.focus(css("canvas"))
+      press_keys(tab, keys)
+      wait(500ms)
+      expect_all_plain(tab, marked, zoom)
+    }
+  }
+}
