@@ -27,12 +27,15 @@ Left alone, it takes about nine minutes. Here's what you can do meanwhile:
 A surveyor pegs out roads whenever you aren't drawing, unless you switch that off. Turn on the sound,
 and each open stage plays one part of a tune.
 
-The key in the panel says what the marks mean, and each open stage has its name on it. The pace
-buttons, the clock, the bill's total and, at the end, the result stay in view however the panel is
-scrolled. On a phone, a notice can cover part of them while it's up, which is five seconds for a
-refusal and twelve for the first rut. The zoom buttons and the caption are under the picture there, so
-that they cover none of it. People step aside for a wagon and then carry on, and a wagon never waits
-for them.
+The key in the panel says what the marks mean, and each open stage has its name on it. A name, the
+caption or the list of keys moves just far enough to uncover any cross, if there's room for it
+anywhere in the picture. A notice and the zoom buttons don't, so move the picture out from under them.
+
+The pace buttons, the clock, the bill's total and, at the end, the result stay in view however the
+panel is scrolled. On a phone, a notice can cover part of them while it's up, which is five seconds
+for a refusal and twelve for the first rut. The zoom buttons and the caption are under the picture
+there, so that they cover none of it. People step aside for a wagon and then carry on, and a wagon
+never waits for them.
 
 Until the meadow is clear, **Start over** and **New festival** ask first. The festival and its music
 stand still while the question is up, and "Keep going" or Escape carries on with nothing changed. A
@@ -204,8 +207,9 @@ It's all in site/src. Start with rules/clearance.stet, and then world.stet.
 | town/ | The design of every tent and stage, piece by piece, and their layout from a seed |
 | planner/ | Which wagon goes where, the pegs, and the running order |
 | crowd.stet, traffic.stet | Where people walk, and how they keep out of the wagons' way |
+| room.stet | Where a label can go without covering a cross |
 | draw/ | The shaders. Each piece is a flat shape that's drawn farther up the picture the higher it is |
-| page/ | The canvas, the keyboard's marker, the panel, the bills to beat and the music |
+| page/ | The canvas, its labels, the keyboard's marker, the panel, the bills to beat and the music |
 
 The page uses Stet's look, extra/sortable, extra/gestures, dialog, toasts, shortcuts, and
 extra/zoomable's rules and buttons. It leaves out the `Zoomable` view, which would stretch the canvas

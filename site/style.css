@@ -77,10 +77,10 @@ main { display: grid; grid-template: 100% / 1fr 21rem; }
 .stage.closed { padding-left: 2.4rem; opacity: 0.45; }
 
 /* A phone has no room to spare on the picture. So the caption and the zoom buttons get a strip
-   under it, and the toasts go over the panel. */
+   under it, where the caption never has to move off a cross, and the toasts go over the panel. */
 @media (max-width: 720px), (max-height: 480px) {
   .meadow { container-type: inline-size; padding-bottom: 4rem; }
-  .caption { inset: auto 8rem 0 1.25rem; align-content: center; min-height: 4rem; max-width: none; padding: 0; font-size: 0.75rem; line-height: 1.25; }
+  .caption { inset: auto 8rem 0 1.25rem; align-content: center; min-height: 4rem; max-width: none; padding: 0; font-size: 0.75rem; line-height: 1.25; transform: none !important; }
   .meadow .zoomable-buttons { bottom: 1rem; }
   .toasts { --toasts-inset: auto 0.5rem 4rem auto; }
 }

@@ -619,7 +619,7 @@ test "on a phone, a cross beside the Foxglove Stage and its name both show, by d
 
   // That road has gone by nightfall, so it's drawn again.
   tab.click("8×")
-  wait(40s)
+  wait(33s)
   point_to(tab, vec2(62.5, 10.5))
   tab.pointer_down()
   point_to(tab, middle_of(beside))

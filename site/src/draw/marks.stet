@@ -64,8 +64,7 @@ pub fn draw(
     (pixel, mark) => mark.color_at(pixel.position_2d(), look, css_pixel),
   )
 
-  // A panel is only a few pixels wide on a phone, so there its cross is larger than it is.
-  reach = max(0.36, css_pixel * 3.0)
+  reach = reach_of_cross(css_pixel)
   pass.draw_quads(
     gpu.Buffer.of(marked.map(middle_of)),
     :alpha,
@@ -73,6 +72,12 @@ pub fn draw(
     (pixel, center) => cross_at(pixel.position_2d() - center, reach, look),
   )
 }
+
+// A panel is only a few pixels wide on a phone, so there its cross is larger than it is.
+fn reach_of_cross(css_pixel: F32) -> F32 { max(0.36, css_pixel * 3.0) }
+
+// How many CSS pixels wide a cross is, with its rim.
+pub fn width_of_cross(css_pixel: F32) -> F32 { reach_of_cross(css_pixel) * 3.6 / css_pixel }
 
 // No light or shadow falls on a cross, and it has a black rim, so it's plain on any panel at any
 // hour.

@@ -2,6 +2,7 @@
 import widgets/shortcuts { Command, Sheet }
 import /site/src/geometry { middle_of }
 import /site/src/rules/cells { Cell, gate }
+import ./labels { OffTheCrosses }
 import ./play
 import ./requests { Request }
 
@@ -76,6 +77,6 @@ pub view Marker() {
   if @is_shown {
     (x, y) = play.camera.pixel_of(middle_of(@cell))
     <span class="marker" style.left="{x}px" style.top="{y}px"></span>
-    <div class="keys"><Sheet commands={@commands}/></div>
+    <OffTheCrosses class="keys"><Sheet commands={@commands}/></OffTheCrosses>
   }
 }

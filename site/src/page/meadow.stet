@@ -1,11 +1,10 @@
 // The canvas, and what the pointer and the keys do on it.
 import browser
-import shading { vec2 }
 import extra/gestures { Motion }
 import extra/zoomable/buttons { Buttons }
 import /site/src/camera { closest_zoom }
-import /site/src/geometry { center_of }
 import /site/src/rules/cells { Cell }
+import ./labels { OffTheCrosses, StageNames }
 import ./marker { Marker }
 import ./play { Target }
 
@@ -92,7 +91,9 @@ pub view Meadow() {
       <Marker/>
     </div>
     if play.inspected is some(seen) {
-      <p class="caption"><strong>{seen.title}</strong><span>{seen.detail}</span></p>
+      <OffTheCrosses class="caption">
+        <strong>{seen.title}</strong><span>{seen.detail}</span>
+      </OffTheCrosses>
     }
     <Buttons
       can_zoom_in={play.camera.zoom.scale < closest_zoom}
@@ -101,13 +102,4 @@ pub view Meadow() {
     />
     if play.has_gpu == false { <p class="alert no-gpu">"This page needs WebGPU."</p> }
   </div>
-}
-
-// Each name is on the back of its stage's roof, where it hides neither the band nor a lane.
-view StageNames() {
-  for stage in play.latest.open_stages key stage {
-    plot = play.latest.stage_plots[Int(stage)]
-    (x, y) = play.camera.pixel_of(vec2(center_of(plot).x, F32(plot.top) + 0.4))
-    <span class="stage-name {stage.name}" style.left="{x}px" style.top="{y}px">{stage.title}</span>
-  }
 }

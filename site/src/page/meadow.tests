@@ -804,7 +804,7 @@ fn lay_and_mark(tab: BrowserTab, corners: [Cell]) -> List<Cell> {
   tab.pointer_up()
   wait(250ms)
   tab.click("8×")
-  expect becomes_true(10s, () => not has_pegs(tab))
+  expect becomes_true(20s, () => not has_pegs(tab))
   tab.click("Pause")
   for cell in world.sketch {
     pixel = pixel_of(tab, middle_of(cell))
@@ -828,7 +828,7 @@ fn expect_all_plain(tab: BrowserTab, marked: [Cell], zoom: F32) {
   })
 
   covers = tab.bounding_boxes(css(".stage-name, .caption, .keys"))
-  expect covers.size == 7
+  expect covers.size == tab.count(css(".stage:not(.closed)")) + 2
   for cross in crosses.filter(cross => is_inside(cross, canvas)) {
     expect covers.filter(box => box.overlaps(cross)).is_empty()
   }

@@ -1,6 +1,6 @@
 // The figures and the words that the page shows.
 import /site/src/rules/bill { Bill }
-import /site/src/rules/cells { Plot }
+import /site/src/rules/cells { Cell, Plot }
 import /site/src/town/stages { Stage }
 import /site/src/world { World }
 
@@ -20,6 +20,7 @@ pub data Report {
   open_stages: List<Stage> = [],
   closed_stages: List<Stage> = [],
   stage_plots: List<Plot> = [],
+  marked: Set<Cell> = Set(),
   is_finished: Bool = false,
 }
 
@@ -39,6 +40,7 @@ pub fn Report.of(world: World) -> Report {
     open_stages: world.order.stages,
     closed_stages: world.order.closed,
     stage_plots: Stage.all.map(stage => world.site.lots[Int(stage)].plot),
+    marked: world.site.roads.marked,
     is_finished: world.finished_at is not none,
   }
 }
