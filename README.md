@@ -12,17 +12,20 @@ Left alone, it takes about nine minutes. Here's what you can do meanwhile:
 - **Drag to draw a road.** It's pegged out, and a wagon comes to lay it. A road serves whatever is
   within two panels of it, and lots that have none are outlined in yellow, which turns white as
   your stroke comes within reach. There are only 360 panels. Draw a short cut, and the long way round
-  turns red and is lifted. No part of your road is lifted until all of it has been laid.
+  turns red and is lifted. No part of your road is lifted until all of it has been laid. A finger may
+  slip by ten pixels and still tap, so on a phone, zoom in to draw a road of one or two panels.
 - **Choose the running order.** A stage closes as each fifth of the town goes, and the last plays
   until everything else has gone. Drag the stages into order, or close one at once.
 - **Point at a panel** to see what depends on it and whether it's marked, or at a tent to see what
   comes off it next. The caption is about what's under the mouse, however the picture moves. After a
-  tap, or a move of the keyboard's pointer, it stays with that cell.
+  tap, or a move of the keyboard's pointer, it stays with that cell. It may say that a panel is "kept
+  for a new road" when it's only kept for a wagon that's on its way.
 - **Click** a lot to peg out a road to it or have it cleared first, a stage to have it play last, or
   a panel to mark it for lifting.
 - Zoom with the wheel or a pinch, and move with Shift, the right button, two fingers or the arrows.
-- **With no mouse,** Tab to the meadow and point with W, A, S and D. Enter clicks, Space begins a
-  road and pegs it out, and Escape drops it. + and - zoom.
+- **With no mouse,** Tab to the meadow and point with W, A, S and D. Enter clicks there, even if
+  the mouse has taken the caption elsewhere. Space begins a road and pegs it out, and Escape drops it.
+  The + and - keys zoom.
 
 A surveyor pegs out roads whenever you aren't drawing, unless you switch that off. Turn on the sound,
 and each open stage plays one part of a tune.
@@ -44,7 +47,7 @@ festival in progress isn't saved, so **a reload starts afresh,** without asking.
 **Road work comes before loads.** Each stretch of pegs, and each marked panel that's free to go, gets
 the next wagon in the barn, unless one that's no farther away has the job already. A farther one gives
 it up and goes home. So it only waits for the drive, except when all 48 wagons are out, or when a road
-needs panels and the yard has none.
+needs panels and the yard has none. A wagon carries 24 panels, and the next is sent when those run out.
 
 ## Ruts and the bill
 
@@ -72,13 +75,16 @@ surveyor doesn't stand back for it, and "Pull up pegs" leaves the marks alone.
   and go meanwhile change nothing, except that traffic may be left on another way that's just as cheap.
 - Where there's no other way, wagons go on using a marked panel, and it stays until there is one or
   nothing needs it. Where every way is marked, they take the one with the fewest marks, and the
-  cheapest of those.
+  cheapest of those. That's for the way to or from the gate, so an empty wagon that's going from one
+  job to the next may cross a mark that it could have avoided, which adds no wear.
 - Wagons don't stop on a marked panel or beyond one if they can work from somewhere else, and those
   on their way are told so. One that has begun to load finishes first.
 - A marked panel, and any spare road beyond it, is lifted before other spare road, however many wagons
-  are lifting already. It doesn't get the few seconds' grace that a new panel has. But if it's part of
-  a road that's still being laid, it stays until that's finished.
-- The surveyor takes no notice of marks, and may join a new road to a marked panel.
+  are lifting already. It doesn't get the twelve seconds' grace that a new panel has, but it waits
+  out the grace of any unmarked new panel beyond it. If it's part of a road that's still being laid,
+  it stays until that's finished.
+- The surveyor takes no notice of marks, and may join a new road to a marked panel, even a red one.
+  That then stays for as long as the new road is used, which can be minutes.
 
 **The bill** grows until the meadow is clear, and is then final:
 
@@ -138,6 +144,8 @@ These are proved of the world as a whole:
 - A click on a panel marks or unmarks just that panel. It doesn't change the bill, or make the surveyor
   stand back. Nothing else makes a mark, and neither a click elsewhere nor "Pull up pegs" takes one
   off. That the planner never takes off a mark by itself isn't proved.
+- That click changes none of the planner's plans, only the preview of what will turn red. That the
+  next tick drops the preview, so that an undone mark leaves no trace, is only tested.
 - The pegs never grow in number by themselves while a stroke is in hand, or while the surveyor is off.
 
 One thing is proved of the page: it only calls `play.start`, which discards the festival, if the
@@ -177,6 +185,10 @@ These are **only tested**:
 - That wagons keep off a marked panel and lift it, and that the meadow is cleared however panels are
   marked. Small sites are given generated clicks, and whole festivals a player who marks at random, or
   marks everything.
+- That road work doesn't wait. In whole festivals with random strokes and marks, each job has to begin
+  within five seconds of when a wagon that left for a load could have got there.
+- That marks that come and go while paused change nothing, ties apart, at hundreds of moments in each
+  of three festivals, and among strokes and other clicks.
 - That the first festival, left alone, matches the surveyor's bill at 1×, at 8× and with pauses, and
   that a player who draws twenty ways round can beat it by a third.
 - The festival's address, and the best bill, with storage that's full or damaged.
@@ -190,8 +202,10 @@ These are **only tested**:
   pieces in flight, wheel, crowd, night, mud, ruts, scars, crosses and print. Others check that just
   the pieces that were taken fly, to a wagon that's loading from their lot, and where the headlights
   and stage beams are. The picture has to come back after the GPU is lost, even in a hidden tab.
-- The key, the stages' names, and the layout at 1280 by 800 and on five sizes of phone.
-- Drawing, pointing, clicking and moving the picture, with a mouse, the keys and simulated fingers.
+- The key, the stages' names, and the layout at 1280 by 800 and on five sizes of phone. That no name,
+  caption or list of keys covers a cross is tried on five screens, and that the result is in view on 30.
+- Drawing, pointing, clicking and moving the picture, with a mouse, the keys and simulated fingers, and
+  that the caption follows the picture under a still mouse.
 
 **Not tested:** dragging with the right button, how the headlights and beams look, that the music
 stops for the question, and that the page tries again if the surveyor's worker can't be loaded. The
