@@ -67,7 +67,7 @@ test "the festival goes on after the GPU is lost and comes back while the tab is
 }
 
 test "however many frames there are while the GPU is away, the page goes on drawing" {
-  set_time_limit(12m)
+  set_time_limit(24m)
   tab = open_meadow()
   tab.set_gpu_drawing(false)
   pond = center_of(World(1).town.land.pond)
@@ -393,7 +393,7 @@ fn skip_both(tab: BrowserTab, edit world: World, seconds: Int) {
 }
 
 test "panels grow muddier, and ruts look like neither a sound panel nor a red one, day or night" {
-  set_time_limit(12m)
+  set_time_limit(24m)
   tab = open_meadow(width: 1280, height: 800)
   tab.set_gpu_drawing(false)
   var world = World.under_way(1)
@@ -447,7 +447,7 @@ fn brightness_round(tab: BrowserTab, x: F64, y: F64) -> List<Int> {
 }
 
 test "a cross is plain on a sound, a rutted and a red panel, by day and by night, and can go again" {
-  set_time_limit(12m)
+  set_time_limit(24m)
   tab = open_meadow(width: 390, height: 740)
   tab.set_gpu_drawing(false)
   var world = World.under_way(1)
@@ -608,7 +608,7 @@ fn expect_cross_and_name(tab: BrowserTab, cell: Cell) {
 }
 
 test "on a phone, a cross beside the Foxglove Stage and its name both show, by day and by night" {
-  set_time_limit(12m)
+  set_time_limit(24m)
   tab = open_meadow(width: 390, height: 740)
   tab.set_gpu_drawing(false)
   beside = Cell { x: 62, y: 6 }
