@@ -5,27 +5,11 @@ import ./inspection { inspect }
 import ./routes
 import ./rules/cells { columns, gate, rows }
 import ./rules/roads { Roads }
+import ./testing/sites { joined_cells }
 import ./town/stages { footlights }
 
 fn run(edit world: World, seconds: Int) {
   for _ in 0..seconds * 60 { world.step() }
-}
-
-// Spreads out from the gate over the panels, without reading the signposts.
-fn joined_cells(roads: Roads) -> List<Cell> {
-  var found: List<Cell> = [gate], seen = Set.of([gate]), next = 0
-  while next < found.size {
-    for cell in found[next].neighbors() {
-      if roads.panels.has(cell) and not seen.has(cell) {
-        seen.add(cell)
-        found.push(cell)
-      }
-    }
-
-    next += 1
-  }
-
-  found
 }
 
 // `had_road` has the lots that have been seen with a way to the gate.

@@ -1,15 +1,6 @@
 import /site/src/geometry { middle_of, plot_at }
-import /site/src/rules/lots { Load, Lot }
 import /site/src/rules/roads { Roads }
-
-// A cell by how far east and north of the gate it is.
-fn at(east: Int, north: Int) -> Cell { Cell { x: gate.x + east, y: gate.y - north } }
-
-fn lot_at(cell: Cell, is_open: Bool = false) -> Lot {
-  floor = Load { size: 400, standing: 400, rests_on: none }
-  chairs = Load { size: 50, standing: 50, rests_on: 0 }
-  Lot(plot_at(cell.x, cell.y, 1, 1), [floor, chairs], is_open)
-}
+import /site/src/testing/sites { at, lay_through, line, lot_at }
 
 const stage = 0
 const near_tent = 1
@@ -19,8 +10,13 @@ const stranded_tent = 3
 // A road of 30 panels runs north from the gate, past a stage and two tents.
 fn avenue() -> Clearance {
   var roads = Roads([])
-  for north in 1..=30 { roads.lay(at(0, north), at(0, north - 1)) }
-  lots = [lot_at(at(1, 10), is_open: true), lot_at(at(-1, 5)), lot_at(at(1, 30)), lot_at(at(9, 8))]
+  lay_through(edit roads, [gate, at(0, 30)])
+  lots = [
+    lot_at(at(1, 10), [400, 50], is_open: true),
+    lot_at(at(-1, 5), [400, 50]),
+    lot_at(at(1, 30), [400, 50]),
+    lot_at(at(9, 8), [400, 50]),
+  ]
   Clearance(lots, roads, 8)
 }
 
@@ -66,13 +62,9 @@ test "a wagon is drawn where the rules say it is, and never jumps" {
   }
 }
 
-fn line_east(from: Int, to: Int, north: Int) -> List<Cell> {
-  List.filled_by(to - from + 1, k => at(from + k, north))
-}
-
 test "a pegged road is laid, its tent is fetched, and it's lifted again" {
   var site = avenue(), planner = Planner(site)
-  planner.peg_out(line_east(1, 7, 8), site)
+  planner.peg_out(line([at(1, 8), at(7, 8)]), site)
   run(edit planner, edit site, 12)
   expect site.roads.has(at(7, 8)) and planner.pegs.cells.size == 0 and planner.panels_laid == 7
 
@@ -82,14 +74,15 @@ test "a pegged road is laid, its tent is fetched, and it's lifted again" {
 
 test "a road that takes several wagons isn't lifted while it's being laid" {
   var site = avenue(), planner = Planner(site)
-  planner.peg_out(line_east(1, 35, 20), site)
+  planner.peg_out(line([at(1, 20), at(35, 20)]), site)
   while planner.pegs.cells.size > 0 and planner.time() < 90.0 { planner.step(edit site) }
-  expect line_east(1, 35, 20).all(cell => site.roads.has(cell)) and planner.panels_laid == 35
+  expect line([at(1, 20), at(35, 20)]).all(cell => site.roads.has(cell))
+    and planner.panels_laid == 35
 }
 
 test "a wagon brings its panels back if the pegs are pulled up" {
   var site = avenue(), planner = Planner(site)
-  planner.peg_out(line_east(1, 7, 8), site)
+  planner.peg_out(line([at(1, 8), at(7, 8)]), site)
   run(edit planner, edit site, 1)
   planner.pull_up_pegs()
   run(edit planner, edit site, 90)
@@ -101,19 +94,6 @@ test "a lot that's hurried gets the first wagon, though it's nearer" {
   planner.hurried = near_tent
   run(edit planner, edit site, 1)
   expect planner.drivers[0].job == :fetch(near_tent)
-}
-
-// Lays straight road from each corner to the next.
-fn lay_through(edit roads: Roads, corners: [Cell]) {
-  var here = corners[0]
-  for corner in corners {
-    while here != corner {
-      (east, south) = ((corner.x - here.x).clamp(-1, 1), (corner.y - here.y).clamp(-1, 1))
-      next = Cell { x: here.x + east, y: here.y + south }
-      roads.lay(next, here)
-      here = next
-    }
-  }
 }
 
 // Each short cut turns the signposts at the top of the ring. One wagon is sent to lift a panel
@@ -148,8 +128,7 @@ fn nearly_rutted(has_way_round: Bool) -> Clearance {
     roads.wear_down(cell, if k == 2 { 19_900 } else { 20_000 })
   }
 
-  tent =
-    Lot(plot_at(gate.x, gate.y - 13, 1, 1), [Load { size: 4000, standing: 4000, rests_on: none }])
+  tent = lot_at(at(0, 13), [4000])
   Clearance([tent], roads, 8)
 }
 
@@ -205,8 +184,7 @@ fn ring_in_use(ruts: Int) -> (Clearance, Planner) {
     roads.wear_down(cell, if k < ruts { 20_000 } else { 5000 })
   }
 
-  tent =
-    Lot(plot_at(gate.x, gate.y - 21, 1, 1), [Load { size: 4000, standing: 4000, rests_on: none }])
+  tent = lot_at(at(0, 21), [4000])
 
   var site = Clearance([tent], roads, 2), planner = Planner(site)
   for cell in straight[..] + seven[..] { planner.laid_at[cell] = 0.0 }
@@ -359,7 +337,7 @@ test "a wagon that was sent to lay or lift from a marked panel works from the ot
 
 test "a new panel that's marked is spare at once, unless its road is still being laid" {
   var site = avenue(), planner = Planner(site)
-  planner.peg_out(line_east(1, 7, 20), site)
+  planner.peg_out(line([at(1, 20), at(7, 20)]), site)
   while not site.roads.has(at(3, 20)) { planner.step(edit site) }
   planner.toggle_mark(edit site, at(3, 20))
   while planner.pegs.cells.size > 0 {
@@ -367,7 +345,7 @@ test "a new panel that's marked is spare at once, unless its road is still being
     planner.step(edit site)
   }
 
-  expect line_east(1, 7, 20).all(cell => site.roads.has(cell))
+  expect line([at(1, 20), at(7, 20)]).all(cell => site.roads.has(cell))
   for is_marked in [true, false] {
     planner.toggle_mark(edit site, at(7, 20))
     expect planner.survey.spare.has(at(7, 20)) == is_marked
@@ -384,7 +362,8 @@ test "a marked panel's spur gets the next wagon, even if six are lifting already
     lay_through(edit roads, [at(0, 18 + k * 2), at(5, 18 + k * 2)])
   }
 
-  var site = Clearance([lot_at(at(0, 41), is_open: true)], roads, 12), planner = Planner(site)
+  var site = Clearance([lot_at(at(0, 41), [400, 50], is_open: true)], roads, 12)
+  var planner = Planner(site)
   planner.toggle_mark(edit site, at(0, 1))
   run(edit planner, edit site, seconds)
   expect planner.trips == lifting
@@ -448,10 +427,10 @@ test "no part of a drawn road is lifted until all of it has been laid" (strokes:
     planner.peg_out(sketch, site)
     unfinished.push(sketch)
     for _ in 0..=stroke.seconds_after * 60 {
-      unfinished.retain(line => line.any(cell => planner.pegs.cells.has(cell)))
+      unfinished.retain(road => road.any(cell => planner.pegs.cells.has(cell)))
       planner.step(edit site)
-      for line in unfinished {
-        expect line.all(cell => site.roads.has(cell) or planner.pegs.cells.has(cell))
+      for road in unfinished {
+        expect road.all(cell => site.roads.has(cell) or planner.pegs.cells.has(cell))
       }
     }
   }
@@ -470,9 +449,7 @@ test "however ruts and ways round turn the traffic, no wagon is left stuck" (
   var roads = Roads([])
   lay_through(edit roads, [gate, at(0, 12)])
   for (east, north, loads) in weak { roads.wear_down(at(east, north), 20_000 - loads * 200) }
-  tents = [at(0, 13), at(-2, 6)].map(cell => {
-    Lot(plot_at(cell.x, cell.y, 1, 1), [Load { size: 3000, standing: 3000, rests_on: none }])
-  })
+  tents = [at(0, 13), at(-2, 6)].map(cell => lot_at(cell, [3000]))
 
   var site = Clearance(tents, roads, 12), planner = Planner(site)
   planner.peg_out(plot_at(gate.x + 1, gate.y - 9, 3, 8).cells(), site)
@@ -501,9 +478,7 @@ test "however panels are marked and unmarked, no wagon is stuck and no drawn roa
   var roads = Roads([])
   lay_through(edit roads, [gate, at(0, 12)])
   for (east, north, loads) in weak { roads.wear_down(at(east, north), 20_000 - loads * 200) }
-  tents = [at(0, 13), at(-2, 6), at(5, 4)].map(cell => {
-    Lot(plot_at(cell.x, cell.y, 1, 1), [Load { size: 2000, standing: 2000, rests_on: none }])
-  })
+  tents = [at(0, 13), at(-2, 6), at(5, 4)].map(cell => lot_at(cell, [2000]))
 
   var site = Clearance(tents, roads, 12), planner = Planner(site)
   planner.peg_out(block, site)
@@ -523,7 +498,7 @@ fn long_avenue(wagons: Size) -> Clearance {
   var roads = Roads([])
   lay_through(edit roads, [gate, at(0, 40)])
   lay_through(edit roads, [at(0, 2), at(1, 2)])
-  Clearance([lot_at(at(0, 41), is_open: true)], roads, wagons)
+  Clearance([lot_at(at(0, 41), [400, 50], is_open: true)], roads, wagons)
 }
 
 fn put_wagon(edit planner: Planner, edit site: Clearance, wagon: Size, place: Cell) {
@@ -561,18 +536,16 @@ test "with no panels in the yard, a far-off wagon that has some keeps its peg" {
 test "a road by the gate gets a wagon and its panels, though fifteen others are being laid" {
   var site = long_avenue(20), planner = Planner(site)
   for k in 0..15 {
-    planner.peg_out(
-      if k < 8 { line_east(1, 4, 26 + k * 2) } else { line_east(-4, -1, 10 + k * 2) },
-      site,
-    )
+    (west, north) = if k < 8 { (1, 26 + k * 2) } else { (-4, 10 + k * 2) }
+    planner.peg_out(line([at(west, north), at(west + 3, north)]), site)
   }
 
   run(edit planner, edit site, 8)
   expect planner.drivers.count(driver => driver.job is :lay(_)) == 15
 
-  planner.peg_out(line_east(-4, -1, 2), site)
+  planner.peg_out(line([at(-4, 2), at(-1, 2)]), site)
   run(edit planner, edit site, 5)
-  expect line_east(-4, -1, 2).all(cell => site.roads.has(cell))
+  expect line([at(-4, 2), at(-1, 2)]).all(cell => site.roads.has(cell))
 }
 
 test "a wagon that drives toward the gate to its next job passes those that are driving out" {

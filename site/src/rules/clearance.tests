@@ -1,16 +1,5 @@
 import ./cells { Plot }
-import ./lots { Load }
-
-// A cell by how far east and north of the gate it is.
-fn at(east: Int, north: Int) -> Cell { Cell { x: gate.x + east, y: gate.y - north } }
-
-// A lot of one cell, with 30 chairs on 250 floor panels.
-fn lot_at(cell: Cell, is_open: Bool) -> Lot {
-  floor = Load { size: 250, standing: 250, rests_on: none }
-  chairs = Load { size: 30, standing: 30, rests_on: 0 }
-  plot = Plot { left: cell.x, top: cell.y, right: cell.x + 1, bottom: cell.y + 1 }
-  Lot(plot, [floor, chairs], is_open)
-}
+import /site/src/testing/sites { at, joined_cells, lay_through, lot_at }
 
 const stage = 0
 const tent = 1
@@ -19,10 +8,11 @@ const oak = Plot { left: gate.x + 1, top: gate.y - 3, right: gate.x + 2, bottom:
 
 // Four panels run north from the gate. The stage is in reach of the first three, and the tent is in
 // reach of the last alone. The pond is west of the second panel, and an oak is east of the third.
+// Each lot has 30 chairs on 250 floor panels.
 fn small_festival() -> Clearance {
   var roads = Roads([pond, oak])
-  for north in 1..=4 { roads.lay(at(0, north), at(0, north - 1)) }
-  Clearance([lot_at(at(2, 1), true), lot_at(at(0, 6), false)], roads, 2)
+  lay_through(edit roads, [gate, at(0, 4)])
+  Clearance([lot_at(at(2, 1), [250, 30], is_open: true), lot_at(at(0, 6), [250, 30])], roads, 2)
 }
 
 fn drive_to(edit site: Clearance, wagon: Size, north: Int) {
@@ -122,9 +112,8 @@ fn wear_up_the_road(site: Clearance) -> List<Size> {
 
 test "pieces wear each cell that they're driven on to, and the wear outlasts the panels" {
   var roads = Roads([])
-  for north in 1..=4 { roads.lay(at(0, north), at(0, north - 1)) }
-  plot = lot_at(at(0, 6), false).plot
-  var site = Clearance([Lot(plot, [Load { size: 150, standing: 150, rests_on: none }])], roads, 2)
+  lay_through(edit roads, [gate, at(0, 4)])
+  var site = Clearance([lot_at(at(0, 6), [150])], roads, 2)
   cart_away(edit site, 0, 4)
   expect wear_up_the_road(site) == [0, 150, 150, 150, 0]
 
@@ -155,20 +144,6 @@ type Order =
   | fetch
   | close
   | mark(Side)
-
-// Spreads out from the gate over the panels, without reading the signposts.
-fn joined_cells(roads: Roads) -> List<Cell> {
-  var found: List<Cell> = [gate], next = 0
-  while next < found.size {
-    for cell in found[next].neighbors() {
-      if roads.panels.has(cell) and not found.has(cell) { found.push(cell) }
-    }
-
-    next += 1
-  }
-
-  found
-}
 
 test "no run of orders cuts anything off" (orders: List<(Which, Order)>) {
   var site = small_festival()

@@ -1,13 +1,8 @@
-// A cell by how far east and north of the gate it is.
-fn at(east: Int, north: Int) -> Cell { Cell { x: gate.x + east, y: gate.y - north } }
-
-fn lay_along(edit roads: Roads, way: [Cell]) {
-  for k in 1..way.size { roads.lay(way[k], way[k - 1]) }
-}
+import /site/src/testing/sites { at, lay_through, line }
 
 test "a road leads back to the gate, and only its last panel is an end" {
   var roads = Roads([])
-  lay_along(edit roads, [gate, at(0, 1), at(0, 2), at(1, 2)])
+  lay_through(edit roads, [gate, at(0, 1), at(0, 2), at(1, 2)])
   expect roads.way_out(at(1, 2)) == [at(1, 2), at(0, 2), at(0, 1), gate]
   expect roads.is_end(at(1, 2)) and not roads.is_end(at(0, 2))
 
@@ -17,41 +12,20 @@ test "a road leads back to the gate, and only its last panel is an end" {
 
 test "a short cut turns the long way round into a dead end" {
   var roads = Roads([])
-  lay_along(edit roads, [
-    gate,
-    at(0, 1),
-    at(1, 1),
-    at(2, 1),
-    at(2, 2),
-    at(2, 3),
-    at(1, 3),
-    at(0, 3),
-  ])
+  lay_through(edit roads, [gate, at(0, 1), at(2, 1), at(2, 3), at(0, 3)])
   expect roads.steps(at(0, 3)) == 7 and not roads.is_end(at(2, 3))
 
-  lay_along(edit roads, [at(0, 1), at(0, 2)])
+  lay_through(edit roads, [at(0, 1), at(0, 2)])
   expect roads.way_out(at(0, 3)) == [at(0, 3), at(0, 2), at(0, 1), gate]
   expect roads.is_end(at(1, 3)) or roads.is_end(at(2, 3))
-}
-
-fn line(corners: [Cell]) -> List<Cell> {
-  var cells: List<Cell> = [corners[0]]
-  for corner in corners {
-    while cells.last() is some(here) and here != corner {
-      (east, south) = ((corner.x - here.x).clamp(-1, 1), (corner.y - here.y).clamp(-1, 1))
-      cells.push(Cell { x: here.x + east, y: here.y + south })
-    }
-  }
-
-  cells
 }
 
 test "traffic keeps to three straight panels until all are rutted, and then goes round by seven" {
   straight = line([at(0, 5), gate])
   round = line([at(0, 5), at(2, 5), at(2, 1), at(0, 1), gate])
   var roads = Roads([])
-  lay_along(edit roads, straight.reversed())
-  lay_along(edit roads, round[..8])
+  lay_through(edit roads, straight.reversed())
+  lay_through(edit roads, round[..8])
   for north in each([2, 3, 4], [4, 3, 2], [3, 2, 4]) {
     roads.wear_down(at(0, north), 19_999)
     expect roads.way_out(at(0, 5)) == straight
@@ -64,26 +38,26 @@ test "traffic keeps to three straight panels until all are rutted, and then goes
 test "a new way round is taken only if it's cheaper, and its ground's old ruts count" {
   (old_wear, goes_round) = each((19_999, true), (20_000, false))
   var roads = Roads([])
-  lay_along(edit roads, line([gate, at(0, 5)]))
+  lay_through(edit roads, [gate, at(0, 5)])
   for north in 2..=4 { roads.wear_down(at(0, north), 20_000) }
   roads.wear_down(at(2, 3), old_wear)
-  lay_along(edit roads, line([at(0, 1), at(2, 1), at(2, 5), at(1, 5)]))
+  lay_through(edit roads, [at(0, 1), at(2, 1), at(2, 5), at(1, 5)])
   expect roads.way_out(at(0, 5)).has(at(2, 3)) == goes_round
 }
 
 // Three panels run straight between two junctions, and seven go round.
 fn ring() -> Roads {
   var roads = Roads([])
-  lay_along(edit roads, line([gate, at(0, 5)]))
-  lay_along(edit roads, line([at(0, 1), at(2, 1), at(2, 5), at(1, 5)]))
+  lay_through(edit roads, [gate, at(0, 5)])
+  lay_through(edit roads, [at(0, 1), at(2, 1), at(2, 5), at(1, 5)])
   roads
 }
 
 test "traffic goes round a marked panel, however long and rutted the way round is" {
   round = line([at(0, 1), at(35, 1), at(35, 48), at(-36, 48), at(-36, 3), at(0, 3)])
   var roads = Roads([])
-  lay_along(edit roads, line([gate, at(0, 2)]))
-  lay_along(edit roads, round)
+  lay_through(edit roads, [gate, at(0, 2)])
+  lay_through(edit roads, round)
   for cell in round { roads.wear_down(cell, 20_000) }
   before = copy roads
   roads.toggle_mark(at(0, 2))
@@ -148,7 +122,7 @@ test "the signposts always give the cheapest way, and only turn for a cheaper" (
   touches: List<(Near, Near, Touch)>,
 ) {
   var roads = Roads([]), worn = Map<Cell, Int>(), clicked = Set<Cell>()
-  lay_along(edit roads, line([gate, at(0, 1), at(3, 1), at(3, 3), at(1, 3)]))
+  lay_through(edit roads, [gate, at(0, 1), at(3, 1), at(3, 3), at(1, 3)])
   for (east, north, touch) in touches {
     (cell, before) = (at(east, north + 1), copy roads)
     if touch is :wear(times) {
@@ -163,7 +137,7 @@ test "the signposts always give the cheapest way, and only turn for a cheaper" (
         clicked.swap_remove(cell)
       }
     } else if cell.neighbors().last_where(other => roads.has(other)) is some(from) {
-      lay_along(edit roads, [from, cell])
+      lay_through(edit roads, [from, cell])
     }
 
     expect roads.marked == clicked
