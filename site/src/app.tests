@@ -1,43 +1,30 @@
 import shading { Rgb, Vec2, vec2, vec3 }
-import test_tabs {
-  BoundingBox, BrowserTab, TestColor, becomes_true, css, open_blank_tab, open_tab, wait,
-}
-import ./rules/cells { Cell, Plot }
-import ./town/layout { wheel_lot }
-import ./town/pieces { flatten, raised }
-import ./town/stages { Stage, deck_height, footlights, shell_point }
-import ./camera { Camera }
+import test_tabs { BoundingBox, BrowserTab, TestColor, becomes_true, css, open_tab, wait }
 import ./draw/marks { cross_color, peg_color }
 import ./draw/roadway { clay, furrow, rust }
 import ./draw/sky { Sky }
 import ./draw/wagons { cab_paint, pallet_place }
 import ./geometry { center_of, middle_of }
+import ./rules/cells { Cell, Plot }
+import ./testing/tabs {
+  Screen, click, drag, drawing_on, frame, is_on_screen, laptop, large_phone, open_page, pixel_of,
+  point, resize, stage_rows, upright_phones, wait_until_clear, world_when_opened,
+}
+import ./town/layout { wheel_lot }
+import ./town/pieces { flatten, raised }
+import ./town/stages { Stage, deck_height, footlights, shell_point }
 import ./world { World }
 
 with test_tabs
 
-fn open_meadow(width: Int = 960, height: Int = 600) -> BrowserTab {
-  tab = open_blank_tab()
-  tab.add_gpu()
-  tab.resize(width, height)
-  tab.set_frame_rate(4)
-  tab.visit("/")
-  wait(300ms)
-  tab
+// Most pictures are this small, so that they're quick to draw.
+const small_window: Screen = (960, 600)
+
+fn color_at(tab: BrowserTab, pixel: Vec2) -> TestColor {
+  tab.color_at(css("canvas"), F64(pixel.x), F64(pixel.y))
 }
 
-// The pixel of the canvas that shows a place, while the camera hasn't been moved.
-fn pixel_of(tab: BrowserTab, place: Vec2) -> (F64, F64) {
-  box = tab.bounding_box(css("canvas"))
-  shown = Camera { width: box.width, height: box.height }.view()
-  share = ((place - shown.top_left) / shown.size).to_f64()
-  (share.x * box.width, share.y * box.height)
-}
-
-fn color_of(tab: BrowserTab, place: Vec2) -> TestColor {
-  (x, y) = pixel_of(tab, place)
-  tab.color_at(css("canvas"), x, y)
-}
+fn color_of(tab: BrowserTab, place: Vec2) -> TestColor { color_at(tab, pixel_of(tab, place)) }
 
 fn is_grass(color: TestColor) -> Bool { Int(color.g) > Int(max(color.r, color.b)) + 20 }
 
@@ -45,7 +32,7 @@ fn is_water(color: TestColor) -> Bool { Int(color.b) > Int(color.r) + 60 }
 
 test "the meadow has grass and a pond, and comes back after the GPU is lost" {
   set_time_limit(12m)
-  tab = open_meadow()
+  tab = open_page(drawing_on(small_window))
   pond = center_of(World(1).town.land.pond)
   expect is_grass(color_of(tab, vec2(2.0, 45.0))) and is_water(color_of(tab, pond))
 
@@ -56,7 +43,7 @@ test "the meadow has grass and a pond, and comes back after the GPU is lost" {
 
 test "the festival goes on after the GPU is lost and comes back while the tab is hidden" {
   set_time_limit(12m)
-  tab = open_meadow()
+  tab = open_page(drawing_on(small_window))
   tab.hide()
   tab.lose_gpu(missing_for: 1s)
   wait(10s)
@@ -68,7 +55,7 @@ test "the festival goes on after the GPU is lost and comes back while the tab is
 
 test "however many frames there are while the GPU is away, the page goes on drawing" {
   set_time_limit(24m)
-  tab = open_meadow()
+  tab = open_page(drawing_on(small_window))
   tab.set_gpu_drawing(false)
   pond = center_of(World(1).town.land.pond)
 
@@ -89,6 +76,7 @@ test "however many frames there are while the GPU is away, the page goes on draw
 }
 
 test "a browser with no GPU is told so" {
+  set_time_limit(2m)
   tab = open_tab("/")
   wait(100ms)
   expect tab.is_visible("This page needs WebGPU.")
@@ -98,7 +86,7 @@ fn brightness(color: TestColor) -> Int { Int(color.r) + Int(color.g) + Int(color
 
 test "the barn has a slate roof, and throws its shadow to the east" {
   set_time_limit(12m)
-  tab = open_meadow()
+  tab = open_page(drawing_on(small_window))
   roof = color_of(tab, vec2(35.5, 53.5))
   expect (Int(roof.r) - Int(roof.b)).abs() < 25 and not is_grass(roof)
   expect brightness(color_of(tab, vec2(39.1, 54.8)))
@@ -120,7 +108,7 @@ fn has_hue_of(color: TestColor, dye: Rgb) -> Bool {
 
 test "each stage is drawn in its own color, with a road up its aisle" {
   set_time_limit(12m)
-  tab = open_meadow()
+  tab = open_page(drawing_on(small_window))
   town = World(1).town
   for stage in Stage.all {
     plot = town.structures[Int(stage)].plot
@@ -133,9 +121,9 @@ test "each stage is drawn in its own color, with a road up its aisle" {
 // where things should be.
 fn run_both(tab: BrowserTab, edit world: World, seconds: Int) {
   tab.set_gpu_drawing(false)
-  wait(1s * seconds - 250ms)
+  wait(1s * seconds - frame)
   tab.set_gpu_drawing(true)
-  wait(250ms)
+  wait(frame)
   for _ in 0..seconds * 60 { world.step() }
 }
 
@@ -154,9 +142,8 @@ fn is_pale_grass(color: TestColor) -> Bool {
 
 test "wagons cart a bank of chairs to the yard, and its print is left in the grass" {
   set_time_limit(12m)
-  tab = open_meadow()
-  var world = World.under_way(1)
-  for _ in 0..18 { world.step() }
+  tab = open_page(drawing_on(small_window))
+  var world = world_when_opened()
   pallet = flatten(raised(pallet_place(0), 0.3))
   expect not has_hue_of(color_of(tab, pallet), Stage.poppy.color())
 
@@ -173,23 +160,18 @@ test "wagons cart a bank of chairs to the yard, and its print is left in the gra
   })
 }
 
-fn point_to(tab: BrowserTab, place: Vec2) {
-  (x, y) = pixel_of(tab, place)
-  tab.point_at(css("canvas"), x, y)
-}
-
 // Draws one frame, and no more, since each takes a second or so in software.
 fn draw_frame(tab: BrowserTab) {
   tab.set_gpu_drawing(true)
-  wait(250ms)
+  wait(frame)
   tab.set_gpu_drawing(false)
 }
 
 // The brightest of three pixels across the middle of where a plot's outline would have its southern
 // side.
 fn outline_of(tab: BrowserTab, plot: Plot) -> TestColor {
-  (x, y) = pixel_of(tab, vec2(center_of(plot).x, F32(plot.bottom) + 0.2))
-  colors = [-0.5, 0.0, 0.5].map(down => tab.color_at(css("canvas"), x, y + down))
+  pixel = pixel_of(tab, vec2(center_of(plot).x, F32(plot.bottom) + 0.2))
+  colors = [-0.5, 0.0, 0.5].map(down => color_at(tab, pixel + vec2(0.0, F32(down))))
   colors.max_by(brightness) else panic("there are three")
 }
 
@@ -201,8 +183,8 @@ fn is_outlined(tab: BrowserTab, plot: Plot) -> Bool {
 
 test "just the 50 lots that have no road are outlined as brightly as a peg, even on a phone" {
   set_time_limit(12m)
-  (width, height) = each((1280, 800), (390, 740))
-  tab = open_meadow(width: width, height: height)
+  screen = each(laptop, large_phone)
+  tab = open_page(drawing_on(screen))
   world = World.under_way(1)
   stranded = world.planner.stranded_lots(world.site)
   expect stranded.size == 50
@@ -211,12 +193,11 @@ test "just the 50 lots that have no road are outlined as brightly as a peg, even
 
 test "the key is in view, and its samples have the colors of the marks" {
   set_time_limit(12m)
-  (width, height) = each((1280, 800), (390, 740))
-  tab = open_meadow(width: width, height: height)
+  screen = each(laptop, large_phone)
+  tab = open_page(drawing_on(screen))
   expect tab.texts(css(".key li"))
     == ["Lot with no road", "Peg for a new road", "Panel about to be lifted", "Ruts", "Marked"]
-  box = tab.bounding_box(css(".key"))
-  expect box.x + box.width <= F64(width) and box.y + box.height <= F64(height)
+  expect is_on_screen(tab.bounding_box(css(".key")), screen)
 
   for (sample, paint, color) in [
     (".no-road", "stroke", peg_color),
@@ -233,10 +214,9 @@ test "the key is in view, and its samples have the colors of the marks" {
 
 test "an outline is as bright at night, and turns white as a stroke comes within reach" {
   set_time_limit(12m)
-  tab = open_meadow()
+  tab = open_page(drawing_on(small_window))
   tab.set_gpu_drawing(false)
-  var world = World.under_way(1)
-  for _ in 0..18 { world.step() }
+  var world = world_when_opened()
 
   // The surveyor goes home with a few lots still to do, and they wait until it's dark.
   tab.click("8×")
@@ -257,9 +237,9 @@ test "an outline is as bright at night, and turns white as a stroke comes within
   expect stranded.size >= 2 and stranded.all(plot => is_outlined(tab, plot))
 
   beside = vec2(F32(stranded[0].left) - 0.5, F32(stranded[0].top) - 0.5)
-  point_to(tab, beside + vec2(2.0, 0.0))
+  point(tab, pixel_of(tab, beside + vec2(2.0, 0.0)))
   tab.pointer_down()
-  point_to(tab, beside)
+  point(tab, pixel_of(tab, beside))
   draw_frame(tab)
   expect brightness(outline_of(tab, stranded[0])) > 700
   expect stranded[1..].any(plot => is_outlined(tab, plot))
@@ -267,16 +247,16 @@ test "an outline is as bright at night, and turns white as a stroke comes within
 
 test "a road that's drawn is pegged out, laid, found to be spare and lifted, and leaves a print" {
   set_time_limit(12m)
-  tab = open_meadow()
+  tab = open_page(drawing_on(small_window))
   tab.set_gpu_drawing(false)
   (end, off_center) = (vec2(44.5, 47.5), vec2(44.25, 47.25))
   expect is_grass(color_of(tab, end)) and not is_pale_grass(color_of(tab, end))
 
   world = World(1)
   stranded = world.site.lots[world.planner.stranded_lots(world.site)[0]].plot
-  point_to(tab, vec2(39.5, 47.5))
+  point(tab, pixel_of(tab, vec2(39.5, 47.5)))
   tab.pointer_down()
-  point_to(tab, end)
+  point(tab, pixel_of(tab, end))
   draw_frame(tab)
   expect brightness(color_of(tab, end)) > 660 and is_outlined(tab, stranded)
 
@@ -299,7 +279,7 @@ test "a road that's drawn is pegged out, laid, found to be spare and lifted, and
 
 test "the last stage plays on into the night, lit up, at the end of the last road" {
   set_time_limit(12m)
-  tab = open_meadow()
+  tab = open_page(drawing_on(small_window))
   world = World(1)
   plot = world.site.lots[Int(world.order.stages[4])].plot
   (dance_floor, far_corner) = (footlights(plot) + vec2(2.0, 0.25), vec2(2.0, 45.0))
@@ -318,7 +298,7 @@ test "the last stage plays on into the night, lit up, at the end of the last roa
   after = flanks.map(place => brightness(color_of(tab, place)))
   expect [0, 1, 2, 3].any(k => (after[k] - before[k]).abs() > 30)
 
-  expect becomes_true(30s, () => tab.has_text(css(".headline"), "The meadow is clear."))
+  wait_until_clear(tab, time: 30s)
   draw_frame(tab)
   expect tab.texts(css(".count dd")) == ["0", "0", "100,000"]
   expect is_grass(color_of(tab, far_corner))
@@ -394,10 +374,9 @@ fn skip_both(tab: BrowserTab, edit world: World, seconds: Int) {
 
 test "panels grow muddier, and ruts look like neither a sound panel nor a red one, day or night" {
   set_time_limit(24m)
-  tab = open_meadow(width: 1280, height: 800)
+  tab = open_page(drawing_on(laptop))
   tab.set_gpu_drawing(false)
-  var world = World.under_way(1)
-  for _ in 0..18 { world.step() }
+  var world = world_when_opened()
 
   // The mud makes a blue-gray plate browner. This road is still sound after three minutes.
   var browns = List<Int>()
@@ -421,37 +400,34 @@ test "panels grow muddier, and ruts look like neither a sound panel nor a red on
   expect_three_kinds_of_panel(tab, world)
 }
 
-fn click(tab: BrowserTab, edit world: World, cell: Cell) {
-  point_to(tab, middle_of(cell))
-  tab.pointer_down()
-  tab.pointer_up()
-  world.choose(cell)
-}
-
 // Whether there are four white arms, with a dark rim between them.
 fn has_cross(tab: BrowserTab, cell: Cell) -> Bool {
-  (x, y) = pixel_of(tab, middle_of(cell))
-  reach = max((pixel_of(tab, middle_of(cell) + vec2(0.36, 0.0)).0 - x), 3.0)
-  [(1.0, 0.0), (0.0, 1.0), (-1.0, 0.0), (0.0, -1.0)].all(((east, south)) => {
-    arm = brightness_round(tab, x + (east - south) * reach * 0.8, y + (east + south) * reach * 0.8)
-    rim = brightness_round(tab, x + east * reach * 0.65, y + south * reach * 0.65)
+  center = pixel_of(tab, middle_of(cell))
+  reach = max(pixel_of(tab, middle_of(cell) + vec2(0.36, 0.0)).x - center.x, 3.0)
+  [vec2(1.0, 0.0), vec2(0.0, 1.0), vec2(-1.0, 0.0), vec2(0.0, -1.0)].all(side => {
+    arm = brightness_round(tab, center + (side + side.perpendicular()) * reach * 0.8)
+    rim = brightness_round(tab, center + side * reach * 0.65)
     arm.any(level => level > 700) and rim.any(level => level < 200)
   })
 }
 
 // A line may fall between pixels, so this looks at the four that are nearest a point.
-fn brightness_round(tab: BrowserTab, x: F64, y: F64) -> List<Int> {
-  [(-0.5, -0.5), (0.5, -0.5), (-0.5, 0.5), (0.5, 0.5)].map(((across, down)) => {
-    brightness(tab.color_at(css("canvas"), x + across, y + down))
+fn brightness_round(tab: BrowserTab, pixel: Vec2) -> List<Int> {
+  [vec2(-0.5, -0.5), vec2(0.5, -0.5), vec2(-0.5, 0.5), vec2(0.5, 0.5)].map(offset => {
+    brightness(color_at(tab, pixel + offset))
   })
+}
+
+fn click_both(tab: BrowserTab, edit world: World, cell: Cell) {
+  click(tab, pixel_of(tab, middle_of(cell)))
+  world.choose(cell)
 }
 
 test "a cross is plain on a sound, a rutted and a red panel, by day and by night, and can go again" {
   set_time_limit(24m)
-  tab = open_meadow(width: 390, height: 740)
+  tab = open_page(drawing_on(large_phone))
   tab.set_gpu_drawing(false)
-  var world = World.under_way(1)
-  for _ in 0..18 { world.step() }
+  var world = world_when_opened()
 
   for (seconds, darkness) in [(180, F32(0.0)), (210, F32(1.0))] {
     skip_both(tab, edit world, seconds)
@@ -466,15 +442,15 @@ test "a cross is plain on a sound, a rutted and a red panel, by day and by night
     ]
     expect Sky.at(world.hour).darkness == darkness and roads.wear.is_rutted(chosen[1])
 
-    for cell in chosen { click(tab, edit world, cell) }
+    for cell in chosen { click_both(tab, edit world, cell) }
     expect chosen.map(cell => world.planner.survey.spare.has(cell)) == [false, false, true]
-    for (width, height, ratio) in [(1280, 800, 1.0), (390, 740, 2.0)] {
-      tab.resize(width, height, pixel_ratio: ratio)
+    for (screen, ratio) in [(laptop, 1.0), (large_phone, 2.0)] {
+      resize(tab, screen, pixel_ratio: ratio)
       draw_frame(tab)
       for cell in chosen { expect has_cross(tab, cell) }
     }
 
-    for cell in chosen { click(tab, edit world, cell) }
+    for cell in chosen { click_both(tab, edit world, cell) }
     draw_frame(tab)
     expect not chosen.any(cell => has_cross(tab, cell))
   }
@@ -489,7 +465,7 @@ fn dark_points(tab: BrowserTab, front: Vec2) -> Int {
 
 test "an open stage has a band and a crowd, which leave when it closes" {
   set_time_limit(12m)
-  tab = open_meadow()
+  tab = open_page(drawing_on(small_window))
   tab.set_gpu_drawing(false)
   front = footlights(World(1).site.lots[Int(Stage.buttercup)].plot)
   singer = flatten(raised(front - vec2(0.0, 0.25), deck_height)) - vec2(0.0, 0.25)
@@ -503,25 +479,22 @@ test "an open stage has a band and a crowd, which leave when it closes" {
 
 test "pointing at a stage shows its way out, and clicking it makes it last" {
   set_time_limit(12m)
-  tab = open_meadow()
+  tab = open_page(drawing_on(small_window))
   tab.set_gpu_drawing(false)
   on_the_way = vec2(36.5, 42.5)
   expect brightness(color_of(tab, on_the_way)) < 600
 
-  point_to(tab, footlights(World(1).site.lots[Int(Stage.foxglove)].plot))
-  tab.pointer_down()
-  tab.pointer_up()
+  click(tab, pixel_of(tab, footlights(World(1).site.lots[Int(Stage.foxglove)].plot)))
   draw_frame(tab)
   expect tab.texts(css(".caption strong")) == ["Foxglove Stage, 2,338 standing"]
-  expect tab.texts(css(".stage strong")).last() == "Foxglove"
+  expect stage_rows(tab).last() == "Foxglove"
   expect brightness(color_of(tab, on_the_way)) > 700
 }
 
 test "the big wheel goes round" {
   set_time_limit(12m)
-  tab = open_meadow()
-  var world = World.under_way(1)
-  for _ in 0..18 { world.step() }
+  tab = open_page(drawing_on(small_window))
+  var world = world_when_opened()
   cars = world.town.structures[wheel_lot].parts[3].pieces
   for _ in 0..2 {
     run_both(tab, edit world, 2)
@@ -533,13 +506,14 @@ test "the big wheel goes round" {
 
 const magnified = 6.0
 
-// Pinches the picture open about a place, which stays where it is on the canvas.
+// Pinches the picture open about a place, which stays where it is on the canvas. Unlike `slide`,
+// this lets no time pass.
 fn magnify(tab: BrowserTab, place: Vec2) {
-  (x, y) = pixel_of(tab, place)
-  tab.finger_down(css("canvas"), x - 10.0, y, finger: 1)
-  tab.finger_down(css("canvas"), x + 10.0, y, finger: 2)
-  tab.finger_move(css("canvas"), x - 10.0 * magnified, y, finger: 1)
-  tab.finger_move(css("canvas"), x + 10.0 * magnified, y, finger: 2)
+  middle = pixel_of(tab, place).to_f64()
+  tab.finger_down(css("canvas"), middle.x - 10.0, middle.y, finger: 1)
+  tab.finger_down(css("canvas"), middle.x + 10.0, middle.y, finger: 2)
+  tab.finger_move(css("canvas"), middle.x - 10.0 * magnified, middle.y, finger: 1)
+  tab.finger_move(css("canvas"), middle.x + 10.0 * magnified, middle.y, finger: 2)
   tab.finger_up(finger: 1)
   tab.finger_up(finger: 2)
 }
@@ -554,9 +528,8 @@ fn patch_at(tab: BrowserTab, place: Vec2, offset: Vec2) -> List<TestColor> {
 
 test "chairs are seen flying over the grass to their wagon, and are gone once they've landed" {
   set_time_limit(12m)
-  tab = open_meadow()
-  var world = World.under_way(1)
-  for _ in 0..18 { world.step() }
+  tab = open_page(drawing_on(small_window))
+  var world = world_when_opened()
 
   // A strip of grass lies between this bank of chairs and the road where its wagons stop.
   (bank, stop, to_strip) = (14, vec2(53.5, 17.25), vec2(0.0, -0.85))
@@ -579,40 +552,32 @@ test "chairs are seen flying over the grass to their wagon, and are gone once th
 }
 
 fn pause_when_laid(tab: BrowserTab, cell: Cell) {
-  point_to(tab, middle_of(cell))
+  point(tab, pixel_of(tab, middle_of(cell)))
   expect becomes_true(20s, () => tab.count(css(".caption"), showing: "Road panel") == 1)
   tab.click("Pause")
 }
 
-fn click_on(tab: BrowserTab, place: Vec2) {
-  point_to(tab, place)
-  tab.pointer_down()
-  tab.pointer_up()
-  wait(250ms)
-}
-
 fn expect_cross_and_name(tab: BrowserTab, cell: Cell) {
-  click_on(tab, middle_of(cell))
-  for (width, height) in [(320, 568), (360, 640), (390, 740)] {
-    tab.resize(width, height, pixel_ratio: 2.0)
-    wait(250ms)
+  click(tab, pixel_of(tab, middle_of(cell)))
+  for screen in upright_phones {
+    resize(tab, screen, pixel_ratio: 2.0)
     draw_frame(tab)
-    (x, y) = pixel_of(tab, middle_of(cell))
-    cross = BoundingBox { x: x - 5.0, y: y - 5.0, width: 10.0, height: 10.0 }
+    center = pixel_of(tab, middle_of(cell)).to_f64()
+    cross = BoundingBox { x: center.x - 5.0, y: center.y - 5.0, width: 10.0, height: 10.0 }
     name = tab.bounding_box(css(".stage-name", text: "Foxglove"))
     expect has_cross(tab, cell) and not name.overlaps(cross)
-    expect name.x >= 0.0 and name.y >= 0.0 and name.x + name.width <= F64(width)
+    expect is_on_screen(name, screen)
   }
 
-  click_on(tab, middle_of(cell))
+  click(tab, pixel_of(tab, middle_of(cell)))
 }
 
 test "on a phone, a cross beside the Foxglove Stage and its name both show, by day and by night" {
   set_time_limit(24m)
-  tab = open_meadow(width: 390, height: 740)
+  tab = open_page(drawing_on(large_phone))
   tab.set_gpu_drawing(false)
   beside = Cell { x: 62, y: 6 }
-  click_on(tab, footlights(World(1).site.lots[Int(Stage.foxglove)].plot))
+  click(tab, pixel_of(tab, footlights(World(1).site.lots[Int(Stage.foxglove)].plot)))
   tab.click("8×")
   pause_when_laid(tab, beside)
   expect_cross_and_name(tab, beside)
@@ -620,10 +585,7 @@ test "on a phone, a cross beside the Foxglove Stage and its name both show, by d
   // That road has gone by nightfall, so it's drawn again.
   tab.click("8×")
   wait(33s)
-  point_to(tab, vec2(62.5, 10.5))
-  tab.pointer_down()
-  point_to(tab, middle_of(beside))
-  tab.pointer_up()
+  drag(tab, pixel_of(tab, vec2(62.5, 10.5)), pixel_of(tab, middle_of(beside)))
   pause_when_laid(tab, beside)
   expect_cross_and_name(tab, beside)
   expect brightness(color_of(tab, vec2(2.0, 45.0))) < 170

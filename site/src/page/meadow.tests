@@ -1,58 +1,18 @@
 // Drawing, pointing and moving the picture, with fingers, a mouse and the keys.
 import random
 import shading { Vec2, vec2 }
-import test_tabs { BoundingBox, BrowserTab, becomes_true, css, open_blank_tab, wait }
-import /site/src/camera { Camera }
+import test_tabs { BoundingBox, BrowserTab, becomes_true, css, wait }
 import /site/src/geometry { cell_at, center_of, middle_of }
+import /site/src/testing/tabs {
+  Screen, all_phones, caption_title, click, desktop, drag, frame, has_pegs, is_inside, is_on_screen,
+  laptop, large_phone, let_go, open_page, phone, pixel_of, point, press_keys, resize, says_marked,
+  sidebar_text, size_of_canvas, slide, small_phone, stage_rows, start_next, start_over, tap, touch,
+}
 import /site/src/town/layout { wheel_lot }
 import /site/src/town/stages { Stage }
 import /site/src/world { World }
 
 with test_tabs
-
-// Nothing is drawn, but without a GPU a notice would cover the middle of the canvas.
-fn open_phone() -> BrowserTab {
-  tab = open_blank_tab()
-  tab.add_gpu()
-  tab.add_touch_screen()
-  tab.resize(390, 800)
-  tab.set_frame_rate(4)
-  tab.set_gpu_drawing(false)
-  tab.visit("/")
-  wait(300ms)
-  tab
-}
-
-// The pixel of the canvas that shows a place, while the camera hasn't been moved.
-fn pixel_of(tab: BrowserTab, place: Vec2) -> Vec2 {
-  box = tab.bounding_box(css("canvas"))
-  shown = Camera { width: box.width, height: box.height }.view()
-  (place - shown.top_left) / shown.size * vec2(F32(box.width), F32(box.height))
-}
-
-fn touch(tab: BrowserTab, pixel: Vec2, finger: Int = 1) {
-  tab.finger_down(css("canvas"), F64(pixel.x), F64(pixel.y), finger: finger)
-}
-
-// This and `let_go` wait for a frame, which is when the world hears of them.
-fn slide(tab: BrowserTab, pixel: Vec2, finger: Int = 1) {
-  tab.finger_move(css("canvas"), F64(pixel.x), F64(pixel.y), finger: finger)
-  wait(250ms)
-}
-
-fn let_go(tab: BrowserTab, finger: Int = 1) {
-  tab.finger_up(finger: finger)
-  wait(250ms)
-}
-
-fn tap(tab: BrowserTab, pixel: Vec2) {
-  touch(tab, pixel)
-  let_go(tab)
-}
-
-fn has_pegs(tab: BrowserTab) -> Bool { not tab.is_disabled("Pull up pegs") }
-
-fn caption(tab: BrowserTab) -> List<Text> { tab.texts(css(".caption strong")) }
 
 // The town starts with 150 panels. A stroke of six cells along the hedge, and the two that join it
 // to the road, make 158.
@@ -67,52 +27,52 @@ fn expect_a_finger_draws(tab: BrowserTab) {
   wait(9s)
   expect not has_pegs(tab) and tab.has_text(css(".panels"), ": 158 down")
   tap(tab, pixel_of(tab, vec2(44.5, 47.5)))
-  expect caption(tab) == ["Road panel, wear 0"]
+  expect caption_title(tab) == ["Road panel, wear 0"]
 }
 
 test "one finger draws a road, which is pegged out when it lets go" {
   set_time_limit(6m)
-  expect_a_finger_draws(open_phone())
+  expect_a_finger_draws(open_page(phone))
 }
 
 test "a stroke that's interrupted pegs nothing, and isn't added to the next" {
   set_time_limit(6m)
-  tab = open_phone()
+  tab = open_page(phone)
   touch(tab, pixel_of(tab, vec2(33.5, 47.5)))
   slide(tab, pixel_of(tab, vec2(24.5, 47.5)))
   tab.cancel_touch()
-  wait(250ms)
+  wait(frame)
   expect not has_pegs(tab)
   expect_a_finger_draws(tab)
 }
 
 test "a second finger drops the stroke, and the one that's left doesn't take it up again" {
   set_time_limit(6m)
-  tab = open_phone()
+  tab = open_page(phone)
   touch(tab, pixel_of(tab, vec2(33.5, 47.5)))
   slide(tab, pixel_of(tab, vec2(24.5, 47.5)))
   touch(tab, pixel_of(tab, vec2(10.5, 20.5)), finger: 2)
   let_go(tab, finger: 2)
   slide(tab, pixel_of(tab, vec2(14.5, 47.5)))
   let_go(tab)
-  expect not has_pegs(tab) and caption(tab).is_empty()
+  expect not has_pegs(tab) and caption_title(tab).is_empty()
   expect_a_finger_draws(tab)
 }
 
 test "a tap does what a click does, even if it wobbles, and its caption stays up" {
   set_time_limit(6m)
-  (tab, world) = (open_phone(), World(1))
+  (tab, world) = (open_page(phone), World(1))
   stage = pixel_of(tab, center_of(world.site.lots[Int(Stage.foxglove)].plot))
-  expect tab.texts(css(".stage strong")).last() == "Poppy"
+  expect stage_rows(tab).last() == "Poppy"
   touch(tab, stage)
   slide(tab, stage + vec2(2.0, 2.0))
   let_go(tab)
   wait(1s)
-  expect caption(tab) == ["Foxglove Stage, 2,338 standing"]
-  expect tab.texts(css(".stage strong")).last() == "Foxglove" and not has_pegs(tab)
+  expect caption_title(tab) == ["Foxglove Stage, 2,338 standing"]
+  expect stage_rows(tab).last() == "Foxglove" and not has_pegs(tab)
 
   tap(tab, pixel_of(tab, vec2(2.5, 45.5)))
-  expect caption(tab).is_empty() and not has_pegs(tab)
+  expect caption_title(tab).is_empty() and not has_pegs(tab)
 
   stranded = world.planner.stranded_lots(world.site)[0]
   tap(tab, pixel_of(tab, center_of(world.site.lots[stranded].plot)))
@@ -121,7 +81,7 @@ test "a tap does what a click does, even if it wobbles, and its caption stays up
 
 test "two fingers zoom and move the picture, draw nothing, and a tap then finds the right cell" {
   set_time_limit(6m)
-  tab = open_phone()
+  tab = open_page(phone)
   box = tab.bounding_box(css("canvas"))
   (middle, moved) = (vec2(F32(box.width), F32(box.height)) / 2.0, vec2(25.0, -40.0))
   for (finger, side) in [(1, F32(-1.0)), (2, F32(1.0))] {
@@ -135,7 +95,7 @@ test "two fingers zoom and move the picture, draw nothing, and a tap then finds 
 
   let_go(tab, finger: 1)
   let_go(tab, finger: 2)
-  expect not has_pegs(tab) and caption(tab).is_empty()
+  expect not has_pegs(tab) and caption_title(tab).is_empty()
 
   // The fingers ended three times as far apart.
   expect_the_wheel_at(tab, pixel => tap(tab, middle + moved + (pixel - middle) * 3.0))
@@ -155,44 +115,19 @@ fn expect_the_wheel_at(tab: BrowserTab, look_at: fn(Vec2)) {
     (plot.right - 1, plot.bottom, false),
   ] {
     look_at(pixel_of(tab, middle_of(Cell { x, y })))
-    expect caption(tab).any(title => title.starts_with("Big wheel")) == is_wheel
+    expect caption_title(tab).any(title => title.starts_with("Big wheel")) == is_wheel
   }
-}
-
-fn open_desktop() -> BrowserTab {
-  tab = open_blank_tab()
-  tab.add_gpu()
-  tab.resize(1200, 600)
-  tab.set_frame_rate(4)
-  tab.set_gpu_drawing(false)
-  tab.visit("/")
-  wait(300ms)
-  tab
-}
-
-fn point(tab: BrowserTab, pixel: Vec2) {
-  tab.point_at(css("canvas"), F64(pixel.x), F64(pixel.y))
-  wait(250ms)
-}
-
-fn size_of_canvas(tab: BrowserTab) -> Vec2 {
-  box = tab.bounding_box(css("canvas"))
-  vec2(F32(box.width), F32(box.height))
 }
 
 test "an arrow and a drag with Shift move the picture, and draw nothing" {
   set_time_limit(6m)
-  tab = open_desktop()
+  tab = open_page(desktop)
   (middle, dragged) = (size_of_canvas(tab) / 2.0, vec2(30.0, -50.0))
   tab.click("Zoom in")
   tab.press_in(css("canvas"), "left")
-  point(tab, middle)
   tab.key_down("shift")
-  tab.pointer_down()
-  point(tab, middle + dragged)
-  tab.pointer_up()
+  drag(tab, middle, middle + dragged)
   tab.key_up("shift")
-  wait(250ms)
   expect not has_pegs(tab)
 
   // An arrow moves the picture by a tenth of the canvas.
@@ -202,12 +137,12 @@ test "an arrow and a drag with Shift move the picture, and draw nothing" {
 
 test "the right button doesn't choose what's under it, and the wheel zooms in as far as it may" {
   set_time_limit(6m)
-  (tab, world) = (open_desktop(), World(1))
+  (tab, world) = (open_page(desktop), World(1))
   point(tab, pixel_of(tab, center_of(world.site.lots[Int(Stage.foxglove)].plot)))
   tab.right_click(css("canvas"))
-  wait(250ms)
-  expect caption(tab) == ["Foxglove Stage, 2,338 standing"]
-  expect tab.texts(css(".stage strong")).last() == "Poppy"
+  wait(frame)
+  expect caption_title(tab) == ["Foxglove Stage, 2,338 standing"]
+  expect stage_rows(tab).last() == "Poppy"
 
   // This turns the wheel over the middle of the canvas.
   for _ in 0..20 { tab.scroll_by(css("canvas"), 0.0, -100.0) }
@@ -215,19 +150,14 @@ test "the right button doesn't choose what's under it, and the wheel zooms in as
   (middle, plot) = (size_of_canvas(tab) / 2.0, world.site.lots[wheel_lot].plot)
   for (x, is_wheel) in [(plot.left, true), (plot.left - 1, false)] {
     point(tab, middle + (pixel_of(tab, middle_of(Cell { x, y: plot.top })) - middle) * 10.0)
-    expect caption(tab).any(title => title.starts_with("Big wheel")) == is_wheel
+    expect caption_title(tab).any(title => title.starts_with("Big wheel")) == is_wheel
   }
-}
-
-fn press_keys(tab: BrowserTab, keys: Str) {
-  for key in keys.split(' ') { tab.press(key) }
-  wait(250ms)
 }
 
 // The marker starts on the panel inside the gate, and eight new panels lead east from there.
 test "a road can be drawn with the keys alone, and Escape or leaving the meadow drops it" {
   set_time_limit(6m)
-  tab = open_desktop()
+  tab = open_page(desktop)
   for interruption in ["escape", "tab"] {
     tab.focus(css("canvas"))
     press_keys(tab, "space w a a {interruption}")
@@ -243,7 +173,7 @@ test "a road can be drawn with the keys alone, and Escape or leaving the meadow 
   expect has_pegs(tab)
 
   wait(9s)
-  expect tab.has_text(css(".panels"), ": 158 down") and caption(tab) == ["Road panel, wear 0"]
+  expect tab.has_text(css(".panels"), ": 158 down") and caption_title(tab) == ["Road panel, wear 0"]
 }
 
 fn move_marker(tab: BrowserTab, from: Cell, to: Cell) {
@@ -255,19 +185,17 @@ fn move_marker(tab: BrowserTab, from: Cell, to: Cell) {
     tab.press(if to.y > from.y { "s" } else { "w" })
   }
 
-  wait(250ms)
+  wait(frame)
 }
 
-fn all_said(tab: BrowserTab) -> List<Text> { tab.texts(css(".caption, .panel")) }
+fn caption_and_sidebar(tab: BrowserTab) -> List<Text> { tab.texts(css(".caption, .panel")) }
 
 test "the keys find out and do all that a mouse does, at every kind of place" {
   set_time_limit(12m)
-  (mouse, keys, world) = (open_desktop(), open_desktop(), World(1))
+  (mouse, keys, world) = (open_page(desktop), open_page(desktop), World(1))
   for tab in [mouse, keys] {
     tab.click("Pause")
-    tab.click("Start over")
-    tab.click("Yes, start over")
-    wait(1s)
+    start_over(tab)
   }
 
   stranded = world.planner.stranded_lots(world.site)
@@ -279,81 +207,71 @@ test "the keys find out and do all that a mouse does, at every kind of place" {
   var marker = Cell { x: 36, y: 47 }
   keys.focus(css("canvas"))
   for cell in places {
-    point(mouse, pixel_of(mouse, middle_of(cell)))
+    pixel = pixel_of(mouse, middle_of(cell))
+    point(mouse, pixel)
     move_marker(keys, replace(edit marker, cell), cell)
-    expect all_said(keys) == all_said(mouse)
+    expect caption_and_sidebar(keys) == caption_and_sidebar(mouse)
 
-    mouse.pointer_down()
-    mouse.pointer_up()
+    click(mouse, pixel)
     press_keys(keys, "enter")
-    expect all_said(keys) == all_said(mouse)
+    expect caption_and_sidebar(keys) == caption_and_sidebar(mouse)
   }
 
-  expect has_pegs(keys) and keys.texts(css(".stage strong")).last() == "Buttercup"
+  expect has_pegs(keys) and stage_rows(keys).last() == "Buttercup"
 }
 
 test "Tab shows the marker and its keys, it stops at the hedge, and a click puts it away" {
   set_time_limit(6m)
-  tab = open_desktop()
+  tab = open_page(desktop)
   expect not tab.is_visible(css(".marker"))
   press_keys(tab, "tab")
-  expect tab.is_visible("Begin a road") and caption(tab) == ["Road panel, wear 0"]
+  expect tab.is_visible("Begin a road") and caption_title(tab) == ["Road panel, wear 0"]
 
   press_keys(tab, "s s d w")
   (ring, pixel) = (tab.bounding_box(css(".marker")), pixel_of(tab, vec2(37.5, 46.5)))
   expect (ring.x + ring.width / 2.0).is_near(F64(pixel.x), 1.0)
   expect (ring.y + ring.height / 2.0).is_near(F64(pixel.y), 1.0)
 
-  point(tab, pixel)
-  tab.pointer_down()
-  tab.pointer_up()
+  click(tab, pixel)
   expect not tab.is_visible(css(".marker")) and not tab.is_visible("Begin a road")
 }
 
 // At 3×, this draws a road and has Foxglove play last.
 fn open_and_play() -> BrowserTab {
-  tab = open_desktop()
+  tab = open_page(desktop)
   tab.click("3×")
-  point(tab, pixel_of(tab, vec2(39.5, 47.5)))
-  tab.pointer_down()
-  point(tab, pixel_of(tab, vec2(64.5, 47.5)))
-  tab.pointer_up()
-  point(tab, pixel_of(tab, center_of(World(1).site.lots[Int(Stage.foxglove)].plot)))
-  tab.pointer_down()
-  tab.pointer_up()
-  wait(250ms)
+  drag(tab, pixel_of(tab, vec2(39.5, 47.5)), pixel_of(tab, vec2(64.5, 47.5)))
+  click(tab, pixel_of(tab, center_of(World(1).site.lots[Int(Stage.foxglove)].plot)))
   tab
 }
-
-fn panel(tab: BrowserTab) -> List<Text> { tab.texts(css(".panel")) }
 
 test "a festival stands still while it asks, and then goes on as if it hadn't" {
   set_time_limit(12m)
   unasked = open_and_play()
   wait(10s)
-  later = panel(unasked)
+  later = sidebar_text(unasked)
   unasked.close()
 
   tab = open_and_play()
-  before = panel(tab)
-  expect has_pegs(tab) and tab.texts(css(".stage strong")).last() == "Foxglove"
+  before = sidebar_text(tab)
+  expect has_pegs(tab) and stage_rows(tab).last() == "Foxglove"
   for button in ["Start over", "New festival"] {
     tab.click(button)
     wait(10s)
-    expect tab.is_visible("This festival will be lost.") and panel(tab) == before
+    expect tab.is_visible("This festival will be lost.") and sidebar_text(tab) == before
 
     if button == "Start over" { tab.press("escape") } else { tab.click("Keep going") }
-    expect not tab.is_visible("This festival will be lost.") and panel(tab) == before
+    expect not tab.is_visible("This festival will be lost.") and sidebar_text(tab) == before
     expect has_pegs(tab) and tab.attribute("3×", "aria-pressed") == "true"
   }
 
   wait(10s)
-  expect panel(tab) == later and later != before
+  expect sidebar_text(tab) == later and later != before
 }
 
 test "the question can be answered by the keys, and a second Enter doesn't agree" {
   set_time_limit(6m)
-  tab = open_desktop()
+  tab = open_page(desktop)
   tab.click("Close Poppy")
   tab.focus("Start over")
   press_keys(tab, "enter")
@@ -369,7 +287,7 @@ test "the question can be answered by the keys, and a second Enter doesn't agree
 
 test "the question can be answered by a finger" {
   set_time_limit(6m)
-  tab = open_phone()
+  tab = open_page(phone)
   tab.tap("Close Poppy")
   for (answer, closed) in [("Keep going", 1), ("Yes, start a new one", 0)] {
     tab.tap("New festival")
@@ -381,7 +299,7 @@ test "the question can be answered by a finger" {
 
 test "a stroke that's let go while the question is up waits for the answer" {
   set_time_limit(6m)
-  tab = open_phone()
+  tab = open_page(phone)
   touch(tab, pixel_of(tab, vec2(33.5, 47.5)))
   slide(tab, pixel_of(tab, vec2(24.5, 47.5)))
   tab.press_in("Start over", "enter")
@@ -389,11 +307,11 @@ test "a stroke that's let go while the question is up waits for the answer" {
   expect tab.is_visible("Keep going") and tab.count(css(".panel button:disabled")) == 1
 
   tab.tap("Keep going")
-  wait(250ms)
+  wait(frame)
   expect has_pegs(tab)
 
   tab.tap("Pull up pegs")
-  wait(250ms)
+  wait(frame)
   expect_a_finger_draws(tab)
 }
 
@@ -406,26 +324,23 @@ fn middle_of_name(tab: BrowserTab, stage: Stage) -> Vec2 {
 
 test "each open stage is named at the stage, and a click on the name goes through it" {
   set_time_limit(6m)
-  tab = open_desktop()
-  tab.resize(1280, 800)
-  wait(250ms)
+  tab = open_page(desktop)
+  resize(tab, laptop)
   for stage in Stage.all {
     point(tab, middle_of_name(tab, stage))
-    expect caption(tab) == ["{stage.title} Stage, 2,338 standing"]
+    expect caption_title(tab) == ["{stage.title} Stage, 2,338 standing"]
   }
 
-  point(tab, middle_of_name(tab, :foxglove))
-  tab.pointer_down()
-  tab.pointer_up()
+  click(tab, middle_of_name(tab, :foxglove))
   tab.click("Close Kingfisher")
-  wait(250ms)
-  expect tab.texts(css(".stage strong")).last() == "Foxglove"
+  wait(frame)
+  expect stage_rows(tab).last() == "Foxglove"
   expect tab.texts(css(".stage-name")).sorted() == ["Buttercup", "Cornflower", "Foxglove", "Poppy"]
 }
 
 test "a stroke can begin on a name" {
   set_time_limit(6m)
-  tab = open_phone()
+  tab = open_page(phone)
   touch(tab, middle_of_name(tab, :poppy))
   slide(tab, middle_of_name(tab, :poppy) - vec2(0.0, 6.0))
   slide(tab, pixel_of(tab, vec2(20.5, 0.5)))
@@ -435,7 +350,7 @@ test "a stroke can begin on a name" {
 
 test "the names keep their places as the picture is zoomed and moved, and follow a new town" {
   set_time_limit(6m)
-  tab = open_desktop()
+  tab = open_page(desktop)
   middle = size_of_canvas(tab) / 2.0
   before = Stage.all.map(stage => middle_of_name(tab, stage))
   tab.click("Zoom in")
@@ -446,12 +361,10 @@ test "the names keep their places as the picture is zoomed and moved, and follow
   }
 
   tab.click("Show all")
-  tab.click("New festival")
-  tab.click("Yes, start a new one")
-  wait(1s)
+  start_next(tab)
   for stage in Stage.all {
     point(tab, middle_of_name(tab, stage))
-    expect caption(tab) == ["{stage.title} Stage, 2,338 standing"]
+    expect caption_title(tab) == ["{stage.title} Stage, 2,338 standing"]
   }
 }
 
@@ -467,55 +380,34 @@ fn ground_in(tab: BrowserTab) -> BoundingBox {
   }
 }
 
-fn is_in_window(box: BoundingBox, width: Int, height: Int) -> Bool {
-  box.x >= 0.0
-    and box.y >= 0.0
-    and box.x + box.width <= F64(width)
-    and box.y + box.height <= F64(height)
-}
-
 test "on a phone, the pace, the total and the clock are in view, and the ground is uncovered" {
   set_time_limit(6m)
-  tab = open_phone()
-  for (width, height) in [(390, 740), (360, 640), (320, 568), (740, 360), (667, 375)] {
-    tab.resize(width, height)
-    wait(250ms)
+  tab = open_page(phone)
+  for screen in all_phones {
+    resize(tab, screen)
     tap(tab, pixel_of(tab, center_of(World(1).site.lots[wheel_lot].plot)))
     ground = ground_in(tab)
-    expect is_in_window(ground, width, height) and tab.is_visible(css(".caption"))
+    expect is_on_screen(ground, screen) and tab.is_visible(css(".caption"))
     expect not tab.bounding_boxes(css("button, .caption")).any(box => box.overlaps(ground))
 
     in_view =
       tab.bounding_boxes(css(".pace button, .running-total, .clock, .zoomable-buttons button"))
-    expect in_view.size == 9 and in_view.all(box => is_in_window(box, width, height))
+    expect in_view.size == 9 and in_view.all(box => is_on_screen(box, screen))
     expect not tab.overflows_horizontally(css("html"))
   }
 
   // Nothing that has scrolled under Pause takes its tap.
-  tab.resize(390, 740)
+  resize(tab, large_phone)
   pause = tab.bounding_box("Pause")
   tab.finger_down(css("main"), pause.x + 20.0, pause.y + 20.0)
   let_go(tab)
   expect tab.attribute("Pause", "aria-pressed") == "true"
 }
 
-// Whether the caption says that the panel is marked, or none if it isn't about a panel.
-fn says_marked(tab: BrowserTab) -> Bool? {
-  if tab.count(css(".caption"), showing: "Marked for lifting. Click to unmark it.") == 1 {
-    return true
-  }
-
-  if tab.count(css(".caption"), showing: "Not marked. Click to mark it") == 1 {
-    false
-  } else {
-    none
-  }
-}
-
 test "a tap, a click or Enter marks a red panel while paused, and another takes the mark off" {
   set_time_limit(6m)
   hand = each("finger", "mouse", "keys")
-  tab = if hand == "finger" { open_phone() } else { open_desktop() }
+  tab = if hand == "finger" { open_page(phone) } else { open_page(desktop) }
   (spur, end) = (pixel_of(tab, vec2(39.5, 47.5)), pixel_of(tab, vec2(44.5, 47.5)))
   drag(tab, spur, end)
   wait(19s)
@@ -530,11 +422,11 @@ test "a tap, a click or Enter marks a red panel while paused, and another takes 
   for is_marked in [true, false] {
     match hand {
       "finger" => tap(tab, end)
-      "mouse" => drag(tab, end, end)
+      "mouse" => click(tab, end)
       else => press_keys(tab, "enter")
     }
 
-    expect caption(tab) == ["Road panel, wear 0"] and says_marked(tab) == is_marked
+    expect caption_title(tab) == ["Road panel, wear 0"] and says_marked(tab) == is_marked
     expect tab.has_text(css(".caption"), "a wagon will lift it") and tab.texts(css(".bill")) == bill
     expect has_pegs(tab) == is_marked
     if not is_marked { break }
@@ -546,24 +438,15 @@ test "a tap, a click or Enter marks a red panel while paused, and another takes 
   }
 }
 
-// With the mouse. If it doesn't move, this is a click.
-fn drag(tab: BrowserTab, from: Vec2, to: Vec2) {
-  point(tab, from)
-  tab.pointer_down()
-  point(tab, to)
-  tab.pointer_up()
-  wait(250ms)
-}
-
 test "a drag that starts on a panel marks nothing, and Start over leaves no marks" {
   set_time_limit(6m)
-  tab = open_desktop()
+  tab = open_page(desktop)
   first = pixel_of(tab, vec2(36.5, 47.5))
   drag(tab, first, pixel_of(tab, vec2(44.5, 47.5)))
   point(tab, first)
   expect has_pegs(tab) and says_marked(tab) == false
 
-  drag(tab, first, first)
+  click(tab, first)
   expect says_marked(tab) == true
 
   tab.click("Start over")
@@ -577,20 +460,20 @@ test "a drag that starts on a panel marks nothing, and Start over leaves no mark
 // just one stage.
 test "on a phone, a panel's longest caption fits under the picture, marked or not" {
   set_time_limit(6m)
-  tab = open_phone()
+  tab = open_page(phone)
   for stage in ["Poppy", "Foxglove", "Buttercup", "Kingfisher"] { tab.click("Close {stage}") }
   tab.click("8×")
   wait(14s)
   tab.click("Pause")
-  for (width, height) in [(390, 740), (360, 640), (320, 568), (740, 360), (667, 375)] {
-    tab.resize(width, height)
-    wait(250ms)
+  for screen in all_phones {
+    resize(tab, screen)
     for is_marked in [true, false] {
       tap(tab, pixel_of(tab, vec2(36.5, 47.5)))
-      expect says_marked(tab) == is_marked and caption(tab)[0].starts_with("Rutted panel, wear ")
+      expect says_marked(tab) == is_marked
+        and caption_title(tab)[0].starts_with("Rutted panel, wear ")
       expect tab.has_text(css(".caption"), " wagons and the Cornflower Stage.")
       box = tab.bounding_box(css(".caption"))
-      expect is_in_window(box, width, height)
+      expect is_on_screen(box, screen)
       expect not tab.bounding_boxes(css("canvas, button")).any(other => other.overlaps(box))
     }
   }
@@ -598,47 +481,38 @@ test "on a phone, a panel's longest caption fits under the picture, marked or no
 
 test "at 1280 by 800, the bills, the running order and every control are in view at once" {
   set_time_limit(6m)
-  tab = open_desktop()
-  tab.resize(1280, 800)
-  wait(250ms)
+  tab = open_page(desktop)
+  resize(tab, laptop)
   pace = tab.bounding_box(css(".in-view"))
   above = tab.bounding_boxes(css("h1, .festival, .bill dd, .stage"))
   expect above.size == 13 and above.all(box => box.y >= 0.0 and box.y + box.height <= pace.y)
-  expect tab.bounding_boxes(css(".panel button")).all(box => is_in_window(box, 1280, 800))
+  expect tab.bounding_boxes(css(".panel button")).all(box => is_on_screen(box, laptop))
 }
 
 test "the key has only two rows, even on the smallest phone, so it pushes nothing out of view" {
   set_time_limit(6m)
-  tab = open_phone()
-  for (width, height) in [(1280, 800), (390, 740), (360, 640), (320, 568), (740, 360), (667, 375)] {
-    tab.resize(width, height)
-    wait(250ms)
+  tab = open_page(phone)
+  for screen in [laptop] + all_phones {
+    resize(tab, screen)
     expect tab.bounding_box(css(".key")).height < 41.0
   }
 }
 
 fn scroll_panel(tab: BrowserTab, pixels: F64) {
   tab.scroll_by(css(".panel"), 0.0, pixels)
-  wait(250ms)
+  wait(frame)
 }
 
 fn wait_for_verdict(tab: BrowserTab) {
   expect becomes_true(75s, () => tab.count(css(".verdict")) == 1)
 }
 
-fn is_inside(box: BoundingBox, frame: BoundingBox) -> Bool {
-  box.x >= frame.x
-    and box.y >= frame.y
-    and box.x + box.width <= frame.x + frame.width
-    and box.y + box.height <= frame.y + frame.height
-}
-
 // The verdict, the four pace buttons, the total and the clock are each whole, and off the picture.
-fn expect_result_in_view(tab: BrowserTab, width: Int, height: Int) {
+fn expect_result_in_view(tab: BrowserTab, screen: Screen) {
   boxes = tab.bounding_boxes(css(".verdict, .pace button, .running-total, .clock"))
-  (frame, picture) = (tab.bounding_box(css(".panel")), tab.bounding_box(css("canvas")))
-  expect boxes.size == 7 and is_in_window(frame, width, height) and not frame.overlaps(picture)
-  expect boxes.all(box => is_inside(box, frame))
+  (sidebar, picture) = (tab.bounding_box(css(".panel")), tab.bounding_box(css("canvas")))
+  expect boxes.size == 7 and is_on_screen(sidebar, screen) and not sidebar.overlaps(picture)
+  expect boxes.all(box => is_inside(box, sidebar))
 
   verdict = tab.bounding_box(css(".verdict"))
   expect boxes.count(box => box.overlaps(verdict)) == 1
@@ -646,15 +520,15 @@ fn expect_result_in_view(tab: BrowserTab, width: Int, height: Int) {
 
 test "on a phone whose panel is scrolled to its end, the result is in view when it comes" {
   set_time_limit(12m)
-  (width, height) = each((390, 740), (320, 568))
-  tab = open_phone()
-  tab.resize(width, height)
+  screen = each(large_phone, small_phone)
+  tab = open_page(phone)
+  resize(tab, screen)
   tab.tap("Close Kingfisher")
   tab.tap("8×")
   scroll_panel(tab, 2000.0)
   wait_for_verdict(tab)
   expect tab.has_text(css(".verdict"), "You missed the surveyor's bill by £")
-  expect_result_in_view(tab, width, height)
+  expect_result_in_view(tab, screen)
 
   // A finger goes to where the button is, so it would miss one that was covered.
   scroll_panel(tab, 2000.0)
@@ -667,7 +541,7 @@ test "on a phone whose panel is scrolled to its end, the result is in view when 
 
 test "the result is in view on any screen, however far the panel is scrolled" {
   set_time_limit(12m)
-  tab = open_desktop()
+  tab = open_page(desktop)
   tab.click("Close Kingfisher")
   tab.click("8×")
   wait_for_verdict(tab)
@@ -676,16 +550,10 @@ test "the result is in view on any screen, however far the panel is scrolled" {
       tab.resize(width, height)
       for pixels in [-2000.0, 150.0, 150.0, 150.0, 2000.0] {
         scroll_panel(tab, pixels)
-        expect_result_in_view(tab, width, height)
+        expect_result_in_view(tab, (width, height))
       }
     }
   }
-}
-
-fn click_without_moving(tab: BrowserTab) {
-  tab.pointer_down()
-  tab.pointer_up()
-  wait(250ms)
 }
 
 // Where a cell is once the picture has been zoomed in about its middle.
@@ -695,7 +563,7 @@ fn zoomed_pixel_of(tab: BrowserTab, cell: Cell) -> Vec2 {
 
 test "when an arrow moves the picture under a still mouse, the caption says what a click will do" {
   set_time_limit(6m)
-  tab = open_desktop()
+  tab = open_page(desktop)
   tab.click("Pause")
   tab.click("Zoom in")
   tab.focus(css("canvas"))
@@ -703,10 +571,13 @@ test "when an arrow moves the picture under a still mouse, the caption says what
   expect says_marked(tab) == false
 
   press_keys(tab, "right")
-  expect caption(tab)[0].starts_with("Big wheel")
+  expect caption_title(tab)[0].starts_with("Big wheel")
   expect tab.has_text(css(".caption"), "Click to have it cleared first.")
 
-  click_without_moving(tab)
+  // The mouse mustn't move for this click.
+  tab.pointer_down()
+  tab.pointer_up()
+  wait(frame)
   expect tab.has_text(css(".caption"), "It's first in line.")
 
   press_keys(tab, "left")
@@ -715,14 +586,14 @@ test "when an arrow moves the picture under a still mouse, the caption says what
 
 test "a caption from a tap or from the keyboard's pointer stays with its cell as the picture moves" {
   set_time_limit(6m)
-  tab = open_phone()
+  tab = open_page(phone)
   tab.tap("Pause")
   tab.tap("Zoom in")
   tap(tab, zoomed_pixel_of(tab, Cell { x: 32, y: 30 }))
   tapped = tab.texts(css(".caption"))
   for button in ["Zoom in", "Zoom out", "Zoom out"] {
     tab.tap(button)
-    wait(250ms)
+    wait(frame)
     expect says_marked(tab) == true and tab.texts(css(".caption")) == tapped
   }
 
@@ -739,7 +610,7 @@ test "a caption from a tap or from the keyboard's pointer stays with its cell as
 // The mouse comes to rest by a move, a click or a drag, and then the picture is moved.
 test "however the picture moves under a still mouse, the caption is as if the mouse had just come" {
   set_time_limit(12m)
-  tab = open_desktop()
+  tab = open_page(desktop)
   tab.click("Pause")
   var rng = random.new(4), changes = 0
   for turn in 0..24 {
@@ -748,7 +619,7 @@ test "however the picture moves under a still mouse, the caption is as if the mo
     press_keys(tab, "0 +")
     match turn % 3 {
       0 => point(tab, mouse)
-      1 => drag(tab, mouse, mouse)
+      1 => click(tab, mouse)
       else => {
         tab.key_down("shift")
         drag(tab, mouse + vec2(40.0, 30.0), mouse)
@@ -756,19 +627,19 @@ test "however the picture moves under a still mouse, the caption is as if the mo
       }
     }
 
-    before = caption(tab)
+    before = caption_title(tab)
     match turn % 8 {
       6 => tab.resize(1000 + turn * 10, 560 + turn * 5)
       7 => tab.press_in("Zoom in", "enter")
       k => tab.press(["left", "+", "up", "-", "right", "down"][k])
     }
 
-    wait(250ms)
+    wait(frame)
     still = tab.texts(css(".caption"))
     point(tab, mouse + vec2(50.0, 0.0))
     point(tab, mouse)
     expect still == tab.texts(css(".caption"))
-    if caption(tab) != before { changes += 1 }
+    if caption_title(tab) != before { changes += 1 }
   }
 
   expect changes > 12
@@ -776,7 +647,7 @@ test "however the picture moves under a still mouse, the caption is as if the mo
 
 test "if the picture moves while the button is down, the click is on what the caption then says" {
   set_time_limit(6m)
-  tab = open_desktop()
+  tab = open_page(desktop)
   tab.click("Pause")
   tab.click("Zoom in")
   point(tab, zoomed_pixel_of(tab, Cell { x: 32, y: 30 }))
@@ -785,7 +656,7 @@ test "if the picture moves while the button is down, the click is on what the ca
   expect tab.has_text(css(".caption"), "Click to have it cleared first.")
 
   tab.pointer_up()
-  wait(250ms)
+  wait(frame)
   expect tab.has_text(css(".caption"), "It's first in line.")
 
   press_keys(tab, "left")
@@ -802,14 +673,12 @@ fn lay_and_mark(tab: BrowserTab, corners: [Cell]) -> List<Cell> {
   }
 
   tab.pointer_up()
-  wait(250ms)
+  wait(frame)
   tab.click("8×")
   expect becomes_true(20s, () => not has_pegs(tab))
   tab.click("Pause")
   for cell in world.sketch {
-    pixel = pixel_of(tab, middle_of(cell))
-    tab.point_at(css("canvas"), F64(pixel.x), F64(pixel.y))
-    click_without_moving(tab)
+    click(tab, pixel_of(tab, middle_of(cell)))
     expect says_marked(tab) == true
   }
 
@@ -853,12 +722,12 @@ test "nothing that's written on the picture covers a cross, on any screen, and n
     [(35, 47), (2, 47), (2, 44)],
     [(71, 8), (71, 0), (50, 0)],
   )
-  tab = open_desktop()
+  tab = open_page(desktop)
   tab.click("A surveyor draws roads too")
   tab.click("Pause")
   marked = lay_and_mark(tab, corners.map(((x, y)) => Cell { x, y }))
-  for (width, height) in [(1200, 600), (1366, 500), (390, 740), (320, 568), (667, 375)] {
-    tab.resize(width, height)
+  for screen in [desktop.screen, (1366, 500)] + all_phones {
+    resize(tab, screen)
     for (keys, zoom) in [("0 s", F32(1.0)), ("+", F32(2.0))] {
       tab.focus(css("canvas"))
       press_keys(tab, keys)

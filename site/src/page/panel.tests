@@ -1,23 +1,16 @@
-import test_tabs { BrowserTab, becomes_true, css, open_blank_tab, wait }
+import test_tabs { BrowserTab, becomes_true, css, wait }
+import /site/src/testing/tabs {
+  frame, loading_time, no_gpu, open_page, sidebar_text, stage_rows, start_next, start_over,
+  wait_until_clear, world_when_opened,
+}
 import /site/src/world { World, surveyors_bill }
 
 with test_tabs
 
-// The world runs without a GPU, so these tests don't pay for drawing it.
-fn open_panel(address: Str = "/") -> BrowserTab {
-  tab = open_blank_tab()
-  tab.set_frame_rate(4)
-  tab.visit(address)
-  wait(300ms)
-  tab
-}
-
-fn stage_rows(tab: BrowserTab) -> List<Text> { tab.texts(css(".stage strong")) }
-
 test "the count starts with everything standing, and then follows the world" {
   set_time_limit(2m)
-  tab = open_panel()
-  var world = World.under_way(1)
+  tab = open_page(no_gpu)
+  var world = world_when_opened()
   expect tab.texts(css(".count dd")) == ["100,000", "0", "0"]
   expect tab.texts(css(".panels")) == ["Road panels: 150 down, 0 on wagons, 210 in the yard"]
 
@@ -26,21 +19,18 @@ test "the count starts with everything standing, and then follows the world" {
   tab.click("Pause")
   wait(2s)
 
-  // The page ran for 300 ms, which is 18 ticks, before its pace was changed.
-  for _ in 0..18 + 64 * 60 { world.step() }
+  for _ in 0..64 * 60 { world.step() }
   figures = [world.site.standing(), world.site.aboard(), world.site.counted_out]
   expect tab.texts(css(".clock")) == ["1:15"] and world.site.counted_out > 0
   expect tab.texts(css(".count dd")) == figures.map(figure => figure.with_commas())
 
-  tab.click("Start over")
-  tab.click("Yes, start over")
-  wait(1s)
+  start_over(tab)
   expect tab.texts(css(".count dd")) == ["100,000", "0", "0"]
 }
 
 test "a stage can be moved to the end of the running order, or closed at once" {
   set_time_limit(2m)
-  tab = open_panel()
+  tab = open_page(no_gpu)
   [a, b, c, d, e] = stage_rows(tab) else panic("there are five stages")
   tab.click("Close {c}")
   wait(300ms)
@@ -58,17 +48,17 @@ fn bill(tab: BrowserTab) -> List<Text> { tab.texts(css(".bill dd"))[..4] }
 
 test "the bill's lines grow with the clock, the ruts and each stage that's closed by hand" {
   set_time_limit(6m)
-  tab = open_panel()
+  tab = open_page(no_gpu)
   expect tab.texts(css(".bill dt"))[..4] == ["Ruts", "Wagon hire", "Refunds", "Your bill"]
   expect bill(tab) == ["£0", "£11", "£0", "£11"]
 
   tab.click("Close Kingfisher")
-  wait(250ms)
+  wait(frame)
   expect bill(tab) == ["£0", "£11", "£50", "£61"]
 
   tab.press_in(css("li:first-child .sortable-handle"), "space")
   for key in ["down", "down", "down", "space"] { tab.press(key) }
-  wait(250ms)
+  wait(frame)
   expect stage_rows(tab).last() == "Foxglove" and bill(tab)[2] == "£50"
 
   tab.click("8×")
@@ -82,7 +72,7 @@ test "the bill's lines grow with the clock, the ruts and each stage that's close
 
 test "the surveyor's pegs can be pulled up, and the surveyor can be sent home" {
   set_time_limit(2m)
-  tab = open_panel()
+  tab = open_page(no_gpu)
   expect tab.is_disabled("Pull up pegs")
   wait(25s)
   tab.click("A surveyor draws roads too")
@@ -93,20 +83,18 @@ test "the surveyor's pegs can be pulled up, and the surveyor can be sent home" {
 
 test "the music is off until it's asked for, and the world goes on while it plays" {
   set_time_limit(2m)
-  tab = open_panel()
+  tab = open_page(no_gpu)
   expect not tab.is_checked("Hear the stages")
   tab.click("Hear the stages")
   wait(2s)
   expect tab.is_checked("Hear the stages") and tab.texts(css(".clock")) == ["0:13"]
 }
 
-fn all_said(tab: BrowserTab) -> List<Text> { tab.texts(css(".panel")) }
-
 test "Start over brings back the same town, and New festival another, once the player agrees" {
   set_time_limit(2m)
-  tab = open_panel()
+  tab = open_page(no_gpu)
   tab.click("Pause")
-  opening = all_said(tab)
+  opening = sidebar_text(tab)
   tab.click("8×")
   wait(8s)
   tab.click("Pause")
@@ -116,25 +104,25 @@ test "Start over brings back the same town, and New festival another, once the p
 
   tab.click("Yes, start over")
   wait(1s)
-  expect all_said(tab) == opening and not tab.is_visible("This festival will be lost.")
+  expect sidebar_text(tab) == opening and not tab.is_visible("This festival will be lost.")
   expect tab.texts(css(".count dd"))[0] == "100,000" and tab.has_text(css(".panels"), ": 150 down")
 
   tab.click("New festival")
   wait(1s)
-  expect tab.is_visible("This festival will be lost.") and all_said(tab) == opening
+  expect tab.is_visible("This festival will be lost.") and sidebar_text(tab) == opening
 
   tab.click("Yes, start a new one")
   wait(1s)
   expect stage_rows(tab) == World(2).order.stages.map(stage => copy stage.title)
-  expect all_said(tab) != opening
+  expect sidebar_text(tab) != opening
 }
 
 test "once the meadow is clear, neither button asks, and the next festival asks again" {
   set_time_limit(12m)
   (button, seed) = each(("Start over", 1), ("New festival", 2))
-  tab = open_panel()
+  tab = open_page(no_gpu)
   tab.click("8×")
-  expect becomes_true(70s, () => tab.has_text(css(".headline"), "The meadow is clear."))
+  wait_until_clear(tab, time: 70s)
   tab.click("Pause")
   tab.click(button)
   wait(1s)
@@ -156,20 +144,14 @@ fn expect_fresh_festival(tab: BrowserTab, number: Int) {
 test "an address opens the festival that it asks for, or else the first" {
   set_time_limit(6m)
   (asked, number) = each(("7", 7), ("0", 1), ("-3", 1), ("2.5", 1), ("10000", 1), ("abc", 1))
-  expect_fresh_festival(open_panel(address: "/?festival={asked}"), number)
-}
-
-fn start_next(tab: BrowserTab) {
-  tab.click("New festival")
-  tab.click("Yes, start a new one")
-  wait(1s)
+  expect_fresh_festival(open_page(no_gpu, address: "/?festival={asked}"), number)
 }
 
 test "the first festival follows the last, a reload starts the same again, and Back skips them" {
   set_time_limit(6m)
-  tab = open_panel(address: "/?festival=7")
+  tab = open_page(no_gpu, address: "/?festival=7")
   tab.visit("/?festival=9999")
-  wait(300ms)
+  wait(loading_time)
   expect_fresh_festival(tab, 9999)
   for number in [1, 2] {
     start_next(tab)
@@ -179,11 +161,11 @@ test "the first festival follows the last, a reload starts the same again, and B
   tab.click("Close Poppy")
   wait(1s)
   tab.reload()
-  wait(300ms)
+  wait(loading_time)
   expect_fresh_festival(tab, 2)
 
   tab.back()
-  wait(300ms)
+  wait(loading_time)
   expect_fresh_festival(tab, 7)
 }
 
@@ -191,7 +173,7 @@ test "each festival's first rut brings word of a way round, and later ones don't
   set_time_limit(6m)
   var world = World(1)
   while not world.site.roads.wear.cells.any((_, worn) => worn >= 20_000) { world.step() }
-  tab = open_panel()
+  tab = open_page(no_gpu)
   tab.click("8×")
   for _ in 0..2 {
     expect becomes_true(30s, () => tab.count(css(".toast"), showing: "a way round") > 0)
@@ -206,24 +188,20 @@ test "each festival's first rut brings word of a way round, and later ones don't
 
 test "going back over a fragment doesn't leave an earlier festival's number in the address" {
   set_time_limit(6m)
-  tab = open_panel()
+  tab = open_page(no_gpu)
   tab.visit("/?festival=1#key")
   start_next(tab)
   tab.back()
-  wait(300ms)
+  wait(loading_time)
   expect_fresh_festival(tab, 2)
 }
 
 fn surveyors(tab: BrowserTab) -> List<Text> { tab.texts(css(".surveyor dd")) }
 
-fn wait_until_clear(tab: BrowserTab, time: Duration = 75s) {
-  expect becomes_true(time, () => tab.has_text(css(".headline"), "The meadow is clear."))
-}
-
 test "left alone, the player matches the surveyor at any pace, and with pauses" {
   set_time_limit(12m)
   paces = each(["1×"], ["8×"], ["3×", "Pause", "8×", "Pause", "1×", "8×"])
-  tab = open_panel()
+  tab = open_page(no_gpu)
   for pace in paces {
     tab.click(pace)
     wait(2750ms)
@@ -241,7 +219,7 @@ test "left alone, the player matches the surveyor at any pace, and with pauses" 
 test "a new festival gets its own surveyor's bill, even while paused with the surveyor off" {
   set_time_limit(6m)
   (first, second) = ([pounds(surveyors_bill(1).total())], [pounds(surveyors_bill(2).total())])
-  tab = open_panel()
+  tab = open_page(no_gpu)
   tab.click("Pause")
   tab.click("A surveyor draws roads too")
   expect surveyors(tab) == first and first != second
@@ -263,13 +241,13 @@ fn clear_at_speed(tab: BrowserTab) {
 test "the best is the lowest bill for clearing this festival, and outlasts a reload" {
   set_time_limit(12m)
   lowest = [pounds(surveyors_bill(1).total())]
-  tab = open_panel()
+  tab = open_page(no_gpu)
   expect best(tab) == ["none yet"]
   clear_at_speed(tab)
   expect best(tab) == lowest
 
   tab.reload()
-  wait(300ms)
+  wait(loading_time)
   expect best(tab) == lowest and bill(tab)[3] == "£11"
 
   for stage in ["Kingfisher", "Foxglove", "Cornflower"] { tab.click("Close {stage}") }
@@ -279,9 +257,7 @@ test "the best is the lowest bill for clearing this festival, and outlasts a rel
 
   tab.click("Start over")
   wait(32s)
-  tab.click("Start over")
-  tab.click("Yes, start over")
-  wait(1s)
+  start_over(tab)
   expect best(tab) == lowest
 
   start_next(tab)
@@ -292,7 +268,7 @@ test "a lower bill replaces the best or a damaged one, but not one that another 
   set_time_limit(12m)
   total = surveyors_bill(1).total()
   (kept, expected) = each(("9000", total), ("-5", total), ("1500", 1500))
-  tab = open_panel()
+  tab = open_page(no_gpu)
   tab.store(:local, "best-bill-1", kept)
   clear_at_speed(tab)
   expect best(tab) == [pounds(expected)] and tab.stored(:local, "best-bill-1") == "{expected}"
@@ -305,7 +281,7 @@ test "a lower bill replaces the best or a damaged one, but not one that another 
 
 test "play goes on without a best that's damaged" {
   set_time_limit(6m)
-  tab = open_panel()
+  tab = open_page(no_gpu)
   for kept in ["1234", "", "abc", "0", "-5", "2.5", "[1234]", "99999999999999999999"] {
     tab.store(:local, "best-bill-1", kept)
     tab.reload()
@@ -317,7 +293,7 @@ test "play goes on without a best that's damaged" {
 
 test "play goes on without a best that the browser won't keep" {
   set_time_limit(12m)
-  tab = open_panel()
+  tab = open_page(no_gpu)
   tab.set_storage_full(true)
   clear_at_speed(tab)
   expect best(tab) == ["none yet"] and tab.is_visible("You matched the surveyor.")
