@@ -1,0 +1,95 @@
+// Playing with the keys alone.
+import shading { vec2 }
+import test_tabs { BrowserTab, css, wait }
+import /site/src/geometry { cell_at, center_of }
+import /site/src/testing/tabs {
+  caption_title, click, desktop, frame, has_pegs, open_page, pixel_of, point, press_keys,
+  stage_rows, start_over,
+}
+import /site/src/town/layout { wheel_lot }
+import /site/src/town/stages { Stage }
+import /site/src/world { World }
+
+with test_tabs
+
+fn move_marker(tab: BrowserTab, from: Cell, to: Cell) {
+  for _ in 0..(to.x - from.x).abs() {
+    tab.press(if to.x > from.x { "d" } else { "a" })
+  }
+
+  for _ in 0..(to.y - from.y).abs() {
+    tab.press(if to.y > from.y { "s" } else { "w" })
+  }
+
+  wait(frame)
+}
+
+fn caption_and_sidebar(tab: BrowserTab) -> List<Text> { tab.texts(css(".caption, .panel")) }
+
+test "Tab shows the marker and its keys, it stops at the hedge, and a click puts it away" {
+  set_time_limit(6m)
+  tab = open_page(desktop)
+  expect not tab.is_visible(css(".marker"))
+  press_keys(tab, "tab")
+  expect tab.is_visible("Begin a road") and caption_title(tab) == ["Road panel, wear 0"]
+
+  press_keys(tab, "s s d w")
+  (ring, pixel) = (tab.bounding_box(css(".marker")), pixel_of(tab, vec2(37.5, 46.5)))
+  expect (ring.x + ring.width / 2.0).is_near(F64(pixel.x), 1.0)
+  expect (ring.y + ring.height / 2.0).is_near(F64(pixel.y), 1.0)
+
+  click(tab, pixel)
+  expect not tab.is_visible(css(".marker")) and not tab.is_visible("Begin a road")
+}
+
+// The marker starts on the panel inside the gate, and eight new panels lead east from there.
+test "a road can be drawn with the keys alone, and Escape or leaving the meadow drops it" {
+  set_time_limit(6m)
+  tab = open_page(desktop)
+  for interruption in ["escape", "tab"] {
+    tab.focus(css("canvas"))
+    press_keys(tab, "space w a a {interruption}")
+    tab.focus(css("canvas"))
+    press_keys(tab, "d d s")
+    expect not has_pegs(tab)
+  }
+
+  press_keys(tab, "space d d d d d d d d")
+  expect not has_pegs(tab)
+
+  press_keys(tab, "space")
+  expect has_pegs(tab)
+
+  wait(9s)
+  expect tab.has_text(css(".panels"), ": 158 down") and caption_title(tab) == ["Road panel, wear 0"]
+}
+
+test "the keys find out and do all that a mouse does, at every kind of place" {
+  set_time_limit(12m)
+  (mouse, keys, world) = (open_page(desktop), open_page(desktop), World(1))
+  for tab in [mouse, keys] {
+    tab.click("Pause")
+    start_over(tab)
+  }
+
+  stranded = world.planner.stranded_lots(world.site)
+  seating = wheel_lot + 1
+  lots = [Int(Stage.buttercup), stranded[0], seating].map(lot => world.site.lots[lot].plot)
+  places =
+    lots.map(plot => cell_at(center_of(plot))) + [Cell { x: 36, y: 42 }, Cell { x: 0, y: 47 }]
+
+  var marker = Cell { x: 36, y: 47 }
+  keys.focus(css("canvas"))
+  for cell in places {
+    pixel = pixel_of(mouse, middle_of(cell))
+    point(mouse, pixel)
+    move_marker(keys, replace(edit marker, cell), cell)
+    expect caption_and_sidebar(keys) == caption_and_sidebar(mouse)
+
+    click(mouse, pixel)
+    press_keys(keys, "enter")
+    expect caption_and_sidebar(keys) == caption_and_sidebar(mouse)
+  }
+
+  expect has_pegs(keys) and stage_rows(keys).last() == "Buttercup"
+}

@@ -1,0 +1,53 @@
+// Drawing a road on the page.
+import shading { vec2 }
+import test_tabs { BrowserTab, css, wait }
+import /site/src/testing/tabs {
+  caption_title, frame, has_pegs, let_go, open_page, phone, pixel_of, slide, tap, touch,
+}
+
+with test_tabs
+
+// The town starts with 150 panels. A stroke of six cells along the hedge, and the two that join it
+// to the road, make 158.
+pub fn expect_a_finger_draws(tab: BrowserTab) {
+  touch(tab, pixel_of(tab, vec2(39.5, 47.5)))
+  slide(tab, pixel_of(tab, vec2(44.5, 47.5)))
+  expect not has_pegs(tab)
+
+  let_go(tab)
+  expect has_pegs(tab)
+
+  wait(9s)
+  expect not has_pegs(tab) and tab.has_text(css(".panels"), ": 158 down")
+  tap(tab, pixel_of(tab, vec2(44.5, 47.5)))
+  expect caption_title(tab) == ["Road panel, wear 0"]
+}
+
+test "one finger draws a road, which is pegged out when it lets go" {
+  set_time_limit(6m)
+  expect_a_finger_draws(open_page(phone))
+}
+
+test "a stroke that's interrupted pegs nothing, and isn't added to the next" {
+  set_time_limit(6m)
+  tab = open_page(phone)
+  touch(tab, pixel_of(tab, vec2(33.5, 47.5)))
+  slide(tab, pixel_of(tab, vec2(24.5, 47.5)))
+  tab.cancel_touch()
+  wait(frame)
+  expect not has_pegs(tab)
+  expect_a_finger_draws(tab)
+}
+
+test "a second finger drops the stroke, and the one that's left doesn't take it up again" {
+  set_time_limit(6m)
+  tab = open_page(phone)
+  touch(tab, pixel_of(tab, vec2(33.5, 47.5)))
+  slide(tab, pixel_of(tab, vec2(24.5, 47.5)))
+  touch(tab, pixel_of(tab, vec2(10.5, 20.5)), finger: 2)
+  let_go(tab, finger: 2)
+  slide(tab, pixel_of(tab, vec2(14.5, 47.5)))
+  let_go(tab)
+  expect not has_pegs(tab) and caption_title(tab).is_empty()
+  expect_a_finger_draws(tab)
+}
