@@ -2,7 +2,7 @@
 import shading { vec2 }
 import test_tabs { BrowserTab, css, wait }
 import /site/src/testing/tabs {
-  caption_title, frame, has_pegs, let_go, open_page, phone, pixel_of, slide, tap, touch,
+  caption_title, frame, has_pegs, let_go, no_gpu, open_page, phone, pixel_of, slide, tap, touch,
 }
 
 with test_tabs
@@ -50,4 +50,15 @@ test "a second finger drops the stroke, and the one that's left doesn't take it 
   let_go(tab)
   expect not has_pegs(tab) and caption_title(tab).is_empty()
   expect_a_finger_draws(tab)
+}
+
+test "the surveyor's pegs can be pulled up, and the surveyor can be sent home" {
+  set_time_limit(2m)
+  tab = open_page(no_gpu)
+  expect tab.is_disabled("Pull up pegs")
+  wait(25s)
+  tab.click("A surveyor draws roads too")
+  tab.click("Pull up pegs")
+  wait(15s)
+  expect tab.is_disabled("Pull up pegs") and tab.has_text(css(".panels"), ": 150 down")
 }

@@ -3,8 +3,8 @@ import shading { vec2 }
 import test_tabs { BrowserTab, css, wait }
 import /site/src/geometry { center_of }
 import /site/src/testing/tabs {
-  click, desktop, drag, frame, has_pegs, let_go, open_page, phone, pixel_of, press_keys,
-  sidebar_text, slide, stage_rows, touch,
+  click, desktop, drag, frame, has_pegs, let_go, no_gpu, open_page, phone, pixel_of, press_keys,
+  sidebar_text, slide, stage_rows, touch, wait_until_clear,
 }
 import /site/src/town/stages { Stage }
 import /site/src/world { World }
@@ -89,4 +89,47 @@ test "a stroke that's let go while the question is up waits for the answer" {
   tab.tap("Pull up pegs")
   wait(frame)
   expect_a_finger_draws(tab)
+}
+
+test "Start over brings back the same town, and New festival another, once the player agrees" {
+  set_time_limit(2m)
+  tab = open_page(no_gpu)
+  tab.click("Pause")
+  opening = sidebar_text(tab)
+  tab.click("8×")
+  wait(8s)
+  tab.click("Pause")
+  tab.click("Start over")
+  wait(1s)
+  expect tab.is_visible("This festival will be lost.") and tab.texts(css(".clock")) == ["1:15"]
+
+  tab.click("Yes, start over")
+  wait(1s)
+  expect sidebar_text(tab) == opening and not tab.is_visible("This festival will be lost.")
+  expect tab.texts(css(".count dd"))[0] == "100,000" and tab.has_text(css(".panels"), ": 150 down")
+
+  tab.click("New festival")
+  wait(1s)
+  expect tab.is_visible("This festival will be lost.") and sidebar_text(tab) == opening
+
+  tab.click("Yes, start a new one")
+  wait(1s)
+  expect stage_rows(tab) == World(2).order.stages.map(stage => copy stage.title)
+  expect sidebar_text(tab) != opening
+}
+
+test "once the meadow is clear, neither button asks, and the next festival asks again" {
+  set_time_limit(12m)
+  (button, seed) = each(("Start over", 1), ("New festival", 2))
+  tab = open_page(no_gpu)
+  tab.click("8×")
+  wait_until_clear(tab, time: 70s)
+  tab.click("Pause")
+  tab.click(button)
+  wait(1s)
+  expect not tab.is_visible("Keep going") and tab.texts(css(".count dd"))[0] == "100,000"
+  expect stage_rows(tab) == World(seed).order.stages.map(stage => copy stage.title)
+
+  tab.click(button)
+  expect tab.is_visible("Keep going")
 }
