@@ -1,4 +1,4 @@
-// These run the GPU's loop on the CPU. app.tests looks for the flying pieces in the picture.
+// These run the GPU's loop on the CPU. loads.tests looks for the flying pieces in the picture.
 import /site/src/planner/drivers { tick }
 import /site/src/rules/clearance { Wagon }
 

@@ -2,11 +2,13 @@
 import shading { Vec2 }
 import test_tabs { BoundingBox, BrowserTab, becomes_true, css, wait }
 import /site/src/rules/cells { Cell }
+import /site/src/testing/pictures { brightness, color_of, draw_frame, has_cross }
 import /site/src/testing/tabs {
-  all_phones, caption_title, click, desktop, frame, has_pegs, is_inside, laptop, let_go, open_page,
-  phone, pixel_of, point, press_keys, resize, says_marked, size_of_canvas, slide, stage_rows,
-  start_next, touch,
+  all_phones, caption_title, click, desktop, drag, drawing_on, frame, has_pegs, is_inside,
+  is_on_screen, laptop, large_phone, let_go, open_page, phone, pixel_of, point, press_keys, resize,
+  says_marked, size_of_canvas, slide, stage_rows, start_next, touch, upright_phones,
 }
+import /site/src/town/stages { footlights }
 import /site/src/world { World }
 
 with test_tabs
@@ -140,4 +142,44 @@ test "nothing that's written on the picture covers a cross, on any screen, and n
       expect_all_plain(tab, road, zoom)
     }
   }
+}
+
+fn pause_when_laid(tab: BrowserTab, cell: Cell) {
+  point(tab, pixel_of(tab, middle_of(cell)))
+  expect becomes_true(20s, () => tab.count(css(".caption"), showing: "Road panel") == 1)
+  tab.click("Pause")
+}
+
+fn expect_cross_and_name(tab: BrowserTab, cell: Cell) {
+  click(tab, pixel_of(tab, middle_of(cell)))
+  for screen in upright_phones {
+    resize(tab, screen, pixel_ratio: 2.0)
+    draw_frame(tab)
+    center = pixel_of(tab, middle_of(cell)).to_f64()
+    cross = BoundingBox { x: center.x - 5.0, y: center.y - 5.0, width: 10.0, height: 10.0 }
+    name = tab.bounding_box(css(".stage-name", text: "Foxglove"))
+    expect has_cross(tab, cell) and not name.overlaps(cross)
+    expect is_on_screen(name, screen)
+  }
+
+  click(tab, pixel_of(tab, middle_of(cell)))
+}
+
+test "on a phone, a cross beside the Foxglove Stage and its name both show, by day and by night" {
+  set_time_limit(24m)
+  tab = open_page(drawing_on(large_phone))
+  tab.set_gpu_drawing(false)
+  beside = Cell { x: 62, y: 6 }
+  click(tab, pixel_of(tab, footlights(World(1).site.lots[Int(Stage.foxglove)].plot)))
+  tab.click("8×")
+  pause_when_laid(tab, beside)
+  expect_cross_and_name(tab, beside)
+
+  // That road has gone by nightfall, so it's drawn again.
+  tab.click("8×")
+  wait(33s)
+  drag(tab, pixel_of(tab, vec2(62.5, 10.5)), pixel_of(tab, middle_of(beside)))
+  pause_when_laid(tab, beside)
+  expect_cross_and_name(tab, beside)
+  expect brightness(color_of(tab, vec2(2.0, 45.0))) < 170
 }

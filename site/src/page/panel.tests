@@ -1,6 +1,11 @@
-// The count of pieces and panels.
+// The count and the key.
+import shading
 import test_tabs { css, wait }
-import /site/src/testing/tabs { no_gpu, open_page, start_over, world_when_opened }
+import /site/src/draw/marks { cross_color, peg_color }
+import /site/src/draw/roadway { clay, furrow, rust }
+import /site/src/testing/tabs {
+  drawing_on, is_on_screen, laptop, large_phone, no_gpu, open_page, start_over, world_when_opened,
+}
 
 with test_tabs
 
@@ -23,4 +28,25 @@ test "the count starts with everything standing, and then follows the world" {
 
   start_over(tab)
   expect tab.texts(css(".count dd")) == ["100,000", "0", "0"]
+}
+
+test "the key is in view, and its samples have the colors of the marks" {
+  set_time_limit(12m)
+  screen = each(laptop, large_phone)
+  tab = open_page(drawing_on(screen))
+  expect tab.texts(css(".key li"))
+    == ["Lot with no road", "Peg for a new road", "Panel about to be lifted", "Ruts", "Marked"]
+  expect is_on_screen(tab.bounding_box(css(".key")), screen)
+
+  for (sample, paint, color) in [
+    (".no-road", "stroke", peg_color),
+    (".peg", "fill", peg_color),
+    (".spare", "fill", rust),
+    (".clay", "fill", clay),
+    (".furrow", "stroke", furrow),
+    (".cross", "stroke", cross_color),
+  ] {
+    hex = try (try tab.attribute(css(sample), paint))[1..].parse_digits(16)
+    expect shading.srgb(u32(hex)) == color
+  }
 }

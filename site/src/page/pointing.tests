@@ -4,11 +4,12 @@ import shading { Vec2, vec2 }
 import test_tabs { BrowserTab, css, wait }
 import /site/src/geometry { center_of, middle_of }
 import /site/src/rules/cells { Cell }
+import /site/src/testing/pictures { brightness, color_of, draw_frame, small_picture }
 import /site/src/testing/tabs {
   caption_title, click, desktop, drag, frame, has_pegs, let_go, open_page, phone, pixel_of, point,
   press_keys, says_marked, size_of_canvas, slide, stage_rows, tap, touch,
 }
-import /site/src/town/stages { Stage }
+import /site/src/town/stages { Stage, footlights }
 import /site/src/world { World }
 
 with test_tabs
@@ -138,4 +139,18 @@ test "if the picture moves while the button is down, the click is on what the ca
 
   press_keys(tab, "left")
   expect says_marked(tab) == false
+}
+
+test "pointing at a stage shows its way out, and clicking it makes it last" {
+  set_time_limit(12m)
+  tab = open_page(small_picture)
+  tab.set_gpu_drawing(false)
+  on_the_way = vec2(36.5, 42.5)
+  expect brightness(color_of(tab, on_the_way)) < 600
+
+  click(tab, pixel_of(tab, footlights(World(1).site.lots[Int(Stage.foxglove)].plot)))
+  draw_frame(tab)
+  expect tab.texts(css(".caption strong")) == ["Foxglove Stage, 2,338 standing"]
+  expect stage_rows(tab).last() == "Foxglove"
+  expect brightness(color_of(tab, on_the_way)) > 700
 }

@@ -1,0 +1,47 @@
+// How a marked panel looks.
+import test_tabs { BrowserTab }
+import /site/src/testing/pictures { draw_frame, has_cross, skip_both }
+import /site/src/testing/tabs {
+  click, drawing_on, laptop, large_phone, open_page, pixel_of, resize, world_when_opened,
+}
+import ./sky { Sky }
+
+with test_tabs
+
+fn click_both(tab: BrowserTab, edit world: World, cell: Cell) {
+  click(tab, pixel_of(tab, middle_of(cell)))
+  world.choose(cell)
+}
+
+test "a cross is plain on a sound, a rutted and a red panel, by day and by night, and can go again" {
+  set_time_limit(24m)
+  tab = open_page(drawing_on(large_phone))
+  tab.set_gpu_drawing(false)
+  var world = world_when_opened()
+
+  for (seconds, darkness) in [(180, F32(0.0)), (210, F32(1.0))] {
+    skip_both(tab, edit world, seconds)
+    (roads, spare) = copy (world.site.roads, world.planner.survey.spare)
+    ends = roads.panels.keys().filter(cell => roads.is_end(cell))
+    chosen = [
+      try roads.panels.keys().first_where(cell => {
+        not spare.has(cell) and not roads.wear.is_rutted(cell) and not ends.has(cell)
+      }),
+      Cell { x: 36, y: 44 },
+      try ends.first_where(cell => spare.has(cell)),
+    ]
+    expect Sky.at(world.hour).darkness == darkness and roads.wear.is_rutted(chosen[1])
+
+    for cell in chosen { click_both(tab, edit world, cell) }
+    expect chosen.map(cell => world.planner.survey.spare.has(cell)) == [false, false, true]
+    for (screen, ratio) in [(laptop, 1.0), (large_phone, 2.0)] {
+      resize(tab, screen, pixel_ratio: ratio)
+      draw_frame(tab)
+      for cell in chosen { expect has_cross(tab, cell) }
+    }
+
+    for cell in chosen { click_both(tab, edit world, cell) }
+    draw_frame(tab)
+    expect not chosen.any(cell => has_cross(tab, cell))
+  }
+}
