@@ -5,6 +5,7 @@ import ./draw/sky { Sky }
 import ./geometry { cell_at }
 import ./inspection { inspect }
 import ./planner/pegs
+import ./page/report { clock }
 import ./rules/cells { columns, rows }
 import ./testing/players { doodle, meddle }
 import ./testing/sites { joined_cells }
@@ -16,6 +17,12 @@ pub fn run(edit world: World, seconds: Int) {
 
 // A quicker tick, which leaves out the crowd, the wheel and the sun.
 pub fn work(edit world: World) { world.work() }
+
+// Leaves a festival alone until it's clear. Returns the time on its clock, and the wagons' trips.
+pub fn finish(edit world: World) -> (Text, Int) {
+  while world.finished_at is none { world.work() }
+  (clock(world.seconds()), world.planner.trips)
+}
 
 // `had_road` has the lots that have been seen with a way to the gate.
 pub fn expect_nothing_cut_off(site: Clearance, edit had_road: Set<Size>) {

@@ -4,9 +4,10 @@ import test_tabs { BoundingBox, BrowserTab, becomes_true, css, wait }
 import /site/src/rules/cells { Cell }
 import /site/src/testing/pictures { brightness, color_of, draw_frame, has_cross }
 import /site/src/testing/tabs {
-  all_phones, caption_title, click, desktop, drag, drawing_on, frame, has_pegs, is_inside,
-  is_on_screen, laptop, large_phone, let_go, open_page, phone, pixel_of, point, press_keys, resize,
-  says_marked, size_of_canvas, slide, stage_rows, start_next, touch, upright_phones,
+  Device, all_phones, caption_title, click, desktop, drag, drawing_on, frame, has_pegs, is_inside,
+  is_on_screen, laptop, large_phone, let_go, middling_phone, open_page, phone, pixel_of, play_until,
+  point, press_keys, resize, says_marked, size_of_canvas, slide, stage_rows, start_next, tap, touch,
+  upright_phones,
 }
 import /site/src/town/stages { footlights }
 import /site/src/world { World }
@@ -182,4 +183,16 @@ test "on a phone, a cross beside the Foxglove Stage and its name both show, by d
   pause_when_laid(tab, beside)
   expect_cross_and_name(tab, beside)
   expect brightness(color_of(tab, vec2(2.0, 45.0))) < 170
+}
+
+test "a name moves aside for a cross, and goes back exactly when that's taken off" {
+  set_time_limit(6m)
+  tab = open_page(Device { ..phone, screen: middling_phone })
+  play_until(tab, "1:31")
+  (home, beside) = (middle_of_name(tab, :foxglove), pixel_of(tab, vec2(62.5, 6.5)))
+  tap(tab, beside)
+  expect says_marked(tab) == true and middle_of_name(tab, :foxglove).x < home.x
+
+  tap(tab, beside)
+  expect says_marked(tab) == false and middle_of_name(tab, :foxglove) == home
 }

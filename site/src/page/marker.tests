@@ -3,8 +3,8 @@ import shading { vec2 }
 import test_tabs { BrowserTab, css, wait }
 import /site/src/geometry { cell_at, center_of }
 import /site/src/testing/tabs {
-  caption_title, click, desktop, frame, has_pegs, open_page, pixel_of, point, press_keys,
-  stage_rows, start_over,
+  caption_title, click, desktop, frame, has_pegs, open_page, open_paused, pixel_of, point,
+  press_keys, says_marked, stage_rows,
 }
 import /site/src/town/layout { wheel_lot }
 import /site/src/town/stages { Stage }
@@ -66,12 +66,7 @@ test "a road can be drawn with the keys alone, and Escape or leaving the meadow 
 
 test "the keys find out and do all that a mouse does, at every kind of place" {
   set_time_limit(12m)
-  (mouse, keys, world) = (open_page(desktop), open_page(desktop), World(1))
-  for tab in [mouse, keys] {
-    tab.click("Pause")
-    start_over(tab)
-  }
-
+  (mouse, keys, world) = (open_paused(desktop), open_paused(desktop), World(1))
   stranded = world.planner.stranded_lots(world.site)
   seating = wheel_lot + 1
   lots = [Int(Stage.buttercup), stranded[0], seating].map(lot => world.site.lots[lot].plot)
@@ -92,4 +87,21 @@ test "the keys find out and do all that a mouse does, at every kind of place" {
   }
 
   expect has_pegs(keys) and stage_rows(keys).last() == "Buttercup"
+}
+
+test "Enter clicks where the keyboard's pointer is, even if the mouse has taken the caption" {
+  set_time_limit(6m)
+  tab = open_paused(desktop)
+  tab.focus(css("canvas"))
+  press_keys(tab, "w")
+  expect says_marked(tab) == false
+
+  point(tab, pixel_of(tab, vec2(46.5, 31.5)))
+  expect caption_title(tab)[0].starts_with("Big top")
+
+  press_keys(tab, "enter")
+  expect says_marked(tab) == true and tab.has_text(css(".headline"), "50 lots have no road.")
+
+  point(tab, pixel_of(tab, vec2(36.5, 46.5)))
+  expect says_marked(tab) == true
 }

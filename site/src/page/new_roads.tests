@@ -2,7 +2,8 @@
 import shading { vec2 }
 import test_tabs { BrowserTab, css, wait }
 import /site/src/testing/tabs {
-  caption_title, frame, has_pegs, let_go, no_gpu, open_page, phone, pixel_of, slide, tap, touch,
+  caption_title, click, desktop, drag, frame, has_pegs, let_go, no_gpu, open_page, open_paused,
+  phone, pixel_of, play_until, point, slide, tap, touch,
 }
 
 with test_tabs
@@ -61,4 +62,37 @@ test "the surveyor's pegs can be pulled up, and the surveyor can be sent home" {
   tab.click("Pull up pegs")
   wait(15s)
   expect tab.is_disabled("Pull up pegs") and tab.has_text(css(".panels"), ": 150 down")
+}
+
+fn expect_lots_with_no_road(tab: BrowserTab, count: Int) {
+  expect tab.texts(css(".headline"))[0].starts_with("{count} lots have no road.")
+}
+
+test "while paused, the headline counts the lots that pegs reach, until they're pulled up" {
+  set_time_limit(6m)
+  tab = open_paused(desktop)
+  expect_lots_with_no_road(tab, 50)
+
+  click(tab, pixel_of(tab, vec2(46.5, 31.5)))
+  expect_lots_with_no_road(tab, 47)
+
+  tab.click("Pull up pegs")
+  wait(frame)
+  expect_lots_with_no_road(tab, 50)
+  expect tab.texts(css(".clock")) == ["0:11"]
+}
+
+test "while paused, a red panel is kept as soon as a new road is drawn from it" {
+  set_time_limit(6m)
+  tab = open_paused(desktop)
+  end = pixel_of(tab, vec2(44.5, 47.5))
+  drag(tab, pixel_of(tab, vec2(39.5, 47.5)), end)
+  play_until(tab, "0:29")
+  point(tab, end)
+  expect tab.has_text(css(".caption"), "Nothing depends on it, so a wagon will lift it.")
+
+  drag(tab, end, pixel_of(tab, vec2(47.5, 47.5)))
+  point(tab, end)
+  expect tab.has_text(css(".caption"), "It's kept for a new road.")
+  expect tab.texts(css(".clock")) == ["0:29"]
 }

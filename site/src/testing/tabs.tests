@@ -144,6 +144,21 @@ pub fn start_next(tab: BrowserTab) {
   wait(1s)
 }
 
+// Leaves the first festival paused at 0:11, before any time has gone by.
+pub fn open_paused(device: Device) -> BrowserTab {
+  tab = open_page(device)
+  tab.click("Pause")
+  start_over(tab)
+  tab
+}
+
+// Carries on, and pauses when the clock shows this time. At 3×, a frame is less than a second.
+pub fn play_until(tab: BrowserTab, time: Str) {
+  tab.click("3×")
+  expect becomes_true(1m, () => tab.has_text(css(".clock"), time))
+  tab.click("Pause")
+}
+
 pub fn wait_until_clear(tab: BrowserTab, time: Duration = 75s) {
   expect becomes_true(time, () => tab.has_text(css(".headline"), "The meadow is clear."))
 }

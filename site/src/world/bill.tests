@@ -1,10 +1,11 @@
 // What a whole festival costs.
 import random
 import /site/src/geometry { cell_at }
+import /site/src/rules/bill { Bill }
 import /site/src/rules/cells { Cell, gate }
 import /site/src/testing/players { meddle }
 import /site/src/town/stages { Stage, footlights }
-import /site/src/world { World, run, surveyors_bill }
+import /site/src/world { World, finish, run, surveyors_bill }
 
 test "left alone, the first festival ruts its main road, and costs just what the surveyor's does" {
   set_time_limit(3m)
@@ -43,4 +44,22 @@ test "cutting an encore short is refunded, a stage that closes by itself isn't, 
   }
 
   expect final.refunds == 50 and world.bill() == final
+}
+
+test "left alone, each festival takes its own time and has its own bill" {
+  set_time_limit(3m)
+  (seed, time, trips, laid, total) =
+    each((2, "8:22", 607, 227, 2384), (3, "8:39", 607, 238, 2573), (9999, "8:48", 617, 233, 2622))
+  var world = World.under_way(seed)
+  expect finish(edit world) == (time, trips)
+  expect (world.planner.panels_laid, world.bill().total()) == (laid, total)
+}
+
+test "closing every stage at the opening is quicker, but dearer" {
+  set_time_limit(3m)
+  var world = World.under_way(1)
+  for stage in copy world.order.stages { world.close_stage(stage) }
+  expect finish(edit world) == ("7:18", 621) and world.planner.panels_laid == 224
+  expect world.bill() == Bill { ruts: 2126, hire: 438, refunds: 250 }
+  expect world.bill().total() == 2814
 }

@@ -7,7 +7,7 @@ import /site/src/rules/bill { Bill }
 import /site/src/rules/cells { Cell, columns, gate, rows }
 import /site/src/rules/roads { Roads }
 import /site/src/testing/players { doodle }
-import /site/src/world { World, expect_nothing_cut_off, surveyors_bill, work }
+import /site/src/world { World, expect_nothing_cut_off, finish, surveyors_bill, work }
 
 // ## Marking
 
@@ -65,6 +65,14 @@ test "a mark that stays has the wagons that were sent to it, or beyond it, stop 
   }
 
   expect called_off == 5
+}
+
+test "one mark at the opening of the seventh festival beats the surveyor by £31" {
+  set_time_limit(3m)
+  var world = World.under_way(7)
+  world.choose(Cell { x: 14, y: 14 })
+  expect finish(edit world) == ("8:58", 617)
+  expect world.bill().total() == 2826 and surveyors_bill(7).total() == 2826 + 31
 }
 
 // Whether there's road from a panel to the gate that crosses no other mark. This doesn't read the
