@@ -67,7 +67,7 @@ fn slab(driver: Driver, ahead: F32, half_length: F32, height: F32, color: Rgb) -
   }
 }
 
-// What has been counted out is stacked east of the barn, and the spare road panels west of it.
+// What has been counted out is stacked east of the barn, and the yard's road panels west of it.
 pub fn yard(world: World) -> List<Piece> {
   var all = List<Piece>()
   for k in 0..world.site.counted_out / pieces_per_pallet {
@@ -75,9 +75,9 @@ pub fn yard(world: World) -> List<Piece> {
     all.append(box(raised(pallet_place(k), 0.0), vec3(0.52, 0.5, 0.3), color))
   }
 
-  spare = world.site.spare_panels
-  for k in 0..spare.ceil_div(panels_per_stack) {
-    height = F32(min(spare - k * panels_per_stack, panels_per_stack)) * 0.02
+  in_yard = world.site.panels_in_yard
+  for k in 0..in_yard.ceil_div(panels_per_stack) {
+    height = F32(min(in_yard - k * panels_per_stack, panels_per_stack)) * 0.02
     foot = middle_of(gate) + vec2(-3.6 - F32(k / 3) * 1.3, 3.2 + F32(k % 3) * 1.35)
     all.append(box(raised(foot, 0.0), vec3(0.9, 0.85, height), roadway.plate * 1.6))
   }

@@ -34,7 +34,7 @@ pub fn Report.of(world: World) -> Report {
     counted_out: world.site.counted_out,
     panels_down: world.site.roads.panels.size,
     panels_aboard: world.site.wagons.sum(wagon => Int(wagon.panels)),
-    panels_in_yard: world.site.spare_panels,
+    panels_in_yard: world.site.panels_in_yard,
     has_pegs: world.planner.pegs.cells.size > 0,
     has_ruts: world.site.roads.wear.has_ruts(),
     open_stages: world.order.stages,

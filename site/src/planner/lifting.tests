@@ -14,11 +14,11 @@ test "the road is lifted back to the open stage, and the rest follows when that 
   }
 
   run(edit planner, edit site, 60)
-  expect site.roads.panels.size == 10 and site.spare_panels == 350
+  expect site.roads.panels.size == 10 and site.panels_in_yard == 350
 
   site.close_stage(stage)
   run(edit planner, edit site, 60)
-  expect site.roads.panels.size == 0 and site.spare_panels == 360 and site.counted_out == 1350
+  expect site.roads.panels.size == 0 and site.panels_in_yard == 360 and site.counted_out == 1350
 }
 
 // Each short cut turns the signposts at the top of the ring. One wagon is sent to lift a panel

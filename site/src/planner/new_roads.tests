@@ -28,7 +28,7 @@ test "a wagon brings its panels back if the pegs are pulled up" {
   run(edit planner, edit site, 1)
   planner.pull_up_pegs()
   run(edit planner, edit site, 90)
-  expect planner.panels_laid == 0 and site.spare_panels == 350
+  expect planner.panels_laid == 0 and site.panels_in_yard == 350
 }
 
 test "no part of a drawn road is lifted until all of it has been laid" (strokes: Strokes) {

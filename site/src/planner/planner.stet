@@ -170,7 +170,7 @@ pub fn Planner.pull_up_pegs(edit self) { @pegs.pull_up() }
 
 fn Planner.send_wagon(edit self, edit site: Clearance) {
   wagon = @drivers.find_where(driver => driver.is_in_barn()) else return
-  laying = if site.spare_panels > 0 { @find_peg(site, wagon, gate) } else { none }
+  laying = if site.panels_in_yard > 0 { @find_peg(site, wagon, gate) } else { none }
   (job, destination) = (laying else @find_spare_road(site, wagon) else @find_load(site)) else return
   if job is :lay(peg) { site.fetch_panels(wagon, @pegs.stretch_of(peg).size) }
   if job is :fetch(lot) { @sent_at[lot] = @time() }

@@ -29,7 +29,7 @@ test "with no panels in the yard, a far-off wagon that has some keeps its peg" {
   planner.peg_out([at(-1, 2)], site)
   driver_of(edit planner, 0).assign(:lay(at(-1, 2)), at(0, 2))
   run(edit planner, edit site, 2)
-  expect site.spare_panels == 0 and planner.drivers[0].job == :lay(at(-1, 2))
+  expect site.panels_in_yard == 0 and planner.drivers[0].job == :lay(at(-1, 2))
 }
 
 test "a road by the gate gets a wagon and its panels, though fifteen others are being laid" {

@@ -4,7 +4,6 @@ import /site/src/rules/cells { Cell }
 import /site/src/rules/clearance { Clearance }
 import /site/src/rules/lots { Lot }
 import /site/src/rules/roads { Roads }
-import /site/src/rules/signposts { mark_cost }
 
 // `docks` has the panel where each lot's wagons stop, or none if it's cleared or has no road.
 // `spare` has the panels that nothing depends on, and `spare_ends` has those that can go first.
@@ -45,7 +44,7 @@ pub fn dock_of(lot: Lot, roads: Roads) -> Cell? {
   for cell, sign in roads.panels {
     if not lot.reaches(cell) { continue }
     carrying = (middle_of(cell) - center_of(lot.plot)).length()
-    effort = (roads.marks_from(cell), F32(sign.cost % mark_cost) + carrying * 3.0)
+    effort = (roads.marks_from(cell), F32(sign.ground_cost()) + carrying * 3.0)
     if effort < least { (best, least) = (cell, effort) }
   }
 

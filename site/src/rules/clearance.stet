@@ -23,11 +23,11 @@ pub unique type Clearance {
   pub readonly wagons: List<Wagon>,
   pub readonly total: Int,
   pub readonly counted_out: Size,
-  pub readonly spare_panels: Size,
+  pub readonly panels_in_yard: Size,
 }
   // Every piece is standing, on a wagon or counted out, and so is every road panel.
   claim @lots.sum(lot => pieces_in(lot)) + @wagons.sum(w => Int(w.pieces)) + @counted_out == @total
-  claim @roads.panels.size + @wagons.sum(w => Int(w.panels)) + @spare_panels == panel_stock
+  claim @roads.panels.size + @wagons.sum(w => Int(w.panels)) + @panels_in_yard == panel_stock
   // Every wagon is on a road, and every open stage has one. Roads proves that they lead to the
   // gate.
   claim every wagon in @wagons { @roads.has(wagon.at) and @roads.has(wagon.from) }
@@ -139,7 +139,7 @@ pub fn Clearance.new(take lots: List<Lot>, take roads: Roads, wagon_count: Size)
 
   Clearance {
     total: lots.sum(lot => lot.standing()),
-    spare_panels: panel_stock - roads.panels.size,
+    panels_in_yard: panel_stock - roads.panels.size,
     wagons: List.filled(wagon_count, Wagon {}),
     counted_out: 0,
     lots,
@@ -162,7 +162,7 @@ pub fn Clearance.is_finished(self) -> Bool {
     @counted_out == @total and not @lots.any(lot => lot.remains())
   }
 
-  @counted_out == @total and @spare_panels == panel_stock
+  @counted_out == @total and @panels_in_yard == panel_stock
 }
 
 // ## Driving
@@ -232,7 +232,7 @@ pub fn Clearance.unload(edit self, wagon: Size) {
 
   if @wagons[wagon].at != gate { return }
   @counted_out += @wagons[wagon].pieces
-  @spare_panels += @wagons[wagon].panels
+  @panels_in_yard += @wagons[wagon].panels
   @wagons[wagon] = Wagon { ..@wagons[wagon], pieces: 0, panels: 0 }
 }
 
@@ -247,19 +247,19 @@ pub fn Clearance.close_stage(edit self, lot: Size) {
 
 // ## Laying and lifting roads
 
-// Gives a wagon that's at the gate as many spare panels as it can have, up to `most`.
+// Gives a wagon that's at the gate as many of the yard's panels as it can have, up to `most`.
 pub fn Clearance.fetch_panels(edit self, wagon: Size, most: Size) {
   require wagon < @wagons.size
   spec cart = (old @wagons)[wagon]
-  spec fits = min(old @spare_panels, most_panels_aboard - cart.panels)
+  spec fits = min(old @panels_in_yard, most_panels_aboard - cart.panels)
   spec given = if cart.at == gate { min(most, fits) } else { 0 }
   claim @wagons[wagon] == Wagon { ..cart, panels: cart.panels + given }
   claim differ_only_at(wagon, old @wagons, @wagons)
-  claim identical(self, Clearance { ..old self, wagons: @wagons, spare_panels: @spare_panels })
+  claim identical(self, Clearance { ..old self, wagons: @wagons, panels_in_yard: @panels_in_yard })
 
   if @wagons[wagon].at != gate { return }
-  count = min(min(most, @spare_panels), most_panels_aboard - @wagons[wagon].panels)
-  @spare_panels -= count
+  count = min(min(most, @panels_in_yard), most_panels_aboard - @wagons[wagon].panels)
+  @panels_in_yard -= count
   @wagons[wagon].panels += count
 }
 

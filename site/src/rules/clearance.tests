@@ -100,9 +100,9 @@ test "a panel is refused on the pond and under an oak, and the wagon keeps it" {
   var site = small_festival()
   site.fetch_panels(0, 5)
   drive_to(edit site, 0, north)
-  before = copy (site.roads, site.wagons, site.lots, site.spare_panels)
+  before = copy (site.roads, site.wagons, site.lots, site.panels_in_yard)
   expect not site.lay(0, refused)
-  expect (site.roads, site.wagons, site.lots, site.spare_panels) == before
+  expect (site.roads, site.wagons, site.lots, site.panels_in_yard) == before
   expect site.lay(0, allowed)
 }
 

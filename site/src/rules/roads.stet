@@ -66,7 +66,7 @@ pub fn Roads.steps(self, cell: Cell) -> Size? {
 
 // How many marked panels there are from here to the gate by the signposts, counting this one.
 pub fn Roads.marks_from(self, cell: Cell) -> Size {
-  (@panels.get(cell)?.cost else 0) / mark_cost + (if @marked.has(cell) { 1 } else { 0 })
+  (@panels.get(cell)?.marks() else 0) + (if @marked.has(cell) { 1 } else { 0 })
 }
 
 // Whether no signpost points here, so that nothing beyond this cell leaves by it.

@@ -145,6 +145,7 @@ test "the signposts always give the cheapest way, and only turn for a cheaper" (
     for panel, sign in roads.panels {
       (way, least) = (roads.way_out(panel), toll(try cheapest.get(panel), worn, clicked))
       expect toll(way, worn, clicked) == least and sign.cost == least.0 * mark_cost + least.1
+      expect (Int(sign.marks()), Int(sign.ground_cost())) == least
       expect roads.marks_from(panel) == way.count(on => clicked.has(on))
       if not before.has(panel) { continue }
       old_way = before.way_out(panel)

@@ -6,8 +6,15 @@ import ./wear { Wear, rut_cost }
 // the meadow, so a way with fewer marks is always the cheaper.
 pub const mark_cost = columns * rows * rut_cost
 
-// The way to the gate goes on at `next`, and `cost` adds up each cell that it drives on to.
+// The way to the gate goes on at `next`. `cost` holds two numbers, so that one comparison goes by
+// both: it's `mark_cost` for each of the way's `marks`, plus its `ground_cost`, which is less.
 pub data Signpost { next: Cell, cost: Size }
+
+// How many marked panels the way drives on to.
+pub fn Signpost.marks(self) -> Size { @cost / mark_cost }
+
+// What the way would cost with no marks: 1 for each sound cell, and `rut_cost` for each rutted one.
+pub fn Signpost.ground_cost(self) -> Size { @cost % mark_cost }
 
 pub type Signposts = Map<Cell, Signpost>
 

@@ -76,7 +76,7 @@ fn road_work(world: World) -> List<RoadWork> {
     }
   }
 
-  if world.site.spare_panels == 0 { return found }
+  if world.site.panels_in_yard == 0 { return found }
   for cells in stretches(world.planner.pegs.cells) {
     steps = cells.filter_map(peg => roads.steps(try pegs.road_beside(peg, roads))).min()
     found.push(RoadWork { cells, steps: steps else continue })
