@@ -74,7 +74,7 @@ test "left alone, a festival is all carted away, and its last stage outlasts the
 
   last = Int(planned[4])
   expect world.site.lots.count(lot => lot.remains()) == 1 and world.site.lots[last].is_open
-  dock = world.planner.survey.docks[last] else panic("an open stage has a road")
+  dock = world.planner.plan.docks[last] else panic("an open stage has a road")
   expect world.site.roads.steps(dock) == world.site.roads.panels.size
 
   expect Sky.at(world.hour).darkness == 1.0
@@ -148,7 +148,7 @@ test "a player who clicks and doodles cuts nothing off, and is shown only real r
     expect_nothing_cut_off(world.site, edit had_road)
     expect_nobody_under_a_wagon(world)
 
-    // The planner's survey may be half a second old, so it could name a panel that has gone.
+    // The planner's plan may be half a second old, so it could name a panel that has gone.
     if inspect(world, cell) is some(seen) {
       expect seen.way_out.all(step => world.site.roads.has(step))
     }

@@ -1,11 +1,11 @@
 // The panel beside the meadow: the count, the running order and the controls.
 import extra/sortable { Sortable }
 import /site/src/town/stages { Stage }
+import ./bill_to_beat
 import ./festival
 import ./music
 import ./play { Pace }
 import ./report { clock, pounds, verdict }
-import ./surveyor
 
 pub view Panel() {
   <aside class="panel">
@@ -18,7 +18,7 @@ pub view Panel() {
     <TheBill/>
     <Stages/>
     <div class="in-view">
-      if play.latest.is_finished and surveyor.total is some(surveyors) {
+      if play.latest.is_finished and bill_to_beat.total is some(surveyors) {
         <p class="verdict" role="status">{verdict(play.latest.bill.total(), surveyors)}</p>
       }
       <PaceAndClock/>
@@ -108,7 +108,11 @@ view TheBill() {
       <div class="surveyor">
         <dt>"Surveyor's bill"</dt>
         <dd>
-          if surveyor.total is some(total) { {pounds(total)} } else { <small>"adding up…"</small> }
+          if bill_to_beat.total is some(total) {
+            {pounds(total)}
+          } else {
+            <small>"adding up…"</small>
+          }
         </dd>
       </div>
       <div class="best">

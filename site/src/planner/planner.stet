@@ -9,10 +9,10 @@ import /site/src/rules/clearance {
 }
 import ./drivers { Driver, Job, Lane, tick }
 import ./pegs { Pegs, road_beside }
-import ./survey { Survey, dock_of }
+import ./road_plan { RoadPlan, dock_of }
 
 const pieces_per_tick = 2
-const ticks_between_surveys = 30
+const ticks_between_plans = 30
 const ticks_between_wagons = 30
 
 const seconds_per_panel: F32 = 0.12
@@ -27,10 +27,10 @@ const loading_seconds: F32 = 2.4
 
 // `sent_at` has the time that each lot was last sent a wagon, and `loading_places` has where that
 // wagon stood. `laid_at` has every cell that has had a road, and when that was laid. The `hurried`
-// lot gets its wagons before any other. While `survey` is a preview, the real one is `set_aside`.
+// lot gets its wagons before any other. While `plan` is a preview, the real one is `set_aside`.
 pub type Planner {
   pub readonly drivers: List<Driver>,
-  pub readonly survey: Survey,
+  pub readonly plan: RoadPlan,
   pub readonly loading_places: Map<Size, Vec2> = Map(),
   pub readonly pegs: Pegs,
   pub readonly laid_at: Map<Cell, F32>,
@@ -39,14 +39,14 @@ pub type Planner {
   pub readonly trips: Int = 0,
   sent_at: Map<Size, F32> = Map(),
   ticks: Int = 0,
-  set_aside: Survey? = none,
+  set_aside: RoadPlan? = none,
   has_new_pegs: Bool = false,
 }
 
 pub fn Planner.new(site: Clearance) -> Planner {
   Planner {
     drivers: List.filled(site.wagons.size, Driver {}),
-    survey: Survey(site, []),
+    plan: RoadPlan(site, []),
     pegs: Pegs(),
     laid_at: Map.of(site.roads.panels.keys(), cell => (cell, -trial_seconds)),
   }
@@ -59,10 +59,10 @@ pub fn Planner.step(edit self, edit site: Clearance) {
   claim has_no_new_marks(site, old site)
   claim @pegs.cells.size <= old @pegs.cells.size
 
-  if @set_aside.take() is some(survey) { @survey = survey }
+  if @set_aside.take() is some(plan) { @plan = plan }
   @ticks += 1
-  has_news = @has_new_pegs or site.roads.marked != @survey.marked
-  if has_news or @ticks % ticks_between_surveys == 0 { @look_round(site) }
+  has_news = @has_new_pegs or site.roads.marked != @plan.marked
+  if has_news or @ticks % ticks_between_plans == 0 { @look_round(site) }
   if @ticks % ticks_between_wagons == 0 { @send_wagon(edit site) }
 
   var traffic = List<Lane>()
@@ -91,7 +91,7 @@ fn Planner.look_round(edit self, site: Clearance) {
     if driver.job is :fetch(_) { wanted.push(driver.destination) }
   }
 
-  (@survey, @has_new_pegs) = (Survey(site, wanted), false)
+  (@plan, @has_new_pegs) = (RoadPlan(site, wanted), false)
 }
 
 // Shows what the next look round will find, so that the player sees it even while paused. Nothing
@@ -101,13 +101,13 @@ fn Planner.preview(edit self, site: Clearance) {
 
   var ahead = copy self
   ahead.look_round(site)
-  shown = replace(edit @survey, ahead.survey)
+  shown = replace(edit @plan, ahead.plan)
   if @set_aside is none { @set_aside = shown }
 }
 
 // The planner as the next tick will find it.
 pub spec fn Planner.without_preview(self) -> Planner {
-  Planner { ..self, survey: @set_aside else @survey, set_aside: none }
+  Planner { ..self, plan: @set_aside else @plan, set_aside: none }
 }
 
 // ## Marked panels
@@ -157,7 +157,7 @@ pub fn Planner.stranded_lots(self, site: Clearance) -> List<Size> {
 
   var stranded = List<Size>()
   for number, lot in site.lots {
-    if not lot.remains() or @survey.docks[number] is not none { continue }
+    if not lot.remains() or @plan.docks[number] is not none { continue }
     if not @pegs.cells.any(peg => lot.reaches(peg)) { stranded.push(number) }
   }
 
@@ -225,10 +225,10 @@ fn Planner.find_peg(self, site: Clearance, wagon: Size, near: Cell) -> (Job, Cel
 // A wagon lifts the end of a road while it stands on the panel before. An end that frees a marked
 // panel goes first, however many wagons are lifting already, and doesn't wait for a far-off one.
 fn Planner.find_spare_road(self, site: Clearance, wagon: Size) -> (Job, Cell)? {
-  unclaimed = @survey.spare_ends.filter(end => not @drivers.any(driver => driver.job == :lift(end)))
-  urgent = @survey.spare_ends.filter(end => {
+  unclaimed = @plan.spare_ends.filter(end => not @drivers.any(driver => driver.job == :lift(end)))
+  urgent = @plan.spare_ends.filter(end => {
     place = site.roads.panels.get(end)?.next else return false
-    @survey.frees_a_mark(end, site.roads)
+    @plan.frees_a_mark(end, site.roads)
       and not @is_in_hand(site, wagon, place, job => job == :lift(end))
   })
 
@@ -240,12 +240,12 @@ fn Planner.find_spare_road(self, site: Clearance, wagon: Size) -> (Job, Cell)? {
 
 // The farthest lots go first, so the town drains toward its gate and its roads are freed early.
 fn Planner.find_load(self, site: Clearance) -> (Job, Cell)? {
-  if @hurried is some(lot) and @survey.docks[lot] is some(dock) and @wants_wagon(site, lot) {
+  if @hurried is some(lot) and @plan.docks[lot] is some(dock) and @wants_wagon(site, lot) {
     return (:fetch(lot), dock)
   }
 
   var best: (Job, Cell)? = none, farthest = 0
-  for lot, found in @survey.docks {
+  for lot, found in @plan.docks {
     dock = found else continue
     steps = site.roads.steps(dock) else continue
     if steps > farthest and @wants_wagon(site, lot) {
@@ -322,7 +322,7 @@ fn Planner.lay(edit self, edit site: Clearance, wagon: Size, peg: Cell) {
 
 // The wagon backs toward the gate, and takes up the road in front of it as it goes.
 fn Planner.lift(edit self, edit site: Clearance, wagon: Size, panel: Cell) {
-  is_spare = @survey.spare.has(panel)
+  is_spare = @plan.spare.has(panel)
 
   // A wagon only waits for one that's farther from the gate, so no two can wait for each other.
   is_beyond = site.roads.panels.get(panel)?.next == site.wagons[wagon].at

@@ -1,4 +1,5 @@
-// What the planner knows of the site. It takes a fresh look twice a second.
+// Which road is still needed, and which can be lifted. The planner works this out afresh at least
+// twice a second.
 import /site/src/geometry { center_of, middle_of }
 import /site/src/rules/cells { Cell }
 import /site/src/rules/clearance { Clearance }
@@ -8,10 +9,15 @@ import /site/src/rules/roads { Roads }
 // `docks` has the panel where each lot's wagons stop, or none if it's cleared or has no road.
 // `spare` has the panels that nothing depends on, and `spare_ends` has those that can go first.
 // `marked` has the marks that there were when it was taken.
-pub data Survey { docks: List<Cell?>, spare: Set<Cell>, spare_ends: List<Cell>, marked: Set<Cell> }
+pub data RoadPlan {
+  docks: List<Cell?>,
+  spare: Set<Cell>,
+  spare_ends: List<Cell>,
+  marked: Set<Cell>,
+}
 
 // The panels in `wanted` are kept as the docks are, along with their ways out.
-pub fn Survey.new(site: Clearance, wanted: [Cell]) -> Survey {
+pub fn RoadPlan.new(site: Clearance, wanted: [Cell]) -> RoadPlan {
   docks = site.lots.map(lot => if lot.remains() { dock_of(lot, site.roads) } else { none })
   var spare = Set.of(site.roads.panels.keys())
   for cell in docks.filter_map(dock => dock) + wanted { keep_way_out(edit spare, site.roads, cell) }
@@ -19,7 +25,7 @@ pub fn Survey.new(site: Clearance, wanted: [Cell]) -> Survey {
   passed_through = Set.of(site.roads.panels.map((_, sign) => sign.next))
   spare_ends =
     site.roads.panels.keys().filter(cell => spare.has(cell) and not passed_through.has(cell))
-  Survey { docks, spare, spare_ends, marked: site.roads.marked }
+  RoadPlan { docks, spare, spare_ends, marked: site.roads.marked }
 }
 
 // It can stop at a panel that's kept already, since the rest of the way has been kept too.
@@ -32,7 +38,7 @@ fn keep_way_out(edit spare: Set<Cell>, roads: Roads, from: Cell) {
 }
 
 // Whether the spare stretch that ends here has a marked panel in it.
-pub fn Survey.frees_a_mark(self, end: Cell, roads: Roads) -> Bool {
+pub fn RoadPlan.frees_a_mark(self, end: Cell, roads: Roads) -> Bool {
   roads.marks_from(end) > 0
     and roads.way_out(end).any(cell => roads.marked.has(cell) and @spare.has(cell))
 }
