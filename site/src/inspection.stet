@@ -33,7 +33,7 @@ fn wear_in_words(world: World, cell: Cell) -> Text {
 }
 
 fn way_out_of(world: World, lot: Size) -> List<Cell> {
-  dock = world.planner.plan.docks[lot] else return []
+  dock = world.planner.shown_plan().docks[lot] else return []
   world.site.roads.way_out(dock)
 }
 
@@ -69,7 +69,7 @@ fn inspect_panel(world: World, cell: Cell) -> Inspection {
   users = users_in_words(pieces, wagons, stages)
   use = if not users.is_empty() {
     "It's the way out for {in_a_list(users)}."
-  } else if world.planner.plan.spare.has(cell) {
+  } else if world.planner.shown_plan().spare.has(cell) {
     "Nothing depends on it, so a wagon will lift it."
   } else {
     "It's kept for a new road."

@@ -107,7 +107,7 @@ pub fn World.step(edit self) {
 // The part of a tick that the bill depends on. The rest is only for show.
 fn World.work(edit self) {
   @planner.step(edit @site)
-  @order.step(edit @site, @planner.plan.spare.size > 0, @time())
+  @order.step(edit @site, @planner.has_spare_road(), @time())
   prove every k, lot in @site.lots { (old @site).lots[k].remains() or not lot.remains() }
   if @has_surveyor and @sketch.is_empty() and @time() >= @surveyor_due { @survey_next_road() }
   is_clear = @site.is_finished() and @planner.pegs.cells.size == 0

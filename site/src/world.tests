@@ -74,7 +74,7 @@ test "left alone, a festival is all carted away, and its last stage outlasts the
 
   last = Int(planned[4])
   expect world.site.lots.count(lot => lot.remains()) == 1 and world.site.lots[last].is_open
-  dock = world.planner.plan.docks[last] else panic("an open stage has a road")
+  dock = world.planner.shown_plan().docks[last] else panic("an open stage has a road")
   expect world.site.roads.steps(dock) == world.site.roads.panels.size
 
   expect Sky.at(world.hour).darkness == 1.0

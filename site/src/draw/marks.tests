@@ -21,7 +21,7 @@ test "a cross is plain on a sound, a rutted and a red panel, by day and by night
 
   for (seconds, darkness) in [(180, F32(0.0)), (210, F32(1.0))] {
     skip_both(tab, edit world, seconds)
-    (roads, spare) = copy (world.site.roads, world.planner.plan.spare)
+    (roads, spare) = copy (world.site.roads, world.planner.shown_plan().spare)
     ends = roads.panels.keys().filter(cell => roads.is_end(cell))
     chosen = [
       try roads.panels.keys().first_where(cell => {
@@ -33,7 +33,7 @@ test "a cross is plain on a sound, a rutted and a red panel, by day and by night
     expect Sky.at(world.hour).darkness == darkness and roads.wear.is_rutted(chosen[1])
 
     for cell in chosen { click_both(tab, edit world, cell) }
-    expect chosen.map(cell => world.planner.plan.spare.has(cell)) == [false, false, true]
+    expect chosen.map(cell => world.planner.shown_plan().spare.has(cell)) == [false, false, true]
     for (screen, ratio) in [(laptop, 1.0), (large_phone, 2.0)] {
       resize(tab, screen, pixel_ratio: ratio)
       draw_frame(tab)

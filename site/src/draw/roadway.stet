@@ -70,7 +70,7 @@ pub fn draw_panels(edit pass: RenderPass, world: World, light: Light) {
   panels = world.site.roads.panels.map((cell, sign) => Panel {
     center: middle_of(cell),
     toward_gate: middle_of(sign.next) - middle_of(cell),
-    is_spare: world.planner.plan.spare.has(cell),
+    is_spare: world.planner.shown_plan().spare.has(cell),
     harm: Harm.of(world.site.roads.wear, cell),
   })
 

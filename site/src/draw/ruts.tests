@@ -44,7 +44,7 @@ fn expect_three_kinds_of_panel(tab: BrowserTab, world: World) {
   var kinds = Set<Seen>()
   for cell in panels_in_the_open(world) {
     is_rutted = world.site.roads.wear.at(cell) >= 20_000
-    kind: Seen = if world.planner.plan.spare.has(cell) {
+    kind: Seen = if world.planner.shown_plan().spare.has(cell) {
       :red
     } else if is_rutted {
       :furrowed

@@ -17,7 +17,7 @@ fn wear_on(cells: [Cell], site: Clearance) -> List<Size> {
 // Runs for a minute, in which loads have to go by one way and not the other. That one is lifted.
 fn expect_traffic(edit planner: Planner, edit site: Clearance, taken: [Cell], left: [Cell]) {
   (on_taken, on_left) = (wear_on(taken, site), wear_on(left, site))
-  expect planner.plan.spare == Set.of(left)
+  expect planner.shown_plan().spare == Set.of(left)
   run(edit planner, edit site, 60)
   expect wear_on(left, site) == on_left and site.roads.wear.at(taken[1]) >= on_taken[1] + 400
   expect taken.all(cell => site.roads.has(cell)) and not left.any(cell => site.roads.has(cell))
@@ -26,7 +26,7 @@ fn expect_traffic(edit planner: Planner, edit site: Clearance, taken: [Cell], le
 
 test "a marked panel's stretch is lifted with no more wear, and is used again when it's redrawn" {
   var (site, planner) = ring_in_use(0)
-  expect planner.plan.spare == Set.of(seven)
+  expect planner.shown_plan().spare == Set.of(seven)
   planner.toggle_mark(edit site, straight[1])
   expect site.roads.marked == Set.of([straight[1]])
   expect_traffic(edit planner, edit site, seven, straight)
@@ -42,10 +42,10 @@ test "a mark that comes and goes while paused changes nothing" {
   var (site, planner) = ring_in_use(0)
   var (unclicked, other) = ring_in_use(0)
   planner.toggle_mark(edit site, straight[1])
-  expect planner.plan.spare == Set.of(straight)
+  expect planner.shown_plan().spare == Set.of(straight)
 
   planner.toggle_mark(edit site, straight[1])
-  expect (site.roads, planner.plan) == (unclicked.roads, other.plan)
+  expect (site.roads, planner.shown_plan()) == (unclicked.roads, other.shown_plan())
 
   planner.step(edit site)
   other.step(edit unclicked)
@@ -55,16 +55,16 @@ test "a mark that comes and goes while paused changes nothing" {
 
 test "a mark on the way round sends the traffic back over the ruts" {
   var (site, planner) = ring_in_use(3)
-  expect planner.plan.spare == Set.of(straight)
+  expect planner.shown_plan().spare == Set.of(straight)
   planner.toggle_mark(edit site, each(seven))
   expect_traffic(edit planner, edit site, straight, seven)
 }
 
 test "when a mark is taken off and it's a tie again, the traffic still goes round" {
   var (site, planner) = ring_in_use(2)
-  expect planner.plan.spare == Set.of(seven)
+  expect planner.shown_plan().spare == Set.of(seven)
   planner.toggle_mark(edit site, straight[2])
-  expect planner.plan.spare == Set.of(straight)
+  expect planner.shown_plan().spare == Set.of(straight)
 
   run(edit planner, edit site, 1)
   planner.toggle_mark(edit site, straight[2])
@@ -105,7 +105,7 @@ test "wagons that were sent to a marked panel, or beyond it, stop short of it" {
   expect planner.drivers.count(driver => driver.destination == at(0, 30)) == 2
 
   planner.toggle_mark(edit site, marked)
-  expect planner.plan.docks[far_tent] == dock and planner.plan.spare.has(marked)
+  expect planner.shown_plan().docks[far_tent] == dock and planner.shown_plan().spare.has(marked)
   while site.roads.has(marked) and planner.time() < 30.0 {
     planner.step(edit site)
     for k, driver in planner.drivers {
@@ -141,10 +141,10 @@ test "a wagon that was sent to lay or lift from a marked panel works from the ot
   if job is :lay(peg) { planner.peg_out([peg], site) }
   driver_of(edit planner, 0).assign(job, straight[1])
   planner.toggle_mark(edit site, straight[1])
-  expect planner.plan.spare.has(straight[1])
+  expect planner.shown_plan().spare.has(straight[1])
 
   planner.step(edit site)
-  expect planner.drivers[0].destination == place and planner.plan.spare.has(straight[1])
+  expect planner.drivers[0].destination == place and planner.shown_plan().spare.has(straight[1])
 }
 
 test "a new panel that's marked is spare at once, unless its road is still being laid" {
@@ -153,14 +153,14 @@ test "a new panel that's marked is spare at once, unless its road is still being
   while not site.roads.has(at(3, 20)) { planner.step(edit site) }
   planner.toggle_mark(edit site, at(3, 20))
   while planner.pegs.cells.size > 0 {
-    expect not planner.plan.spare.has(at(3, 20))
+    expect not planner.shown_plan().spare.has(at(3, 20))
     planner.step(edit site)
   }
 
   expect line([at(1, 20), at(7, 20)]).all(cell => site.roads.has(cell))
   for is_marked in [true, false] {
     planner.toggle_mark(edit site, at(7, 20))
-    expect planner.plan.spare.has(at(7, 20)) == is_marked
+    expect planner.shown_plan().spare.has(at(7, 20)) == is_marked
   }
 }
 

@@ -25,30 +25,39 @@ const trial_seconds: F32 = 12.0
 // Wagons for one lot leave this many seconds apart, so that each arrives as the last one is full.
 const loading_seconds: F32 = 2.4
 
+// What the player and the surveyor had asked for when a plan was made. Once that has changed, the
+// plan is out of date. Marks that come and go between two ticks don't change it.
+data Wishes { marked: Set<Cell>, roads_pegged: Int }
+
+// The wagons go by `plan`, which only changes in a tick. `preview` is only for showing to the
+// player, and lasts until the next tick.
+//
 // `sent_at` has the time that each lot was last sent a wagon, and `loading_places` has where that
 // wagon stood. `laid_at` has every cell that has had a road, and when that was laid. The `hurried`
-// lot gets its wagons before any other. While `plan` is a preview, the real one is `set_aside`.
+// lot gets its wagons before any other.
 pub type Planner {
   pub readonly drivers: List<Driver>,
-  pub readonly plan: RoadPlan,
   pub readonly loading_places: Map<Size, Vec2> = Map(),
   pub readonly pegs: Pegs,
   pub readonly laid_at: Map<Cell, F32>,
   pub readonly panels_laid: Int = 0,
   pub hurried: Size? = none,
   pub readonly trips: Int = 0,
+  plan: RoadPlan,
+  planned_for: Wishes,
+  preview: RoadPlan? = none,
+  roads_pegged: Int = 0,
   sent_at: Map<Size, F32> = Map(),
   ticks: Int = 0,
-  set_aside: RoadPlan? = none,
-  has_new_pegs: Bool = false,
 }
 
 pub fn Planner.new(site: Clearance) -> Planner {
   Planner {
     drivers: List.filled(site.wagons.size, Driver {}),
-    plan: RoadPlan(site, []),
     pegs: Pegs(),
     laid_at: Map.of(site.roads.panels.keys(), cell => (cell, -trial_seconds)),
+    plan: RoadPlan(site, []),
+    planned_for: Wishes { marked: site.roads.marked, roads_pegged: 0 },
   }
 }
 
@@ -59,10 +68,9 @@ pub fn Planner.step(edit self, edit site: Clearance) {
   claim has_no_new_marks(site, old site)
   claim @pegs.cells.size <= old @pegs.cells.size
 
-  if @set_aside.take() is some(plan) { @plan = plan }
+  @preview = none
   @ticks += 1
-  has_news = @has_new_pegs or site.roads.marked != @plan.marked
-  if has_news or @ticks % ticks_between_plans == 0 { @look_round(site) }
+  if @is_out_of_date(site) or @ticks % ticks_between_plans == 0 { @replan_and_redirect(site) }
   if @ticks % ticks_between_wagons == 0 { @send_wagon(edit site) }
 
   var traffic = List<Lane>()
@@ -78,78 +86,9 @@ pub fn Planner.step(edit self, edit site: Clearance) {
   }
 }
 
-// Besides the roads to the lots, this keeps those that the pegs need, those that are new, and those
-// that a wagon has been sent down.
-fn Planner.look_round(edit self, site: Clearance) {
-  @call_off_marks(site)
-  var wanted = @pegs.panels_needed(site)
-  for cell, time in @laid_at {
-    if @time() < time + trial_seconds and not site.roads.marked.has(cell) { wanted.push(cell) }
-  }
+// ## The plan
 
-  for driver in @drivers {
-    if driver.job is :fetch(_) { wanted.push(driver.destination) }
-  }
-
-  (@plan, @has_new_pegs) = (RoadPlan(site, wanted), false)
-}
-
-// Shows what the next look round will find, so that the player sees it even while paused. Nothing
-// is done about it until the next tick, as the player may yet take it back.
-fn Planner.preview(edit self, site: Clearance) {
-  claim identical(@without_preview(), old @without_preview())
-
-  var ahead = copy self
-  ahead.look_round(site)
-  shown = replace(edit @plan, ahead.plan)
-  if @set_aside is none { @set_aside = shown }
-}
-
-// The planner as the next tick will find it.
-pub spec fn Planner.without_preview(self) -> Planner {
-  Planner { ..self, plan: @set_aside else @plan, set_aside: none }
-}
-
-// ## Marked panels
-
-pub fn Planner.toggle_mark(edit self, edit site: Clearance, panel: Cell) {
-  // The mark may be gone again before the next tick, so nothing that the wagons go by can change.
-  claim identical(@without_preview(), old @without_preview())
-
-  site.toggle_mark(panel)
-  @preview(site)
-}
-
-// A wagon that was sent to a marked panel, or beyond one, goes somewhere else if it can do its job
-// from there. One that has begun to load finishes first.
-fn Planner.call_off_marks(edit self, site: Clearance) {
-  for wagon, edit driver in @drivers {
-    marks = site.roads.marks_from(driver.destination)
-    if marks == 0 or site.wagons[wagon].pieces > 0 { continue }
-    best = match driver.job {
-      :fetch(lot) => dock_of(site.lots[lot], site.roads)
-      :lay(peg) => road_beside(peg, site.roads)
-      :lift(panel) => site.roads.panels.get(panel)?.next
-      :rest | :go_home => none
-    }
-
-    if best is some(place) and site.roads.marks_from(place) < marks { driver.destination = place }
-  }
-}
-
-// ## New roads
-
-pub fn Planner.peg_out(edit self, sketch: [Cell], site: Clearance) {
-  @pegs.add(sketch, site)
-  @has_new_pegs = true
-  @preview(site)
-}
-
-pub fn Planner.peg_spur(edit self, lot: Size, site: Clearance) {
-  @pegs.add_spur(site.lots[lot].plot, site)
-  @has_new_pegs = true
-  @preview(site)
-}
+pub fn Planner.has_spare_road(self) -> Bool { not @plan.spare.is_empty() }
 
 // The lots that have no road, and none pegged out.
 pub fn Planner.stranded_lots(self, site: Clearance) -> List<Size> {
@@ -162,6 +101,90 @@ pub fn Planner.stranded_lots(self, site: Clearance) -> List<Size> {
   }
 
   stranded
+}
+
+fn Planner.is_out_of_date(self, site: Clearance) -> Bool {
+  @planned_for.marked != site.roads.marked or @planned_for.roads_pegged != @roads_pegged
+}
+
+// Makes a new plan, and turns aside the wagons that are bound for marked panels.
+fn Planner.replan_and_redirect(edit self, site: Clearance) {
+  destinations = @destinations_off_marks(site)
+  @plan = @make_plan(site, destinations)
+  @planned_for = Wishes { marked: site.roads.marked, roads_pegged: @roads_pegged }
+  for wagon, edit driver in @drivers { driver.destination = destinations[wagon] }
+}
+
+// Besides the roads to the lots, this keeps those that the pegs need, those that are new, and those
+// that lead to where a wagon is going for a load.
+fn Planner.make_plan(self, site: Clearance, destinations: [Cell]) -> RoadPlan {
+  var wanted = @pegs.panels_needed(site)
+  for cell, time in @laid_at {
+    if @time() < time + trial_seconds and not site.roads.marked.has(cell) { wanted.push(cell) }
+  }
+
+  for wagon, driver in @drivers {
+    if driver.job is :fetch(_) { wanted.push(destinations[wagon]) }
+  }
+
+  RoadPlan(site, wanted)
+}
+
+// Where each wagon should be going. One that was sent to a marked panel, or beyond one, goes
+// somewhere else if it can do its job from there. One that has begun to load finishes first.
+fn Planner.destinations_off_marks(self, site: Clearance) -> List<Cell> {
+  var destinations = @drivers.map(driver => driver.destination)
+  for wagon, driver in @drivers {
+    marks = site.roads.marks_from(driver.destination)
+    if marks == 0 or site.wagons[wagon].pieces > 0 { continue }
+    best = match driver.job {
+      :fetch(lot) => dock_of(site.lots[lot], site.roads)
+      :lay(peg) => road_beside(peg, site.roads)
+      :lift(panel) => site.roads.panels.get(panel)?.next
+      :rest | :go_home => none
+    }
+
+    if best is some(place) and site.roads.marks_from(place) < marks { destinations[wagon] = place }
+  }
+
+  destinations
+}
+
+// ## The preview
+
+// What the picture and the caption show. It answers a mark or a new road at once, even while
+// paused.
+pub fn Planner.shown_plan(self) -> read RoadPlan { @preview else @plan }
+
+fn Planner.update_preview(edit self, site: Clearance) {
+  claim identical(@without_preview(), old @without_preview())
+
+  @preview = @make_plan(site, @destinations_off_marks(site))
+}
+
+// The planner as the next tick will find it.
+pub spec fn Planner.without_preview(self) -> Planner { Planner { ..self, preview: none } }
+
+// ## Marks and new roads
+
+pub fn Planner.toggle_mark(edit self, edit site: Clearance, panel: Cell) {
+  // The mark may be gone again before the next tick, so nothing that the wagons go by can change.
+  claim identical(@without_preview(), old @without_preview())
+
+  site.toggle_mark(panel)
+  @update_preview(site)
+}
+
+pub fn Planner.peg_out(edit self, sketch: [Cell], site: Clearance) {
+  @pegs.add(sketch, site)
+  @roads_pegged += 1
+  @update_preview(site)
+}
+
+pub fn Planner.peg_spur(edit self, lot: Size, site: Clearance) {
+  @pegs.add_spur(site.lots[lot].plot, site)
+  @roads_pegged += 1
+  @update_preview(site)
 }
 
 pub fn Planner.pull_up_pegs(edit self) { @pegs.pull_up() }
@@ -314,7 +337,7 @@ fn Planner.lay(edit self, edit site: Clearance, wagon: Size, peg: Cell) {
   }
 
   @drivers[wagon].assign(:go_home, gate)
-  @look_round(site)
+  @replan_and_redirect(site)
   if site.wagons[wagon].panels == 0 { return }
   (job, destination) = @find_peg(site, wagon, peg) else return
   @give_job(wagon, job, destination)
@@ -333,7 +356,7 @@ fn Planner.lift(edit self, edit site: Clearance, wagon: Size, panel: Cell) {
   @drivers[wagon].assign(:go_home, gate)
   if not is_spare or not site.lift(wagon, panel) { return }
   @drivers[wagon].wait(seconds_per_panel)
-  @look_round(site)
+  @replan_and_redirect(site)
   if site.wagons[wagon].panels == most_panels_aboard { return }
   (job, destination) = @find_spare_road(site, wagon) else return
   @give_job(wagon, job, destination)

@@ -71,7 +71,7 @@ pub fn ring_in_use(ruts: Int) -> (Clearance, Planner) {
   }
 
   set_laid_at(edit planner, ring, -trial_seconds)
-  planner.look_round(site)
+  planner.replan_and_redirect(site)
   (site, planner)
 }
 

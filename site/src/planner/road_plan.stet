@@ -8,13 +8,7 @@ import /site/src/rules/roads { Roads }
 
 // `docks` has the panel where each lot's wagons stop, or none if it's cleared or has no road.
 // `spare` has the panels that nothing depends on, and `spare_ends` has those that can go first.
-// `marked` has the marks that there were when it was taken.
-pub data RoadPlan {
-  docks: List<Cell?>,
-  spare: Set<Cell>,
-  spare_ends: List<Cell>,
-  marked: Set<Cell>,
-}
+pub data RoadPlan { docks: List<Cell?>, spare: Set<Cell>, spare_ends: List<Cell> }
 
 // The panels in `wanted` are kept as the docks are, along with their ways out.
 pub fn RoadPlan.new(site: Clearance, wanted: [Cell]) -> RoadPlan {
@@ -25,7 +19,7 @@ pub fn RoadPlan.new(site: Clearance, wanted: [Cell]) -> RoadPlan {
   passed_through = Set.of(site.roads.panels.map((_, sign) => sign.next))
   spare_ends =
     site.roads.panels.keys().filter(cell => spare.has(cell) and not passed_through.has(cell))
-  RoadPlan { docks, spare, spare_ends, marked: site.roads.marked }
+  RoadPlan { docks, spare, spare_ends }
 }
 
 // It can stop at a panel that's kept already, since the rest of the way has been kept too.

@@ -17,7 +17,7 @@ test "when the third panel ruts, its wagon gets home, the rest go round, and the
   expect site.roads.way_out(at(0, 12)).has(at(2, 4))
 
   while planner.time() < 13.0 { planner.step(edit site) }
-  expect planner.plan.spare == Set.of(straight) and site.counted_out > 0
+  expect planner.shown_plan().spare == Set.of(straight) and site.counted_out > 0
 
   run(edit planner, edit site, 20)
   expect site.lots[0].remains() and not straight.any(cell => site.roads.has(cell))
@@ -42,7 +42,7 @@ test "with no way round, rutted panels are kept and used, and are no slower" {
 
 test "a way round that nothing takes is lifted" {
   var site = nearly_rutted(true), planner = Planner(site)
-  expect planner.plan.spare.size == 7 and planner.plan.spare.has(at(2, 4))
+  expect planner.shown_plan().spare.size == 7 and planner.shown_plan().spare.has(at(2, 4))
   run(edit planner, edit site, 30)
   expect site.lots[0].remains() and site.roads.panels.size == 12 and site.roads.has(at(0, 4))
 }

@@ -70,7 +70,7 @@ fn road_work(world: World) -> List<RoadWork> {
   roads = world.site.roads
   var found = List<RoadWork>()
   for cell in roads.marked {
-    if not world.planner.plan.spare.has(cell) { continue }
+    if not world.planner.shown_plan().spare.has(cell) { continue }
     if world.site.dependent_on(cell) is none and roads.steps(cell) is some(steps) {
       found.push(RoadWork { cells: [cell], steps: steps - 1 })
     }

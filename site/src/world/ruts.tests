@@ -55,7 +55,7 @@ fn lines_to_gate(site: Clearance) -> Map<Cell, (Cell, Int)> {
 fn draw_way_round(edit world: World) -> Bool {
   var to_come = Map<Cell, Int>()
   for number, lot in world.site.lots {
-    dock = world.planner.plan.docks[number] else continue
+    dock = world.planner.shown_plan().docks[number] else continue
     if lot.is_open { continue }
     for cell in world.site.roads.way_out(dock) { to_come.get_or_insert(cell, 0) += lot.standing() }
   }
