@@ -1,94 +1,127 @@
-// Which job a wagon is given.
+// Which job a wagon is given. Laying comes first, then lifting, and then loads.
 part of planner
 
-const most_lifting = 6
-const most_laying = 6
+// Once this many wagons are laying, no stretch of pegs gets a second one.
+const enough_laying = 6
+
+// Two wagons only lay the same stretch if their pegs are more than this many cells apart.
+const laying_gap = 3
+
+// Once this many wagons are lifting, another only goes to free a marked panel.
+const enough_lifting = 6
 
 // Wagons for one lot leave this many seconds apart, so that each arrives as the last one is full.
 const loading_seconds: F32 = 2.4
 
+// A job, and the cell where a wagon stands to do it.
+data Errand { job: Job, destination: Cell }
+
 fn Planner.send_wagon(edit self, edit site: Clearance) {
   wagon = @drivers.find_where(driver => driver.is_in_barn()) else return
   laying = if site.panels_in_yard > 0 { @find_peg(site, wagon, gate) } else { none }
-  (job, destination) = (laying else @find_spare_road(site, wagon) else @find_load(site)) else return
-  if job is :lay(peg) { site.fetch_panels(wagon, @pegs.stretch_of(peg).size) }
-  if job is :fetch(lot) { @sent_at[lot] = @time() }
-  @give_job(wagon, job, destination)
+  errand = (laying else @find_spare_road(site, wagon) else @find_load(site)) else return
+  if errand.job is :lay(peg) { site.fetch_panels(wagon, @pegs.stretch_of(peg).size) }
+  if errand.job is :fetch(lot) { @sent_at[lot] = @time() }
+  @give_errand(wagon, errand)
   @trips += 1
 }
 
 // A peg or a panel is a job for one wagon, so any other that had it goes home.
-fn Planner.give_job(edit self, wagon: Size, job: Job, destination: Cell) {
+fn Planner.give_errand(edit self, wagon: Size, errand: Errand) {
   for edit driver in @drivers {
-    if driver.job == job and job is not :fetch(_) { driver.assign(:go_home, gate) }
+    if driver.job == errand.job and errand.job is not :fetch(_) { driver.send_home() }
   }
 
-  @drivers[wagon].assign(job, destination)
+  @drivers[wagon].assign(errand.job, errand.destination)
 }
 
-// Whether `wagon` should leave the work at `place` to another, whose job covers it. It needn't if
-// it's nearer than that one, and so is the barn, which keeps wagons from swapping to save a moment.
-fn Planner.is_in_hand(
+// ## Road work
+
+// The peg that's closest to `near`, of those that this wagon may take.
+fn Planner.find_peg(self, site: Clearance, wagon: Size, near: Cell) -> Errand? {
+  nearest_first = @pegs.frontier(site).sorted_by(((peg, _)) => peg.steps_to(near))
+  errands = nearest_first.map(((peg, road)) => Errand { job: :lay(peg), destination: road })
+  errands.first_where(errand => @may_take(site, wagon, errand))
+}
+
+// An end that frees a marked panel goes first, and may be taken from a far-off wagon. Any other end
+// stays with the wagon that has it.
+fn Planner.find_spare_road(self, site: Clearance, wagon: Size) -> Errand? {
+  urgent = @nearest_spare_end(site, wagon, (end, errand) => {
+    @plan.frees_a_mark(end, site.roads) and @may_take(site, wagon, errand)
+  })
+
+  if urgent is not none { return urgent }
+  if @drivers.count(driver => driver.job is :lift(_)) >= enough_lifting { return none }
+  @nearest_spare_end(site, wagon, (_, errand) => @rivals_for(errand.job).is_empty())
+}
+
+// A wagon lifts the end of a road while it stands on the panel before.
+fn Planner.nearest_spare_end(
   self,
   site: Clearance,
   wagon: Size,
-  place: Cell,
-  covers: fn(Job) -> Bool,
-) -> Bool {
-  for other, driver in @drivers {
-    if not covers(driver.job) { continue }
-    to_go = driver.distance_to(driver.destination, site.wagons[other], site.roads) else continue
-    own = @drivers[wagon].distance_to(place, site.wagons[wagon], site.roads)
-    from_barn = Driver {}.distance_to(place, Wagon {}, site.roads)
-    if [own, from_barn].any(distance => distance is some(cells) and to_go <= cells) { return true }
+  is_wanted: fn(Cell, Errand) -> Bool,
+) -> Errand? {
+  for end in @plan.spare_ends.sorted_by(end => end.steps_to(site.wagons[wagon].at)) {
+    sign = site.roads.panels.get(end) else panic("the plan is made afresh when a panel is lifted")
+    errand = Errand { job: :lift(end), destination: sign.next }
+    if is_wanted(end, errand) { return errand }
   }
 
-  false
+  none
 }
 
-// Each stretch of pegs gets a wagon, however many are laying already. If there aren't many, it can
-// have more, which keep a few cells apart.
-fn Planner.find_peg(self, site: Clearance, wagon: Size, near: Cell) -> (Job, Cell)? {
-  is_crowded = @drivers.count(driver => driver.job is :lay(_)) >= most_laying
-  nearest_first = @pegs.frontier(site).sorted_by(((peg, _)) => peg.steps_to(near))
-  (peg, road) = try nearest_first.first_where(((peg, road)) => {
-    stretch = @pegs.stretch_of(peg)
-    not @is_in_hand(site, wagon, road, job => {
-      job is :lay(other) and stretch.has(other) and (is_crowded or other.steps_to(peg) <= 3)
-    })
+// The wagons that have this job already. For a peg, that's any that's laying the same stretch close
+// by, or anywhere along it once there are enough laying.
+fn Planner.rivals_for(self, job: Job) -> List<Size> {
+  :lay(peg) = job else return @wagons_with(other => other == job)
+  stretch = @pegs.stretch_of(peg)
+  are_enough = @drivers.count(driver => driver.job is :lay(_)) >= enough_laying
+  @wagons_with(other => {
+    other is :lay(theirs)
+      and stretch.has(theirs)
+      and (are_enough or theirs.steps_to(peg) <= laying_gap)
   })
-
-  (:lay(peg), road)
 }
 
-// A wagon lifts the end of a road while it stands on the panel before. An end that frees a marked
-// panel goes first, however many wagons are lifting already, and doesn't wait for a far-off one.
-fn Planner.find_spare_road(self, site: Clearance, wagon: Size) -> (Job, Cell)? {
-  unclaimed = @plan.spare_ends.filter(end => not @drivers.any(driver => driver.job == :lift(end)))
-  urgent = @plan.spare_ends.filter(end => {
-    place = site.roads.panels.get(end)?.next else return false
-    @plan.frees_a_mark(end, site.roads)
-      and not @is_in_hand(site, wagon, place, job => job == :lift(end))
+fn Planner.wagons_with(self, is_wanted: fn(Job) -> Bool) -> List<Size> {
+  var found = List<Size>()
+  for wagon, driver in @drivers {
+    if is_wanted(driver.job) { found.push(wagon) }
+  }
+
+  found
+}
+
+// A wagon may take road work if every rival has farther to drive than it has. A rival also has to be
+// farther off than the barn is, or wagons would swap jobs to save a moment.
+fn Planner.may_take(self, site: Clearance, wagon: Size, errand: Errand) -> Bool {
+  @rivals_for(errand.job).all(rival => {
+    to_go = @distance(site, rival, @drivers[rival].destination)
+    to_go > distance_from_barn(errand.destination, site.roads)
+      and to_go > @distance(site, wagon, errand.destination)
   })
-
-  is_crowded = @drivers.count(driver => driver.job is :lift(_)) >= most_lifting
-  choices = if is_crowded or not urgent.is_empty() { urgent } else { unclaimed }
-  end = try choices.min_by(end => end.steps_to(site.wagons[wagon].at))
-  (:lift(end), (try site.roads.panels.get(end)).next)
 }
+
+fn Planner.distance(self, site: Clearance, wagon: Size, place: Cell) -> F32 {
+  @drivers[wagon].distance_to(place, site.wagons[wagon], site.roads)
+}
+
+// ## Loads
 
 // The farthest lots go first, so the town drains toward its gate and its roads are freed early.
-fn Planner.find_load(self, site: Clearance) -> (Job, Cell)? {
+fn Planner.find_load(self, site: Clearance) -> Errand? {
   if @hurried is some(lot) and @plan.docks[lot] is some(dock) and @wants_wagon(site, lot) {
-    return (:fetch(lot), dock)
+    return Errand { job: :fetch(lot), destination: dock }
   }
 
-  var best: (Job, Cell)? = none, farthest = 0
+  var best: Errand? = none, farthest = 0
   for lot, found in @plan.docks {
     dock = found else continue
     steps = site.roads.steps(dock) else continue
     if steps > farthest and @wants_wagon(site, lot) {
-      (best, farthest) = ((:fetch(lot), dock), steps)
+      (best, farthest) = (Errand { job: :fetch(lot), destination: dock }, steps)
     }
   }
 

@@ -32,7 +32,7 @@ fn Planner.load(edit self, edit site: Clearance, wagon: Size, lot: Size) {
   } else {
     // The last pieces are still in the air.
     driver.wait(0.6)
-    driver.assign(:go_home, gate)
+    driver.send_home()
   }
 }
 
@@ -45,11 +45,11 @@ fn Planner.lay(edit self, edit site: Clearance, wagon: Size, peg: Cell) {
     @drivers[wagon].wait(seconds_per_panel)
   }
 
-  @drivers[wagon].assign(:go_home, gate)
+  @drivers[wagon].send_home()
   @replan_and_redirect(site)
   if site.wagons[wagon].panels == 0 { return }
-  (job, destination) = @find_peg(site, wagon, peg) else return
-  @give_job(wagon, job, destination)
+  errand = @find_peg(site, wagon, peg) else return
+  @give_errand(wagon, errand)
 }
 
 // The wagon backs toward the gate, and takes up the road in front of it as it goes.
@@ -62,11 +62,11 @@ fn Planner.lift(edit self, edit site: Clearance, wagon: Size, panel: Cell) {
     return @drivers[wagon].wait(0.3)
   }
 
-  @drivers[wagon].assign(:go_home, gate)
+  @drivers[wagon].send_home()
   if not is_spare or not site.lift(wagon, panel) { return }
   @drivers[wagon].wait(seconds_per_panel)
   @replan_and_redirect(site)
   if site.wagons[wagon].panels == most_panels_aboard { return }
-  (job, destination) = @find_spare_road(site, wagon) else return
-  @give_job(wagon, job, destination)
+  errand = @find_spare_road(site, wagon) else return
+  @give_errand(wagon, errand)
 }

@@ -44,6 +44,8 @@ pub fn Driver.assign(edit self, job: Job, destination: Cell) {
   (@job, @destination) = (job, destination)
 }
 
+pub fn Driver.send_home(edit self) { @assign(:go_home, gate) }
+
 pub fn Driver.wait(edit self, seconds: F32) { @pause = seconds }
 
 // Moves the wagon on by one tick. Returns true if it's at its destination, and ready to work.
@@ -81,7 +83,7 @@ pub fn Driver.lane(self, wagon: Wagon) -> Lane? {
 }
 
 fn Driver.set_off(edit self, edit site: Clearance, wagon: Size, traffic: [Lane]) {
-  if not site.roads.has(@destination) { return @assign(:go_home, gate) }
+  if not site.roads.has(@destination) { return @send_home() }
 
   next = next_cell(site.roads, site.wagons[wagon].at, @destination)
   @is_homeward = site.roads.panels.get(site.wagons[wagon].at)?.next == next
@@ -99,12 +101,18 @@ fn next_cell(roads: Roads, from: Cell, to: Cell) -> Cell {
   roads.way_out(from)[1]
 }
 
-// How many cells the wagon would have to drive to a place, or none if that has no road.
-pub fn Driver.distance_to(self, place: Cell, wagon: Wagon, roads: Roads) -> F32? {
-  if not roads.has(place) { return none }
+// How many cells the wagon would have to drive to a place, or infinity if that has no road.
+pub fn Driver.distance_to(self, place: Cell, wagon: Wagon, roads: Roads) -> F32 {
+  if not roads.has(place) { return F32.infinity() }
   (from_here, from_there) = (roads.way_out(wagon.at), roads.way_out(place))
   shared = from_here.count(cell => from_there.has(cell))
   @down_track + F32(from_here.size + from_there.size - shared * 2)
+}
+
+// The same for a wagon that's in the barn.
+pub fn distance_from_barn(place: Cell, roads: Roads) -> F32 {
+  steps = roads.steps(place) else return F32.infinity()
+  track_length + F32(steps)
 }
 
 // The wagon trails a little behind where it should be, which rounds its corners. It keeps left.

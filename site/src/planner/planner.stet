@@ -4,10 +4,10 @@
 import shading { Vec2 }
 import /site/src/rules/cells { Cell, gate }
 import /site/src/rules/clearance {
-  Clearance, Wagon, follows_from, has_no_new_marks, has_same_stages_open, most_panels_aboard,
+  Clearance, follows_from, has_no_new_marks, has_same_stages_open, most_panels_aboard,
   most_pieces_aboard,
 }
-import ./drivers { Driver, Job, Lane, tick }
+import ./drivers { Driver, Job, Lane, distance_from_barn, tick }
 import ./pegs { Pegs, road_beside }
 import ./road_plan { RoadPlan, dock_of }
 
