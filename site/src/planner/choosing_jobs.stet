@@ -94,8 +94,8 @@ fn Planner.wagons_with(self, is_wanted: fn(Job) -> Bool) -> List<Size> {
   found
 }
 
-// A wagon may take road work if every rival has farther to drive than it has. A rival also has to be
-// farther off than the barn is, or wagons would swap jobs to save a moment.
+// A wagon may take road work if every rival has farther to drive than it has. A rival also has to
+// be farther off than the barn is, or wagons would swap jobs to save a moment.
 fn Planner.may_take(self, site: Clearance, wagon: Size, errand: Errand) -> Bool {
   @rivals_for(errand.job).all(rival => {
     to_go = @distance(site, rival, @drivers[rival].destination)

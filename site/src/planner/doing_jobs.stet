@@ -4,6 +4,12 @@ part of planner
 const pieces_per_tick = 2
 const seconds_per_panel: F32 = 0.12
 
+// A wagon that's been loaded waits this long for the last pieces, which are still in the air.
+const landing_seconds: F32 = 0.6
+
+// A wagon that finds another on the panel that it came to lift looks again after this long.
+const giving_way_seconds: F32 = 0.3
+
 fn Planner.work(edit self, edit site: Clearance, wagon: Size) {
   claim follows_from(site, old site) and has_same_stages_open(site, old site)
   claim has_no_new_marks(site, old site)
@@ -30,8 +36,7 @@ fn Planner.load(edit self, edit site: Clearance, wagon: Size, lot: Size) {
     driver.last_load = (lot, load)
     @loading_places[lot] = driver.place
   } else {
-    // The last pieces are still in the air.
-    driver.wait(0.6)
+    driver.wait(landing_seconds)
     driver.send_home()
   }
 }
@@ -45,11 +50,7 @@ fn Planner.lay(edit self, edit site: Clearance, wagon: Size, peg: Cell) {
     @drivers[wagon].wait(seconds_per_panel)
   }
 
-  @drivers[wagon].send_home()
-  @replan_and_redirect(site)
-  if site.wagons[wagon].panels == 0 { return }
-  errand = @find_peg(site, wagon, peg) else return
-  @give_errand(wagon, errand)
+  @carry_on(site, wagon)
 }
 
 // The wagon backs toward the gate, and takes up the road in front of it as it goes.
@@ -59,14 +60,25 @@ fn Planner.lift(edit self, edit site: Clearance, wagon: Size, panel: Cell) {
   // A wagon only waits for one that's farther from the gate, so no two can wait for each other.
   is_beyond = site.roads.panels.get(panel)?.next == site.wagons[wagon].at
   if is_spare and is_beyond and site.dependent_on(panel) == :wagon {
-    return @drivers[wagon].wait(0.3)
+    return @drivers[wagon].wait(giving_way_seconds)
   }
 
-  @drivers[wagon].send_home()
-  if not is_spare or not site.lift(wagon, panel) { return }
+  if not is_spare or not site.lift(wagon, panel) { return @drivers[wagon].send_home() }
   @drivers[wagon].wait(seconds_per_panel)
+  @carry_on(site, wagon)
+}
+
+// A wagon that has finished with one panel goes on to more of the same work if it can, or else
+// home.
+fn Planner.carry_on(edit self, site: Clearance, wagon: Size) {
+  (finished, panels) = (copy @drivers[wagon].job, site.wagons[wagon].panels)
+  @drivers[wagon].send_home()
   @replan_and_redirect(site)
-  if site.wagons[wagon].panels == most_panels_aboard { return }
-  errand = @find_spare_road(site, wagon) else return
-  @give_errand(wagon, errand)
+  next = match finished {
+    :lay(peg) if panels > 0 => @find_peg(site, wagon, peg)
+    :lift(_) if panels < most_panels_aboard => @find_spare_road(site, wagon)
+    else => none
+  }
+
+  if next is some(errand) { @give_errand(wagon, errand) }
 }
