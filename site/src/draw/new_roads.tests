@@ -11,7 +11,7 @@ import /site/src/testing/tabs {
   drawing_on, laptop, large_phone, open_page, pixel_of, point, world_when_opened,
 }
 import /site/src/world { World }
-import ./marks { peg_color }
+import ./overlays { peg_color }
 import ./sky { Sky }
 
 with test_tabs

@@ -11,6 +11,7 @@ import ./layers { Layer }
 import ./light { Light }
 import ./look { Look }
 import ./marks
+import ./overlays
 import ./people
 import ./roadway
 import ./town { TownPicture }
@@ -66,7 +67,9 @@ pub fn Scene.draw(
     pass.camera = shown
     @draw_from_the_ground_up(edit pass, world, light)
     lamps.draw_flares(edit pass)
-    marks.draw(edit pass, world, inspected, look, shown.size.y / F32(max(canvas.client_height, 1)))
+    css_pixel = shown.size.y / F32(max(canvas.client_height, 1))
+    overlays.draw(edit pass, world, inspected, look, css_pixel)
+    marks.draw(edit pass, world.site.roads.marked, look, css_pixel)
   })
 }
 

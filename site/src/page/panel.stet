@@ -70,7 +70,7 @@ view Key() {
   </ul>
 }
 
-// A mark on a patch of grass, with what it means.
+// A symbol on a patch of grass, with what it means.
 view Sample(label: Str, children: view()) {
   <li><svg viewBox="0 0 18 18" aria-hidden="true">children()</svg>{label}</li>
 }

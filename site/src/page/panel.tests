@@ -1,7 +1,8 @@
 // The count and the key.
 import shading
 import test_tabs { css, wait }
-import /site/src/draw/marks { cross_color, peg_color }
+import /site/src/draw/marks { cross_color }
+import /site/src/draw/overlays { peg_color }
 import /site/src/draw/roadway { clay, furrow, rust }
 import /site/src/testing/tabs {
   drawing_on, is_on_screen, laptop, large_phone, no_gpu, open_page, start_over, world_when_opened,
@@ -30,7 +31,7 @@ test "the count starts with everything standing, and then follows the world" {
   expect tab.texts(css(".count dd")) == ["100,000", "0", "0"]
 }
 
-test "the key is in view, and its samples have the colors of the marks" {
+test "the key is in view, and its samples have the picture's colors" {
   set_time_limit(12m)
   screen = each(laptop, large_phone)
   tab = open_page(drawing_on(screen))
