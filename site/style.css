@@ -12,28 +12,28 @@ main { display: grid; grid-template: 100% / 1fr 21rem; }
 .meadow canvas { position: absolute; inset: 0; width: 100%; height: 100%; touch-action: none; cursor: crosshair; outline-offset: -2px; }
 .caption { position: absolute; left: 0.75rem; bottom: 0.75rem; display: grid; max-width: min(19rem, 60%); margin: 0; padding: 0.5rem 0.75rem; border-radius: 0.5rem; color: #f5eeda; background: #16241de6; pointer-events: none; }
 .stage-name { position: absolute; translate: -50% -50%; padding: 0 0.45em; border: 1px solid var(--dye); border-radius: 1em; font-size: clamp(0.625rem, 1vw, 0.8rem); font-weight: 600; line-height: 1.3; color: #f5eeda; background: #16241de6; pointer-events: none; user-select: none; }
-.marker { position: absolute; width: 1.3rem; height: 1.3rem; translate: -50% -50%; border: 2px solid white; border-radius: 50%; box-shadow: 0 0 0 2px #16241d; pointer-events: none; }
+.keyboard-pointer { position: absolute; width: 1.3rem; height: 1.3rem; translate: -50% -50%; border: 2px solid white; border-radius: 50%; box-shadow: 0 0 0 2px #16241d; pointer-events: none; }
 .keys { position: absolute; top: 0.5rem; right: 0.5rem; margin-left: 0.5rem; padding: 0.3rem 0.75rem; border-radius: 0.5rem; font-size: 0.75rem; color: #f5eeda; background: #16241de6; pointer-events: none; }
 .keys dl { display: flex; flex-wrap: wrap; gap: 0.2rem 1rem; margin: 0; }
 .keys dl > div { gap: 0.4rem; padding: 0; border: 0; }
 .no-gpu { position: absolute; inset: 40% 1rem auto; }
 .toasts { --toasts-inset: 1rem auto auto 1rem; }
 
-.panel { display: flex; flex-direction: column; gap: 0.8rem; padding: 1.25rem; overflow-y: auto; color: #f5eeda; background: #16241d; --card: #20332a; --background: #20332a; }
-.panel header, .panel section { display: flex; flex-direction: column; gap: 0.4rem; }
-.panel section:last-child { gap: 0.7rem; }
+.sidebar { display: flex; flex-direction: column; gap: 0.8rem; padding: 1.25rem; overflow-y: auto; color: #f5eeda; background: #16241d; --card: #20332a; --background: #20332a; }
+.sidebar header, .sidebar section { display: flex; flex-direction: column; gap: 0.4rem; }
+.sidebar section:last-child { gap: 0.7rem; }
 
-/* However the panel is scrolled, this stays in view, and whatever takes the focus is clear of it. */
+/* However the sidebar is scrolled, this stays in view, and whatever takes the focus is clear of it. */
 .in-view { position: sticky; inset-block: -1.25rem; z-index: 1; display: grid; gap: 0.4rem; margin: auto -1.25rem -0.8rem; padding: 0.6rem 1.25rem; background: #16241d; }
-.panel { scroll-padding-block: 4rem; }
-.panel:has(.verdict) { scroll-padding-block: 6rem; }
+.sidebar { scroll-padding-block: 4rem; }
+.sidebar:has(.verdict) { scroll-padding-block: 6rem; }
 .pace { flex-wrap: nowrap; }
 
-.panel p { margin: 0; }
-.panel .muted { font-size: 0.75rem; }
-.panel .row { --gap: 0.4rem; }
-.panel h1 { margin: 0; font-size: 1.55rem; font-weight: 400; font-style: italic; }
-.panel h2 { margin: 0; font-size: 1.05rem; font-weight: 400; }
+.sidebar p { margin: 0; }
+.sidebar .muted { font-size: 0.75rem; }
+.sidebar .row { --gap: 0.4rem; }
+.sidebar h1 { margin: 0; font-size: 1.55rem; font-weight: 400; font-style: italic; }
+.sidebar h2 { margin: 0; font-size: 1.05rem; font-weight: 400; }
 .headline { min-height: 3em; color: #ffe08a; }
 .segmented [aria-pressed="true"] { color: #16241d; background: #ffe08a; }
 .so-far { display: grid; justify-items: end; line-height: 1.1; white-space: nowrap; font-variant-numeric: tabular-nums; }
@@ -71,13 +71,13 @@ main { display: grid; grid-template: 100% / 1fr 21rem; }
 .foxglove { --dye: #ee54b0; }
 .stage { display: flex; flex: 1; align-items: center; gap: 0.5rem; }
 .stage::before { content: ""; width: 1.1rem; height: 0.65rem; border-radius: 1rem 1rem 0 0; background: var(--dye); }
-.panel .sortable { gap: 0.2rem; }
-.panel .sortable > li { padding-block: 0; }
+.sidebar .sortable { gap: 0.2rem; }
+.sidebar .sortable > li { padding-block: 0; }
 .stage small { opacity: 0.7; }
 .stage.closed { padding-left: 2.4rem; opacity: 0.45; }
 
 /* A phone has no room to spare on the picture. So the caption and the zoom buttons get a strip
-   under it, where the caption never has to move off a cross, and the toasts go over the panel. */
+   under it, where the caption never has to move off a cross, and the toasts go over the sidebar. */
 @media (max-width: 720px), (max-height: 480px) {
   .meadow { container-type: inline-size; padding-bottom: 4rem; }
   .caption { inset: auto 8rem 0 1.25rem; align-content: center; min-height: 4rem; max-width: none; padding: 0; font-size: 0.75rem; line-height: 1.25; transform: none !important; }
@@ -90,8 +90,8 @@ main { display: grid; grid-template: 100% / 1fr 21rem; }
   .caption { inset-inline: 0.75rem 7.25rem; font-size: 0.6875rem; line-height: 1.15; }
 }
 
-/* Held upright, it has the panel under the picture. */
+/* Held upright, it has the sidebar under the picture. */
 @media (max-width: 599px), (max-width: 720px) and (min-height: 481px) {
   main { grid-template: minmax(0, calc(78vw + 4rem)) minmax(40%, 1fr) / 100%; }
-  .panel header { margin-top: -1.25rem; }
+  .sidebar header { margin-top: -1.25rem; }
 }

@@ -2,8 +2,8 @@
 import widgets/dialog
 import widgets/toasts
 import ./page/meadow { Meadow }
-import ./page/panel { Panel }
 import ./page/play
+import ./page/sidebar { Sidebar }
 
 // No button discards an unfinished festival unless the player agrees.
 claim before play.start(_) { dialog.confirm returned true or play.is_clear returned true }
@@ -11,7 +11,7 @@ claim before play.start(_) { dialog.confirm returned true or play.is_clear retur
 view Page() {
   <main class="dark">
     <Meadow/>
-    <Panel/>
+    <Sidebar/>
     <dialog.ConfirmDialog/>
     <toasts.ToastList/>
   </main>

@@ -49,7 +49,7 @@ test "left alone, the player matches the surveyor at any pace, and with pauses" 
   expected = surveyors_bill(1)
   expect bill(tab) == [expected.ruts, expected.hire, 0, expected.total()].map(pounds)
   expect surveyors(tab) == [pounds(expected.total())]
-  expect tab.texts(css(".panel .verdict")) == ["You matched the surveyor."]
+  expect tab.texts(css(".sidebar .verdict")) == ["You matched the surveyor."]
 }
 
 test "a new festival gets its own surveyor's bill, even while paused with the surveyor off" {

@@ -30,7 +30,7 @@ test "at 1280 by 800, the bills, the running order and every control are in view
   pace = tab.bounding_box(css(".in-view"))
   above = tab.bounding_boxes(css("h1, .festival, .bill dd, .stage"))
   expect above.size == 13 and above.all(box => box.y >= 0.0 and box.y + box.height <= pace.y)
-  expect tab.bounding_boxes(css(".panel button")).all(box => is_on_screen(box, laptop))
+  expect tab.bounding_boxes(css(".sidebar button")).all(box => is_on_screen(box, laptop))
 }
 
 test "on a phone, the pace, the total and the clock are in view, and the ground is uncovered" {

@@ -4,8 +4,8 @@ import extra/gestures { Motion }
 import extra/zoomable/buttons { Buttons }
 import /site/src/camera { closest_zoom }
 import /site/src/rules/cells { Cell }
+import ./keyboard_pointer { KeyboardPointer }
 import ./labels { OffTheCrosses, StageNames }
-import ./marker { Marker }
 import ./play { Target }
 
 var pointers = gestures.Pointers.new()
@@ -23,7 +23,7 @@ fn cell_under(event: PointerEvent) -> Cell { play.cell_of(pixel_under(event)) }
 
 // One finger or the main button draws. Two fingers, another button or Shift move the picture.
 fn press(event: PointerEvent) {
-  marker.put_away()
+  keyboard_pointer.put_away()
   @pointers.press(event)
   draws = @pointers.count() == 1 and event.button == 0 and not event.shift
   @stroke_start = if draws { cell_under(event) } else { none }
@@ -58,8 +58,8 @@ fn cancel(event: PointerEvent) {
 }
 
 fn press_key(event: KeyEvent) {
-  motion =
-    gestures.key(event, play.camera.width, play.camera.height) else return marker.press(event)
+  motion = gestures.key(event, play.camera.width, play.camera.height)
+    else return keyboard_pointer.press(event)
   play.move_camera(motion)
   event.prevent_default()
 }
@@ -84,11 +84,11 @@ pub view Meadow() {
         on.contextmenu.prevent={}
         on.wheel.prevent={play.move_camera(gestures.wheel(event, always_zooms: true))}
         on.keydown={press_key(event)}
-        on.keyup={if event.key == "Tab" { marker.show() }}
-        on.blur={marker.put_away()}
+        on.keyup={if event.key == "Tab" { keyboard_pointer.show() }}
+        on.blur={keyboard_pointer.put_away()}
       ></canvas>
       <StageNames/>
-      <Marker/>
+      <KeyboardPointer/>
     </div>
     if play.inspected is some(seen) {
       <OffTheCrosses class="caption">

@@ -80,7 +80,7 @@ test "a stroke that's let go while the question is up waits for the answer" {
   slide(tab, pixel_of(tab, vec2(24.5, 47.5)))
   tab.press_in("Start over", "enter")
   let_go(tab)
-  expect tab.is_visible("Keep going") and tab.count(css(".panel button:disabled")) == 1
+  expect tab.is_visible("Keep going") and tab.count(css(".sidebar button:disabled")) == 1
 
   tab.tap("Keep going")
   wait(frame)

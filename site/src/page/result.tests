@@ -7,8 +7,8 @@ import /site/src/testing/tabs {
 
 with test_tabs
 
-fn scroll_panel(tab: BrowserTab, pixels: F64) {
-  tab.scroll_by(css(".panel"), 0.0, pixels)
+fn scroll_sidebar(tab: BrowserTab, pixels: F64) {
+  tab.scroll_by(css(".sidebar"), 0.0, pixels)
   wait(frame)
 }
 
@@ -19,7 +19,7 @@ fn wait_for_verdict(tab: BrowserTab) {
 // The verdict, the four pace buttons, the total and the clock are each whole, and off the picture.
 fn expect_result_in_view(tab: BrowserTab, screen: Screen) {
   boxes = tab.bounding_boxes(css(".verdict, .pace button, .running-total, .clock"))
-  (sidebar, picture) = (tab.bounding_box(css(".panel")), tab.bounding_box(css("canvas")))
+  (sidebar, picture) = (tab.bounding_box(css(".sidebar")), tab.bounding_box(css("canvas")))
   expect boxes.size == 7 and is_on_screen(sidebar, screen) and not sidebar.overlaps(picture)
   expect boxes.all(box => is_inside(box, sidebar))
 
@@ -27,20 +27,20 @@ fn expect_result_in_view(tab: BrowserTab, screen: Screen) {
   expect boxes.count(box => box.overlaps(verdict)) == 1
 }
 
-test "on a phone whose panel is scrolled to its end, the result is in view when it comes" {
+test "on a phone whose sidebar is scrolled to its end, the result is in view when it comes" {
   set_time_limit(12m)
   screen = each(large_phone, small_phone)
   tab = open_page(phone)
   resize(tab, screen)
   tab.tap("Close Kingfisher")
   tab.tap("8×")
-  scroll_panel(tab, 2000.0)
+  scroll_sidebar(tab, 2000.0)
   wait_for_verdict(tab)
   expect tab.has_text(css(".verdict"), "You missed the surveyor's bill by £")
   expect_result_in_view(tab, screen)
 
   // A finger goes to where the button is, so it would miss one that was covered.
-  scroll_panel(tab, 2000.0)
+  scroll_sidebar(tab, 2000.0)
   button = tab.bounding_box("New festival")
   tab.finger_down(css("main"), button.x + button.width / 2.0, button.y + button.height / 2.0)
   let_go(tab)
@@ -48,7 +48,7 @@ test "on a phone whose panel is scrolled to its end, the result is in view when 
   expect tab.texts(css(".festival")) == ["festival 2"] and tab.count(css(".verdict")) == 0
 }
 
-test "the result is in view on any screen, however far the panel is scrolled" {
+test "the result is in view on any screen, however far the sidebar is scrolled" {
   set_time_limit(12m)
   tab = open_page(desktop)
   tab.click("Close Kingfisher")
@@ -58,7 +58,7 @@ test "the result is in view on any screen, however far the panel is scrolled" {
     for height in [320, 375, 568, 740, 1000] {
       tab.resize(width, height)
       for pixels in [-2000.0, 150.0, 150.0, 150.0, 2000.0] {
-        scroll_panel(tab, pixels)
+        scroll_sidebar(tab, pixels)
         expect_result_in_view(tab, (width, height))
       }
     }

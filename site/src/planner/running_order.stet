@@ -14,8 +14,8 @@ pub type RunningOrder {
 }
   claim every stage: Stage { @stages.count(other => other == stage) <= 1 }
 
-// The bands, the crowd and the panel go by the running order, and the wagons go by the lots. So if
-// these disagreed, a stage could be carted away with its band still playing.
+// The bands, the crowd and the sidebar go by the running order, and the wagons go by the lots. So
+// if these disagreed, a stage could be carted away with its band still playing.
 pub spec fn RunningOrder.agrees_with(self, site: Clearance) -> Bool {
   site.lots.size >= Stage.all.size
     and (every stage: Stage { @stages.has(stage) == site.lots[Int(stage)].is_open })

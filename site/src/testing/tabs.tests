@@ -165,7 +165,7 @@ pub fn wait_until_clear(tab: BrowserTab, time: Duration = 75s) {
 
 // ## What the page says
 
-pub fn sidebar_text(tab: BrowserTab) -> List<Text> { tab.texts(css(".panel")) }
+pub fn sidebar_text(tab: BrowserTab) -> List<Text> { tab.texts(css(".sidebar")) }
 
 pub fn stage_rows(tab: BrowserTab) -> List<Text> { tab.texts(css(".stage strong")) }
 

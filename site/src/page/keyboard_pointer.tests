@@ -12,7 +12,7 @@ import /site/src/world { World }
 
 with test_tabs
 
-fn move_marker(tab: BrowserTab, from: Cell, to: Cell) {
+fn move_pointer(tab: BrowserTab, from: Cell, to: Cell) {
   for _ in 0..(to.x - from.x).abs() {
     tab.press(if to.x > from.x { "d" } else { "a" })
   }
@@ -24,25 +24,25 @@ fn move_marker(tab: BrowserTab, from: Cell, to: Cell) {
   wait(frame)
 }
 
-fn caption_and_sidebar(tab: BrowserTab) -> List<Text> { tab.texts(css(".caption, .panel")) }
+fn caption_and_sidebar(tab: BrowserTab) -> List<Text> { tab.texts(css(".caption, .sidebar")) }
 
-test "Tab shows the marker and its keys, it stops at the hedge, and a click puts it away" {
+test "Tab shows the pointer and its keys, it stops at the hedge, and a click puts it away" {
   set_time_limit(6m)
   tab = open_page(desktop)
-  expect not tab.is_visible(css(".marker"))
+  expect not tab.is_visible(css(".keyboard-pointer"))
   press_keys(tab, "tab")
   expect tab.is_visible("Begin a road") and caption_title(tab) == ["Road panel, wear 0"]
 
   press_keys(tab, "s s d w")
-  (ring, pixel) = (tab.bounding_box(css(".marker")), pixel_of(tab, vec2(37.5, 46.5)))
+  (ring, pixel) = (tab.bounding_box(css(".keyboard-pointer")), pixel_of(tab, vec2(37.5, 46.5)))
   expect (ring.x + ring.width / 2.0).is_near(F64(pixel.x), 1.0)
   expect (ring.y + ring.height / 2.0).is_near(F64(pixel.y), 1.0)
 
   click(tab, pixel)
-  expect not tab.is_visible(css(".marker")) and not tab.is_visible("Begin a road")
+  expect not tab.is_visible(css(".keyboard-pointer")) and not tab.is_visible("Begin a road")
 }
 
-// The marker starts on the panel inside the gate, and eight new panels lead east from there.
+// The pointer starts on the panel inside the gate, and eight new panels lead east from there.
 test "a road can be drawn with the keys alone, and Escape or leaving the meadow drops it" {
   set_time_limit(6m)
   tab = open_page(desktop)
@@ -73,12 +73,12 @@ test "the keys find out and do all that a mouse does, at every kind of place" {
   places =
     lots.map(plot => cell_at(center_of(plot))) + [Cell { x: 36, y: 42 }, Cell { x: 0, y: 47 }]
 
-  var marker = Cell { x: 36, y: 47 }
+  var pointed_at = Cell { x: 36, y: 47 }
   keys.focus(css("canvas"))
   for cell in places {
     pixel = pixel_of(mouse, middle_of(cell))
     point(mouse, pixel)
-    move_marker(keys, replace(edit marker, cell), cell)
+    move_pointer(keys, replace(edit pointed_at, cell), cell)
     expect caption_and_sidebar(keys) == caption_and_sidebar(mouse)
 
     click(mouse, pixel)

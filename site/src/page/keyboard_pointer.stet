@@ -73,10 +73,10 @@ pub fn put_away() {
   if replace(edit @is_shown, false) { play.point_at(none) }
 }
 
-pub view Marker() {
+pub view KeyboardPointer() {
   if @is_shown {
     (x, y) = play.camera.pixel_of(middle_of(@cell))
-    <span class="marker" style.left="{x}px" style.top="{y}px"></span>
+    <span class="keyboard-pointer" style.left="{x}px" style.top="{y}px"></span>
     <OffTheCrosses class="keys"><Sheet commands={@commands}/></OffTheCrosses>
   }
 }

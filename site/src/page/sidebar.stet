@@ -1,4 +1,5 @@
-// The panel beside the meadow: the count, the running order and the controls.
+// What goes beside the meadow, or under it on a phone: the count, the bills, the running order and
+// the controls.
 import extra/sortable { Sortable }
 import /site/src/town/stages { Stage }
 import ./bill_to_beat
@@ -7,8 +8,8 @@ import ./music
 import ./play { Pace }
 import ./report { clock, pounds, verdict }
 
-pub view Panel() {
-  <aside class="panel">
+pub view Sidebar() {
+  <aside class="sidebar">
     <header>
       <h1>"Taking Up the Last Road"</h1>
       <p class="headline">{play.latest.headline}</p>
