@@ -4,7 +4,9 @@ import /site/src/geometry { middle_of }
 import /site/src/rules/cells { Cell, gate }
 import ./labels { OffTheCrosses }
 import ./play
+import ./pointing
 import ./requests { Request }
+import ./viewport
 
 type Action = step(east: Int, south: Int) | click | begin_road | finish_road | drop_road
 
@@ -50,7 +52,7 @@ pub fn press(event: KeyEvent) {
   }
 
   if @is_drawing { play.ask(:sketch_to(@cell)) }
-  play.move_camera(play.camera.motion_to_show(middle_of(@cell)))
+  viewport.move(viewport.camera.motion_to_show(middle_of(@cell)))
   show()
 }
 
@@ -64,18 +66,18 @@ fn end_road(request: Request) {
 
 pub fn show() {
   @is_shown = true
-  play.point_at(:cell(@cell))
+  pointing.point_at(:cell(@cell))
 }
 
 // A road that's half drawn goes with it, as one does when a touch is interrupted.
 pub fn put_away() {
   end_road(:drop_sketch)
-  if replace(edit @is_shown, false) { play.point_at(none) }
+  if replace(edit @is_shown, false) { pointing.point_at(none) }
 }
 
 pub view KeyboardPointer() {
   if @is_shown {
-    (x, y) = play.camera.pixel_of(middle_of(@cell))
+    (x, y) = viewport.camera.pixel_of(middle_of(@cell))
     <span class="keyboard-pointer" style.left="{x}px" style.top="{y}px"></span>
     <OffTheCrosses class="keys"><Sheet commands={@commands}/></OffTheCrosses>
   }

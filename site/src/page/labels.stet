@@ -7,6 +7,7 @@ import /site/src/geometry { center_of, middle_of }
 import /site/src/room { Rect, Shift }
 import /site/src/town/stages { Stage }
 import ./play
+import ./viewport
 
 // `x` and `y` are the middle of the name where it's drawn, and `rect` is what it covers there.
 data Name { key stage: Stage, x: F64, y: F64, rect: Rect }
@@ -16,7 +17,7 @@ var name_sizes = Map<Stage, (Int, Int)>()
 
 // These three seldom change, so the search for room isn't repeated on each frame.
 live marked = play.latest.marked
-live camera = play.camera
+live camera = viewport.camera
 
 live open_stages =
   play.latest.open_stages.map(stage => (stage, play.latest.stage_plots[Int(stage)]))

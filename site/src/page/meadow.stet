@@ -1,12 +1,15 @@
 // The canvas, and what the pointer and the keys do on it.
 import browser
-import extra/gestures { Motion }
+import extra/gestures
 import extra/zoomable/buttons { Buttons }
 import /site/src/camera { closest_zoom }
 import /site/src/rules/cells { Cell }
 import ./keyboard_pointer { KeyboardPointer }
 import ./labels { OffTheCrosses, StageNames }
-import ./play { Target }
+import ./painter
+import ./play
+import ./pointing { Target }
+import ./viewport
 
 var pointers = gestures.Pointers.new()
 
@@ -19,7 +22,7 @@ var pressed_at = Target.pixel(0.0, 0.0)
 
 fn pixel_under(event: PointerEvent) -> Target { :pixel(event.x, event.y) }
 
-fn cell_under(event: PointerEvent) -> Cell { play.cell_of(pixel_under(event)) }
+fn cell_under(event: PointerEvent) -> Cell { pointing.cell_of(pixel_under(event)) }
 
 // One finger or the main button draws. Two fingers, another button or Shift move the picture.
 fn press(event: PointerEvent) {
@@ -32,23 +35,23 @@ fn press(event: PointerEvent) {
 }
 
 fn move(event: PointerEvent) {
-  play.point_at(if @pointers.count() == 0 { pixel_under(event) } else { none })
+  pointing.point_at(if @pointers.count() == 0 { pixel_under(event) } else { none })
   motion = @pointers.move(event) else return
-  start = @stroke_start else return play.move_camera(motion)
+  start = @stroke_start else return viewport.move(motion)
   if not replace(edit @has_stroke_begun, true) { play.ask(:sketch_to(start)) }
   play.ask(:sketch_to(cell_under(event)))
 }
 
 fn lift(event: PointerEvent) {
   is_click = @pointers.lift(event)
-  if not event.touch { play.point_at(pixel_under(event)) }
+  if not event.touch { pointing.point_at(pixel_under(event)) }
   if @stroke_start.take() is none { return }
   if not is_click { return play.ask(:finish_sketch) }
-  cell = play.cell_of(@pressed_at)
+  cell = pointing.cell_of(@pressed_at)
   play.ask(:choose(cell))
 
   // A finger can't hover, so its tap has to show what's there too.
-  if event.touch { play.point_at(:cell(cell)) }
+  if event.touch { pointing.point_at(:cell(cell)) }
 }
 
 fn cancel(event: PointerEvent) {
@@ -58,14 +61,10 @@ fn cancel(event: PointerEvent) {
 }
 
 fn press_key(event: KeyEvent) {
-  motion = gestures.key(event, play.camera.width, play.camera.height)
+  motion = gestures.key(event, viewport.camera.width, viewport.camera.height)
     else return keyboard_pointer.press(event)
-  play.move_camera(motion)
+  viewport.move(motion)
   event.prevent_default()
-}
-
-fn zoom_about_middle(scale: F64) {
-  play.move_camera(Motion { x: play.camera.width / 2.0, y: play.camera.height / 2.0, scale })
 }
 
 pub view Meadow() {
@@ -80,9 +79,9 @@ pub view Meadow() {
         on.pointermove={move(event)}
         on.pointerup={lift(event)}
         on.pointercancel={cancel(event)}
-        on.pointerleave={if not event.touch { play.point_at(none) }}
+        on.pointerleave={if not event.touch { pointing.point_at(none) }}
         on.contextmenu.prevent={}
-        on.wheel.prevent={play.move_camera(gestures.wheel(event, always_zooms: true))}
+        on.wheel.prevent={viewport.move(gestures.wheel(event, always_zooms: true))}
         on.keydown={press_key(event)}
         on.keyup={if event.key == "Tab" { keyboard_pointer.show() }}
         on.blur={keyboard_pointer.put_away()}
@@ -90,16 +89,16 @@ pub view Meadow() {
       <StageNames/>
       <KeyboardPointer/>
     </div>
-    if play.inspected is some(seen) {
+    if pointing.inspected is some(seen) {
       <OffTheCrosses class="caption">
         <strong>{seen.title}</strong><span>{seen.detail}</span>
       </OffTheCrosses>
     }
     <Buttons
-      can_zoom_in={play.camera.zoom.scale < closest_zoom}
-      can_zoom_out={play.camera.zoom.scale > 1.0}
-      on.zoom={zoom_about_middle(value)}
+      can_zoom_in={viewport.camera.zoom.scale < closest_zoom}
+      can_zoom_out={viewport.camera.zoom.scale > 1.0}
+      on.zoom={viewport.zoom_about_middle(value)}
     />
-    if play.has_gpu == false { <p class="alert no-gpu">"This page needs WebGPU."</p> }
+    if painter.has_gpu == false { <p class="alert no-gpu">"This page needs WebGPU."</p> }
   </div>
 }

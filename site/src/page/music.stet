@@ -1,5 +1,6 @@
 // Each open stage plays one part of the same tune, so the music thins as the stages close.
 import browser
+import ./pace
 import ./play
 import ./score { Note, half_beat }
 
@@ -15,7 +16,7 @@ pub fn set_on(is_wanted: Bool) {
 
 // Notes are booked a little ahead on the audio's own clock, which keeps time better than a timer.
 task perform {
-  run while @is_on and not play.is_still and @audio is some(context)
+  run while @is_on and pace.current != :paused and @audio is some(context)
 
   var step = 0, due = context.current_time
   loop {

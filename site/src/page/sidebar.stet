@@ -5,7 +5,9 @@ import /site/src/town/stages { Stage }
 import ./bill_to_beat
 import ./festival
 import ./music
-import ./play { Pace }
+import ./pace { Pace }
+import ./play
+import ./question
 import ./report { clock, pounds, verdict }
 
 pub view Sidebar() {
@@ -168,9 +170,9 @@ view OpenStage(stage: Stage) {
 view PaceAndClock() {
   <div class="row pace">
     <div class="segmented" role="group" aria-label="Pace">
-      for pace in Pace.all key pace {
-        <button aria-pressed={play.pace == pace} on.click={play.set_pace(pace)}>
-          {pace.label}
+      for choice in Pace.all key choice {
+        <button aria-pressed={pace.chosen == choice} on.click={pace.choose(choice)}>
+          {choice.label}
         </button>
       }
     </div>
@@ -203,14 +205,14 @@ view Controls() {
       </button>
       <button
         class="small"
-        on.click={play.ask_to_start(play.number, "Start over?", "Yes, start over")}
+        on.click={question.ask_to_start(play.number, "Start over?", "Yes, start over")}
       >
         "Start over"
       </button>
       <button
         class="small"
         class.primary={play.latest.is_finished}
-        on.click={play.ask_to_start(
+        on.click={question.ask_to_start(
           festival.after(play.number),
           "Start a new festival?",
           "Yes, start a new one",
