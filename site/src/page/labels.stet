@@ -52,13 +52,19 @@ fn place_names() -> List<Name> {
   placed
 }
 
-// The browser rounds its measures, so this allows a pixel more.
-fn watch_name(stage: Stage, element: HTMLElement) {
+// Measures an element on each frame. The measures take no notice of its transform.
+fn keep_measuring(element: HTMLElement, record: fn(Rect)) {
   loop {
-    size = (element.offset_width + 1, element.offset_height + 1)
-    if @name_sizes.get(stage) != size { @name_sizes[stage] = size }
+    (x, y) = (element.offset_left, element.offset_top)
+    record(Rect { x, y, width: element.offset_width, height: element.offset_height })
     _ = await Window.next_frame()
   }
+}
+
+// The browser rounds its measures, so this allows a pixel more.
+fn record_size(stage: Stage, measured: Rect) {
+  size = (measured.width + 1, measured.height + 1)
+  if @name_sizes.get(stage) != size { @name_sizes[stage] = size }
 }
 
 pub view StageNames() {
@@ -67,7 +73,7 @@ pub view StageNames() {
       class="stage-name {name.stage.name}"
       style.left="{name.x}px"
       style.top="{name.y}px"
-      on.mount={await watch_name(name.stage, element)}
+      on.mount={await keep_measuring(element, measured => record_size(name.stage, measured))}
     >
       {name.stage.title}
     </span>
@@ -83,18 +89,9 @@ pub view OffTheCrosses(children: view(), ...div) {
     Shift {}
   }
 
-  // These measures take no notice of the shift.
-  fn watch(element: HTMLElement) {
-    loop {
-      (x, y) = (element.offset_left, element.offset_top)
-      @home = Rect { x, y, width: element.offset_width, height: element.offset_height }
-      _ = await Window.next_frame()
-    }
-  }
-
   <div
     style.transform="translate({@shift.across}px, {@shift.down}px)"
-    on.mount={await watch(element)}
+    on.mount={await keep_measuring(element, measured => { @home = measured })}
     ...
   >
     children()

@@ -11,52 +11,61 @@ import ./play
 import ./pointing { Target }
 import ./viewport
 
+// A press is a click until it moves, and then it's a stroke. A stroke begins on the `cell` where it
+// went down, but a click is on what's under its `pixel` when it ends, as the picture may have
+// moved.
+data Press { pixel: Target, cell: Cell, is_stroke: Bool = false }
+
 var pointers = gestures.Pointers.new()
 
-// Where the pointer went down, for as long as it's drawing a road.
-var stroke_start: Cell? = none
-var has_stroke_begun = false
-
-// A click is on what's under this pixel when it ends, since the picture may have moved meanwhile.
-var pressed_at = Target.pixel(0.0, 0.0)
+// This is none while the pointers that are down are moving the picture.
+var current_press: Press? = none
 
 fn pixel_under(event: PointerEvent) -> Target { :pixel(event.x, event.y) }
 
 fn cell_under(event: PointerEvent) -> Cell { pointing.cell_of(pixel_under(event)) }
 
 // One finger or the main button draws. Two fingers, another button or Shift move the picture.
-fn press(event: PointerEvent) {
+fn begin_press(event: PointerEvent) {
   keyboard_pointer.put_away()
   @pointers.press(event)
   draws = @pointers.count() == 1 and event.button == 0 and not event.shift
-  @stroke_start = if draws { cell_under(event) } else { none }
-  (@pressed_at, @has_stroke_begun) = (pixel_under(event), false)
+  @current_press = if draws {
+    Press { pixel: pixel_under(event), cell: cell_under(event) }
+  } else {
+    none
+  }
+
   play.ask(:drop_sketch)
 }
 
 fn move(event: PointerEvent) {
   pointing.point_at(if @pointers.count() == 0 { pixel_under(event) } else { none })
   motion = @pointers.move(event) else return
-  start = @stroke_start else return viewport.move(motion)
-  if not replace(edit @has_stroke_begun, true) { play.ask(:sketch_to(start)) }
+  press = @current_press else return viewport.move(motion)
+  if not press.is_stroke {
+    play.ask(:sketch_to(press.cell))
+    @current_press = Press { ..press, is_stroke: true }
+  }
+
   play.ask(:sketch_to(cell_under(event)))
 }
 
-fn lift(event: PointerEvent) {
+fn end_press(event: PointerEvent) {
   is_click = @pointers.lift(event)
   if not event.touch { pointing.point_at(pixel_under(event)) }
-  if @stroke_start.take() is none { return }
+  press = @current_press.take() else return
   if not is_click { return play.ask(:finish_sketch) }
-  cell = pointing.cell_of(@pressed_at)
+  cell = pointing.cell_of(press.pixel)
   play.ask(:choose(cell))
 
   // A finger can't hover, so its tap has to show what's there too.
   if event.touch { pointing.point_at(:cell(cell)) }
 }
 
-fn cancel(event: PointerEvent) {
+fn cancel_press(event: PointerEvent) {
   @pointers.cancel(event)
-  @stroke_start = none
+  @current_press = none
   play.ask(:drop_sketch)
 }
 
@@ -75,10 +84,10 @@ pub view Meadow() {
         aria-label="A festival in a meadow, seen from above. Drag to draw a road."
         tabindex="0"
         on.mount={await play.run(element)}
-        on.pointerdown={press(event)}
+        on.pointerdown={begin_press(event)}
         on.pointermove={move(event)}
-        on.pointerup={lift(event)}
-        on.pointercancel={cancel(event)}
+        on.pointerup={end_press(event)}
+        on.pointercancel={cancel_press(event)}
         on.pointerleave={if not event.touch { pointing.point_at(none) }}
         on.contextmenu.prevent={}
         on.wheel.prevent={viewport.move(gestures.wheel(event, always_zooms: true))}
