@@ -120,11 +120,6 @@ test "however a player marks panels, nothing is cut off, loads go round, and the
 
 // ## Taking a mark back
 
-fn outcome(edit world: World) -> (F32?, Bill, Int) {
-  while world.finished_at is none { work(edit world) }
-  (world.finished_at, world.bill(), world.planner.trips)
-}
-
 test "marks that come and go while paused leave the seventh festival to match the surveyor" {
   set_time_limit(3m)
   columns_clicked: List<Int> = each([14, 14], [14, 14, 14, 14], [14, 15, 14, 15], [14, 15, 15, 14])
@@ -134,7 +129,8 @@ test "marks that come and go while paused leave the seventh festival to match th
     world.choose(Cell { x, y: 14 })
   }
 
-  expect outcome(edit world) == outcome(edit alone) and world.bill() == surveyors_bill(7)
+  expect finish(edit world) == finish(edit alone) and world.finished_at == alone.finished_at
+  expect world.bill() == alone.bill() and world.bill() == surveyors_bill(7)
 }
 
 // One of the things that a player can do while paused, other than marking.
