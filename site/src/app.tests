@@ -1,9 +1,11 @@
-// The page starts with or without a GPU, and outlives one that's lost.
+// The page as a whole: it starts with or without a GPU, outlives one that's lost, and plays as the
+// README shows.
 import shading { vec2 }
-import test_tabs { TestColor, css, open_tab, wait }
+import test_tabs { BrowserTab, TestColor, css, open_tab, wait }
 import ./geometry { center_of }
 import ./testing/pictures { color_of, draw_frame, is_grass, small_picture }
-import ./testing/tabs { open_page }
+import ./testing/tabs { click, desktop, open_page, pixel_of, wait_until_clear }
+import ./town/stages { Stage }
 import ./world { World }
 
 with test_tabs
@@ -60,4 +62,25 @@ test "however many frames there are while the GPU is away, the page goes on draw
     draw_frame(tab)
     expect is_water(color_of(tab, pond)) and tab.texts(css(".clock")) != clock
   }
+}
+
+// Returns the clock, the bill and the result.
+fn play_to_the_end(tab: BrowserTab) -> List<Text> {
+  tab.click("8×")
+  wait_until_clear(tab)
+  [".clock", ".total dd", ".verdict"].flat_map(selector => tab.texts(css(selector)))
+}
+
+test "the README's first win goes as it says" {
+  set_time_limit(12m)
+  tab = open_page(desktop, address: "/?festival=2")
+  expect play_to_the_end(tab) == ["8:22", "£2,384", "You matched the surveyor."]
+
+  tab.click("Pause")
+  tab.click("Start over")
+  wait(1s)
+  expect tab.texts(css(".clock")) == ["0:11"]
+
+  click(tab, pixel_of(tab, center_of(World(2).site.lots[Int(Stage.foxglove)].plot)))
+  expect play_to_the_end(tab) == ["8:20", "£2,382", "You beat the surveyor by £2."]
 }
