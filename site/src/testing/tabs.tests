@@ -43,7 +43,12 @@ pub fn open_page(device: Device, address: Str = "/") -> BrowserTab {
   tab.resize(device.screen.0, device.screen.1)
   tab.set_frame_rate(1000 / frame.ms())
   if device.gpu == :idle { tab.set_gpu_drawing(false) }
+
+  // A page only gets 30 real seconds to load, while other tests' GPUs may be taking every core. A
+  // hidden tab leaves its first frame until it's shown.
+  tab.hide()
   tab.visit(address)
+  tab.show()
   wait(loading_time)
   tab
 }
