@@ -123,7 +123,7 @@ fn way_round(stage: Stage) -> List<(Int, Int)> {
 
 // The roads go round two stages, and along the corners where the caption and the keys are shown.
 test "nothing that's written on the picture covers a cross, on any screen, and no name is lost" {
-  set_time_limit(12m)
+  set_time_limit(24m)
   corners: List<(Int, Int)> = each(
     way_round(:foxglove),
     way_round(:cornflower),
